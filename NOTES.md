@@ -1,0 +1,14 @@
+# Notes
+
+## Open questions
+- **Does `=1` match a number that's shown as `1.0`?** ICU says yes. The spec says that plural choices use the decimal places too, so here it doesn't, and a price of nothing is `=0.00`.
+- **Is a translation broken if it lacks a plural form but has `other`?** Here it's rendered with `other`, since that's better than a foreign language, and the audit reports it.
+- **Do callers share catalogs?** The spec has no accounts, so here each connection has its own, and nobody can change what another caller's users read. A new connection is asked for them again.
+
+## Rules that must always hold
+1. The words agree with the number that I see: a plural is chosen by the digits that are shown, with their decimal places.
+2. A sentence is never in two languages: all of its words, terms, plural rules and number styles come from one catalog.
+3. One broken message never costs me the others, and each message of a batch is answered exactly once.
+4. I get the closest language that works. A broader one is used only if the closer one is missing, is broken, or hasn't come by the deadline.
+5. A message that's ready never waits for another's catalog or for an audit to end, and none waits for a catalog past its deadline.
+6. The audit's examples are real: sending one's values reaches the fault that it names.

@@ -1,0 +1,53 @@
+// What a caller may send. Each request is one line of JSON.
+import json
+import ./catalog { Catalog }
+import ./locale { Locale }
+
+pub const max_line_size = 4 << 20
+const max_batch_size = 10_000
+const max_id_length = 128
+
+pub type Request = render(Render) | catalog(locale: Locale, catalog: Catalog)
+pub data Render { id: Text, locale: Locale, names: List<Text> }
+
+// The line isn't in this protocol at all.
+pub data NotARequest { reason: Text }
+
+// The line is a request, but it can't be carried out.
+pub data Refusal { id: Text? = none, locale: Text? = none, reason: Text }
+
+pub fn parse(line: [u8]) -> Request fails NotARequest | Refusal {
+  // These options keep one message's odd values from making the whole line unreadable.
+  options = json.Options { allow_duplicates: true, keep_deeper_raw: true }
+  document = json.parse_with(line, options) catch e { fail NotARequest { reason: "{e}" } }
+  root = document.root()
+  read(root) catch json.Error(e) {
+    fail Refusal { id: echo(root.at("id")), locale: echo(root.at("locale")), reason: "{e}" }
+  }
+}
+
+fn echo(node: json.Node) -> Text? { copy (try node.as_text()) }
+
+fn read(root: json.Node) -> Request {
+  match root.at("type").as_text() else "" {
+    "render" => :render(read_render(root))
+    "catalog" => {
+      root.deny_unknown_names(["type", "locale", "messages"])
+      :catalog(read_locale(root.at("locale")), catalog.read(root))
+    }
+    else => fail NotARequest { reason: `"type" isn't a kind of request` }
+  }
+}
+
+fn read_render(root: json.Node) -> Render {
+  root.deny_unknown_names(["type", "id", "locale", "messages"])
+  Render {
+    id: root.at("id").text(1, max_id_length),
+    locale: read_locale(root.at("locale")),
+    names: root.at("messages").list(0, max_batch_size, item => item.at("name").text()),
+  }
+}
+
+fn read_locale(node: json.Node) -> Locale {
+  locale.parse(node.text()) else fail node.error("must be a language tag, such as pt-BR")
+}

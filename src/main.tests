@@ -25,6 +25,22 @@ test "a batch is rendered from the catalog that was sent" {
   })
 }
 
+test "a message that can't be read doesn't fail its batch" {
+  odd = each(
+    `7`,
+    `{"name":"hi","values":{"a":[]}}`,
+    `{"name":"hi","locale":"?"}`,
+    `{"name":"hi","valeus":{}}`,
+    `{"name":"hi","name":7}`,
+    "[".repeat(500) + "]".repeat(500),
+  )
+  with_server(() => {
+    replies = send("app", [french, hi_in_french.replace("}]", "},{odd}]")])
+    expect replies.size == 4 and replies[1] == salut and replies[3] == done
+    expect replies[2].starts_with(`{"type":"unreadable","id":"b","index":1,`)
+  })
+}
+
 test "a faulty request is refused, and the connection carries on" {
   with_server(() => {
     refusal = `{"type":"refused","id":"b","locale":"?",`

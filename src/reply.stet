@@ -6,6 +6,7 @@ import ./request { Refusal }
 pub type Reply =
   | message(Rendered)
   | failed(Failed)
+  | unreadable(Unreadable)
   | done(Done)
   | loaded(About)
   | refused(Refusal)
@@ -16,6 +17,7 @@ pub Reply is Json { tag = :member("type") }
 // `index` is the message's position in its batch.
 pub data Rendered { id: Text, index: Int, locale: Text, text: Text }
 pub data Failed { id: Text, index: Int, problems: List<Skipped> }
+pub data Unreadable { id: Text, index: Int, reason: Text }
 
 // Why a locale's catalog wasn't used.
 pub data Skipped { locale: Text, code: Code, detail: Text }

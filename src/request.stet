@@ -2,13 +2,17 @@
 import json
 import ./catalog { Catalog }
 import ./locale { Locale }
+import ./message { Message }
 
 pub const max_line_size = 4 << 20
 const max_batch_size = 10_000
 const max_id_length = 128
 
 pub type Request = render(Render) | catalog(locale: Locale, catalog: Catalog)
-pub data Render { id: Text, locale: Locale, names: List<Text> }
+pub data Render { id: Text, items: List<Item> }
+
+// A message that can't be read fails by itself, and not with its batch.
+pub type Item = readable(locale: Locale, message: Message) | unreadable(reason: Text)
 
 // The line isn't in this protocol at all.
 pub data NotARequest { reason: Text }
@@ -41,11 +45,22 @@ fn read(root: json.Node) -> Request {
 
 fn read_render(root: json.Node) -> Render {
   root.deny_unknown_names(["type", "id", "locale", "messages"])
+  usual_locale = read_locale(root.at("locale"))
   Render {
     id: root.at("id").text(1, max_id_length),
-    locale: read_locale(root.at("locale")),
-    names: root.at("messages").list(0, max_batch_size, item => item.at("name").text()),
+    items: root.at("messages").list(0, max_batch_size, node => {
+      read_item(node, usual_locale) catch e { :unreadable("{e}") }
+    }),
   }
+}
+
+fn read_item(node: json.Node, usual_locale: Locale) -> Item {
+  node.deny_unknown_names(["name", "values", "locale"])
+  own_locale = node.at("locale")
+  :readable(
+    if own_locale.has_value() { read_locale(own_locale) } else { usual_locale },
+    message.read(node),
+  )
 }
 
 fn read_locale(node: json.Node) -> Locale {

@@ -1,8 +1,10 @@
 // All that the server knows about one connection. Nothing here waits.
 import ./catalog { Catalog }
 import ./locale { Locale }
-import ./reply { About, Done, Failed, Rendered, Reply, Skipped }
-import ./request { NotARequest, Refusal, Render }
+import ./problem { Problem }
+import ./render { Rendering }
+import ./reply { About, Done, Failed, Rendered, Reply, Skipped, Unreadable }
+import ./request { Item, NotARequest, Refusal, Render }
 
 pub type Session { catalogs: Map<Locale, Catalog> = Map() }
 
@@ -20,21 +22,27 @@ pub fn Session.receive(edit self, line: [u8], edit replies: List<Reply>) fails N
 }
 
 fn Session.render(self, batch: Render, edit replies: List<Reply>) {
-  for index, name in batch.names {
-    text = @text(batch.locale, name) catch skipped {
-      replies.push(:failed(Failed { id: batch.id, index, problems: [skipped] }))
-      continue
-    }
-
-    replies.push(:message(Rendered { id: batch.id, index, locale: batch.locale.tag, text }))
-  }
-
+  for index, item in batch.items { replies.push(@answer(batch.id, index, item)) }
   replies.push(:done(Done { id: batch.id }))
 }
 
-fn Session.text(self, locale: Locale, name: Str) -> Text fails Skipped {
-  catalog = @catalogs.get(locale)
-    else fail Skipped { locale: locale.tag, code: :no_catalog, detail: "there's no such catalog" }
-  catalog.messages.get(name)
-    else fail Skipped { locale: locale.tag, code: :missing_message, detail: "it isn't translated" }
+fn Session.answer(self, id: Str, index: Int, item: Item) -> Reply {
+  match item {
+    :unreadable(reason) => :unreadable(Unreadable { id, index, reason })
+    :readable(locale, message) => {
+      rendering: Rendering = match @catalogs.get(locale) {
+        some(catalog) => render.render(catalog, message)
+        none => :broken([Problem { code: :no_catalog, detail: "there's no such catalog" }])
+      }
+
+      match rendering {
+        :whole(text) => :message(Rendered { id, index, locale: locale.tag, text })
+        :broken(found) => {
+          problems =
+            found.map(each => Skipped { locale: locale.tag, code: each.code, detail: each.detail })
+          :failed(Failed { id, index, problems })
+        }
+      }
+    }
+  }
 }

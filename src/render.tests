@@ -1,0 +1,53 @@
+import json
+import ./samples { catalog_of, message_of }
+
+// Returns the text, or else the problems.
+fn outcome(source: Catalog, name: Str, values: Str) -> Text {
+  match render(source, message_of(name, values)) {
+    :whole(text) => text
+    :broken(problems) => problems.map(each => "{each.code.name}: {each.detail}").join("; ")
+  }
+}
+
+fn say(text: Str, values: Str) -> Text {
+  outcome(catalog_of(`{"messages":{"m":` + json.quote(text) + "}}"), "m", values)
+}
+
+test "values are put in as they are, and are never read as templates" {
+  expect say(`l'{a} \{{b}\}`, `{"a":"été {b}","b":true}`) == `l'été {b} {true}`
+}
+
+test "a select takes its value's branch, or else other" {
+  left = `{g, select, female {Elle est partie} male {Il est parti} other {Départ de {name}}}`
+  expect say(left, `{"g":"female"}`) == "Elle est partie"
+  expect say(left, `{"g":"male"}`) == "Il est parti"
+  expect say(left, each(`{"g":"x","name":"Lou"}`, `{"g":null,"name":"Lou"}`, `{"name":"Lou"}`))
+    == "Départ de Lou"
+}
+
+test "a fault only breaks the values that reach it" {
+  text = `{g, select, female {elle} male {{il}}}`
+  expect say(text, `{"g":"female"}`) == "elle"
+  expect say(text, `{"g":"male"}`) == "missing_value: there's no value for il"
+  expect say(text, `{"g":"x"}`) == "missing_branch: g has no branch for x"
+}
+
+test "each problem is listed once" {
+  expect say(`{a}{b}{a}`, `{}`)
+    == "missing_value: there's no value for a; missing_value: there's no value for b"
+}
+
+test "a broken translation leaves the rest of its catalog usable" {
+  source = catalog_of(`{"messages":{"open":"{a","odd":7,"good":"Bien"}}`)
+  expect outcome(source, "open", `{}`) == "bad_syntax: at byte 2, expected }"
+  expect outcome(source, "odd", `{}`) == "bad_syntax: its text isn't a string"
+  expect outcome(source, "absent", `{}`) == "missing_message: it isn't translated"
+  expect outcome(source, "good", `{}`) == "Bien"
+}
+
+test "a message's size and work are limited" {
+  values = json.object().text("a", "x".repeat(1 << 19)).finish()
+  expect say(`{a}{a}`, values).size == 1 << 20
+  expect say(`{a}{a}.`, values) == "too_large: it's over 1048576 bytes long"
+  expect say(`{a}`.repeat(10_001), `{"a":""}`) == "too_large: it takes over 10000 steps"
+}

@@ -1,0 +1,91 @@
+// The text of a translation, parsed. Its syntax is close to ICU's MessageFormat:
+//
+//     {name} {gender, select, female {est partie} other {est parti}}
+import scan { Scanner }
+
+pub const max_name_size = 128
+const max_nesting = 32
+
+pub type Part = text(Text) | value(name: Text) | choice(Choice)
+
+// Picks one of its branches by the value called `name`.
+pub data Choice { name: Text, kind: Kind, branches: List<Branch> }
+pub type Kind = select
+pub data Branch { key: Text, parts: List<Part> }
+
+pub data SyntaxError { offset: Int, reason: Text }
+
+const name_bytes =
+  ascii_set_where(byte => byte.is_letter() or byte.is_digit() or byte is '_' | '-' | '.')
+
+const special_bytes = ascii_set(`{}\`)
+
+pub fn parse(text: Str) -> List<Part> fails SyntaxError {
+  var input = scan.new(text)
+  parts = parse_parts(edit input, 0)
+  if not input.is_at_end() { fail error(input, "this } closes nothing") }
+  parts
+}
+
+fn error(input: Scanner, reason: Str) -> SyntaxError {
+  SyntaxError { offset: input.offset(), reason }
+}
+
+// Reads up to a closing brace or the end.
+fn parse_parts(edit input: Scanner, depth: Int) -> List<Part> fails SyntaxError {
+  if depth > max_nesting {
+    fail error(input, "choices are nested over {max_nesting} deep")
+  }
+
+  var parts = List<Part>()
+  loop {
+    text = parse_text(edit input)
+    if not text.is_empty() { parts.push(:text(text)) }
+    if not input.eat("\{") { return parts }
+    parts.push(parse_placeholder(edit input, depth))
+    expect_token(edit input, "}")
+  }
+}
+
+// A backslash is the escape, and not ICU's apostrophe, so that French can write l'{name}.
+fn parse_text(edit input: Scanner) -> Text {
+  var text = ""
+  loop {
+    text.add(input.eat_until_one_of(special_bytes))
+    if not input.eat(`\`) { return text }
+    if input.peek_byte() is not some('{' | '}' | '\\') {
+      fail error(input, `a backslash must be followed by {, } or \`)
+    }
+
+    if input.next() is some(escaped) { text.push_char(escaped) }
+  }
+}
+
+fn parse_placeholder(edit input: Scanner, depth: Int) -> Part fails SyntaxError {
+  name = parse_name(edit input)
+  if not input.eat_token(",") { return :value(name) }
+  kind = Kind.from_name(input.eat_word(name_bytes)) else fail error(input, "expected select")
+  expect_token(edit input, ",")
+
+  var branches = List<Branch>(), keys = Set<Text>()
+  while branches.is_empty() or input.skip_to_token() is some(next) and next != '}' {
+    key = parse_name(edit input)
+    if not keys.add(key) { fail error(input, "there are two branches for {key}") }
+    expect_token(edit input, "\{")
+    branches.push(Branch { key, parts: parse_parts(edit input, depth + 1) })
+    expect_token(edit input, "}")
+  }
+
+  :choice(Choice { name, kind, branches })
+}
+
+fn parse_name(edit input: Scanner) -> Text {
+  name = input.eat_word(name_bytes)
+  if name.is_empty() { fail error(input, "expected a name") }
+  if name.size > max_name_size { fail error(input, "a name is over {max_name_size} bytes") }
+  name
+}
+
+fn expect_token(edit input: Scanner, token: Str) {
+  if not input.eat_token(token) { fail error(input, "expected {token}") }
+}

@@ -1,0 +1,28 @@
+fn complaint(text: Str) -> Text {
+  _ = parse(text) catch e { return "{e.offset}: {e.reason}" }
+  "none"
+}
+
+test complaint {
+  ""                       => "none"
+  `{ a , select , b {} }`  => "none"
+  `a}`                     => "1: this } closes nothing"
+  `{a`                     => "2: expected }"
+  `{}`                     => "1: expected a name"
+  `{a, select,}`           => "11: expected a name"
+  `{a, select, b {x}`      => "17: expected }"
+  `{a, select, b {} b {}}` => "18: there are two branches for b"
+  `\n`                     => `1: a backslash must be followed by {, } or \`
+}
+
+test "deep nesting is an error, and doesn't overflow the stack" {
+  nested = `{a, select, b {`
+  expect parse(nested.repeat(32) + "}}".repeat(32)) succeeds
+  expect complaint(nested.repeat(10_000)) == "495: choices are nested over 32 deep"
+}
+
+test "any text can be escaped" (text: Text) {
+  escaped = text.replace(`\`, `\\`).replace(`{`, `\{`).replace(`}`, `\}`)
+  expected: List<Part> = if text.is_empty() { [] } else { [:text(text)] }
+  expect parse(escaped) == expected
+}

@@ -3,20 +3,34 @@ import json
 import ./problem { Problem }
 import ./template { Part }
 
-pub data Catalog { messages: Map<Text, Entry> }
-pub type Entry = usable(Translation) | broken(Problem)
+pub data Catalog {
+  messages: Map<Text, Checked<Translation>>,
+  terms: Map<Text, Checked<List<Part>>>,
+}
+
+pub type Checked<T> = usable(T) | broken(Problem)
 pub data Translation { parts: List<Part> }
 
 // Reads the members of a `catalog` request.
 pub fn read(request: json.Node) -> Catalog fails json.Error {
-  var messages = Map<Text, Entry>()
-  for member in request.at("messages").entries() {
-    messages[member.name] = :usable(read_translation(member.value)) catch problem {
-      :broken(problem)
-    }
+  Catalog {
+    messages: read_each(request.at("messages"), read_translation),
+    terms: read_each(request.at("terms"), read_parts),
+  }
+}
+
+// Reads the members of an object that may be left out.
+fn read_each<T: Owned>(
+  node: json.Node,
+  read_one: fn(json.Node) -> T fails Problem,
+) -> Map<Text, Checked<T>> {
+  var entries = Map<Text, Checked<T>>()
+  if not node.has_value() { return entries }
+  for member in node.entries() {
+    entries[member.name] = :usable(read_one(member.value)) catch problem { :broken(problem) }
   }
 
-  Catalog { messages }
+  entries
 }
 
 fn read_translation(node: json.Node) -> Translation fails Problem {

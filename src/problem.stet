@@ -5,6 +5,8 @@ pub type Code =
   | no_catalog
   | missing_message
   | bad_syntax
+  | missing_term
+  | term_cycle
   | missing_value
   | missing_branch
   | too_large

@@ -51,3 +51,44 @@ test "a message's size and work are limited" {
   expect say(`{a}{a}.`, values) == "too_large: it's over 1048576 bytes long"
   expect say(`{a}`.repeat(10_001), `{"a":""}`) == "too_large: it takes over 10000 steps"
 }
+
+const polish = `
+  {"terms": {
+    "brand": "{case, select, genitive {Lisa} other {Lis}}",
+    "shop": "{case, select, genitive {sklepu} other {sklep}} {-brand, case: genitive}",
+    "owner": "{name} z {-brand}",
+    "egg": "{-hen}", "hen": "{-egg}", "open": "{", "lost": "{-nowhere}"},
+  "messages": {
+    "visit": "{-brand}: {-shop}, do {-shop, case: genitive}",
+    "from": "{-owner, case: genitive}, {-brand}",
+    "cycle": "{-egg}", "broken": "{-open}", "missing": "{-lost}"}}
+  `
+
+test "terms nest, and see their arguments and the message's values" {
+  source = catalog_of(polish)
+  expect outcome(source, "visit", `{}`) == "Lis: sklep Lisa, do sklepu Lisa"
+  expect outcome(source, "from", `{"name":"Ola","case":"x"}`) == "Ola z Lisa, Lis"
+}
+
+test "a term that's missing, broken or circular breaks the messages that use it" {
+  source = catalog_of(polish)
+  expect outcome(source, "missing", `{}`) == "missing_term: in -lost, there's no term -nowhere"
+  expect outcome(source, "broken", `{}`) == "bad_syntax: in -open, at byte 1, expected a name"
+  expect outcome(source, "cycle", `{}`) == "term_cycle: in -hen, -egg contains itself"
+}
+
+// Renders the first of a chain of terms, each of which has the next in place of its NEXT.
+fn chain(length: Int, link: Str) -> Text {
+  var terms = json.object().text("t{length}", "end")
+  for i in 1..length {
+    terms = terms.text("t{i}", link.replace("NEXT", "\{-t{i + 1}}"))
+  }
+
+  outcome(catalog_of(`{"messages":{"m":"{-t1}"},"terms":` + terms.finish() + "}"), "m", `{}`)
+}
+
+test "terms that multiply or nest without end are stopped" {
+  expect chain(16, "NEXT".repeat(10)) == "too_large: it takes over 10000 steps"
+  expect chain(16, `{g, select, other {`.repeat(32) + "NEXT" + "}}".repeat(32)) == "end"
+  expect chain(17, "NEXT") == "too_large: terms are nested over 16 deep"
+}

@@ -1,17 +1,22 @@
 // The text of a translation, parsed. Its syntax is close to ICU's MessageFormat:
 //
-//     {name} {gender, select, female {est partie} other {est parti}}
+//     {name} {gender, select, female {est partie} other {est parti}} de {-brand, case: genitive}
 import scan { Scanner }
 
 pub const max_name_size = 128
 const max_nesting = 32
+const max_arguments = 8
 
-pub type Part = text(Text) | value(name: Text) | choice(Choice)
+pub type Part = text(Text) | value(name: Text) | choice(Choice) | term(TermUse)
 
 // Picks one of its branches by the value called `name`.
 pub data Choice { name: Text, kind: Kind, branches: List<Branch> }
 pub type Kind = select
 pub data Branch { key: Text, parts: List<Part> }
+
+// The arguments act as values inside the term, and inside the terms that it uses.
+pub data TermUse { name: Text, arguments: List<Argument> }
+pub data Argument { name: Text, text: Text }
 
 pub data SyntaxError { offset: Int, reason: Text }
 
@@ -62,6 +67,7 @@ fn parse_text(edit input: Scanner) -> Text {
 }
 
 fn parse_placeholder(edit input: Scanner, depth: Int) -> Part fails SyntaxError {
+  if input.eat_token("-") { return :term(parse_term_use(edit input)) }
   name = parse_name(edit input)
   if not input.eat_token(",") { return :value(name) }
   kind = Kind.from_name(input.eat_word(name_bytes)) else fail error(input, "expected select")
@@ -77,6 +83,22 @@ fn parse_placeholder(edit input: Scanner, depth: Int) -> Part fails SyntaxError 
   }
 
   :choice(Choice { name, kind, branches })
+}
+
+fn parse_term_use(edit input: Scanner) -> TermUse {
+  var term = TermUse { name: parse_name(edit input), arguments: [] }
+  while input.eat_token(",") {
+    if term.arguments.size >= max_arguments {
+      fail error(input, "a term has over {max_arguments} arguments")
+    }
+
+    name = parse_name(edit input)
+    if term.arguments.any(each => each.name == name) { fail error(input, "{name} is given twice") }
+    expect_token(edit input, ":")
+    term.arguments.push(Argument { name, text: parse_name(edit input) })
+  }
+
+  term
 }
 
 fn parse_name(edit input: Scanner) -> Text {

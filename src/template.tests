@@ -6,6 +6,9 @@ fn complaint(text: Str) -> Text {
 test complaint {
   ""                       => "none"
   `{ a , select , b {} }`  => "none"
+  `{-a, b: c, d: e}`       => "none"
+  `{-a, b}`                => "6: expected :"
+  `{-a, b: c, b: d}`       => "12: b is given twice"
   `a}`                     => "1: this } closes nothing"
   `{a`                     => "2: expected }"
   `{}`                     => "1: expected a name"

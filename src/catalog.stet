@@ -1,21 +1,34 @@
 // One locale's translations. A fault in one is kept with it, and doesn't spoil the others.
 import json
-import ./problem { Problem }
-import ./template { Part }
+import ./problem { Code, Problem }
+import ./style { Style, Symbols }
+import ./template { Part, max_name_size }
+
+const max_detail_size = 500
+
+type Name = Text where it.size <= max_name_size
 
 pub data Catalog {
   messages: Map<Text, Checked<Translation>>,
   terms: Map<Text, Checked<List<Part>>>,
+  symbols: Symbols,
+  styles: Map<Text, Checked<Style>>,
 }
 
 pub type Checked<T> = usable(T) | broken(Problem)
-pub data Translation { parts: List<Part> }
+
+// `styles` maps a value's name to a style's. A style belongs to the value and not to a placeholder,
+// so a number has one appearance in a sentence and all of its terms.
+pub data Translation { parts: List<Part>, styles: Map<Text, Name> = Map() }
 
 // Reads the members of a `catalog` request.
 pub fn read(request: json.Node) -> Catalog fails json.Error {
+  numbers = request.at("numbers")
   Catalog {
     messages: read_each(request.at("messages"), read_translation),
     terms: read_each(request.at("terms"), read_parts),
+    symbols: if numbers.has_value() { numbers.decode_strict<Symbols>() } else { Symbols {} },
+    styles: read_each(request.at("styles"), read_style),
   }
 }
 
@@ -34,12 +47,39 @@ fn read_each<T: Owned>(
 }
 
 fn read_translation(node: json.Node) -> Translation fails Problem {
-  Translation { parts: read_parts(node) }
+  if node.as_object() is none { return Translation { parts: read_parts(node) } }
+  styles = {
+    node.deny_unknown_names(["text", "styles"])
+    node.at("styles").decode<Map<Text, Name>?>() else Map()
+  } catch e {
+    fail unreadable(:bad_syntax, e)
+  }
+
+  Translation { parts: read_parts(node.at("text")), styles }
+}
+
+fn read_style(node: json.Node) -> Style fails Problem {
+  node.decode_strict<Style>() catch e { fail unreadable(:bad_style, e) }
+}
+
+// The detail is cut short, since it's repeated for each message that meets the problem.
+fn unreadable(code: Code, error: json.Error) -> Problem {
+  Problem { code, detail: "{error}".first_bytes(max_detail_size) }
 }
 
 fn read_parts(node: json.Node) -> List<Part> fails Problem {
   text = node.as_text() else fail Problem { code: :bad_syntax, detail: "its text isn't a string" }
   template.parse(text) catch e {
     fail Problem { code: :bad_syntax, detail: "at byte {e.offset}, {e.reason}" }
+  }
+}
+
+// The style that a translation gives to one of its values, or else the plain one.
+pub fn Catalog.style_of(self, translation: Translation, value_name: Str) -> Style fails Problem {
+  name = translation.styles.get(value_name) else return Style {}
+  match @styles.get(name) {
+    some(:usable(style)) => style
+    some(:broken(problem)) => fail problem
+    none => fail Problem { code: :bad_style, detail: "there's no style called {name}" }
   }
 }

@@ -1,9 +1,10 @@
 // What a caller wants said: a message's name, and the values to put in it.
 import json
+import ./number { Number, max_digits }
 
 pub data Message { name: Text, values: Values = Map() }
 pub type Values = Map<Text, Value>
-pub type Value = text(Text)
+pub type Value = text(Text) | number(Number)
 
 // Reads the name and the values of one of a batch's messages. A null counts as no value.
 pub fn read(node: json.Node) -> Message fails json.Error {
@@ -20,6 +21,21 @@ fn read_value(node: json.Node) -> Value {
   match node.value() {
     :text(text) => :text(text)
     :bool(is_true) => :text("{is_true}")
-    else => fail node.error("must be a string, a boolean or null")
+    :number(written) => read_number(node, written)
+
+    // This form is for callers whose JSON can't write 1.50, or a number of many digits.
+    :object(_) => {
+      node.deny_unknown_names(["number"])
+      read_number(node, node.at("number").text())
+    }
+    else => fail node.error("must be a string, a number, a boolean or null")
   }
+}
+
+fn read_number(node: json.Node, written: Str) -> Value {
+  :number(
+    number.parse(written) else fail node.error(
+      "must be a number with at most {max_digits} digits on each side of its point"
+    )
+  )
 }

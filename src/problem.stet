@@ -7,7 +7,9 @@ pub type Code =
   | bad_syntax
   | missing_term
   | term_cycle
+  | bad_style
   | missing_value
+  | wrong_value
   | missing_branch
   | too_large
 

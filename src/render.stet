@@ -1,8 +1,9 @@
 // Renders one message from one catalog. Nothing here can reach another catalog, which is why a
 // sentence never mixes languages.
-import ./catalog { Catalog }
+import ./catalog { Catalog, Translation }
 import ./message { Message, Value, Values }
 import ./problem { Code, Problem }
+import ./style { Displayed }
 import ./template { Choice, Part, TermUse, max_name_size }
 
 const max_text_size = 1 << 20
@@ -21,12 +22,15 @@ pub fn render(catalog: Catalog, message: Message) -> Rendering {
   }
 
   var draft = Draft {}
-  draft.add_parts(Context { catalog, values: message.values }, translation.parts) catch GaveUp {} {}
+  draft.add_parts(
+    Context { catalog, translation, values: message.values },
+    translation.parts,
+  ) catch GaveUp {} {}
   if draft.problems.is_empty() { :whole(draft.text) } else { :broken(draft.problems) }
 }
 
 // What stays the same throughout a message.
-type Context { catalog: read Catalog, values: read Values }
+type Context { catalog: read Catalog, translation: read Translation, values: read Values }
 
 // A draft carries on past a problem, so that one fault doesn't hide the next.
 type Draft {
@@ -41,13 +45,17 @@ type GaveUp {}
 
 fn Draft.add_parts(edit self, context: Context, parts: [Part]) fails GaveUp {
   for part in parts {
-    @spend(1)
-    match part {
-      :text(text) => @add_text(text)
-      :value(name) => @add_value(context, name)
-      :choice(choice) => @add_choice(context, choice)
-      :term(term) => @add_term(context, term)
-    }
+    @add_part(context, part) catch Problem(problem) { @note(problem) }
+  }
+}
+
+fn Draft.add_part(edit self, context: Context, part: Part) fails GaveUp | Problem {
+  @spend(1)
+  match part {
+    :text(text) => @add_text(text)
+    :value(name) => @add_text(@text_of(context, name))
+    :choice(choice) => @add_parts(context, choice.branches[@choose(context, choice)].parts)
+    :term(term) => @add_term(context, term)
   }
 }
 
@@ -56,62 +64,68 @@ fn Draft.add_text(edit self, text: Str) {
   @text.add(text)
 }
 
-fn Draft.add_value(edit self, context: Context, name: Str) {
-  match @value(context, name) {
-    some(:text(text)) => @add_text(text)
-    none => @note(:missing_value, "there's no value for {name}")
-  }
-}
-
-fn Draft.add_choice(edit self, context: Context, choice: Choice) fails GaveUp {
-  @spend(choice.branches.size)
-
-  // An app often doesn't know a gender, so a select needs no value.
-  key = match @value(context, choice.name) {
-    some(:text(text)) => text[..]
-    none => "other"
-  }
-
-  branch = choice.branches.first_where(each => each.key == key)
-    else choice.branches.first_where(each => each.key == "other")
-    else return @note(
-      :missing_branch,
-      "{choice.name} has no branch for {key.first_bytes(max_name_size)}",
-    )
-  @add_parts(context, branch.parts)
-}
-
-fn Draft.add_term(edit self, context: Context, term: TermUse) fails GaveUp {
+fn Draft.add_term(edit self, context: Context, term: TermUse) fails GaveUp | Problem {
   if @open_terms.any(open => open.name == term.name) {
-    return @note(:term_cycle, "-{term.name} contains itself")
+    fail_with(:term_cycle, "-{term.name} contains itself")
   }
 
   if @open_terms.size >= max_term_depth { @give_up("terms are nested over {max_term_depth} deep") }
   entry = context.catalog.terms.get(term.name)
-    else return @note(:missing_term, "there's no term -{term.name}")
+    else fail_with(:missing_term, "there's no term -{term.name}")
   @open_terms.push(term)
   match entry {
     :usable(parts) => @add_parts(context, parts)
-    :broken(problem) => @note(problem.code, problem.detail)
+    :broken(problem) => @note(problem)
   }
 
   _ = @open_terms.pop()
 }
 
-// A term's argument hides the message's value of the same name.
-fn Draft.value(self, context: Context, name: Str) -> Value? {
-  for term in reverse @open_terms {
-    if term.arguments.first_where(each => each.name == name) is some(found) {
-      return :text(found.text)
-    }
-  }
-
-  copy (try context.values.get(name))
+// Returns the position of the branch to take.
+fn Draft.choose(edit self, context: Context, choice: Choice) -> Size {
+  @spend(choice.branches.size)
+  key = @select_key(context, choice.name)
+  choice.find(key)
+    else choice.find("other")
+    else fail_with(:missing_branch, "{choice.name} has no branch for {key}")
 }
 
-fn Draft.note(edit self, code: Code, detail: Str) {
+fn Draft.select_key(self, context: Context, name: Str) -> Text {
+  match @value(context, name) {
+    some(:text(text)) => text.first_bytes(max_name_size + 4)  // This is longer than any key.
+    some(:number(_)) => fail_with(:wrong_value, "{name} is a number, and a select needs text")
+    none => "other"  // An app often doesn't know a gender.
+  }
+}
+
+fn Draft.text_of(self, context: Context, name: Str) -> Text {
+  if @value(context, name) is some(:text(text)) and not context.translation.styles.has(name) {
+    return text
+  }
+
+  @displayed(context, name).text(context.catalog.symbols)
+}
+
+fn Draft.displayed(self, context: Context, name: Str) -> Displayed {
+  match @value(context, name) {
+    some(:number(number)) => context.catalog.style_of(context.translation, name).display(number)
+    some(:text(_)) => fail_with(:wrong_value, "{name} is text, and has to be a number")
+    none => fail_with(:missing_value, "there's no value for {name}")
+  }
+}
+
+// A term's argument hides the message's value of the same name.
+fn Draft.value(self, context: Context, name: Str) -> read Value? {
+  for term in reverse @open_terms {
+    if term.arguments.first_where(each => each.name == name) is some(found) { return found.value }
+  }
+
+  context.values.get(name)
+}
+
+fn Draft.note(edit self, problem: Problem) {
   place = if @open_terms.last() is some(term) { "in -{term.name}, " } else { "" }
-  @problems.push_unique(Problem { code, detail: place + detail })
+  @problems.push_unique(Problem { ..problem, detail: place + problem.detail })
   if @problems.size >= max_problems { fail GaveUp {} }
 }
 
@@ -124,3 +138,5 @@ fn Draft.give_up(edit self, detail: Str) -> never {
   @problems.push(Problem { code: :too_large, detail })
   fail GaveUp {}
 }
+
+fn fail_with(code: Code, detail: Str) -> never { fail Problem { code, detail } }

@@ -92,3 +92,33 @@ test "terms that multiply or nest without end are stopped" {
   expect chain(16, `{g, select, other {`.repeat(32) + "NEXT" + "}}".repeat(32)) == "end"
   expect chain(17, "NEXT") == "too_large: terms are nested over 16 deep"
 }
+
+const german = `
+  {"numbers": {"decimal": ",", "group": "."},
+  "styles": {"euros": {"min_decimals": 2, "max_decimals": 2, "suffix": " €"}, "odd": {"places": 2}},
+  "terms": {"sum": "zusammen {total}"},
+  "messages": {
+    "bill": {"text": "{n} × {price}, {-sum}", "styles": {"price": "euros", "total": "euros"}},
+    "odd": {"text": "{n}", "styles": {"n": "odd"}},
+    "unknown": {"text": "{n}", "styles": {"n": "dollars"}},
+    "typo": {"text": "{n}", "style": {}}}}
+  `
+
+test "a number takes its message's style, even inside a term" {
+  values = `{"n":1000,"price":1.5,"total":{"number":"1500"}}`
+  expect outcome(catalog_of(german), "bill", values) == "1.000 × 1,50 €, zusammen 1.500,00 €"
+}
+
+test "a faulty style breaks only the messages that use it" {
+  source = catalog_of(german)
+  expect outcome(source, "odd", `{"n":1}`).starts_with("bad_style: ")
+  expect outcome(source, "unknown", `{"n":1}`) == "bad_style: there's no style called dollars"
+  expect outcome(source, "typo", `{"n":1}`).starts_with("bad_syntax: ")
+}
+
+test "text can't stand in for a number, or a number for text" {
+  expect outcome(catalog_of(german), "bill", `{"n":1,"price":"1.5","total":1}`)
+    == "wrong_value: price is text, and has to be a number"
+  expect say(`{g, select, other {}}`, `{"g":1}`)
+    == "wrong_value: g is a number, and a select needs text"
+}

@@ -2,6 +2,7 @@
 //
 //     {name} {gender, select, female {est partie} other {est parti}} de {-brand, case: genitive}
 import scan { Scanner }
+import ./message { Value }
 
 pub const max_name_size = 128
 const max_nesting = 32
@@ -14,9 +15,11 @@ pub data Choice { name: Text, kind: Kind, branches: List<Branch> }
 pub type Kind = select
 pub data Branch { key: Text, parts: List<Part> }
 
+pub fn Choice.find(self, key: Str) -> Size? { @branches.find_where(branch => branch.key == key) }
+
 // The arguments act as values inside the term, and inside the terms that it uses.
 pub data TermUse { name: Text, arguments: List<Argument> }
-pub data Argument { name: Text, text: Text }
+pub data Argument { name: Text, value: Value }
 
 pub data SyntaxError { offset: Int, reason: Text }
 
@@ -95,7 +98,7 @@ fn parse_term_use(edit input: Scanner) -> TermUse {
     name = parse_name(edit input)
     if term.arguments.any(each => each.name == name) { fail error(input, "{name} is given twice") }
     expect_token(edit input, ":")
-    term.arguments.push(Argument { name, text: parse_name(edit input) })
+    term.arguments.push(Argument { name, value: :text(parse_name(edit input)) })
   }
 
   term

@@ -1,0 +1,67 @@
+// How a catalog writes numbers.
+import json { Json }
+import ./number { Digit, Number, Places }
+
+type Symbol = Text where it.size <= 64
+type Separator = Text where 1 <= it.size <= 64
+type GroupSize = Int where 1 <= it <= 9
+type Scale = Int where -20 <= it <= 20
+type Digits = Text where it.char_count() == 10, "must have ten characters"
+
+// What all of a locale's numbers have in common.
+pub data Symbols is Json {
+  decimal: Separator = ".",
+  group: Symbol = "",
+  group_size: GroupSize = 3,
+  higher_group_size: GroupSize? = none,  // 2 in India, for 12,34,567
+  min_grouping: GroupSize = 1,           // 2 in Spain, for 1234 but 12.345
+  minus: Separator = "-",
+  digits: Digits = "0123456789",
+}
+
+// A named way to show a number, such as a price or a percentage.
+pub data Style is Json {
+  min_decimals: Places? = none,
+  max_decimals: Places? = none,
+  scale: Scale = 0,  // The number is first multiplied by ten to this power.
+  grouping: Bool = true,
+  prefix: Symbol = "",
+  suffix: Symbol = "",
+} where is_ordered(min_decimals, max_decimals), "min_decimals can't be over max_decimals"
+
+fn is_ordered(least: Places?, most: Places?) -> Bool { (least else 0) <= (most else return true) }
+
+// A number with just the digits that the reader sees. Both its text and its plural form are taken
+// from here, so they can't disagree.
+pub type Displayed { pub readonly number: Number, style: Style }
+
+// A style that sets neither count of decimals keeps the places that the number was sent with.
+pub fn Style.display(self, value: Number) -> Displayed {
+  var number = value.times_ten_to(@scale)
+  if @max_decimals is some(places) { number = number.rounded(places) }
+  if @min_decimals is not none or @max_decimals is not none {
+    number = number.padded(@min_decimals else 0)
+  }
+
+  Displayed { number, style: self }
+}
+
+pub fn Displayed.text(self, symbols: Symbols) -> Text {
+  glyphs = symbols.digits.char_list()
+  whole = @number.whole[..]
+  is_grouped = @style.grouping and whole.size >= symbols.group_size + symbols.min_grouping
+  var text = if @number.is_negative { symbols.minus + @style.prefix } else { @style.prefix }
+  for i, digit in whole {
+    if is_grouped and i > 0 and symbols.starts_group(whole.size - i) { text.add(symbols.group) }
+    text.push_char(glyphs[digit])
+  }
+
+  if not @number.fraction.is_empty() { text.add(symbols.decimal) }
+  for digit in @number.fraction { text.push_char(glyphs[digit]) }
+  text + @style.suffix
+}
+
+// Whether a separator goes before the last `count` digits of a whole number.
+fn Symbols.starts_group(self, count: Size) -> Bool {
+  count >= @group_size and (count - @group_size) % (@higher_group_size else @group_size) == 0
+}

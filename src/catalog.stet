@@ -1,5 +1,6 @@
 // One locale's translations. A fault in one is kept with it, and doesn't spoil the others.
 import json
+import ./plural { Form, Rules }
 import ./problem { Code, Problem }
 import ./style { Style, Symbols }
 import ./template { Part, max_name_size }
@@ -11,6 +12,8 @@ type Name = Text where it.size <= max_name_size
 pub data Catalog {
   messages: Map<Text, Checked<Translation>>,
   terms: Map<Text, Checked<List<Part>>>,
+  plurals: Checked<Rules>,
+  ordinals: Checked<Rules>,
   symbols: Symbols,
   styles: Map<Text, Checked<Style>>,
 }
@@ -21,12 +24,21 @@ pub type Checked<T> = usable(T) | broken(Problem)
 // so a number has one appearance in a sentence and all of its terms.
 pub data Translation { parts: List<Part>, styles: Map<Text, Name> = Map() }
 
+pub fn Checked.value(self) -> read T fails Problem {
+  match self {
+    :usable(value) => value
+    :broken(problem) => fail problem
+  }
+}
+
 // Reads the members of a `catalog` request.
 pub fn read(request: json.Node) -> Catalog fails json.Error {
   numbers = request.at("numbers")
   Catalog {
     messages: read_each(request.at("messages"), read_translation),
     terms: read_each(request.at("terms"), read_parts),
+    plurals: :usable(read_rules(request, "plurals")) catch problem { :broken(problem) },
+    ordinals: :usable(read_rules(request, "ordinals")) catch problem { :broken(problem) },
     symbols: if numbers.has_value() { numbers.decode_strict<Symbols>() } else { Symbols {} },
     styles: read_each(request.at("styles"), read_style),
   }
@@ -58,6 +70,32 @@ fn read_translation(node: json.Node) -> Translation fails Problem {
   Translation { parts: read_parts(node.at("text")), styles }
 }
 
+// Rules that are left out aren't taken to be empty, since every count would silently be `other`.
+fn read_rules(request: json.Node, name: Str) -> Rules fails Problem {
+  node = request.at(name)
+  if not node.has_value() {
+    fail Problem { code: :bad_rules, detail: "the catalog has no {name}" }
+  }
+
+  {
+    node.deny_unknown_names(Form.all.map(form => form.name))
+    var rules = Rules { rules: [] }
+    for form in Form.all {
+      text = node.at(form.name).opt_text() else continue
+      rules.rules.push(plural.parse_rule(form, text) catch e {
+        fail Problem {
+          code: :bad_rules,
+          detail: "in {name}.{form.name} at byte {e.offset}, {e.message}",
+        }
+      })
+    }
+
+    rules
+  } catch json.Error(e) {
+    fail unreadable(:bad_rules, e)
+  }
+}
+
 fn read_style(node: json.Node) -> Style fails Problem {
   node.decode_strict<Style>() catch e { fail unreadable(:bad_style, e) }
 }
@@ -77,9 +115,7 @@ fn read_parts(node: json.Node) -> List<Part> fails Problem {
 // The style that a translation gives to one of its values, or else the plain one.
 pub fn Catalog.style_of(self, translation: Translation, value_name: Str) -> Style fails Problem {
   name = translation.styles.get(value_name) else return Style {}
-  match @styles.get(name) {
-    some(:usable(style)) => style
-    some(:broken(problem)) => fail problem
-    none => fail Problem { code: :bad_style, detail: "there's no style called {name}" }
-  }
+  style = @styles.get(name)
+    else fail Problem { code: :bad_style, detail: "there's no style called {name}" }
+  style.value()
 }

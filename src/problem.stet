@@ -7,6 +7,7 @@ pub type Code =
   | bad_syntax
   | missing_term
   | term_cycle
+  | bad_rules
   | bad_style
   | missing_value
   | wrong_value

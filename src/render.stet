@@ -2,6 +2,7 @@
 // sentence never mixes languages.
 import ./catalog { Catalog, Translation }
 import ./message { Message, Value, Values }
+import ./plural { Rules }
 import ./problem { Code, Problem }
 import ./style { Displayed }
 import ./template { Choice, Part, TermUse, max_name_size }
@@ -84,7 +85,12 @@ fn Draft.add_term(edit self, context: Context, term: TermUse) fails GaveUp | Pro
 // Returns the position of the branch to take.
 fn Draft.choose(edit self, context: Context, choice: Choice) -> Size {
   @spend(choice.branches.size)
-  key = @select_key(context, choice.name)
+  key = match choice.kind {
+    :select => @select_key(context, choice.name)
+    :plural => @plural_key(context, choice, context.catalog.plurals.value())
+    :selectordinal => @plural_key(context, choice, context.catalog.ordinals.value())
+  }
+
   choice.find(key)
     else choice.find("other")
     else fail_with(:missing_branch, "{choice.name} has no branch for {key}")
@@ -96,6 +102,14 @@ fn Draft.select_key(self, context: Context, name: Str) -> Text {
     some(:number(_)) => fail_with(:wrong_value, "{name} is a number, and a select needs text")
     none => "other"  // An app often doesn't know a gender.
   }
+}
+
+fn Draft.plural_key(edit self, context: Context, choice: Choice, rules: Rules) -> Text {
+  displayed = @displayed(context, choice.name)
+  exact = template.exact_key(displayed.number)
+  if choice.find(exact) is not none { return exact }
+  @spend(rules.range_count())
+  rules.form_of(displayed).name
 }
 
 fn Draft.text_of(self, context: Context, name: Str) -> Text {

@@ -1,5 +1,5 @@
 import json
-import ./samples { catalog_of, message_of }
+import ./samples { catalog_of, english_plurals, message_of }
 
 // Returns the text, or else the problems.
 fn outcome(source: Catalog, name: Str, values: Str) -> Text {
@@ -121,4 +121,65 @@ test "text can't stand in for a number, or a number for text" {
     == "wrong_value: price is text, and has to be a number"
   expect say(`{g, select, other {}}`, `{"g":1}`)
     == "wrong_value: g is a number, and a select needs text"
+}
+
+// Renders `text` in English, with a style for the value n.
+fn count(text: Str, style: Str, n: Str) -> Text {
+  source = json.object()
+    .raw("plurals", english_plurals)
+    .raw("ordinals", `{"one":"n % 10 = 1 and n % 100 != 11","two":"n % 10 = 2 and n % 100 != 12"}`)
+    .raw("styles", `{"s":` + style + "}")
+    .raw("terms", `{"stars":"{n, plural, one {star} other {stars}}"}`)
+    .raw("messages", `{"m":{"styles":{"n":"s"},"text":` + json.quote(text) + "}}")
+  outcome(catalog_of(source.finish()), "m", `{"n":` + n + "}")
+}
+
+test "a plural goes by the number as it's shown, wherever in the sentence that is" {
+  text = each(
+    `{n, plural, one {# star} other {# stars}}`,
+    `{n} {n, plural, one {star} other {stars}}`,
+    `{n} {-stars}`,
+  )
+  expect count(text, `{}`, "1") == "1 star"
+  expect count(text, `{}`, "1.0") == "1.0 stars"
+  expect count(text, `{"min_decimals":1}`, "1") == "1.0 stars"
+  expect count(text, `{"max_decimals":1}`, each("0.96", "1.04", "1.0")) == "1 star"
+  expect count(text, `{"max_decimals":1}`, "1.05") == "1.1 stars"
+  expect count(text, `{"scale":2}`, "0.01") == "1 star"
+}
+
+test "whatever the style, it's one star just when the reader sees 1" (
+  hundredths: u8,
+  least: Bool,
+  most: Bool,
+  is_scaled: Bool,
+) {
+  style = json.object()
+    .int("min_decimals", if least { 1 } else { none })
+    .int("max_decimals", if most { 1 } else { none })
+    .int("scale", if is_scaled { 2 } else { 0 })
+  said = count(`{n} {-stars}`, style.finish(), "{hundredths}e-2")
+  expect said.ends_with(" star") == said.starts_with("1 ")
+}
+
+test "an exact number comes before a form, and has to have the same places" {
+  text = `{n, plural, one {one} =1 {exactly 1} =0.00 {free} other {#}}`
+  expect count(text, `{}`, "1") == "exactly 1"
+  expect count(text, `{}`, "1.0") == "1.0"
+  expect count(text, `{"min_decimals":2,"max_decimals":2}`, "-0.001") == "free"
+}
+
+test "ordinals have their own rules, and # is the nearest plural's number" {
+  text = `#{n, selectordinal, one {#st} two {{g, select, other {#nd}}} other {\##}}`
+  expect ["21", "22", "12"].map(n => count(text, `{}`, n)) == ["#21st", "#22nd", "##12"]
+}
+
+test "a plural needs a branch for its form, and rules that can be read" {
+  expect count(`{n, plural, one {#}}`, `{}`, "2") == "missing_branch: n has no branch for other"
+  expect say(`{n, plural, other {#}}`, `{"n":1}`) == "bad_rules: the catalog has no plurals"
+
+  source =
+    catalog_of(`{"plurals":{"one":"i is 1"},"messages":{"a":"{n, plural, other {}}","b":"{n}"}}`)
+  expect outcome(source, "a", `{"n":1}`).starts_with("bad_rules: in plurals.one at byte 2, ")
+  expect outcome(source, "b", `{"n":1}`) == "1"
 }

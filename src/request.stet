@@ -36,7 +36,9 @@ fn read(root: json.Node) -> Request {
   match root.at("type").as_text() else "" {
     "render" => :render(read_render(root))
     "catalog" => {
-      root.deny_unknown_names(["type", "locale", "messages", "terms", "numbers", "styles"])
+      root.deny_unknown_names([
+        "type", "locale", "messages", "terms", "plurals", "ordinals", "numbers", "styles",
+      ])
       :catalog(read_locale(root.at("locale")), catalog.read(root))
     }
     else => fail NotARequest { reason: `"type" isn't a kind of request` }

@@ -8,3 +8,20 @@ pub fn catalog_of(text: Str) -> Catalog { catalog.read(json.parse(text).root()) 
 pub fn message_of(name: Str, values: Str) -> Message {
   message.read(json.parse(json.object().text("name", name).raw("values", values).finish()).root())
 }
+
+// CLDR's plural rules for some languages.
+pub const english_plurals = `{"one":"i = 1 and v = 0 @integer 1","other":" @integer 0, 2~16"}`
+pub const french_plurals = `
+  {"one":"i = 0,1", "many":"e = 0 and i != 0 and i % 1000000 = 0 and v = 0 or e != 0..5"}
+  `
+pub const russian_plurals = `
+  {"one": "v = 0 and i % 10 = 1 and i % 100 != 11",
+  "few": "v = 0 and i % 10 = 2..4 and i % 100 != 12..14",
+  "many": "v = 0 and i % 10 = 0 or v = 0 and i % 10 = 5..9 or v = 0 and i % 100 = 11..14"}
+  `
+pub const arabic_plurals = `
+  {"zero":"n = 0", "one":"n = 1", "two":"n = 2", "few":"n % 100 = 3..10", "many":"n % 100 = 11..99"}
+  `
+pub const macedonian_plurals = `
+  {"one":"v = 0 and i % 10 = 1 and i % 100 != 11 or f % 10 = 1 and f % 100 != 11"}
+  `

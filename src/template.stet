@@ -1,8 +1,11 @@
 // The text of a translation, parsed. Its syntax is close to ICU's MessageFormat:
 //
 //     {name} {gender, select, female {est partie} other {est parti}} de {-brand, case: genitive}
+//     {count, plural, =0 {aucun jour} one {# jour} other {# jours}}
 import scan { Scanner }
 import ./message { Value }
+import ./number { Number }
+import ./plural { Form }
 
 pub const max_name_size = 128
 const max_nesting = 32
@@ -12,7 +15,7 @@ pub type Part = text(Text) | value(name: Text) | choice(Choice) | term(TermUse)
 
 // Picks one of its branches by the value called `name`.
 pub data Choice { name: Text, kind: Kind, branches: List<Branch> }
-pub type Kind = select
+pub type Kind = select | plural | selectordinal
 pub data Branch { key: Text, parts: List<Part> }
 
 pub fn Choice.find(self, key: Str) -> Size? { @branches.find_where(branch => branch.key == key) }
@@ -26,11 +29,11 @@ pub data SyntaxError { offset: Int, reason: Text }
 const name_bytes =
   ascii_set_where(byte => byte.is_letter() or byte.is_digit() or byte is '_' | '-' | '.')
 
-const special_bytes = ascii_set(`{}\`)
+const special_bytes = ascii_set(`{}#\`)
 
 pub fn parse(text: Str) -> List<Part> fails SyntaxError {
   var input = scan.new(text)
-  parts = parse_parts(edit input, 0)
+  parts = parse_parts(edit input, Nesting {})
   if not input.is_at_end() { fail error(input, "this } closes nothing") }
   parts
 }
@@ -39,9 +42,12 @@ fn error(input: Scanner, reason: Str) -> SyntaxError {
   SyntaxError { offset: input.offset(), reason }
 }
 
+// `counted` is the value of the nearest plural around this place, which is what # stands for.
+type Nesting { depth: Size = 0, counted: Text? = none }
+
 // Reads up to a closing brace or the end.
-fn parse_parts(edit input: Scanner, depth: Int) -> List<Part> fails SyntaxError {
-  if depth > max_nesting {
+fn parse_parts(edit input: Scanner, nesting: Nesting) -> List<Part> fails SyntaxError {
+  if nesting.depth > max_nesting {
     fail error(input, "choices are nested over {max_nesting} deep")
   }
 
@@ -49,9 +55,14 @@ fn parse_parts(edit input: Scanner, depth: Int) -> List<Part> fails SyntaxError 
   loop {
     text = parse_text(edit input)
     if not text.is_empty() { parts.push(:text(text)) }
-    if not input.eat("\{") { return parts }
-    parts.push(parse_placeholder(edit input, depth))
-    expect_token(edit input, "}")
+    if input.eat("#") {
+      parts.push(if nesting.counted is some(name) { :value(name) } else { :text("#") })
+    } else if input.eat("\{") {
+      parts.push(parse_placeholder(edit input, nesting))
+      expect_token(edit input, "}")
+    } else {
+      return parts
+    }
   }
 }
 
@@ -61,32 +72,53 @@ fn parse_text(edit input: Scanner) -> Text {
   loop {
     text.add(input.eat_until_one_of(special_bytes))
     if not input.eat(`\`) { return text }
-    if input.peek_byte() is not some('{' | '}' | '\\') {
-      fail error(input, `a backslash must be followed by {, } or \`)
+    if input.peek_byte() is not some('{' | '}' | '#' | '\\') {
+      fail error(input, `a backslash must be followed by {, }, # or \`)
     }
 
     if input.next() is some(escaped) { text.push_char(escaped) }
   }
 }
 
-fn parse_placeholder(edit input: Scanner, depth: Int) -> Part fails SyntaxError {
+fn parse_placeholder(edit input: Scanner, nesting: Nesting) -> Part fails SyntaxError {
   if input.eat_token("-") { return :term(parse_term_use(edit input)) }
   name = parse_name(edit input)
   if not input.eat_token(",") { return :value(name) }
-  kind = Kind.from_name(input.eat_word(name_bytes)) else fail error(input, "expected select")
+  kind = Kind.from_name(input.eat_word(name_bytes))
+    else fail error(input, "expected plural, select or selectordinal")
   expect_token(edit input, ",")
+
+  inner = Nesting {
+    depth: nesting.depth + 1,
+    counted: if kind is :select { nesting.counted } else { name },
+  }
 
   var branches = List<Branch>(), keys = Set<Text>()
   while branches.is_empty() or input.skip_to_token() is some(next) and next != '}' {
-    key = parse_name(edit input)
+    key = if kind is :select { parse_name(edit input) } else { parse_plural_key(edit input) }
     if not keys.add(key) { fail error(input, "there are two branches for {key}") }
     expect_token(edit input, "\{")
-    branches.push(Branch { key, parts: parse_parts(edit input, depth + 1) })
+    branches.push(Branch { key, parts: parse_parts(edit input, inner) })
     expect_token(edit input, "}")
   }
 
   :choice(Choice { name, kind, branches })
 }
+
+// Reads a form such as `few`, or an exact number such as `=0`.
+fn parse_plural_key(edit input: Scanner) -> Text {
+  if input.eat_token("=") {
+    return exact_key(
+      number.parse(parse_name(edit input)) else fail error(input, "expected a number")
+    )
+  }
+
+  key = parse_name(edit input)
+  if Form.from_name(key) is none { fail error(input, "{key} isn't a plural form") }
+  key
+}
+
+pub fn exact_key(shown: Number) -> Text { "={shown.plain()}" }
 
 fn parse_term_use(edit input: Scanner) -> TermUse {
   var term = TermUse { name: parse_name(edit input), arguments: [] }

@@ -4,18 +4,22 @@ fn complaint(text: Str) -> Text {
 }
 
 test complaint {
-  ""                       => "none"
-  `{ a , select , b {} }`  => "none"
-  `{-a, b: c, d: e}`       => "none"
-  `{-a, b}`                => "6: expected :"
-  `{-a, b: c, b: d}`       => "12: b is given twice"
-  `a}`                     => "1: this } closes nothing"
-  `{a`                     => "2: expected }"
-  `{}`                     => "1: expected a name"
-  `{a, select,}`           => "11: expected a name"
-  `{a, select, b {x}`      => "17: expected }"
-  `{a, select, b {} b {}}` => "18: there are two branches for b"
-  `\n`                     => `1: a backslash must be followed by {, } or \`
+  ""                          => "none"
+  `{ a , select , b {} }`     => "none"
+  `{-a, b: c, d: e}`          => "none"
+  `{-a, b}`                   => "6: expected :"
+  `{-a, b: c, b: d}`          => "12: b is given twice"
+  `{a, plural, onw {}}`       => "15: onw isn't a plural form"
+  `{a, plural, =x {}}`        => "14: expected a number"
+  `{a, plural, =1 {} =01 {}}` => "21: there are two branches for =1"
+  `{a, number}`               => "10: expected plural, select or selectordinal"
+  `a}`                        => "1: this } closes nothing"
+  `{a`                        => "2: expected }"
+  `{}`                        => "1: expected a name"
+  `{a, select,}`              => "11: expected a name"
+  `{a, select, b {x}`         => "17: expected }"
+  `{a, select, b {} b {}}`    => "18: there are two branches for b"
+  `\n`                        => `1: a backslash must be followed by {, }, # or \`
 }
 
 test "deep nesting is an error, and doesn't overflow the stack" {
@@ -25,7 +29,7 @@ test "deep nesting is an error, and doesn't overflow the stack" {
 }
 
 test "any text can be escaped" (text: Text) {
-  escaped = text.replace(`\`, `\\`).replace(`{`, `\{`).replace(`}`, `\}`)
+  escaped = text.replace(`\`, `\\`).replace(`{`, `\{`).replace(`}`, `\}`).replace("#", `\#`)
   expected: List<Part> = if text.is_empty() { [] } else { [:text(text)] }
   expect parse(escaped) == expected
 }

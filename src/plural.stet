@@ -1,0 +1,120 @@
+// Plural rules, in the syntax of Unicode's CLDR, such as `v = 0 and i % 10 = 2..4`.
+import scan { ParseError, Scanner }
+import ./number { Digit, Number }
+import ./style { Displayed }
+
+pub type Form = zero | one | two | few | many | other
+
+// A number takes the form of the first rule that it meets, or else `other`.
+pub data Rules { rules: List<Rule> }
+
+// A number meets a rule if it meets all the relations of any one alternative.
+pub data Rule { form: Form, alternatives: List<List<Relation>> }
+pub data Relation { operand: Operand, modulus: Modulus?, is_negated: Bool, ranges: List<Range> }
+pub data Range { low: Constant, high: Constant }
+
+pub type Operand =
+  | n  // the number without its sign
+  | i  // its whole part
+  | v  // how many decimal places it has
+  | w  // the same, without trailing zeros
+  | f  // those places, as a whole number
+  | t  // the same, without trailing zeros
+  | c  // the exponent of a compact number such as 1.2M, which is never shown here
+  | e  // an older name for c
+
+const max_constant = 1_000_000_000_000_000
+pub type Constant = Int where 0 <= it <= max_constant
+pub type Modulus = Int where 1 <= it <= max_constant
+
+// This takes a Displayed, so that no plural can be chosen for a number that hasn't been rounded.
+pub fn Rules.form_of(self, displayed: Displayed) -> Form {
+  @rules.first_where(rule => rule.is_met_by(displayed.number))?.form else :other
+}
+
+// Roughly how much work `form_of` is.
+pub fn Rules.range_count(self) -> Int {
+  @rules.sum(rule => rule.alternatives.sum(relations => relations.sum(each => each.ranges.size)))
+}
+
+fn Rule.is_met_by(self, number: Number) -> Bool {
+  @alternatives.any(relations => relations.all(relation => relation.is_met_by(number)))
+}
+
+fn Relation.is_met_by(self, number: Number) -> Bool {
+  value = @value_for(number) else return @is_negated
+  @ranges.any(range => range.low <= value <= range.high) != @is_negated
+}
+
+// Returns none for a value that can't be in any range, because it isn't whole or is too large.
+fn Relation.value_for(self, number: Number) -> Int? {
+  match @operand {
+    :n => if number.significant_fraction().is_empty() { @digits_value(number.whole) } else { none }
+    :i => @digits_value(number.whole)
+    :v => @reduced(number.fraction.size)
+    :w => @reduced(number.significant_fraction().size)
+    :f => @digits_value(number.fraction)
+    :t => @digits_value(number.significant_fraction())
+    :c | :e => 0
+  }
+}
+
+fn Relation.digits_value(self, digits: [Digit]) -> Constant? {
+  var value: Constant = 0
+  for digit in digits { value = try Constant.of(@reduced(value * 10 + digit)) }
+  value
+}
+
+fn Relation.reduced(self, value: Int) -> Int { value % (@modulus else return value) }
+
+const max_rule_size = 1000
+const digit_bytes = ascii_set("0123456789")
+const letters = ascii_set_where(byte => byte.is_letter())
+
+// CLDR's samples, which begin with @, are ignored, so that its rules can be pasted in whole.
+pub fn parse_rule(form: Form, text: Str) -> Rule fails ParseError {
+  var input = scan.new(text.cut('@').0)
+  if input.remaining() > max_rule_size { fail input.error("it's over {max_rule_size} bytes long") }
+  var alternatives = List<List<Relation>>()
+  if form is :other {
+    if input.skip_to_token() is not none { fail input.error("other can't have a condition") }
+    return Rule { form, alternatives }
+  }
+
+  while alternatives.is_empty() or input.eat_keyword("or", letters) {
+    var relations: List<Relation> = [parse_relation(edit input)]
+    while input.eat_keyword("and", letters) { relations.push(parse_relation(edit input)) }
+    alternatives.push(relations)
+  }
+
+  input.expect_end()
+  Rule { form, alternatives }
+}
+
+fn parse_relation(edit input: Scanner) -> Relation {
+  operand = Operand.from_name(input.eat_word(letters))
+    else fail input.error("expected n, i, v, w, f, t, c or e")
+  var modulus: Modulus? = none
+  if input.eat_token("%") {
+    modulus =
+      some(Modulus.of(parse_constant(edit input)) else fail input.error("can't divide by 0"))
+  }
+
+  is_negated = input.eat_token("!=")
+  if not is_negated { input.expect_token("=") }
+
+  var ranges = List<Range>()
+  while ranges.is_empty() or input.eat_token(",") {
+    low = parse_constant(edit input)
+    high = if input.eat_token("..") { parse_constant(edit input) } else { low }
+    if high < low { fail input.error("this range is backward") }
+    ranges.push(Range { low, high })
+  }
+
+  Relation { operand, modulus, is_negated, ranges }
+}
+
+fn parse_constant(edit input: Scanner) -> Constant {
+  if input.eat_word(digit_bytes).to_int() is some(value) and value <= max_constant { return value }
+  fail input.error("expected a whole number of at most {max_constant}")
+}

@@ -13,3 +13,14 @@ test spelling {
   "en-toolongtag"      => "invalid"
   "aa-b-c-d-e-f-g-h-i" => "invalid"
 }
+
+fn chain_of(tags: Str) -> Text {
+  chain(tags.words().map(tag => parse(tag) else panic("bad tag"))).map(each => each.tag).join(" ")
+}
+
+test chain_of {
+  "zh-Hant-TW"   => "zh-Hant-TW zh-Hant zh"
+  "de-CH-x-bank" => "de-CH-x-bank de-CH de"
+  "gl es-ES en"  => "gl es-ES es en"
+  "en-GB en-US"  => "en-GB en en-US"
+}

@@ -15,7 +15,7 @@ fn send(connection: Str, lines: [Str]) -> List<Text> {
 
 const french = `{"type":"catalog","locale":"fr","messages":{"hi":"Salut"}}`
 const hi_in_french = `{"type":"render","id":"b","locale":"fr","messages":[{"name":"hi"}]}`
-const salut = `{"type":"message","id":"b","index":0,"locale":"fr","text":"Salut"}`
+const salut = `{"type":"message","id":"b","index":0,"locale":"fr","text":"Salut","skipped":[]}`
 const done = `{"type":"done","id":"b"}`
 
 test "a batch is rendered from the catalog that was sent" {

@@ -6,10 +6,11 @@ import ./message { Message }
 
 pub const max_line_size = 4 << 20
 const max_batch_size = 10_000
+const max_fallbacks = 4
 const max_id_length = 128
 
 pub type Request = render(Render) | catalog(locale: Locale, catalog: Catalog)
-pub data Render { id: Text, items: List<Item> }
+pub data Render { id: Text, fallback: List<Locale>, items: List<Item> }
 
 // A message that can't be read fails by itself, and not with its batch.
 pub type Item = readable(locale: Locale, message: Message) | unreadable(reason: Text)
@@ -46,10 +47,11 @@ fn read(root: json.Node) -> Request {
 }
 
 fn read_render(root: json.Node) -> Render {
-  root.deny_unknown_names(["type", "id", "locale", "messages"])
+  root.deny_unknown_names(["type", "id", "locale", "fallback", "messages"])
   usual_locale = read_locale(root.at("locale"))
   Render {
     id: root.at("id").text(1, max_id_length),
+    fallback: root.at("fallback").opt_list(0, max_fallbacks, read_locale) else [],
     items: root.at("messages").list(0, max_batch_size, node => {
       read_item(node, usual_locale) catch e { :unreadable("{e}") }
     }),

@@ -1,9 +1,12 @@
 // Helpers that the tests share.
 import json
 import ./catalog { Catalog }
+import ./locale { Locale }
 import ./message { Message }
 
 pub fn catalog_of(text: Str) -> Catalog { catalog.read(json.parse(text).root()) }
+
+pub fn locale_of(tag: Str) -> Locale { locale.parse(tag) else panic("not a tag") }
 
 pub fn message_of(name: Str, values: Str) -> Message {
   message.read(json.parse(json.object().text("name", name).raw("values", values).finish()).root())

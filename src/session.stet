@@ -1,12 +1,11 @@
 // All that the server knows about one connection. Nothing here waits.
-import ./catalog { Catalog }
-import ./locale { Locale }
-import ./problem { Problem }
-import ./render { Rendering }
-import ./reply { About, Done, Failed, Rendered, Reply, Skipped, Unreadable }
-import ./request { Item, NotARequest, Refusal, Render }
+import ./fallback
+import ./locale
+import ./reply { About, Done, Failed, Rendered, Reply, Unreadable }
+import ./request { NotARequest, Refusal, Render }
+import ./shelf { Shelf }
 
-pub type Session { catalogs: Map<Locale, Catalog> = Map() }
+pub type Session { shelf: Shelf = Shelf() }
 
 pub fn Session.new() -> Session { Session {} }
 
@@ -16,33 +15,28 @@ pub fn Session.receive(edit self, line: [u8], edit replies: List<Reply>) fails N
     :render(batch) => @render(batch, edit replies)
     :catalog(locale, catalog) => {
       replies.push(:loaded(About { locale: locale.tag }))
-      @catalogs[locale] = catalog
+      @shelf.put(locale, catalog)
     }
   }
 }
 
 fn Session.render(self, batch: Render, edit replies: List<Reply>) {
-  for index, item in batch.items { replies.push(@answer(batch.id, index, item)) }
+  for index in 0..batch.items.size { replies.push(@answer(batch, index)) }
   replies.push(:done(Done { id: batch.id }))
 }
 
-fn Session.answer(self, id: Str, index: Int, item: Item) -> Reply {
-  match item {
+fn Session.answer(self, batch: Render, index: Size) -> Reply {
+  id = batch.id
+  match batch.items[index] {
     :unreadable(reason) => :unreadable(Unreadable { id, index, reason })
-    :readable(locale, message) => {
-      rendering: Rendering = match @catalogs.get(locale) {
-        some(catalog) => render.render(catalog, message)
-        none => :broken([Problem { code: :no_catalog, detail: "there's no such catalog" }])
-      }
-
-      match rendering {
-        :whole(text) => :message(Rendered { id, index, locale: locale.tag, text })
-        :broken(found) => {
-          problems =
-            found.map(each => Skipped { locale: locale.tag, code: each.code, detail: each.detail })
-          :failed(Failed { id, index, problems })
-        }
-      }
+    :readable(wanted, message) => match fallback.resolve(
+      @shelf,
+      locale.chain([wanted] + batch.fallback),
+      message,
+    ) {
+      :said(used, text, skipped) =>
+        :message(Rendered { id, index, locale: used.tag, text, skipped })
+      :failed(skipped) => :failed(Failed { id, index, skipped })
     }
   }
 }

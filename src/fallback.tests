@@ -27,10 +27,13 @@ const catalogs: List<(Text, Text)> = [
 
 fn say(name: Str, values: Str) -> Text {
   var shelf = Shelf()
-  for (tag, text) in catalogs { shelf.put(locale_of(tag), catalog_of(text)) }
+  for (tag, text) in catalogs { shelf.put(locale_of(tag), :loaded(catalog_of(text))) }
+
+  shelf.put(locale_of("en-US"), :absent)
   chain = locale.chain([locale_of("fr-CA"), locale_of("en-US")])
-  match resolve(shelf, chain, message_of(name, values)) {
+  match resolve(shelf, chain, message_of(name, values), false) {
     :said(used, text, skipped) => "{used.tag}: {text} {reasons(skipped)}"
+    :waiting => "waiting"
     :failed(skipped) => "failed {reasons(skipped)}"
   }
 }

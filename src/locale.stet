@@ -54,3 +54,8 @@ fn Locale.broader(self) -> Locale? {
     if rest.get(rest.size - 2) != '-' { return Locale { tag: rest } }
   }
 }
+
+// Whether this is `other`, or is broader than it.
+pub fn Locale.covers(self, other: Locale) -> Bool {
+  other.tag.strip_prefix(@tag) is some(rest) and (rest.is_empty() or rest.starts_with("-"))
+}

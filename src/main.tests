@@ -1,5 +1,6 @@
 // These tests run the real main on a simulated network and clock.
-import server/scenarios { checkpoint, send_sigterm, write_bytes }
+import tasks
+import server/scenarios { checkpoint, send_sigterm, wait, write_bytes }
 
 with scenarios
 
@@ -66,5 +67,92 @@ test "a shutdown doesn't wait for an idle client" {
     send_sigterm()
     expect since.exit_codes() == [0]
     expect checkpoint().at - since.at < 1000
+  })
+}
+
+const hi_in_canada =
+  `{"type":"render","id":"b","locale":"fr-CA","deadline_ms":3000,"messages":[{"name":"hi"}]}`
+
+const callbacks: List<Text> = [
+  `{"type":"need_catalog","locale":"fr-CA"}`,
+  `{"type":"need_catalog","locale":"fr"}`,
+]
+
+const late_salut = salut.replace(
+  "[]",
+  `[{"locale":"fr-CA","code":"late_catalog","detail":"the catalog didn't come in time"}]`,
+)
+
+test "a missing catalog is asked for, while ready messages go ahead" {
+  with_server(() => {
+    _ = send("app", [french])
+    batch = hi_in_french.replace("[", `[{"name":"hi","locale":"de"},`)
+    expect send("app", [batch])
+      == [`{"type":"need_catalog","locale":"de"}`, salut.replace(":0", ":1")]
+    expect send("app", [hi_in_french.replace(`"b"`, `"c"`)]).size == 2
+
+    german = french.replace("fr", "de").replace("Salut", "Hallo")
+    expect send("app", [german])[1..] == [salut.replace("fr", "de").replace("Salut", "Hallo"), done]
+  })
+}
+
+test "a regional locale falls back at the deadline, and not before" {
+  with_server(() => {
+    start = checkpoint().at
+    expect send("app", [hi_in_canada]) == callbacks
+    overhead = checkpoint().at - start  // what a scene adds to a reply that comes at once
+    expect send("app", [french]) == [`{"type":"loaded","locale":"fr"}`]
+
+    // Half of a line doesn't hold it up.
+    reply = write_bytes("app", `{"type":"cat`, 10s)
+    expect reply.bytes() == "{late_salut}\n{done}\n"
+    expect checkpoint().at - start == 3000 + overhead
+  })
+}
+
+test "a caller that has no such catalog doesn't have to wait for the deadline" {
+  with_server(() => {
+    _ = send("app", [french, hi_in_canada])
+    replies = send("app", [`{"type":"no_catalog","locale":"fr-ca"}`])
+    expect replies.size == 2 and replies[0].contains(`"code":"no_catalog"`) and replies[1] == done
+    expect send("app", [hi_in_canada]) == replies
+  })
+}
+
+test "a callback isn't repeated until it has gone unanswered for a while" {
+  with_server(() => {
+    impatient = hi_in_canada.replace("3000", "0")
+    expect send("app", [french, impatient])[1..] == [callbacks[0], late_salut, done]
+    expect send("app", [impatient]) == [late_salut, done]
+    wait(5s)
+    expect send("app", [impatient]) == [callbacks[0], late_salut, done]
+  })
+}
+
+test "an id can't be used twice at once" {
+  with_server(() => {
+    expect send("app", [hi_in_canada, hi_in_canada])[2..]
+      == [`{"type":"refused","id":"b","reason":"an unfinished request has this id"}`]
+  })
+}
+
+test "waiting messages are answered before the connection is closed" {
+  with_server(() => {
+    _ = send("app", [french, hi_in_canada.replace("3000", "60000")])
+    if each(true, false) { send_sigterm() }
+    replies = send("app", ["nonsense"])
+    expect replies[..2] == [late_salut, done]
+    expect replies.size == 3 and replies[2].starts_with(`{"type":"goodbye"`)
+  })
+}
+
+test "clients that act at once each get their own translations" {
+  with_server(() => {
+    texts = simulate(only: [], () => tasks.map_index(3, i => {
+      _ = send("app {i}", [hi_in_french])
+      send("app {i}", [french.replace("Salut", "Salut {i}")])[1]
+    }))
+
+    expect texts == List.filled_by(3, i => salut.replace("Salut", "Salut {i}"))
   })
 }

@@ -3,6 +3,7 @@
 // Callers' programs read these names, so they're part of the protocol.
 pub type Code =
   | no_catalog
+  | late_catalog
   | missing_message
   | bad_syntax
   | missing_term

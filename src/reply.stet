@@ -8,6 +8,7 @@ pub type Reply =
   | failed(Failed)
   | unreadable(Unreadable)
   | done(Done)
+  | need_catalog(About)
   | loaded(About)
   | refused(Refusal)
   | goodbye(Goodbye)

@@ -7,10 +7,14 @@ import ./message { Message }
 pub const max_line_size = 4 << 20
 const max_batch_size = 10_000
 const max_fallbacks = 4
+const default_deadline_ms = 1000
+const max_deadline_ms = 60_000
 const max_id_length = 128
 
-pub type Request = render(Render) | catalog(locale: Locale, catalog: Catalog)
-pub data Render { id: Text, fallback: List<Locale>, items: List<Item> }
+pub type Request = render(Render) | catalog(locale: Locale, catalog: Catalog) | no_catalog(Locale)
+
+// `patience` is how long to wait for catalogs.
+pub data Render { id: Text, patience: Duration, fallback: List<Locale>, items: List<Item> }
 
 // A message that can't be read fails by itself, and not with its batch.
 pub type Item = readable(locale: Locale, message: Message) | unreadable(reason: Text)
@@ -42,15 +46,20 @@ fn read(root: json.Node) -> Request {
       ])
       :catalog(read_locale(root.at("locale")), catalog.read(root))
     }
+    "no_catalog" => {
+      root.deny_unknown_names(["type", "locale"])
+      :no_catalog(read_locale(root.at("locale")))
+    }
     else => fail NotARequest { reason: `"type" isn't a kind of request` }
   }
 }
 
 fn read_render(root: json.Node) -> Render {
-  root.deny_unknown_names(["type", "id", "locale", "fallback", "messages"])
+  root.deny_unknown_names(["type", "id", "locale", "fallback", "deadline_ms", "messages"])
   usual_locale = read_locale(root.at("locale"))
   Render {
     id: root.at("id").text(1, max_id_length),
+    patience: read_patience(root.at("deadline_ms")),
     fallback: root.at("fallback").opt_list(0, max_fallbacks, read_locale) else [],
     items: root.at("messages").list(0, max_batch_size, node => {
       read_item(node, usual_locale) catch e { :unreadable("{e}") }
@@ -69,4 +78,8 @@ fn read_item(node: json.Node, usual_locale: Locale) -> Item {
 
 fn read_locale(node: json.Node) -> Locale {
   locale.parse(node.text()) else fail node.error("must be a language tag, such as pt-BR")
+}
+
+fn read_patience(node: json.Node) -> Duration {
+  Duration.from_ms(node.opt_int(0, max_deadline_ms) else default_deadline_ms)
 }

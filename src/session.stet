@@ -1,42 +1,100 @@
-// All that the server knows about one connection. Nothing here waits.
-import ./fallback
-import ./locale
-import ./reply { About, Done, Failed, Rendered, Reply, Unreadable }
-import ./request { NotARequest, Refusal, Render }
-import ./shelf { Shelf }
+// All that the server knows about one connection. Nothing here waits, or reads the clock.
+import ./batch { Batch }
+import ./locale { Locale }
+import ./reply { About, Done, Reply }
+import ./request { NotARequest, Refusal, Request }
+import ./shelf { Holding, Shelf }
 
-pub type Session { shelf: Shelf = Shelf() }
+// A callback that's still unanswered after this long is repeated for the next message to need it.
+const callback_interval = 5s
+const max_remembered_callbacks = 10_000
+
+pub type Session {
+  shelf: Shelf = Shelf(),
+  asked_at: Map<Locale, MonotonicTime> = Map(),
+  jobs: List<Job> = [],  // oldest first
+  replies: List<Reply> = [],
+}
+
+// A job with no deadline asks for what's missing, but doesn't wait for it.
+type Job { batch: Batch, deadline: MonotonicTime? }
 
 pub fn Session.new() -> Session { Session {} }
 
-pub fn Session.receive(edit self, line: [u8], edit replies: List<Reply>) fails NotARequest {
-  parsed = request.parse(line) catch Refusal(refusal) { return replies.push(:refused(refusal)) }
-  match take parsed {
-    :render(batch) => @render(batch, edit replies)
+pub fn Session.take_replies(edit self) -> List<Reply> { replace(edit @replies, []) }
+
+pub fn Session.is_idle(self) -> Bool { @jobs.is_empty() }
+
+pub fn Session.receive(edit self, line: [u8], now: MonotonicTime) fails NotARequest {
+  @carry_out(request.parse(line), now) catch Refusal(refusal) { @replies.push(:refused(refusal)) }
+}
+
+fn Session.carry_out(edit self, take order: Request, now: MonotonicTime) fails Refusal {
+  match take order {
+    :render(render) => {
+      if @jobs.any(job => job.batch.id == render.id) {
+        fail Refusal { id: render.id, reason: "an unfinished request has this id" }
+      }
+
+      deadline = if render.patience > 0s { now + render.patience } else { none }
+      @jobs.push(Job { batch: Batch(render.id, render.fallback, render.items), deadline })
+    }
     :catalog(locale, catalog) => {
-      replies.push(:loaded(About { locale: locale.tag }))
-      @shelf.put(locale, catalog)
+      @shelve(locale, :loaded(catalog))
+      @replies.push(:loaded(About { locale: locale.tag }))
     }
+    :no_catalog(locale) => @shelve(locale, :absent)
   }
 }
 
-fn Session.render(self, batch: Render, edit replies: List<Reply>) {
-  for index in 0..batch.items.size { replies.push(@answer(batch, index)) }
-  replies.push(:done(Done { id: batch.id }))
+fn Session.shelve(edit self, locale: Locale, take holding: Holding) {
+  @shelf.put(locale, holding)
+  @asked_at.swap_remove(locale)
+  for edit job in @jobs { job.batch.hear_of(locale) }
 }
 
-fn Session.answer(self, batch: Render, index: Size) -> Reply {
-  id = batch.id
-  match batch.items[index] {
-    :unreadable(reason) => :unreadable(Unreadable { id, index, reason })
-    :readable(wanted, message) => match fallback.resolve(
-      @shelf,
-      locale.chain([wanted] + batch.fallback),
-      message,
-    ) {
-      :said(used, text, skipped) =>
-        :message(Rendered { id, index, locale: used.tag, text, skipped })
-      :failed(skipped) => :failed(Failed { id, index, skipped })
+// Takes a step in the oldest batch that needs one. Returns false if they're all waiting.
+pub fn Session.work(edit self, now: MonotonicTime) -> Bool {
+  at = @jobs.find_where(job => job.needs_step()) else return false
+  edit job = @jobs[at]
+  if job.batch.has_work() {
+    match job.batch.step(@shelf) {
+      :answer(answer) => @replies.push(answer)
+      :wants(locales) => for locale in locales { @ask_for(locale, now) }
+      :nothing => {}
     }
+  } else if job.batch.is_finished() {
+    @replies.push(:done(Done { id: job.batch.id }))
+    _ = @jobs.remove(at)
+  } else {
+    job.batch.stop_waiting()
   }
+
+  true
+}
+
+fn Job.needs_step(self) -> Bool {
+  @batch.has_work() or @batch.is_finished() or @deadline is none
+}
+
+fn Session.ask_for(edit self, locale: Locale, now: MonotonicTime) {
+  if @asked_at.get(locale) is some(then) and now < then + callback_interval { return }
+
+  // Forgetting only means that a callback may be repeated early.
+  if @asked_at.size >= max_remembered_callbacks { @asked_at.clear() }
+  @asked_at[locale] = now
+  @replies.push(:need_catalog(About { locale: locale.tag }))
+}
+
+pub fn Session.next_deadline(self) -> MonotonicTime? { @jobs.filter_map(job => job.deadline).min() }
+
+pub fn Session.pass_time(edit self, now: MonotonicTime) {
+  for edit job in @jobs {
+    if job.deadline is some(deadline) and deadline <= now { job.deadline = none }
+  }
+}
+
+// No more requests will be read, so no catalog is worth waiting for.
+pub fn Session.end_input(edit self) {
+  for edit job in @jobs { job.deadline = none }
 }

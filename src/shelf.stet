@@ -1,13 +1,20 @@
-// The catalogs that one caller has sent.
+// The catalogs that one caller has sent, or has said that it doesn't have.
 import ./catalog { Catalog }
 import ./locale { Locale }
 
-pub type Shelf { catalogs: Map<Locale, Catalog> = Map() }
+pub type Holding = loaded(Catalog) | absent
+
+pub type Shelf { holdings: Map<Locale, Holding> = Map() }
 
 pub fn Shelf.new() -> Shelf { Shelf {} }
 
-pub fn Shelf.catalog(self, locale: Locale) -> read Catalog? { @catalogs.get(locale) }
+// Returns none if the caller has yet to say.
+pub fn Shelf.get(self, locale: Locale) -> read Holding? { @holdings.get(locale) }
 
-pub fn Shelf.put(edit self, take locale: Locale, take catalog: Catalog) {
-  @catalogs[locale] = catalog
+pub fn Shelf.unknown_among(self, locales: [Locale]) -> List<Locale> {
+  locales.filter(locale => not @holdings.has(locale))
+}
+
+pub fn Shelf.put(edit self, take locale: Locale, take holding: Holding) {
+  @holdings[locale] = holding
 }

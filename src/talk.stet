@@ -3,7 +3,7 @@ import net
 import tasks
 import server/listener { Connection, EndReason }
 import ./reply { Goodbye, Reply }
-import ./request { max_line_size }
+import ./request { NotARequest, max_line_size }
 import ./session { Session }
 
 pub const options: listener.Options = listener.Options {
@@ -15,17 +15,110 @@ pub const options: listener.Options = listener.Options {
   limits: tasks.Limits { cpu: :per_slice(10s), memory: 1 << 30 },
 }
 
-pub fn handle_connection(edit connection: Connection) {
-  var session = Session()
-  loop {
-    connection.mark_idle()
-    line = connection.read_line(max_line_size)
-    var replies = List<Reply>()
+const write_size = 64 << 10
+const shutdown_check_interval = 250ms
+const never_woken = tasks.Notify.new()
 
-    // This closes the connection, since the client may be speaking some other protocol.
-    session.receive(line, edit replies) catch e { return connection.send(goodbye(e.reason)) }
-    for each in replies { connection.send(each.line()) }
+// `output` holds replies back, so that many small ones share a write.
+type Talk { session: Session = Session(), output: Text = "" }
+
+// Whatever ends the requests, the batches that were accepted are still answered if that's possible.
+pub fn handle_connection(edit connection: Connection) {
+  var talk = Talk {}
+  talk.serve(edit connection) catch e {
+    if e is EndReason(:aborted | :stopped(_)) { fail EndReason.aborted }
+    talk.finish(edit connection)
+    match e {
+      EndReason(end) => fail end
+
+      // This closes the connection, since the client may be speaking some other protocol.
+      NotARequest(fault) => connection.send(goodbye(fault.reason))
+    }
   }
+}
+
+fn Talk.serve(edit self, edit connection: Connection) {
+  loop {
+    @flush(edit connection)
+    if @session.is_idle() {
+      connection.mark_idle()
+      @receive_line(edit connection)
+    }
+
+    // This is read before the input, so that a catalog which came in time is never taken for late,
+    // however long the session then takes to get to it.
+    now = Clock.monotonic()
+    var end: EndReason? = none
+    if not @session.is_idle() {
+      @wait_for_input(edit connection, now) catch e { end = e }
+    }
+
+    for _ in 0..connection.buffered().count(byte => byte == '\n') { @receive_line(edit connection) }
+    if end is some(reason) { fail reason }
+    @session.pass_time(now)
+    @work(edit connection)
+  }
+}
+
+// Waits for input or the next deadline, and then takes in all that has arrived.
+fn Talk.wait_for_input(edit self, edit connection: Connection, now: MonotonicTime) {
+  @flush(edit connection)
+  if listener.is_draining() { fail EndReason.draining }
+  var patience = shutdown_check_interval
+  if @session.next_deadline() is some(deadline) {
+    patience = min(patience, max(deadline - now, 0s))
+  }
+
+  if connection.buffered().has('\n') { patience = 0s }
+  while connection.buffered_size() <= max_line_size + "\r".size {
+    if connection.wait_for_more_input_or(never_woken, patience, () => false) is not :input {
+      return
+    }
+
+    patience = 0s
+  }
+
+  if not connection.buffered().has('\n') { fail EndReason.too_long }
+}
+
+// What a line makes ready is answered before the next is read, which holds back a fast sender.
+fn Talk.receive_line(edit self, edit connection: Connection) {
+  line = connection.read_line(max_line_size)
+  @session.receive(line, Clock.monotonic())
+  @work(edit connection)
+}
+
+fn Talk.finish(edit self, edit connection: Connection) {
+  @session.end_input()
+  @work(edit connection)
+  @flush(edit connection)
+  connection.mark_idle()
+}
+
+fn Talk.work(edit self, edit connection: Connection) {
+  loop {
+    @pass_on_replies(edit connection)
+    if not @session.work(Clock.monotonic()) { return }
+  }
+}
+
+// This also gives other connections their turn.
+fn Talk.pass_on_replies(edit self, edit connection: Connection) {
+  replies = @session.take_replies()
+  for each in replies { @output.add(each.line()) }
+
+  // A callback goes at once, so that the caller can fetch while the rest of the batch is rendered.
+  if @output.size >= write_size or replies.any(each => each is :need_catalog(_)) {
+    @flush(edit connection)
+  }
+
+  if not tasks.yield_now() { fail EndReason.aborted }
+}
+
+// It reads meanwhile, since a caller may send a whole catalog before it reads anything more.
+fn Talk.flush(edit self, edit connection: Connection) {
+  if @output.is_empty() { return }
+  connection.send_while_reading(replace(edit @output, ""), 2 * max_line_size)
 }
 
 fn goodbye(reason: Str) -> Text { Reply.goodbye(Goodbye { reason }).line() }

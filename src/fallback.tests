@@ -26,10 +26,12 @@ const catalogs: List<(Text, Text)> = [
 ]
 
 fn say(name: Str, values: Str) -> Text {
-  var shelf = Shelf()
-  for (tag, text) in catalogs { shelf.put(locale_of(tag), :loaded(catalog_of(text))) }
+  var shelf = Shelf(0)
+  for (tag, text) in catalogs {
+    expect shelf.put(locale_of(tag), :loaded(catalog_of(text)), 0)
+  }
 
-  shelf.put(locale_of("en-US"), :absent)
+  expect shelf.put(locale_of("en-US"), :absent, 0)
   chain = locale.chain([locale_of("fr-CA"), locale_of("en-US")])
   match resolve(shelf, chain, message_of(name, values), false) {
     :said(used, text, skipped) => "{used.tag}: {text} {reasons(skipped)}"

@@ -9,46 +9,79 @@ import ./shelf { Holding, Shelf }
 const callback_interval = 5s
 const max_remembered_callbacks = 10_000
 
+// What one connection may keep. Bytes are those of the lines that it sent.
+pub data Quotas {
+  shelf_bytes: Size = 32 << 20,
+  waiting_jobs: Size = 1000,
+  waiting_bytes: Size = 16 << 20,
+}
+
 pub type Session {
-  shelf: Shelf = Shelf(),
+  quotas: Quotas,
+  shelf: Shelf,
   asked_at: Map<Locale, MonotonicTime> = Map(),
   jobs: List<Job> = [],  // oldest first
   replies: List<Reply> = [],
 }
 
 // A job with no deadline asks for what's missing, but doesn't wait for it.
-type Job { batch: Batch, deadline: MonotonicTime? }
+type Job { batch: Batch, deadline: MonotonicTime?, line_size: Size }
 
-pub fn Session.new() -> Session { Session {} }
+pub fn Session.new(quotas: Quotas = Quotas {}) -> Session {
+  Session { quotas, shelf: Shelf(quotas.shelf_bytes) }
+}
 
 pub fn Session.take_replies(edit self) -> List<Reply> { replace(edit @replies, []) }
 
 pub fn Session.is_idle(self) -> Bool { @jobs.is_empty() }
 
 pub fn Session.receive(edit self, line: [u8], now: MonotonicTime) fails NotARequest {
-  @carry_out(request.parse(line), now) catch Refusal(refusal) { @replies.push(:refused(refusal)) }
+  @carry_out(request.parse(line), line.size, now) catch Refusal(refusal) {
+    @replies.push(:refused(refusal))
+  }
 }
 
-fn Session.carry_out(edit self, take order: Request, now: MonotonicTime) fails Refusal {
+fn Session.carry_out(edit self, take order: Request, line_size: Size, now: MonotonicTime)
+    fails Refusal {
   match take order {
     :render(render) => {
       if @jobs.any(job => job.batch.id == render.id) {
         fail Refusal { id: render.id, reason: "an unfinished request has this id" }
       }
 
-      deadline = if render.patience > 0s { now + render.patience } else { none }
-      @jobs.push(Job { batch: Batch(render.id, render.fallback, render.items), deadline })
+      deadline = @deadline_for(render.patience, line_size, now)
+      @jobs.push(Job {
+        batch: Batch(render.id, render.fallback, render.items),
+        deadline,
+        line_size,
+      })
     }
     :catalog(locale, catalog) => {
-      @shelve(locale, :loaded(catalog))
+      @shelve(locale, :loaded(catalog), line_size)
       @replies.push(:loaded(About { locale: locale.tag }))
     }
-    :no_catalog(locale) => @shelve(locale, :absent)
+    :no_catalog(locale) => @shelve(locale, :absent, line_size)
   }
 }
 
-fn Session.shelve(edit self, locale: Locale, take holding: Holding) {
-  @shelf.put(locale, holding)
+// A job that has no room to wait isn't refused, since many of its messages may be ready.
+fn Session.deadline_for(
+  self,
+  patience: Duration,
+  line_size: Size,
+  now: MonotonicTime,
+) -> MonotonicTime? {
+  has_room = @jobs.size < @quotas.waiting_jobs
+    and @jobs.sum(job => job.line_size) + line_size <= @quotas.waiting_bytes
+  if has_room and patience > 0s { now + patience } else { none }
+}
+
+fn Session.shelve(edit self, locale: Locale, take holding: Holding, line_size: Size) {
+  if not @shelf.put(locale, holding, line_size) {
+    reason = "this connection's catalogs would be over {@shelf.capacity} bytes"
+    fail Refusal { locale: locale.tag, reason }
+  }
+
   @asked_at.swap_remove(locale)
   for edit job in @jobs { job.batch.hear_of(locale) }
 }

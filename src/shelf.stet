@@ -4,17 +4,26 @@ import ./locale { Locale }
 
 pub type Holding = loaded(Catalog) | absent
 
-pub type Shelf { holdings: Map<Locale, Holding> = Map() }
+// `size` is what a holding counts for against the shelf's capacity.
+type Slot { holding: Holding, size: Size }
 
-pub fn Shelf.new() -> Shelf { Shelf {} }
+pub type Shelf { pub readonly capacity: Size, slots: Map<Locale, Slot> = Map(), used: Size = 0 }
+  claim @used == @slots.values().sum(slot => slot.size) and @used <= @capacity
+
+pub fn Shelf.new(capacity: Size) -> Shelf { Shelf { capacity } }
 
 // Returns none if the caller has yet to say.
-pub fn Shelf.get(self, locale: Locale) -> read Holding? { @holdings.get(locale) }
+pub fn Shelf.get(self, locale: Locale) -> read Holding? { (try @slots.get(locale)).holding }
 
 pub fn Shelf.unknown_among(self, locales: [Locale]) -> List<Locale> {
-  locales.filter(locale => not @holdings.has(locale))
+  locales.filter(locale => not @slots.has(locale))
 }
 
-pub fn Shelf.put(edit self, take locale: Locale, take holding: Holding) {
-  @holdings[locale] = holding
+// Replaces what's held for a locale. If that wouldn't fit, it changes nothing and returns false.
+pub fn Shelf.put(edit self, take locale: Locale, take holding: Holding, size: Size) -> Bool {
+  used = @used - (@slots.get(locale)?.size else 0) + size
+  if used > @capacity { return false }
+  @slots[locale] = Slot { holding, size }
+  @used = used
+  true
 }

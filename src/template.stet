@@ -120,6 +120,8 @@ fn parse_plural_key(edit input: Scanner) -> Text {
 
 pub fn exact_key(shown: Number) -> Text { "={shown.plain()}" }
 
+pub fn exact_number(key: Str) -> Number? { number.parse(try key.strip_prefix("=")) }
+
 fn parse_term_use(edit input: Scanner) -> TermUse {
   var term = TermUse { name: parse_name(edit input), arguments: [] }
   while input.eat_token(",") {

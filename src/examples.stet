@@ -61,6 +61,21 @@ pub fn Examples.new(catalog: Catalog, translation: Translation, sent: Survey) ->
   examples
 }
 
+// For a translation that's missing or unreadable, which any values will show.
+pub fn Examples.just_one(sent: Survey) -> Examples {
+  var examples = Examples { candidates: Map(), nests: Deque(), is_complete: true }
+  examples.nests.push_back([])
+  for name, usage in sent.usages {
+    examples.candidates[name] = if usage.is_number() {
+      [any_number()]
+    } else {
+      texts(name, usage, Usage {})
+    }
+  }
+
+  examples
+}
+
 fn texts(name: Str, source: Usage, target: Usage) -> Candidates {
   if source.keys.is_empty() and target.keys.is_empty() { return [some(:text("<{name}>"))] }
   var candidates: Candidates = [some(:text("other"))]

@@ -1,5 +1,5 @@
 // What a caller wants said: a message's name, and the values to put in it.
-import json
+import json { RawJson }
 import ./number { Number, max_digits }
 
 pub data Message { name: Text, values: Values = Map() }
@@ -38,4 +38,21 @@ fn read_number(node: json.Node, written: Str) -> Value {
       "must be a number with at most {max_digits} digits on each side of its point"
     )
   )
+}
+
+// Writes values so that `read` gives them back. A number that a caller's JSON library might change,
+// such as 1.0, is written in quotes.
+pub fn to_json(values: Values) -> Map<Text, RawJson> {
+  Map.of_pairs(values.map((name, value) => (copy name, value.to_json())))
+}
+
+const max_exact_float_digits = 15
+
+fn Value.to_json(self) -> RawJson {
+  match self {
+    :text(text) => json.encode_raw(text)
+    :number(exact) if exact.fraction.is_empty() and exact.whole.size <= max_exact_float_digits =>
+      RawJson.read_json(exact.plain()) else panic("a plain number is JSON")
+    :number(exact) => json.object().text("number", exact.plain()).finish_raw()
+  }
 }

@@ -15,11 +15,19 @@ const max_problems = 16
 // A message that meets any problem has no text at all.
 pub type Rendering = whole(Text) | broken(List<Problem>)
 
+pub fn Rendering.problems(self) -> List<Problem> {
+  if self is :broken(problems) { problems } else { [] }
+}
+
+pub fn untranslated() -> Problem {
+  Problem { code: :missing_message, detail: "it isn't translated" }
+}
+
 pub fn render(catalog: Catalog, message: Message) -> Rendering {
   translation = match catalog.messages.get(message.name) {
     some(:usable(found)) => found
     some(:broken(problem)) => return :broken([problem])
-    none => return :broken([Problem { code: :missing_message, detail: "it isn't translated" }])
+    none => return :broken([untranslated()])
   }
 
   var draft = Draft {}

@@ -1,6 +1,7 @@
 // What the server sends. Each reply is one line of JSON.
-import json { Json }
+import json { Json, RawJson }
 import ./fallback { Skipped }
+import ./problem { Code }
 import ./request { Refusal }
 
 pub type Reply =
@@ -8,6 +9,9 @@ pub type Reply =
   | failed(Failed)
   | unreadable(Unreadable)
   | done(Done)
+  | finding(Finding)
+  | partly_checked(Named)
+  | audited(Audited)
   | need_catalog(About)
   | loaded(About)
   | refused(Refusal)
@@ -19,6 +23,26 @@ pub Reply is Json { tag = :member("type") }
 pub data Rendered { id: Text, index: Int, locale: Text, text: Text, skipped: List<Skipped> }
 pub data Failed { id: Text, index: Int, skipped: List<Skipped> }
 pub data Unreadable { id: Text, index: Int, reason: Text }
+
+// `locale` is the catalog that's at fault.
+pub data Finding {
+  id: Text,
+  name: Text,
+  values: Map<Text, RawJson>,
+  locale: Text,
+  code: Code,
+  detail: Text,
+}
+
+pub data Named { id: Text, name: Text }
+
+pub data Audited {
+  id: Text,
+  messages: Int,
+  findings: Int,
+  missing_catalogs: List<Text>,
+  canceled: Bool,
+}
 
 pub data Done { id: Text }
 pub data About { locale: Text }

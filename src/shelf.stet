@@ -15,6 +15,10 @@ pub fn Shelf.new(capacity: Size) -> Shelf { Shelf { capacity } }
 // Returns none if the caller has yet to say.
 pub fn Shelf.get(self, locale: Locale) -> read Holding? { (try @slots.get(locale)).holding }
 
+pub fn Shelf.catalog(self, locale: Locale) -> read Catalog? {
+  if @get(locale) is some(:loaded(catalog)) { catalog } else { none }
+}
+
 pub fn Shelf.unknown_among(self, locales: [Locale]) -> List<Locale> {
   locales.filter(locale => not @slots.has(locale))
 }

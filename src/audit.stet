@@ -1,0 +1,150 @@
+// Looks for missing and broken translations, one example at a time. The examples are only guesses.
+// It's the real renderer that judges each, so a finding is always something that a user could meet.
+import ./catalog { Catalog, Checked, Translation }
+import ./examples { Examples }
+import ./locale { Locale }
+import ./message { Message }
+import ./problem { Problem }
+import ./render
+import ./reply { Audited, Finding, Named, Reply }
+import ./request { Refusal }
+import ./shelf { Shelf }
+import ./survey { Survey }
+
+pub type Audit {
+  pub readonly id: Text,
+  locale: Locale,
+  targets: List<Locale>,
+  sources: List<Locale>,
+  names: Deque<Text>? = none,  // the messages that are left, once it has begun
+  check: Check? = none,
+  missing_catalogs: List<Text> = [],
+  message_count: Int = 0,
+  finding_count: Int = 0,
+  pub readonly is_finished: Bool = false,
+}
+
+// The message that's being checked.
+type Check { name: Text, examples: Examples, reported: Set<Problem> = Set() }
+
+pub fn Audit.new(take id: Text, audited: Locale, source: Locale) -> Audit {
+  Audit { id, locale: audited, targets: locale.chain([audited]), sources: locale.chain([source]) }
+}
+
+pub fn Audit.wanted(self, shelf: Shelf) -> List<Locale> { shelf.unknown_among(@targets + @sources) }
+
+pub fn Audit.step(edit self, shelf: Shelf) -> List<Reply> {
+  if @check is not none { return @try_next_example(shelf) }
+  edit names = @names else return @begin(shelf)
+  name = names.pop_front() else return [@end(is_canceled: false)]
+  @message_count += 1
+  @begin_message(shelf, name)
+}
+
+pub fn Audit.end(edit self, is_canceled: Bool) -> Reply {
+  @is_finished = true
+  :audited(Audited {
+    id: @id,
+    messages: @message_count,
+    findings: @finding_count,
+    missing_catalogs: @missing_catalogs,
+    canceled: is_canceled,
+  })
+}
+
+fn Audit.begin(edit self, shelf: Shelf) -> List<Reply> {
+  // Without a source nothing would count as missing, which could be taken for a pass.
+  if @sources.all(each => shelf.catalog(each) is none) {
+    @is_finished = true
+    return [:refused(Refusal { id: @id, reason: "there's no catalog for the source" })]
+  }
+
+  var names = Deque<Text>(), seen = Set<Text>()
+  for each in @sources + @targets {
+    match shelf.catalog(each) {
+      some(catalog) => for name, _ in catalog.messages {
+        if seen.add(name) { names.push_back(name) }
+      }
+      none => _ = @missing_catalogs.push_unique(each.tag)
+    }
+  }
+
+  @names = names
+  []
+}
+
+fn Audit.begin_message(edit self, shelf: Shelf, name: Str) -> List<Reply> {
+  source = closest(shelf, @sources, name)
+  target = closest(shelf, @targets, name)
+
+  // If the source can't say what the app sends, the translation is taken at its word.
+  model = usable(source) else usable(target)
+  sent = if model is some((catalog, translation)) {
+    survey.of(catalog, translation)
+  } else {
+    Survey {}
+  }
+
+  examples = if usable(target) is some((catalog, translation)) {
+    Examples(catalog, translation, sent)
+  } else {
+    Examples.just_one(sent)
+  }
+
+  @check = Check { name, examples }
+  []
+}
+
+fn Audit.try_next_example(edit self, shelf: Shelf) -> List<Reply> {
+  edit check = @check else panic("no message is being checked")
+  values = check.examples.next() else {
+    replies: List<Reply> = if check.examples.is_complete {
+      []
+    } else {
+      [:partly_checked(Named { id: @id, name: check.name })]
+    }
+
+    @check = none
+    return replies
+  }
+
+  example = Message { name: check.name, values }
+  target = closest(shelf, @targets, example.name)
+  problems: List<Problem> = match target {
+    some(found) => render.render(found.catalog, example).problems()
+    none => [render.untranslated()]
+  }
+
+  var replies = List<Reply>()
+  for problem in problems {
+    if not check.reported.add(problem) { continue }
+    @finding_count += 1
+    replies.push(:finding(Finding {
+      id: @id,
+      name: example.name,
+      values: message.to_json(example.values),
+      locale: target?.locale.tag else @locale.tag,
+      code: problem.code,
+      detail: problem.detail,
+    }))
+  }
+
+  replies
+}
+
+type Found { locale: Locale, catalog: read Catalog, entry: read Checked<Translation> }
+
+// A regional catalog may leave a message to a broader one, so only the first that has it counts.
+fn closest(shelf: Shelf, chain: [Locale], name: Str) -> Found? {
+  for each in chain {
+    catalog = shelf.catalog(each) else continue
+    if catalog.messages.get(name) is some(entry) { return Found { locale: each, catalog, entry } }
+  }
+
+  none
+}
+
+fn usable(found: Found?) -> (read Catalog, read Translation)? {
+  some(Found { catalog, entry: :usable(translation), .. }) = found else return none
+  (catalog, translation)
+}

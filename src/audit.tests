@@ -1,0 +1,123 @@
+import json
+import ./samples { catalog_of, english_plurals, locale_of, message_of, russian_plurals }
+
+fn shelf_of(catalogs: [(Str, Str)]) -> Shelf {
+  var shelf = Shelf(0)
+  for (tag, text) in catalogs {
+    expect shelf.put(locale_of(tag), :loaded(catalog_of(text)), 0)
+  }
+
+  shelf
+}
+
+fn run(shelf: Shelf, tag: Str) -> List<Reply> {
+  var audit = Audit("a", locale_of(tag), locale_of("en")), replies = List<Reply>()
+  while not audit.is_finished { replies.append(audit.step(shelf)) }
+  replies
+}
+
+fn findings(shelf: Shelf, tag: Str) -> List<Finding> {
+  run(shelf, tag).filter_map(each => if each is :finding(found) { found } else { none })
+}
+
+fn summaries(shelf: Shelf, tag: Str) -> List<Text> {
+  findings(shelf, tag)
+    .map(each => "{each.locale} {each.name} {each.code.name} {json.encode(each.values)}")
+}
+
+const english = `{"plurals":` + english_plurals + `
+  , "messages": {"hi": "Hi {name}", "bye": "Bye {name}", "syntax": "{n, plural, other {#}}",
+    "files": "{g, select, female {Her} other {Their}} {n, plural, one {# file} other {# files}}"}}
+  `
+
+const russian = `{"plurals":` + russian_plurals + `
+  , "messages": {"hi": "Привет, {nmae}", "syntax": "{", "extra": "{-brand}",
+    "files": "{g, select, other {} female {{n, plural, =1 {} one {{-file}} few {} many {}}}}"}}
+  `
+
+test "each fault is found once, with values that reach it" {
+  shelf = shelf_of([("en", english), ("ru", russian)])
+  expect summaries(shelf, "ru") == [
+    `ru hi missing_value {"name":"<name>"}`,
+    `ru bye missing_message {"name":"<name>"}`,
+    `ru syntax bad_syntax {"n":2}`,
+    `ru files missing_term {"g":"female","n":21}`,
+    `ru files missing_branch {"g":"female","n":{"number":"0.5"}}`,
+    `ru extra missing_term {}`,
+  ]
+  expect run(shelf, "ru").last()?.line()
+    == `{"type":"audited","id":"a","messages":5,"findings":6,"missing_catalogs":[],"canceled":false}`
+      + "\n"
+  expect summaries(shelf, "en").is_empty()
+}
+
+test "a regional catalog may leave messages to a broader one" {
+  shelf = shelf_of([("en", english), ("en-GB", `{"messages":{"bye":"Cheerio {-mate}"}}`)])
+  expect summaries(shelf, "en-GB") == [`en-GB bye missing_term {"name":"<name>"}`]
+}
+
+test "missing catalogs aren't taken for a pass" {
+  expect run(shelf_of([("ru", russian)]), "ru") is [:refused(_)]
+  expect run(shelf_of([("en", english)]), "ru").last() is some(:audited(end))
+    and end.findings == 4
+    and end.missing_catalogs == ["ru"]
+}
+
+test "a message that's too large to check in full is named" {
+  catalog = `{"messages":{"m":"` + `{g, select, other {}}`.repeat(6000) + `"}}`
+  expect run(shelf_of([("en", catalog)]), "en")
+    .any(each => each is :partly_checked(Named { name: "m", .. }))
+}
+
+// A generated translation is a list of these, with whatever is left open closed at the end.
+type Piece = gender | count | next_branch | close | fault | term
+type Pieces = List<Piece> where it.size <= 14
+
+fn translation_of(pieces: Pieces) -> Text {
+  var text = "", unused_keys = List<List<Text>>()
+  for number, piece in pieces {
+    match piece {
+      :gender => {
+        text.add(`{g, select, female {`)
+        unused_keys.push(["male", "other"])
+      }
+      :count => {
+        text.add(`{n, plural, =1 {`)
+        unused_keys.push(["other", "few", "one"])
+      }
+      :next_branch => if edit unused_keys.last() is some(keys) and keys.pop() is some(key) {
+        text.add("} {key} \{")
+      }
+      :close => if unused_keys.pop() is not none { text.add("}}") }
+      :fault => text.add("\{-lost{number}}")
+      :term => text.add(`{-deep}`)
+    }
+  }
+
+  text + "}}".repeat(unused_keys.size)
+}
+
+test "the audit finds just the faults that a sweep of values does" (pieces: Pieces) {
+  target = json.object()
+    .raw("plurals", russian_plurals)
+    .raw("terms", `{"deep":"{g, select, male {{n, plural, few {{-lost}} other {}}} other {}}"}`)
+    .object("messages", json.object().text("m", translation_of(pieces)))
+    .finish()
+  source = `{"messages":{"m":"{g, select, female {} male {}} {n, plural, other {}}"}}`
+  found = findings(shelf_of([("en", source), ("ru", target)]), "ru")
+
+  catalog = catalog_of(target)
+  for each in found {
+    replayed = render.render(catalog, message_of(each.name, json.encode(each.values)))
+    expect replayed.problems().has(Problem { code: each.code, detail: each.detail })
+  }
+
+  for gender in ["female", "male", "other"] {
+    for n in ["0", "1", "3", "12", "101", "2.25"] {
+      values = json.object().text("g", gender).raw("n", n).finish()
+      for met in render.render(catalog, message_of("m", values)).problems() {
+        expect found.count(each => each.detail == met.detail) == 1
+      }
+    }
+  }
+}

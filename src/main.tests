@@ -156,3 +156,52 @@ test "clients that act at once each get their own translations" {
     expect texts == List.filled_by(3, i => salut.replace("Salut", "Salut {i}"))
   })
 }
+
+const english = `{"type":"catalog","locale":"en","messages":{"hi":"Hi","bye":"Bye {name}"}}`
+const audit_french = `{"type":"audit","id":"a","locale":"fr","source":"en"}`
+
+const missing_bye =
+  `{"type":"finding","id":"a","name":"bye","values":{"name":"<name>"},"locale":"fr",`
+    + `"code":"missing_message","detail":"it isn't translated"}`
+
+const audited =
+  `{"type":"audited","id":"a","messages":2,"findings":1,"missing_catalogs":[],"canceled":false}`
+
+test "an audit asks for its catalogs, and then streams its findings" {
+  with_server(() => {
+    expect send("app", [audit_french]) == [callbacks[1], callbacks[1].replace("fr", "en")]
+    expect send("app", [english]).size == 1
+    expect send("app", [french])[1..] == [missing_bye, audited]
+  })
+}
+
+test "an audit goes on without a catalog that misses the deadline" {
+  with_server(() => {
+    expect send("app", [english, audit_french]).size == 2
+    wait(1s)
+    expect send("app", []).last() == audited.replace(":1", ":2").replace("[]", `["fr"]`)
+  })
+}
+
+test "a batch doesn't wait for an audit that was started before it" {
+  with_server(() => {
+    replies = send("app", [english, french, audit_french, hi_in_french])
+    expect replies[2..] == [salut, done, missing_bye, audited]
+  })
+}
+
+test "an audit can be canceled, and is canceled by a shutdown" {
+  with_server(() => {
+    canceled =
+      `{"type":"audited","id":"a","messages":0,"findings":0,"missing_catalogs":[],"canceled":true}`
+    cancel = `{"type":"cancel","id":"a"}`
+    expect send("app", [english, french, audit_french, cancel])[2..] == [canceled]
+    expect send("app", [cancel])
+      == [`{"type":"refused","id":"a","reason":"no unfinished audit has this id"}`]
+
+    _ = send("app", [audit_french.replace("fr", "de")])
+    send_sigterm()
+    expect send("app", [])
+      == [canceled, `{"type":"goodbye","reason":"the server is shutting down"}`]
+  })
+}

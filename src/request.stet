@@ -11,10 +11,17 @@ const default_deadline_ms = 1000
 const max_deadline_ms = 60_000
 const max_id_length = 128
 
-pub type Request = render(Render) | catalog(locale: Locale, catalog: Catalog) | no_catalog(Locale)
+pub type Request =
+  | render(Render)
+  | catalog(locale: Locale, catalog: Catalog)
+  | no_catalog(Locale)
+  | audit(StartAudit)
+  | cancel(id: Text)
 
 // `patience` is how long to wait for catalogs.
 pub data Render { id: Text, patience: Duration, fallback: List<Locale>, items: List<Item> }
+
+pub data StartAudit { id: Text, patience: Duration, locale: Locale, source: Locale }
 
 // A message that can't be read fails by itself, and not with its batch.
 pub type Item = readable(locale: Locale, message: Message) | unreadable(reason: Text)
@@ -50,6 +57,11 @@ fn read(root: json.Node) -> Request {
       root.deny_unknown_names(["type", "locale"])
       :no_catalog(read_locale(root.at("locale")))
     }
+    "audit" => :audit(read_audit(root))
+    "cancel" => {
+      root.deny_unknown_names(["type", "id"])
+      :cancel(read_id(root))
+    }
     else => fail NotARequest { reason: `"type" isn't a kind of request` }
   }
 }
@@ -58,7 +70,7 @@ fn read_render(root: json.Node) -> Render {
   root.deny_unknown_names(["type", "id", "locale", "fallback", "deadline_ms", "messages"])
   usual_locale = read_locale(root.at("locale"))
   Render {
-    id: root.at("id").text(1, max_id_length),
+    id: read_id(root),
     patience: read_patience(root.at("deadline_ms")),
     fallback: root.at("fallback").opt_list(0, max_fallbacks, read_locale) else [],
     items: root.at("messages").list(0, max_batch_size, node => {
@@ -75,6 +87,18 @@ fn read_item(node: json.Node, usual_locale: Locale) -> Item {
     message.read(node),
   )
 }
+
+fn read_audit(root: json.Node) -> StartAudit {
+  root.deny_unknown_names(["type", "id", "locale", "source", "deadline_ms"])
+  StartAudit {
+    id: read_id(root),
+    patience: read_patience(root.at("deadline_ms")),
+    locale: read_locale(root.at("locale")),
+    source: read_locale(root.at("source")),
+  }
+}
+
+fn read_id(root: json.Node) -> Text { root.at("id").text(1, max_id_length) }
 
 fn read_locale(node: json.Node) -> Locale {
   locale.parse(node.text()) else fail node.error("must be a language tag, such as pt-BR")

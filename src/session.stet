@@ -1,8 +1,9 @@
 // All that the server knows about one connection. Nothing here waits, or reads the clock.
+import ./audit { Audit }
 import ./batch { Batch }
 import ./locale { Locale }
 import ./reply { About, Done, Reply }
-import ./request { NotARequest, Refusal, Request }
+import ./request { NotARequest, Refusal, Request, StartAudit }
 import ./shelf { Holding, Shelf }
 
 // A callback that's still unanswered after this long is repeated for the next message to need it.
@@ -14,18 +15,23 @@ pub data Quotas {
   shelf_bytes: Size = 32 << 20,
   waiting_jobs: Size = 1000,
   waiting_bytes: Size = 16 << 20,
+  audits: Size = 16,
 }
 
 pub type Session {
   quotas: Quotas,
   shelf: Shelf,
   asked_at: Map<Locale, MonotonicTime> = Map(),
-  jobs: List<Job> = [],  // oldest first
+  jobs: List<Job> = [],         // oldest first
+  audits: List<AuditJob> = [],  // in the order of their turns
   replies: List<Reply> = [],
 }
 
 // A job with no deadline asks for what's missing, but doesn't wait for it.
 type Job { batch: Batch, deadline: MonotonicTime?, line_size: Size }
+
+// An audit begins once it has no deadline left.
+type AuditJob { audit: Audit, deadline: MonotonicTime? }
 
 pub fn Session.new(quotas: Quotas = Quotas {}) -> Session {
   Session { quotas, shelf: Shelf(quotas.shelf_bytes) }
@@ -33,7 +39,7 @@ pub fn Session.new(quotas: Quotas = Quotas {}) -> Session {
 
 pub fn Session.take_replies(edit self) -> List<Reply> { replace(edit @replies, []) }
 
-pub fn Session.is_idle(self) -> Bool { @jobs.is_empty() }
+pub fn Session.is_idle(self) -> Bool { @jobs.is_empty() and @audits.is_empty() }
 
 pub fn Session.receive(edit self, line: [u8], now: MonotonicTime) fails NotARequest {
   @carry_out(request.parse(line), line.size, now) catch Refusal(refusal) {
@@ -45,10 +51,7 @@ fn Session.carry_out(edit self, take order: Request, line_size: Size, now: Monot
     fails Refusal {
   match take order {
     :render(render) => {
-      if @jobs.any(job => job.batch.id == render.id) {
-        fail Refusal { id: render.id, reason: "an unfinished request has this id" }
-      }
-
+      @check_is_unused(render.id)
       deadline = @deadline_for(render.patience, line_size, now)
       @jobs.push(Job {
         batch: Batch(render.id, render.fallback, render.items),
@@ -61,7 +64,35 @@ fn Session.carry_out(edit self, take order: Request, line_size: Size, now: Monot
       @replies.push(:loaded(About { locale: locale.tag }))
     }
     :no_catalog(locale) => @shelve(locale, :absent, line_size)
+    :audit(start) => @start_audit(start, now)
+    :cancel(id) => {
+      at = @audits.find_where(job => job.audit.id == id)
+        else fail Refusal { id, reason: "no unfinished audit has this id" }
+      var job = @audits.remove(at)
+      @replies.push(job.audit.end(is_canceled: true))
+    }
   }
+}
+
+fn Session.check_is_unused(self, id: Str) {
+  if @jobs.any(job => job.batch.id == id) or @audits.any(job => job.audit.id == id) {
+    fail Refusal { id, reason: "an unfinished request has this id" }
+  }
+}
+
+fn Session.start_audit(edit self, start: StartAudit, now: MonotonicTime) {
+  @check_is_unused(start.id)
+  if @audits.size >= @quotas.audits {
+    fail Refusal { id: start.id, reason: "this connection already has {@quotas.audits} audits" }
+  }
+
+  audit = Audit(start.id, start.locale, start.source)
+  wanted = audit.wanted(@shelf)
+  for locale in wanted { @ask_for(locale, now) }
+  @audits.push(AuditJob {
+    audit,
+    deadline: if wanted.is_empty() { none } else { now + start.patience },
+  })
 }
 
 // A job that has no room to wait isn't refused, since many of its messages may be ready.
@@ -84,6 +115,9 @@ fn Session.shelve(edit self, locale: Locale, take holding: Holding, line_size: S
 
   @asked_at.swap_remove(locale)
   for edit job in @jobs { job.batch.hear_of(locale) }
+  for edit job in @audits {
+    if job.audit.wanted(@shelf).is_empty() { job.deadline = none }
+  }
 }
 
 // Takes a step in the oldest batch that needs one. Returns false if they're all waiting.
@@ -110,6 +144,20 @@ fn Job.needs_step(self) -> Bool {
   @batch.has_work() or @batch.is_finished() or @deadline is none
 }
 
+pub fn Session.has_background_work(self) -> Bool { @audits.any(job => job.deadline is none) }
+
+// Takes a step in the audit whose turn it is, if any.
+pub fn Session.work_in_background(edit self) {
+  var job = @audits.remove(@audits.find_where(each => each.deadline is none) else return)
+  @replies.append(job.audit.step(@shelf))
+  if not job.audit.is_finished { @audits.push(job) }
+}
+
+pub fn Session.cancel_audits(edit self) {
+  for edit job in @audits { @replies.push(job.audit.end(is_canceled: true)) }
+  @audits.clear()
+}
+
 fn Session.ask_for(edit self, locale: Locale, now: MonotonicTime) {
   if @asked_at.get(locale) is some(then) and now < then + callback_interval { return }
 
@@ -119,15 +167,23 @@ fn Session.ask_for(edit self, locale: Locale, now: MonotonicTime) {
   @replies.push(:need_catalog(About { locale: locale.tag }))
 }
 
-pub fn Session.next_deadline(self) -> MonotonicTime? { @jobs.filter_map(job => job.deadline).min() }
+pub fn Session.next_deadline(self) -> MonotonicTime? {
+  (@jobs.filter_map(job => job.deadline) + @audits.filter_map(job => job.deadline)).min()
+}
 
 pub fn Session.pass_time(edit self, now: MonotonicTime) {
-  for edit job in @jobs {
-    if job.deadline is some(deadline) and deadline <= now { job.deadline = none }
-  }
+  @drop_deadlines(deadline => deadline <= now)
 }
 
 // No more requests will be read, so no catalog is worth waiting for.
-pub fn Session.end_input(edit self) {
-  for edit job in @jobs { job.deadline = none }
+pub fn Session.end_input(edit self) { @drop_deadlines(_ => true) }
+
+fn Session.drop_deadlines(edit self, is_over: fn(MonotonicTime) -> Bool) {
+  for edit job in @jobs {
+    if job.deadline is some(deadline) and is_over(deadline) { job.deadline = none }
+  }
+
+  for edit job in @audits {
+    if job.deadline is some(deadline) and is_over(deadline) { job.deadline = none }
+  }
 }

@@ -151,3 +151,21 @@ test "a batch that has no room to wait is answered at once" {
   expect session.settle(now + 1s) == ["a/0 fr", "a done"]
   expect session.send(batch_of("c", "fr-CA", 1, one_message), now + 1s).is_empty()
 }
+
+test "audits take turns, and only so many run at once" {
+  var session = Session(Quotas { audits: 2 })
+  now = Clock.monotonic()
+  _ = session.send(request_of("catalog", "en").raw("messages", `{"x":"{","y":"{"}`), now)
+  replies = ["a", "a", "b", "c"].flat_map(
+    id => session.send(request_of("audit", "en").text("source", "en").text("id", id), now)
+  )
+  expect replies == [
+    "refused: an unfinished request has this id",
+    "refused: this connection already has 2 audits",
+  ]
+
+  while session.has_background_work() { session.work_in_background() }
+  finders = session.take_replies()
+    .filter_map(each => if each is :finding(found) { copy found.id } else { none })
+  expect finders == ["a", "b", "a", "b"]
+}

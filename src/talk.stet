@@ -17,6 +17,9 @@ pub const options: listener.Options = listener.Options {
 
 const write_size = 64 << 10
 const shutdown_check_interval = 250ms
+
+// A caller that has closed its side may have gone altogether, so its audits don't run for ever.
+const audit_time_after_close = 30s
 const never_woken = tasks.Notify.new()
 
 // `output` holds replies back, so that many small ones share a write.
@@ -27,7 +30,7 @@ pub fn handle_connection(edit connection: Connection) {
   var talk = Talk {}
   talk.serve(edit connection) catch e {
     if e is EndReason(:aborted | :stopped(_)) { fail EndReason.aborted }
-    talk.finish(edit connection)
+    talk.finish(edit connection, if e is EndReason(:closed) { audit_time_after_close } else { 0s })
     match e {
       EndReason(end) => fail end
 
@@ -56,6 +59,7 @@ fn Talk.serve(edit self, edit connection: Connection) {
     for _ in 0..connection.buffered().count(byte => byte == '\n') { @receive_line(edit connection) }
     if end is some(reason) { fail reason }
     @session.pass_time(now)
+    @session.work_in_background()
     @work(edit connection)
   }
 }
@@ -69,7 +73,7 @@ fn Talk.wait_for_input(edit self, edit connection: Connection, now: MonotonicTim
     patience = min(patience, max(deadline - now, 0s))
   }
 
-  if connection.buffered().has('\n') { patience = 0s }
+  if @session.has_background_work() or connection.buffered().has('\n') { patience = 0s }
   while connection.buffered_size() <= max_line_size + "\r".size {
     if connection.wait_for_more_input_or(never_woken, patience, () => false) is not :input {
       return
@@ -88,9 +92,21 @@ fn Talk.receive_line(edit self, edit connection: Connection) {
   @work(edit connection)
 }
 
-fn Talk.finish(edit self, edit connection: Connection) {
+fn Talk.finish(edit self, edit connection: Connection, audit_time: Duration) {
   @session.end_input()
   @work(edit connection)
+  limit = Clock.monotonic() + audit_time
+  while not @session.is_idle() {
+    if Clock.monotonic() < limit and not listener.is_draining() {
+      @session.work_in_background()
+    } else {
+      @session.cancel_audits()
+    }
+
+    @pass_on_replies(edit connection)
+    @flush(edit connection)
+  }
+
   @flush(edit connection)
   connection.mark_idle()
 }

@@ -5,7 +5,7 @@ import ./examples { Examples }
 import ./locale { Locale }
 import ./message { Message }
 import ./problem { Problem }
-import ./render
+import ./render { Gap, Rendering }
 import ./reply { Audited, Finding, Named, Reply }
 import ./request { Refusal }
 import ./shelf { Shelf }
@@ -24,8 +24,8 @@ pub type Audit {
   pub readonly is_finished: Bool = false,
 }
 
-// The message that's being checked.
-type Check { name: Text, examples: Examples, reported: Set<Problem> = Set() }
+// The message that's being checked. `original` is none unless it's translated from another catalog.
+type Check { name: Text, examples: Examples, original: Survey?, reported: Set<Problem> = Set() }
 
 pub fn Audit.new(take id: Text, audited: Locale, source: Locale) -> Audit {
   Audit { id, locale: audited, targets: locale.chain([audited]), sources: locale.chain([source]) }
@@ -91,7 +91,8 @@ fn Audit.begin_message(edit self, shelf: Shelf, name: Str) -> List<Reply> {
     Examples.just_one(sent)
   }
 
-  @check = Check { name, examples }
+  is_translated = usable(source) is not none and source?.locale != target?.locale
+  @check = Check { name, examples, original: if is_translated { sent } else { none } }
   []
 }
 
@@ -110,9 +111,14 @@ fn Audit.try_next_example(edit self, shelf: Shelf) -> List<Reply> {
 
   example = Message { name: check.name, values }
   target = closest(shelf, @targets, example.name)
-  problems: List<Problem> = match target {
-    some(found) => render.render(found.catalog, example).problems()
-    none => [render.untranslated()]
+  rendering: Rendering = match target {
+    some(found) => render.render(found.catalog, example)
+    none => :broken([render.untranslated()])
+  }
+
+  problems = match rendering {
+    :whole(_, gaps) => gaps.filter_map(gap => suspicion(gap, check.original))
+    :broken(found) => found
   }
 
   var replies = List<Reply>()
@@ -126,10 +132,27 @@ fn Audit.try_next_example(edit self, shelf: Shelf) -> List<Reply> {
       locale: target?.locale.tag else @locale.tag,
       code: problem.code,
       detail: problem.detail,
+      text: if rendering is :whole(text, _) { text } else { none },
     }))
   }
 
   replies
+}
+
+// Returns none for a gap that's just what `other` is for, such as a gender that the source doesn't
+// single out either, or a term that's used without its argument.
+fn suspicion(gap: Gap, original: Survey?) -> Problem? {
+  place = if gap.term is some(term) { "in -{term}, " } else { "" }
+  key = gap.key else {
+    if gap.term is not none { return none }
+    return Problem { code: :uses_other, detail: "the source has no value {gap.name} to select on" }
+  }
+
+  if gap.kind is :select and not (try (try original).usages.get(gap.name)).keys.has(key) {
+    return none
+  }
+
+  Problem { code: :uses_other, detail: "{place}{gap.name} has no branch for {key}" }
 }
 
 type Found { locale: Locale, catalog: read Catalog, entry: read Checked<Translation> }

@@ -26,7 +26,7 @@ fn summaries(shelf: Shelf, tag: Str) -> List<Text> {
 }
 
 const english = `{"plurals":` + english_plurals + `
-  , "messages": {"hi": "Hi {name}", "bye": "Bye {name}", "syntax": "{n, plural, other {#}}",
+  , "messages": {"hi": "Hi {name}", "bye": "Bye {name}", "syntax": "{n, plural, one {#} other {#}}",
     "files": "{g, select, female {Her} other {Their}} {n, plural, one {# file} other {# files}}"}}
   `
 
@@ -54,6 +54,21 @@ test "each fault is found once, with values that reach it" {
 test "a regional catalog may leave messages to a broader one" {
   shelf = shelf_of([("en", english), ("en-GB", `{"messages":{"bye":"Cheerio {-mate}"}}`)])
   expect summaries(shelf, "en-GB") == [`en-GB bye missing_term {"name":"<name>"}`]
+}
+
+test "a form or a gender that's left to other is reported, with the text that a user would read" {
+  gaps = `{"plurals":` + russian_plurals + `
+    , "terms": {"brand": "{case, select, genitive {Лиса} other {Лис}}"},
+    "messages": {"bye": "{rod, select, female {!} other {{-brand}}}",
+      "files": "{g, select, male {Его} other {Их}} {n, plural, one {# файл} many {} other {# файла}}"}}
+    `
+  found = findings(shelf_of([("en", english), ("ru", gaps)]), "ru")
+    .filter(each => each.code is :uses_other)
+  expect found.map(each => "{each.name}: {each.detail}: {each.text else ""}") == [
+    "bye: the source has no value rod to select on: Лис",
+    "files: g has no branch for female: Их ",
+    "files: n has no branch for few: Их 2 файла",
+  ]
 }
 
 test "missing catalogs aren't taken for a pass" {
@@ -109,14 +124,18 @@ test "the audit finds just the faults that a sweep of values does" (pieces: Piec
   catalog = catalog_of(target)
   for each in found {
     replayed = render.render(catalog, message_of(each.name, json.encode(each.values)))
-    expect replayed.problems().has(Problem { code: each.code, detail: each.detail })
+    match replayed {
+      :whole(text, gaps) =>
+        expect each.code is :uses_other and each.text == text and not gaps.is_empty()
+      :broken(problems) => expect problems.has(Problem { code: each.code, detail: each.detail })
+    }
   }
 
   for gender in ["female", "male", "other"] {
     for n in ["0", "1", "3", "12", "101", "2.25"] {
       values = json.object().text("g", gender).raw("n", n).finish()
       for met in render.render(catalog, message_of("m", values)).problems() {
-        expect found.count(each => each.detail == met.detail) == 1
+        expect found.count(each => each.code == met.code and each.detail == met.detail) == 1
       }
     }
   }

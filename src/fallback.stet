@@ -21,7 +21,7 @@ pub fn resolve(shelf: Shelf, chain: [Locale], message: Message, is_late: Bool) -
   for locale in chain {
     if not is_late and shelf.get(locale) is none { return :waiting }
     match attempt(shelf, locale, message) {
-      :whole(text) => return :said(locale, text, skipped)
+      :whole(text, _) => return :said(locale, text, skipped)
       :broken(problems) => for problem in problems {
         skipped.push(Skipped { locale: locale.tag, code: problem.code, detail: problem.detail })
       }

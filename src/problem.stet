@@ -14,6 +14,7 @@ pub type Code =
   | wrong_value
   | missing_branch
   | too_large
+  | uses_other  // Only an audit reports this, since the message is still rendered.
 
 // The detail is for people, and its wording may change.
 pub data Problem { code: Code, detail: Text }

@@ -5,7 +5,7 @@ import ./message { Message, Value, Values }
 import ./plural { Rules }
 import ./problem { Code, Problem }
 import ./style { Displayed }
-import ./template { Choice, Part, TermUse, max_name_size }
+import ./template { Choice, Kind, Part, TermUse, max_name_size }
 
 const max_text_size = 1 << 20
 const max_steps = 10_000
@@ -13,7 +13,10 @@ pub const max_term_depth = 16
 const max_problems = 16
 
 // A message that meets any problem has no text at all.
-pub type Rendering = whole(Text) | broken(List<Problem>)
+pub type Rendering = whole(text: Text, gaps: List<Gap>) | broken(List<Problem>)
+
+// A choice took `other` for want of a branch for `key`, or for want of a value if that's none.
+pub data Gap { name: Text, kind: Kind, key: Text?, term: Text? }
 
 pub fn Rendering.problems(self) -> List<Problem> {
   if self is :broken(problems) { problems } else { [] }
@@ -35,7 +38,7 @@ pub fn render(catalog: Catalog, message: Message) -> Rendering {
     Context { catalog, translation, values: message.values },
     translation.parts,
   ) catch GaveUp {} {}
-  if draft.problems.is_empty() { :whole(draft.text) } else { :broken(draft.problems) }
+  if draft.problems.is_empty() { :whole(draft.text, draft.gaps) } else { :broken(draft.problems) }
 }
 
 // What stays the same throughout a message.
@@ -45,6 +48,7 @@ type Context { catalog: read Catalog, translation: read Translation, values: rea
 type Draft {
   text: Text = "",
   problems: List<Problem> = [],
+  gaps: List<Gap> = [],
   open_terms: List<TermUse> = [],  // the terms that are being added, with the innermost last
   steps_left: Size = max_steps,
 }
@@ -93,22 +97,24 @@ fn Draft.add_term(edit self, context: Context, term: TermUse) fails GaveUp | Pro
 // Returns the position of the branch to take.
 fn Draft.choose(edit self, context: Context, choice: Choice) -> Size {
   @spend(choice.branches.size)
-  key = match choice.kind {
+  key: Text? = match choice.kind {
     :select => @select_key(context, choice.name)
     :plural => @plural_key(context, choice, context.catalog.plurals.value())
     :selectordinal => @plural_key(context, choice, context.catalog.ordinals.value())
   }
 
-  choice.find(key)
-    else choice.find("other")
-    else fail_with(:missing_branch, "{choice.name} has no branch for {key}")
+  if key is some(wanted) and choice.find(wanted) is some(position) { return position }
+  position = choice.find("other")
+    else fail_with(:missing_branch, "{choice.name} has no branch for {key else "other"}")
+  @gaps.push(Gap { name: choice.name, kind: choice.kind, key, term: @open_terms.last()?.name })
+  position
 }
 
-fn Draft.select_key(self, context: Context, name: Str) -> Text {
-  match @value(context, name) {
-    some(:text(text)) => text.first_bytes(max_name_size + 4)  // This is longer than any key.
-    some(:number(_)) => fail_with(:wrong_value, "{name} is a number, and a select needs text")
-    none => "other"  // An app often doesn't know a gender.
+fn Draft.select_key(self, context: Context, name: Str) -> Text? {
+  // An app often doesn't know a gender, so a select can do without its value.
+  match try @value(context, name) {
+    :text(text) => text.first_bytes(max_name_size + 4)  // What's left is still longer than any key.
+    :number(_) => fail_with(:wrong_value, "{name} is a number, and a select needs text")
   }
 }
 

@@ -4,7 +4,7 @@ import ./samples { catalog_of, english_plurals, message_of }
 // Returns the text, or else the problems.
 fn outcome(source: Catalog, name: Str, values: Str) -> Text {
   match render(source, message_of(name, values)) {
-    :whole(text) => text
+    :whole(text, _) => text
     :broken(problems) => problems.map(each => "{each.code.name}: {each.detail}").join("; ")
   }
 }

@@ -32,6 +32,7 @@ pub data Finding {
   locale: Text,
   code: Code,
   detail: Text,
+  text: Text?,  // what a user would read, if the message is still rendered
 }
 
 pub data Named { id: Text, name: Text }

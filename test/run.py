@@ -47,8 +47,102 @@ def many_clients_keep_their_own_catalogs():
         assert [reply["text"] for reply in client.until_done()] == [f"Hello {number}"]
 
 
+RUSSIAN = {
+    "one": "v = 0 and i % 10 = 1 and i % 100 != 11",
+    "few": "v = 0 and i % 10 = 2..4 and i % 100 != 12..14",
+    "many": "v = 0 and i % 10 = 0 or v = 0 and i % 10 = 5..9 or v = 0 and i % 100 = 11..14",
+}
+FILES = (
+    "{who} {g, select, female {sent} other {sent}} "
+    "{n, plural, one {# one} few {# few} many {# many} other {# other}} to {-brand}"
+)
+
+
+def full_batch():
+    values = ({"who": "Ann", "g": "female", "n": n} for n in range(10_000))
+    return [{"name": f"m{n}", "values": each} for n, each in enumerate(values)]
+
+
+def large_catalog(term="brand"):
+    messages = {f"m{n}": FILES for n in range(28_000)}  # nearly 4 MiB
+    return {"plurals": RUSSIAN, "terms": {term: "Fox"}, "messages": messages}
+
+
+def the_largest_batches_wait_for_the_largest_catalog():
+    """Nothing is read until all has been sent, so the server has to read while it writes."""
+    client = Client()
+    for id in range(8):
+        client.send("render", id=str(id), locale="ru", deadline_ms=60_000, messages=full_batch())
+    client.send("catalog", locale="ru", **large_catalog())
+    client.send("catalog", locale="uk", **large_catalog())
+    answers = [client.until_done() for _ in range(8)]
+    for replies in answers:
+        texts = [reply["text"] for reply in replies if reply["type"] == "message"]
+        assert len(texts) == 10_000 and texts[9_992] == "Ann sent 9992 few to Fox"
+
+
+def a_full_shelf_refuses_more():
+    client = Client()
+    catalog = large_catalog()
+    for region in range(8):
+        client.load(f"ru-{region:03}", **catalog)
+    client.send("catalog", locale="ru", **catalog)
+    assert client.receive()["type"] == "refused"
+
+
+def a_batch_overtakes_the_largest_audit():
+    client = Client()
+    client.load("en", **large_catalog())
+    client.load("ru", **large_catalog(term="misspelled"))
+    client.send("audit", id="a", locale="ru", source="en")
+    assert client.receive()["code"] == "missing_term"
+    client.send("render", id="b", locale="en", messages=full_batch()[:1])
+    assert all(reply["type"] != "audited" for reply in client.until_done())
+    while (reply := client.receive())["type"] != "audited":
+        assert reply["code"] == "missing_term"
+    assert reply["messages"] == reply["findings"] == 28_000
+
+
+def runaway_terms_hold_up_nobody_else():
+    terms = {f"t{n}": f"{{-t{n + 1}}}" * 10 for n in range(15)} | {"t15": ""}
+    heavy = [Client() for _ in range(8)]
+    for client in heavy:
+        client.load("en", terms=terms, messages={"m": "{-t0}"})
+        client.send("render", id="b", locale="en", messages=[{"name": "m"}] * 300)
+    light = Client()
+    light.load("en", messages={})
+    for client in heavy:
+        assert {reply["skipped"][0]["code"] for reply in client.until_done()} == {"too_large"}
+
+
+def a_caller_that_stops_sending_is_still_answered():
+    client = Client()
+    client.load("en", messages={"hi": "Hello", "odd": "{"})
+    client.send("render", id="b", locale="en-GB", deadline_ms=60_000, messages=[{"name": "hi"}])
+    client.send("audit", id="a", locale="en", source="en")
+    client.socket.shutdown(socket.SHUT_WR)
+    types = sorted(json.loads(line)["type"] for line in client.lines)
+    assert types == ["audited", "done", "finding", "message", "need_catalog"], types
+
+
+def an_endless_line_is_cut_off():
+    for waiting in (0, 1):
+        client = Client()
+        for _ in range(waiting):
+            client.send("render", id="b", locale="en", deadline_ms=60_000, messages=[{"name": "m"}])
+        client.socket.sendall(b" " * (5 << 20))
+        replies = [json.loads(line) for line in client.lines]
+        assert len(replies) == 1 + 3 * waiting and "was over" in replies[-1]["reason"], replies
+
+
 CHECKS = [
     many_clients_keep_their_own_catalogs,
+    the_largest_batches_wait_for_the_largest_catalog,
+    a_full_shelf_refuses_more,
+    a_batch_overtakes_the_largest_audit,
+    runaway_terms_hold_up_nobody_else,
+    a_caller_that_stops_sending_is_still_answered,
+    an_endless_line_is_cut_off,
 ]
 
 command = [os.environ["PROGRAM"], "--listen", f"127.0.0.1:{PORT}"]

@@ -59,15 +59,20 @@ fn Relation.value_for(self, number: Number) -> Int? {
   }
 }
 
-fn Relation.digits_value(self, digits: [Digit]) -> Constant? {
+fn Relation.digits_value(self, digits: [Digit]) -> Int? {
   var value: Constant = 0
-  for digit in digits { value = try Constant.of(@reduced(value * 10 + digit)) }
-  value
+  for digit in digits {
+    // Division is slow, so it's put off until the value no longer fits.
+    next = value * 10 + digit
+    value = Constant.of(next) else try Constant.of(@reduced(next))
+  }
+
+  @reduced(value)
 }
 
 fn Relation.reduced(self, value: Int) -> Int { value % (@modulus else return value) }
 
-const max_rule_size = 1000
+const max_rule_size = 500
 const digit_bytes = ascii_set("0123456789")
 const letters = ascii_set_where(byte => byte.is_letter())
 

@@ -1,5 +1,7 @@
-// Carries lines between one connection and its session.
+// Carries lines between one connection and its session. Reading a large line or planning an audit
+// can take a while, so those run in `serving.yielding`, which lets other connections go on.
 import net
+import serving
 import tasks
 import server/listener { Connection, EndReason }
 import ./reply { Goodbye, Reply }
@@ -59,7 +61,7 @@ fn Talk.serve(edit self, edit connection: Connection) {
     for _ in 0..connection.buffered().count(byte => byte == '\n') { @receive_line(edit connection) }
     if end is some(reason) { fail reason }
     @session.pass_time(now)
-    @session.work_in_background()
+    @work_in_background()
     @work(edit connection)
   }
 }
@@ -88,7 +90,8 @@ fn Talk.wait_for_input(edit self, edit connection: Connection, now: MonotonicTim
 // What a line makes ready is answered before the next is read, which holds back a fast sender.
 fn Talk.receive_line(edit self, edit connection: Connection) {
   line = connection.read_line(max_line_size)
-  @session.receive(line, Clock.monotonic())
+  now = Clock.monotonic()
+  serving.yielding(() => @session.receive(line, now))
   @work(edit connection)
 }
 
@@ -98,7 +101,7 @@ fn Talk.finish(edit self, edit connection: Connection, audit_time: Duration) {
   limit = Clock.monotonic() + audit_time
   while not @session.is_idle() {
     if Clock.monotonic() < limit and not listener.is_draining() {
-      @session.work_in_background()
+      @work_in_background()
     } else {
       @session.cancel_audits()
     }
@@ -117,6 +120,8 @@ fn Talk.work(edit self, edit connection: Connection) {
     if not @session.work(Clock.monotonic()) { return }
   }
 }
+
+fn Talk.work_in_background(edit self) { serving.yielding(() => @session.work_in_background()) }
 
 // This also gives other connections their turn.
 fn Talk.pass_on_replies(edit self, edit connection: Connection) {

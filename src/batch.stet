@@ -12,20 +12,48 @@ pub type Batch {
   pub readonly id: Text,
   fallback: List<Locale>,
   items: List<Item>,
-  progress: List<Progress>,  // one for each item
-  cursor: Size,              // No message before this one is ready.
+  progress: List<Progress>,
+  cursor: Size,
   waiting_count: Size,
   is_late: Bool,
 }
+  claim @progress.size == @items.size and @cursor <= @items.size
+  claim every index in 0..@cursor { @progress[index] is not :ready }
+  claim @waiting_count == @progress.count(each => each is :waiting)
+
+  // No message waits after the deadline.
+  claim if @is_late { @waiting_count == 0 }
+
+spec fn Batch.is_answered(self, index: Int) -> Bool { @progress.get(index) is some(:answered) }
+
+spec fn has_same_answers(a: Batch, b: Batch) -> Bool {
+  a.items.size == b.items.size
+    and every i in 0..a.items.size { a.is_answered(i) == b.is_answered(i) }
+}
+
+spec fn index_answered_by(answer: Reply) -> Int? {
+  match answer {
+    :message(Rendered { index, .. })
+      | :failed(Failed { index, .. })
+      | :unreadable(Unreadable { index, .. }) => index
+    else => none
+  }
+}
 
 pub fn Batch.new(take id: Text, take fallback: List<Locale>, take items: List<Item>) -> Batch {
+  claim result.items.size == items.size and every i in 0..items.size { not result.is_answered(i) }
+
   progress = List.filled(items.size, Progress.ready)
   Batch { id, fallback, items, progress, cursor: 0, waiting_count: 0, is_late: false }
 }
 
 pub fn Batch.has_work(self) -> Bool { @cursor < @items.size }
 
-pub fn Batch.is_finished(self) -> Bool { not @has_work() and @waiting_count == 0 }
+pub fn Batch.is_finished(self) -> Bool {
+  claim result == (not @has_work() and every i in 0..@items.size { @is_answered(i) })
+
+  not @has_work() and @waiting_count == 0
+}
 
 pub type Step = answer(Reply) | wants(List<Locale>) | nothing
 
@@ -33,6 +61,18 @@ pub type Step = answer(Reply) | wants(List<Locale>) | nothing
 // that a broader one is already there at the deadline.
 pub fn Batch.step(edit self, shelf: Shelf) -> Step {
   require @has_work()
+
+  // An answer is for a message that had none, and whatever it says, the others are left as they
+  // were.
+  claim match result {
+    :answer(given) => index_answered_by(given) is some(at)
+      and not (old self).is_answered(at)
+      and @is_answered(at)
+      and every i in 0..@items.size { i == at or @progress[i] == (old @progress)[i] }
+    :wants(_) | :nothing => has_same_answers(self, old self)
+  }
+
+  claim identical(@items, old @items)
 
   index = @cursor
   @cursor += 1
@@ -61,6 +101,8 @@ pub fn Batch.step(edit self, shelf: Shelf) -> Step {
 
 // Tries again the waiting messages that news of this locale might help.
 pub fn Batch.hear_of(edit self, news: Locale) {
+  claim has_same_answers(self, old self)
+
   is_fallback = @fallback.any(each => news.covers(each))
   for index in 0..@items.size {
     if @progress[index] is not :waiting { continue }
@@ -70,13 +112,18 @@ pub fn Batch.hear_of(edit self, news: Locale) {
 
 // From now on, messages do without the catalogs that haven't come.
 pub fn Batch.stop_waiting(edit self) {
-  @is_late = true
+  claim @is_late and has_same_answers(self, old self)
+
   for index in 0..@items.size {
     if @progress[index] is :waiting { @wake(index) }
   }
+
+  @is_late = true
 }
 
 fn Batch.wake(edit self, index: Size) {
+  require index < @progress.size and @progress[index] is :waiting
+
   @progress[index] = :ready
   @waiting_count -= 1
   @cursor = min(@cursor, index)

@@ -2,6 +2,9 @@
 //
 // A localization server, which renders batches of messages. README.md describes its protocol.
 
+// A panic would cost a whole connection, and so all the other messages of a batch.
+must only panic explicitly
+
 import cli
 import cores
 import net

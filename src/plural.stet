@@ -9,7 +9,7 @@ pub type Form = zero | one | two | few | many | other
 pub data Rules { rules: List<Rule> }
 
 // A number meets a rule if it meets all the relations of any one alternative.
-pub data Rule { form: Form, alternatives: List<List<Relation>> }
+pub data Rule { form: Form, alternatives: List<List<Relation>>, text_size: RuleSize }
 pub data Relation { operand: Operand, modulus: Modulus?, is_negated: Bool, ranges: List<Range> }
 pub data Range { low: Constant, high: Constant }
 
@@ -32,10 +32,8 @@ pub fn Rules.form_of(self, displayed: Displayed) -> Form {
   @rules.first_where(rule => rule.is_met_by(displayed.number))?.form else :other
 }
 
-// Roughly how much work `form_of` is.
-pub fn Rules.range_count(self) -> Int {
-  @rules.sum(rule => rule.alternatives.sum(relations => relations.sum(each => each.ranges.size)))
-}
+// Roughly how much work `form_of` is, in the renderer's steps.
+pub fn Rules.cost(self) -> Size { @rules.sum(rule => rule.text_size) / 8 }
 
 fn Rule.is_met_by(self, number: Number) -> Bool {
   @alternatives.any(relations => relations.all(relation => relation.is_met_by(number)))
@@ -73,17 +71,20 @@ fn Relation.digits_value(self, digits: [Digit]) -> Int? {
 fn Relation.reduced(self, value: Int) -> Int { value % (@modulus else return value) }
 
 const max_rule_size = 500
+pub type RuleSize = Int where 0 <= it <= max_rule_size
+
 const digit_bytes = ascii_set("0123456789")
 const letters = ascii_set_where(byte => byte.is_letter())
 
 // CLDR's samples, which begin with @, are ignored, so that its rules can be pasted in whole.
 pub fn parse_rule(form: Form, text: Str) -> Rule fails ParseError {
   var input = scan.new(text.cut('@').0)
-  if input.remaining() > max_rule_size { fail input.error("it's over {max_rule_size} bytes long") }
+  text_size =
+    RuleSize.of(input.remaining()) else fail input.error("it's over {max_rule_size} bytes long")
   var alternatives = List<List<Relation>>()
   if form is :other {
     if input.skip_to_token() is not none { fail input.error("other can't have a condition") }
-    return Rule { form, alternatives }
+    return Rule { form, alternatives, text_size }
   }
 
   while alternatives.is_empty() or input.eat_keyword("or", letters) {
@@ -93,7 +94,7 @@ pub fn parse_rule(form: Form, text: Str) -> Rule fails ParseError {
   }
 
   input.expect_end()
-  Rule { form, alternatives }
+  Rule { form, alternatives, text_size }
 }
 
 fn parse_relation(edit input: Scanner) -> Relation {

@@ -36,7 +36,7 @@ fn guesses(rule_sets: [Rules], style: Style) -> List<Number> {
   ends = constants.keys().sorted().first_items(max_constants).map(each => each)
   var texts = List<Text>()
   for offset in [0] + moduli.keys().sorted().first_items(max_moduli) {
-    for end in ends { texts.push("{offset + end}") }
+    for end in ends { texts.push("{i128(offset) + end}") }
   }
 
   for end in ends {

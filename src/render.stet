@@ -58,6 +58,7 @@ type GaveUp {}
 
 fn Draft.add_parts(edit self, context: Context, parts: [Part]) fails GaveUp {
   for part in parts {
+    // allow(may-not-terminate): terms nest at most max_term_depth deep, and each has a limited depth.
     @add_part(context, part) catch Problem(problem) { @note(problem) }
   }
 }
@@ -122,7 +123,7 @@ fn Draft.plural_key(edit self, context: Context, choice: Choice, rules: Rules) -
   displayed = @displayed(context, choice.name)
   exact = template.exact_key(displayed.number)
   if choice.find(exact) is not none { return exact }
-  @spend(rules.range_count())
+  @spend(rules.cost())
   rules.form_of(displayed).name
 }
 

@@ -103,7 +103,7 @@ fn Session.deadline_for(
   now: MonotonicTime,
 ) -> MonotonicTime? {
   has_room = @jobs.size < @quotas.waiting_jobs
-    and @jobs.sum(job => job.line_size) + line_size <= @quotas.waiting_bytes
+    and @jobs.sum(job => i128(job.line_size)) + line_size <= @quotas.waiting_bytes
   if has_room and patience > 0s { now + patience } else { none }
 }
 

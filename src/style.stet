@@ -37,6 +37,9 @@ pub type Displayed { pub readonly number: Number, style: Style }
 
 // A style that sets neither count of decimals keeps the places that the number was sent with.
 pub fn Style.display(self, value: Number) -> Displayed {
+  claim result.number.fraction.size >= (@min_decimals else 0)
+  claim if @max_decimals is some(most) { result.number.fraction.size <= most }
+
   var number = value.times_ten_to(@scale)
   if @max_decimals is some(places) { number = number.rounded(places) }
   if @min_decimals is not none or @max_decimals is not none {

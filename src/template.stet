@@ -43,7 +43,7 @@ fn error(input: Scanner, reason: Str) -> SyntaxError {
 }
 
 // `counted` is the value of the nearest plural around this place, which is what # stands for.
-type Nesting { depth: Size = 0, counted: Text? = none }
+type Nesting { depth: Int = 0, counted: Text? = none }
 
 // Reads up to a closing brace or the end.
 fn parse_parts(edit input: Scanner, nesting: Nesting) -> List<Part> fails SyntaxError {
@@ -58,6 +58,7 @@ fn parse_parts(edit input: Scanner, nesting: Nesting) -> List<Part> fails Syntax
     if input.eat("#") {
       parts.push(if nesting.counted is some(name) { :value(name) } else { :text("#") })
     } else if input.eat("\{") {
+      // allow(may-not-terminate): each level adds to nesting.depth, which is checked above.
       parts.push(parse_placeholder(edit input, nesting))
       expect_token(edit input, "}")
     } else {
@@ -81,6 +82,8 @@ fn parse_text(edit input: Scanner) -> Text {
 }
 
 fn parse_placeholder(edit input: Scanner, nesting: Nesting) -> Part fails SyntaxError {
+  require nesting.depth <= max_nesting
+
   if input.eat_token("-") { return :term(parse_term_use(edit input)) }
   name = parse_name(edit input)
   if not input.eat_token(",") { return :value(name) }

@@ -74,6 +74,11 @@ pub fn Batch.step(edit self, shelf: Shelf) -> Step {
 
   claim identical(@items, old @items)
 
+  // No ready message is skipped, and after the deadline each one is answered.
+  claim @cursor == old @cursor + 1
+  claim (result is :nothing) == ((old @progress)[old @cursor] is not :ready)
+  claim if @is_late { result is not :wants(_) }
+
   index = @cursor
   @cursor += 1
   if @progress[index] is not :ready { return :nothing }

@@ -25,6 +25,12 @@ pub fn Shelf.unknown_among(self, locales: [Locale]) -> List<Locale> {
 
 // Replaces what's held for a locale. If that wouldn't fit, it changes nothing and returns false.
 pub fn Shelf.put(edit self, take locale: Locale, take holding: Holding, size: Size) -> Bool {
+  // A catalog is only ever found under its own locale.
+  claim if result { @get(locale) is some(held) and identical(held, holding) }
+  claim every other: Locale {
+    if other != locale or not result { identical(@get(other), (old self).get(other)) }
+  }
+
   used = @used - (@slots.get(locale)?.size else 0) + size
   if used > @capacity { return false }
   @slots[locale] = Slot { holding, size }

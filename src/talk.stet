@@ -50,8 +50,8 @@ fn Talk.serve(edit self, edit connection: Connection) {
       @receive_line(edit connection)
     }
 
-    // This is read before the input, so that a catalog which came in time is never taken for late,
-    // however long the session then takes to get to it.
+    // This is read before the input, so that a catalog which came in time isn't taken for late just
+    // because the session was busy.
     now = Clock.monotonic()
     var end: EndReason? = none
     if not @session.is_idle() {

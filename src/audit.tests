@@ -71,6 +71,24 @@ test "a form or a gender that's left to other is reported, with the text that a 
   ]
 }
 
+test "examples allow for a number's style, and for ordinals" {
+  catalog = `
+    {"plurals": {"one": "i = 1 and v = 0"}, "ordinals": {"two": "n % 10 = 2"},
+    "styles": {"percent": {"scale": 2, "max_decimals": 0}},
+    "messages": {
+      "share": {"text": "{n, plural, =75 {{-lost}} one {} other {}}", "styles": {"n": "percent"}},
+      "place": {"text": "{n, selectordinal, =2 {} two {{-lost}} other {}}"},
+      "price": {"text": "{n}", "styles": {"n": "money"}},
+      "count": {"text": "{n, plural, other {}}", "styles": {"n": "money"}}}}
+    `
+  expect summaries(shelf_of([("en", catalog)]), "en") == [
+    `en share missing_term {"n":{"number":"0.75"}}`,
+    `en place missing_term {"n":12}`,
+    `en price bad_style {"n":2}`,
+    `en count bad_style {"n":2}`,
+  ]
+}
+
 test "missing catalogs aren't taken for a pass" {
   expect run(shelf_of([("ru", russian)]), "ru") is [:refused(_)]
   expect run(shelf_of([("en", english)]), "ru").last() is some(:audited(end))

@@ -61,4 +61,6 @@ test "a rule that makes no sense is refused" {
   )
   expect parse_rule(:one, text) fails ParseError { .. }
   expect parse_rule(:other, "n = 1") fails ParseError { .. }
+  expect parse_rule(:one, "n = 1" + ",1".repeat(250)) fails ParseError { .. }
+  expect catalog_of(`{"plurals":{"onw":"n = 1"}}`).plurals is :broken(_)
 }

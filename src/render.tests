@@ -37,6 +37,10 @@ test "each problem is listed once" {
     == "missing_value: there's no value for a; missing_value: there's no value for b"
 }
 
+test "a message with a great many problems lists only the first" {
+  expect say(List.filled_by(100, i => "\{v{i}}").join(""), `{}`).count("missing_value") == 16
+}
+
 test "a broken translation leaves the rest of its catalog usable" {
   source = catalog_of(`{"messages":{"open":"{a","odd":7,"good":"Bien"}}`)
   expect outcome(source, "open", `{}`) == "bad_syntax: at byte 2, expected }"

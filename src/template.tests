@@ -28,6 +28,12 @@ test "deep nesting is an error, and doesn't overflow the stack" {
   expect complaint(nested.repeat(10_000)) == "495: choices are nested over 32 deep"
 }
 
+test "names and arguments are limited" {
+  expect complaint("\{{"a".repeat(129)}}") == "130: a name is over 128 bytes"
+  arguments = List.filled_by(9, i => ",a{i}:b").join("")
+  expect complaint("\{-t{arguments}}") == "44: a term has over 8 arguments"
+}
+
 test "any text can be escaped" (text: Text) {
   escaped = text.replace(`\`, `\\`).replace(`{`, `\{`).replace(`}`, `\}`).replace("#", `\#`)
   expected: List<Part> = if text.is_empty() { [] } else { [:text(text)] }

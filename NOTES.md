@@ -12,3 +12,14 @@
 4. I get the closest language that works. A broader one is used only if the closer one is missing, is broken, or hasn't come by the deadline.
 5. A message that's ready never waits for another's catalog or for an audit to end, and none waits for a catalog past its deadline.
 6. The audit's examples are real: sending one's values reaches the fault that it names.
+
+## Other rules
+- Where a line's JSON repeats a name, the last one counts. Half of a surrogate pair becomes U+FFFD, but a line that isn't UTF-8 isn't a request.
+- A number that rounds to zero has no minus sign, and a minus sign comes before a style's prefix.
+- If a number meets two plural rules, the first of zero, one, two, few and many is used.
+- A broader locale is just a shorter tag, so zh-Hant falls back to zh, whatever script that catalog is in.
+- A refused catalog changes nothing. An earlier one stays in use, and messages that were waiting go on waiting.
+- A deadline counts from when the server reads the request. A connection's requests are taken in order, so its own heavy batches can delay its other replies.
+- An audit checks a message in the closest catalog that has it, and not in the broader ones behind that.
+- An audit reports `uses_other` only from examples that render, so mending a fault can bring more findings.
+- A catalog that's replaced during an audit is used from then on. What was already checked isn't checked again.

@@ -1,6 +1,141 @@
 # Messages in Every Language
 
-A localization server. An app sends it batches of message names and values, as lines of JSON over TCP, and gets sentences back.
+A localization server. An app sends it batches of message names and values, as lines of JSON over TCP, and gets back sentences with the right plurals, genders, number styles and terms. The server asks the app for any catalog that it lacks, answers the messages that are ready meanwhile, and falls back to a broader language at the deadline. It can also audit a language in the background.
 
     stet build
     tmp/main --listen 127.0.0.1:7100
+
+It saves nothing, and each connection has its own catalogs, so keep a connection open. There's no sign-in or TLS, so run it on a private network.
+
+## Try it
+```python
+import json, socket
+
+catalogs = {
+    "en": {
+        "plurals": {"one": "i = 1 and v = 0"},
+        "messages": {
+            "stars": "{n, plural, one {# star} other {# stars}}",
+            "bye": "Goodbye, {name}",
+        },
+    },
+    "fr": {
+        "plurals": {"one": "i = 0,1"},
+        "numbers": {"decimal": ","},
+        "styles": {"rating": {"min_decimals": 1, "max_decimals": 1}},
+        "messages": {
+            "stars": {"text": "{n, plural, one {# étoile} other {# étoiles}}", "styles": {"n": "rating"}},
+        },
+    },
+}
+server = socket.create_connection(("127.0.0.1", 7100))
+send = lambda **request: server.sendall(json.dumps(request).encode() + b"\n")
+
+send(type="render", id="page", locale="fr-CA", fallback=["en"], deadline_ms=200, messages=[
+    {"name": "stars", "values": {"n": 1.94}},
+    {"name": "stars", "values": {"n": 1.96}},
+    {"name": "bye", "values": {"name": "Zoé"}},
+])
+for reply in map(json.loads, server.makefile(encoding="utf-8")):
+    if reply["type"] == "need_catalog" and reply["locale"] in catalogs:
+        send(type="catalog", locale=reply["locale"], **catalogs[reply["locale"]])
+    elif reply["type"] == "message":
+        print(reply["index"], reply["locale"], reply["text"])
+    elif reply["type"] == "done":
+        send(type="audit", id="check", locale="fr", source="en")
+    elif reply["type"] == "finding":
+        print(reply["name"], reply["code"], reply["values"])
+    elif reply["type"] == "audited":
+        break
+```
+The app never answers for fr-CA, so after 200 ms this prints:
+```text
+0 fr 1,9 étoile
+1 fr 2,0 étoiles
+2 en Goodbye, Zoé
+bye missing_message {'name': '<name>'}
+```
+
+## The protocol
+Each line is a JSON object with a `type`. Members marked `?` may be left out.
+
+| Request | Members | |
+|-|-|-|
+| `render` | `id`, `locale`, `messages`, `fallback?`, `deadline_ms?` | Renders a batch. Each message has a `name`, `values?` and a `locale?` of its own. |
+| `catalog` | `locale`, and those under Catalogs | Supplies or replaces a catalog, whether or not it was asked for. |
+| `no_catalog` | `locale` | Says that there's none, so that nothing waits for it. It drops one that was loaded, and has no reply. |
+| `audit` | `id`, `locale`, `source`, `deadline_ms?` | Starts an audit. |
+| `cancel` | `id` | Ends an audit. |
+
+| Reply | Members | |
+|-|-|-|
+| `need_catalog` | `locale` | The callback. Answer it with `catalog` or `no_catalog`. If you don't, it isn't repeated for 5 s. |
+| `loaded` | `locale` | The catalog is in use. |
+| `message` | `id`, `index`, `locale`, `text`, `skipped` | A sentence, and the locale that it's in. |
+| `failed` | `id`, `index`, `skipped` | No locale could render this message. |
+| `unreadable` | `id`, `index`, `reason` | This message of the batch was malformed. |
+| `done` | `id` | Each message has had one of those three replies. They come in any order, so go by `index`. |
+| `finding` | `id`, `name`, `values`, `locale`, `code`, `detail`, `text?` | Values that reach a fault. |
+| `partly_checked` | `id`, `name` | This message had too many paths to audit them all. |
+| `audited` | `id`, `messages`, `findings`, `missing_catalogs`, `canceled` | The audit is over. |
+| `refused` | `id?`, `locale?`, `reason` | The request wasn't carried out. The connection goes on. |
+| `goodbye` | `reason` | The server is closing the connection, as it does after a line that isn't a request. |
+
+An `id` is a string that no unfinished request is using. A value is a string, a boolean (which acts as `"true"` or `"false"`), null (which is no value) or a number. Numbers are exact, and `1.0` keeps its decimal place. If your JSON library would change one, send `{"number": "1.0"}`.
+
+**Fallback.** A message tries its locale and the broader ones, and then each of `fallback` in the same way, as in fr-CA, fr, en. It passes over a catalog that can't render all of it. If it comes to one that you haven't sent, it waits for up to `deadline_ms`, which is 1000 by default. `skipped` gives a `locale`, a `code` and a `detail` for each reason that one was passed over. The codes are `no_catalog`, `late_catalog`, `missing_message`, `bad_syntax`, `missing_term`, `term_cycle`, `bad_rules`, `bad_style`, `missing_value`, `wrong_value`, `missing_branch` and `too_large`.
+
+**Closing.** If you close your sending side, or the server gets SIGTERM, waiting messages fall back at once. Audits get 30 s more in the first case, and are canceled in the second.
+
+## Catalogs
+A catalog takes nothing from a broader one, so a regional catalog needs its own rules, numbers and terms for the messages that it has. Each member is optional, and a faulty message, term, style or rule only breaks the messages that use it.
+
+| Member | |
+|-|-|
+| `messages` | A template for each name, or `{"text": template, "styles": {value's name: style's name}}`. |
+| `terms` | A template for each name. |
+| `plurals`, `ordinals` | A CLDR rule for each form, such as `"few": "v = 0 and i % 10 = 2..4 and i % 100 != 12..14"`. A language with one form has `{}`. |
+| `numbers` | `decimal` ("."), `group` (""), `group_size` (3), `higher_group_size` (2 gives 12,34,567), `min_grouping` (1), `minus` ("-") and `digits` ("0123456789"). |
+| `styles` | For each name, `min_decimals`, `max_decimals`, `scale` (a power of ten: 2 for a percentage, -2 for cents), `grouping` (true), `prefix` and `suffix`. |
+
+| In a template | |
+|-|-|
+| `{name}` | A value. |
+| `{g, select, female {…} male {…} other {…}}` | A choice by text. With no value, it takes `other`. |
+| `{n, plural, =0 {…} one {# …} other {# …}}` | A choice by number, where `#` is the number. `selectordinal` uses `ordinals` instead. |
+| `{-brand}`, `{-brand, case: genitive}` | A term. It sees its arguments and the message's values, and may use other terms. |
+| `\{`, `\}`, `\#`, `\\` | Those characters. An apostrophe needs no escape. |
+
+A style is given to a value, and not to a placeholder as in ICU. So a number looks the same throughout a sentence and its terms, and its plural goes by those digits: "1 star", but "1.0 stars". So does an exact branch, and `=0.00` isn't `=0`. Halves round away from zero. A number keeps the places that it was sent with, unless its style sets `min_decimals` or `max_decimals`. To show one in two ways, send it under two names.
+
+## Audits
+An audit goes through the messages of `source` and `locale`, with their broader locales. It takes the source's message to say which values the app sends, makes up examples for each branch of the translation, and renders them. Each fault is reported once for each message, with one of the codes above. It also reports `uses_other`, with the `text` that a user would read, where a translation renders but has no branch for one of its language's plural forms, or for a gender that the source has, or selects on a value that the source doesn't use.
+
+## Limits
+| | |
+|-|-|
+| A line | 4 MiB |
+| A batch | 10,000 messages, 4 fallbacks and a deadline of 60 s |
+| A number | 100 digits on each side of the point |
+| A sentence | 1 MiB, 10,000 steps, terms 16 deep and choices 32 deep |
+| Names | 128 ASCII letters, digits, `_`, `-` or `.` in a template, and 8 arguments for a term |
+| A plural rule | 500 bytes, apart from its samples |
+| A connection | 32 MiB of catalogs, 16 audits and 10 minutes of silence. It's cut off if it takes 1 GiB of memory. |
+| Waiting | 1,000 batches or 16 MiB on a connection. Further ones fall back at once, as if their deadline were 0. |
+| An audited message | 10,000 examples, 10,000 parts and branches, and 16 numbers with plurals |
+
+## What's proved and what's tested
+Proved:
+- A sentence is exactly what the renderer makes of one catalog, the one that it's labeled with. That the renderer words it correctly is only tested.
+- Of a message's list of locales, a closer one is passed over only if it can't render the message, has no catalog, or has missed the deadline. A message fails only if they all are. Making that list is only tested.
+- A message waits only for a catalog that's closer than any that can render it, and never once its batch has been told that the deadline has passed. Keeping the time, and waking a message when its catalog comes, are only tested.
+- A batch never answers a message twice, changes no other message when it answers one, and counts as finished only when all are answered. Sending those answers is only tested.
+- A number is rounded or padded to a count of decimal places that its style allows.
+- No input makes this program's own code index out of range or overflow a number, apart from counters. The depth of its recursion and four stated assumptions are checked at run time.
+
+Only tested:
+- Plurals agree with the number that's shown. They can only be chosen from a number that has been through a style, and examples and generated cases check the result.
+- Rounding, against integer arithmetic, and the parsing of templates and rules.
+- Batches, callbacks and deadlines, against a plain model and on a simulated network.
+- The audit's examples reach their faults, and it finds all that a sweep of values does, on generated translations. It tries a sample of numbers, so it could miss a form of a very unusual rule.
+- The largest batches, catalogs and audits, on the built server (test/run.py).

@@ -62,7 +62,8 @@ fn read_translation(node: json.Node) -> Translation fails Problem {
   if node.as_object() is none { return Translation { parts: read_parts(node) } }
   styles = {
     node.deny_unknown_names(["text", "styles"])
-    node.at("styles").decode<Map<Text, Name>?>() else Map()
+    given = node.at("styles")
+    if given.has_value() { given.decode<Map<Text, Name>>() } else { Map<Text, Name>() }
   } catch e {
     fail unreadable(:bad_syntax, e)
   }

@@ -88,7 +88,7 @@ An `id` is a string that no unfinished request is using. A value is a string, a 
 **Closing.** If you close your sending side, or the server gets SIGTERM, waiting messages fall back at once. Audits get 30 s more in the first case, and are canceled in the second.
 
 ## Catalogs
-A catalog takes nothing from a broader one, so a regional catalog needs its own rules, numbers and terms for the messages that it has. Each member is optional, and a faulty message, term, style or rule only breaks the messages that use it.
+A catalog takes nothing from a broader one, so a regional catalog needs its own rules, numbers and terms for the messages that it has. Each member is optional, and a faulty message, term, style or rule only breaks the messages that use it. A catalog with faulty `numbers` is refused.
 
 | Member | |
 |-|-|

@@ -74,6 +74,16 @@ pub fn Batch.step(edit self, shelf: Shelf) -> Step {
 
   claim identical(@items, old @items)
 
+  // A readable message gets just what the fallback decides, labeled with the locale that was used.
+  claim if result is not :nothing and @items[old @cursor] is :readable(wanted, message) {
+    match fallback.resolve(shelf, chain_for(wanted, @fallback), message, @is_late) {
+      :said(used, text, _) =>
+        result is :answer(:message(said)) and said.locale == used.tag and said.text == text
+      :failed(_) => result is :answer(:failed(_))
+      :waiting => result is :wants(_)
+    }
+  }
+
   // No ready message is skipped, and after the deadline each one is answered.
   claim @cursor == old @cursor + 1
   claim (result is :nothing) == ((old @progress)[old @cursor] is not :ready)
@@ -86,7 +96,7 @@ pub fn Batch.step(edit self, shelf: Shelf) -> Step {
   answer: Reply = match @items[index] {
     :unreadable(reason) => :unreadable(Unreadable { id, index, reason })
     :readable(wanted, message) => {
-      chain = locale.chain([wanted] + @fallback)
+      chain = chain_for(wanted, @fallback)
       match fallback.resolve(shelf, chain, message, @is_late) {
         :said(used, text, skipped) =>
           :message(Rendered { id, index, locale: used.tag, text, skipped })
@@ -102,6 +112,10 @@ pub fn Batch.step(edit self, shelf: Shelf) -> Step {
 
   @progress[index] = :answered
   :answer(answer)
+}
+
+fn chain_for(wanted: Locale, fallbacks: [Locale]) -> List<Locale> {
+  locale.chain([wanted] + fallbacks)
 }
 
 // Tries again the waiting messages that news of this locale might help.

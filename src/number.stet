@@ -1,17 +1,57 @@
 // Exact decimal numbers, kept as their digits. 1 and 1.0 differ, as they do to a plural rule.
+part proofs/number
 
 pub const max_digits = 100  // on each side of the point, in a number that's read
 
 pub type Digit = u8 where it <= 9
 
-// `whole` has no leading zeros, apart from a lone one, and zero is never negative.
 pub type Number {
   pub readonly is_negative: Bool,
   pub readonly whole: List<Digit>,
   pub readonly fraction: List<Digit>,
 }
+  // There are no leading zeros, apart from a lone one, and zero is never negative.
+  claim @whole.size == 1 or (@whole.size > 1 and @whole[0] != 0)
+  claim if @is_negative { not @is_zero() }
+
+pub spec fn Number.is_zero(self) -> Bool {
+  (every digit in @whole { digit == 0 }) and every digit in @fraction { digit == 0 }
+}
+
+// The number without its sign, times ten to the power of `places`, and rounded down. So 12.34 has
+// 123 units of one place, and 12340 of three.
+pub spec fn Number.units(self, places: Int) -> Int {
+  leading(@whole + @fraction, @whole.size + places)
+}
+
+// The whole number that the first `count` digits make, with zeros after them if they run out.
+pub spec fn leading(digits: [Digit], count: Int) -> Int {
+  claim result >= 0
+
+  if count <= 0 {
+    0
+  } else {
+    leading(digits, count - 1) * 10 + digit_at(digits, count - 1)
+  }
+}
+
+spec fn digit_at(digits: [Digit], at: Int) -> Int {
+  if 0 <= at < digits.size { Int(digits[at]) } else { 0 }
+}
 
 fn tidy(is_negative: Bool, whole: [Digit], fraction: [Digit]) -> Number {
+  claim result.fraction == fraction and result.is_negative == (is_negative and not result.is_zero())
+  claim every places: Int {
+    result.units(places) == leading(whole + fraction, whole.size + places)
+  } by {
+    same_digits(
+      result.whole + fraction,
+      whole + fraction,
+      whole.size - result.whole.size,
+      result.whole.size + places,
+    )
+  }
+
   first = whole.find_where(digit => digit != 0) else return Number {
     is_negative: is_negative and fraction.any(digit => digit != 0),
     whole: [0],
@@ -51,9 +91,18 @@ pub type Power = Int where -2 * max_digits <= it <= 2 * max_digits
 
 // Moves the point, so 150 becomes 1.50 and 0.125 becomes 12.5.
 pub fn Number.times_ten_to(self, power: Power) -> Number {
+  claim every places: i32 { result.units(places) == @units(places + power) }
+  claim result.fraction.size == max(@fraction.size - power, 0)
+  claim result.is_negative == (@is_negative and not result.is_zero())
+
   digits =
     zeros(max(-power - @whole.size, 0)) + @whole + @fraction + zeros(max(power - @fraction.size, 0))
   point = max(@whole.size + power, 0)
+  prove digits[..point] + digits[point..] == digits
+  prove every places: Int { leading(digits, point + places) == @units(places + power) } by {
+    same_digits(digits, @whole + @fraction, @whole.size + power - point, point + places)
+  }
+
   tidy(@is_negative, digits[..point], digits[point..])
 }
 
@@ -63,12 +112,24 @@ pub type Places = Int where 0 <= it <= max_digits
 
 // Rounds to at most that many places. A half goes away from zero.
 pub fn Number.rounded(take self, places: Places) -> Number {
+  claim result.units(places) == (@units(places + 1) + 5) / 10
+  claim result.fraction.size == min(@fraction.size, places)
+  claim result.is_negative == (@is_negative and not result.is_zero())
+
   next = @fraction.get(places) else return self
+  spec exact = @whole + @fraction
   var digits = zeros(1) + @whole + @fraction[..places]  // The zero makes room for a carry.
+  spec cut = digits
+  proof same_digits(cut, exact, -1, cut.size)
   if next >= 5 {
     for i in reverse 0..digits.size {
+      invariant digits.size == cut.size and i > 0
+      invariant every at in 0..i { digits[at] == cut[at] }
+      invariant every at in i..cut.size { cut[at] == 9 and digits[at] == 0 }
+
       if digits[i] < 9 {
         digits[i] += 1
+        proof carry_adds_one(cut, digits, i, cut.size)
         break
       }
 
@@ -77,11 +138,20 @@ pub fn Number.rounded(take self, places: Places) -> Number {
   }
 
   point = digits.size - places
+  prove digits[..point] + digits[point..] == digits
   tidy(@is_negative, digits[..point], digits[point..])
 }
 
 // Adds or drops trailing zeros, to have as few places as possible, but at least that many.
 pub fn Number.padded(take self, places: Places) -> Number {
+  claim every unit: Int { result.units(unit) == @units(unit) } by {
+    same_digits(result.whole + result.fraction, @whole + @fraction, 0, @whole.size + unit)
+  }
+
+  claim result.is_negative == @is_negative
+  claim result.fraction.size == places
+    or (result.fraction.size > places and result.fraction.last() != 0)
+
   kept = @significant_fraction()
   Number { ..self, fraction: kept + zeros(max(places - kept.size, 0)) }
 }

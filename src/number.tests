@@ -1,3 +1,5 @@
+import ./numerals { Format, Numeral }
+
 fn read_back(text: Str) -> Text { parse(text)?.plain() else "invalid" }
 
 test read_back {
@@ -14,6 +16,15 @@ test read_back {
   "1."                     => "invalid"
   "--1"                    => "invalid"
   ""                       => "invalid"
+}
+
+test "an exponent moves the point, unless that leaves over 100 digits on one side" (
+  numeral: Numeral,
+  format: Format,
+) {
+  moved = Format { ..format, least: none, most: none }.shown(numeral)
+  fits = moved.trim_prefix("-").split('.').all(side => side.size <= 100)
+  expect read_back("{numeral.text()}e{format.scale else 0}") == if fits { moved } else { "invalid" }
 }
 
 fn number(text: Str) -> Number { parse(text) else panic("not a number") }

@@ -40,6 +40,22 @@ pub fn Style.display(self, value: Number) -> Displayed {
   claim result.number.fraction.size >= (@min_decimals else 0)
   claim if @max_decimals is some(most) { result.number.fraction.size <= most }
 
+  // It has no trailing zeros but those that its style asks for, or that it was sent with.
+  claim if @min_decimals is none and @max_decimals is none {
+    result.number.fraction.size == max(value.fraction.size - @scale, 0)
+  } else {
+    result.number.fraction.size == (@min_decimals else 0) or result.number.fraction.last() != 0
+  }
+
+  // It's the scaled value, rounded to the nearest that can be shown. A half goes away from zero.
+  claim match @max_decimals {
+    some(most) => result.number.units(most) == (value.units(most + @scale + 1) + 5) / 10
+    none => every places: i32 { result.number.units(places) == value.units(places + @scale) }
+  }
+
+  claim result.number.is_negative == (value.is_negative and not result.number.is_zero())
+  claim result.style == self
+
   var number = value.times_ten_to(@scale)
   if @max_decimals is some(places) { number = number.rounded(places) }
   if @min_decimals is not none or @max_decimals is not none {

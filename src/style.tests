@@ -1,3 +1,5 @@
+import ./numerals { Format, Numeral }
+
 fn show(value: Str, style: Str, symbols: Str) -> Text {
   exact = number.parse(value) else panic("not a number")
   json.decode_strict<Style>(style).display(exact).text(json.decode_strict<Symbols>(symbols))
@@ -21,6 +23,22 @@ test show {
   "12345", `{}`, spanish                                   => "12.345"
   "123456789", `{}`, `{"group":",","higher_group_size":2}` => "12,34,56,789"
   "-1090.5", `{}`, `{"decimal":"٫","minus":"−","digits":"٠١٢٣٤٥٦٧٨٩"}` => "−١٠٩٠٫٥"
+}
+
+test "a number of any length is shown as big integers would work it out" (
+  numeral: Numeral,
+  format: Format,
+) {
+  expect show(numeral.text(), format.style().finish(), `{}`) == format.shown(numeral)
+}
+
+test "a carry runs through the longest number" {
+  nines = "9".repeat(100)
+  expect show("-{nines}.{nines}", `{"max_decimals":99}`, `{}`) == "-1" + "0".repeat(100)
+  expect show("{nines}.{nines}", `{"scale":20,"min_decimals":79,"max_decimals":79}`, `{}`)
+    == "1{"0".repeat(120)}.{"0".repeat(79)}"
+  expect show("0.{"0".repeat(99)}5", `{"max_decimals":99}`, `{}`) == "0.{"0".repeat(98)}1"
+  expect show("0.4{"9".repeat(99)}", `{"max_decimals":0}`, `{}`) == "0"
 }
 
 test "styles and symbols that make no sense are refused" {

@@ -1,6 +1,6 @@
 // Plural rules, in the syntax of Unicode's CLDR, such as `v = 0 and i % 10 = 2..4`.
 import scan { ParseError, Scanner }
-import ./number { Digit, Number }
+import ./number { Digit, Number, leading, more_digits_are_more }
 import ./style { Displayed }
 
 pub type Form = zero | one | two | few | many | other
@@ -27,8 +27,47 @@ const max_constant = 1_000_000_000_000_000
 pub type Constant = Int where 0 <= it <= max_constant
 pub type Modulus = Int where 1 <= it <= max_constant
 
+// What the rules mean, in arithmetic that has no limits, as CLDR defines it.
+pub spec fn form_for(rules: Rules, shown: Number) -> Form {
+  rules.rules.first_where(rule => meets(shown, rule))?.form else :other
+}
+
+spec fn meets(shown: Number, rule: Rule) -> Bool {
+  any relations in rule.alternatives {
+    every relation in relations { is_in_ranges(shown, relation) != relation.is_negated }
+  }
+}
+
+// A range only holds whole numbers, so 3.5 isn't in 3..10, and nor is any remainder of it.
+spec fn is_in_ranges(shown: Number, relation: Relation) -> Bool {
+  if relation.operand is :n and significant_places(shown) > 0 { return false }
+  value = remainder(operand_of(shown, relation.operand), relation.modulus)
+  any range in relation.ranges { range.low <= value <= range.high }
+}
+
+spec fn operand_of(shown: Number, operand: Operand) -> Int {
+  match operand {
+    :n | :i => leading(shown.whole, shown.whole.size)
+    :v => shown.fraction.size
+    :w => significant_places(shown)
+    :f => leading(shown.fraction, shown.fraction.size)
+    :t => leading(shown.fraction[..significant_places(shown)], significant_places(shown))
+    :c | :e => 0
+  }
+}
+
+spec fn significant_places(shown: Number) -> Int {
+  if shown.fraction.find_last_where(digit => digit != 0) is some(last) { last + 1 } else { 0 }
+}
+
+spec fn remainder(value: Int, modulus: Modulus?) -> Int {
+  if modulus is some(divisor) { value % divisor } else { value }
+}
+
 // This takes a Displayed, so that no plural can be chosen for a number that hasn't been rounded.
 pub fn Rules.form_of(self, displayed: Displayed) -> Form {
+  claim result == form_for(self, displayed.number)
+
   @rules.first_where(rule => rule.is_met_by(displayed.number))?.form else :other
 }
 
@@ -36,10 +75,14 @@ pub fn Rules.form_of(self, displayed: Displayed) -> Form {
 pub fn Rules.cost(self) -> Size { @rules.sum(rule => rule.text_size) / 8 }
 
 fn Rule.is_met_by(self, number: Number) -> Bool {
+  claim result == meets(number, self)
+
   @alternatives.any(relations => relations.all(relation => relation.is_met_by(number)))
 }
 
 fn Relation.is_met_by(self, number: Number) -> Bool {
+  claim result == (is_in_ranges(number, self) != @is_negated)
+
   value = @value_for(number) else return @is_negated
   @ranges.any(range => range.low <= value <= range.high) != @is_negated
 }
@@ -58,14 +101,31 @@ fn Relation.value_for(self, number: Number) -> Int? {
 }
 
 fn Relation.digits_value(self, digits: [Digit]) -> Int? {
+  claim match result {
+    some(found) => found == remainder(leading(digits, digits.size), @modulus)
+    none => @modulus is none and leading(digits, digits.size) > max_constant
+  }
+
   var value: Constant = 0
-  for digit in digits {
+  for at, digit in digits {
+    invariant remainder(value, @modulus) == remainder(leading(digits, at), @modulus)
+
+    proof more_digits_are_more(digits, at + 1, digits.size)
+    if @modulus is some(modulus) {
+      proof same_remainders(value, leading(digits, at), digit, modulus)
+    }
+
     // Division is slow, so it's put off until the value no longer fits.
     next = value * 10 + digit
     value = Constant.of(next) else try Constant.of(@reduced(next))
   }
 
   @reduced(value)
+}
+
+proof fn same_remainders(a: Int, b: Int, digit: Int, modulus: Int) {
+  require a >= 0, b >= 0, digit >= 0, modulus > 0, a % modulus == b % modulus
+  claim (a * 10 + digit) % modulus == (b * 10 + digit) % modulus
 }
 
 fn Relation.reduced(self, value: Int) -> Int { value % (@modulus else return value) }

@@ -47,6 +47,36 @@ test "Russian's rules agree with the ones that are taught in school" {
   }
 }
 
+// A rule with few enough parts to fit in its 500 bytes.
+type Ranges = List<(Constant, Constant?)> where 1 <= it.size <= 2
+type Relations = List<(Operand, Modulus?, Bool, Ranges)> where 1 <= it.size <= 2
+type Alternatives = List<Relations> where 1 <= it.size <= 2
+
+test "a rule is read as it was written" (written: Alternatives, is_spaced: Bool) {
+  alternatives = written.map(relations => relations.map(((operand, modulus, is_negated, ends)) => {
+    ranges = ends.map(((a, b)) => Range { low: min(a, b else a), high: max(a, b else a) })
+    Relation { operand, modulus, is_negated, ranges }
+  }))
+
+  text = alternatives
+    .map(relations => relations.map(each => text_of(each, is_spaced)).join(" and "))
+    .join(" or ")
+  expect parse_rule(:few, text + " @integer 1, 2~4").alternatives == alternatives
+}
+
+fn text_of(relation: Relation, is_spaced: Bool) -> Text {
+  ranges = relation.ranges.map(each => if each.low == each.high {
+    "{each.low}"
+  } else {
+    "{each.low}..{each.high}"
+  })
+
+  modulus = if relation.modulus is some(divisor) { " % {divisor}" } else { "" }
+  sign = if relation.is_negated { "!=" } else { "=" }
+  text = "{relation.operand.name}{modulus} {sign} {ranges.join(", ")}"
+  if is_spaced { text } else { text.replace(" ", "") }
+}
+
 test "a rule that makes no sense is refused" {
   text = each(
     "",

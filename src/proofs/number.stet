@@ -25,3 +25,8 @@ proof fn carry_adds_one(before: [Digit], after: [Digit], stop: Int, count: Int) 
     same_digits(after, before, 0, stop)
   }
 }
+
+pub proof fn more_digits_are_more(digits: [Digit], fewer: Int, more: Int) {
+  require fewer <= more
+  claim leading(digits, fewer) <= leading(digits, more)
+}

@@ -164,9 +164,17 @@ pub fn Number.significant_fraction(self) -> [Digit] {
 
 // The number as JSON writes it, with all of its places.
 pub fn Number.plain(self) -> Text {
+  claim result.bytes == @spelling()
+
   var text = if @is_negative { "-" } else { "" }
   for digit in @whole { text.push('0' + digit) }
   if not @fraction.is_empty() { text.push('.') }
   for digit in @fraction { text.push('0' + digit) }
   text
+}
+
+pub spec fn Number.spelling(self) -> [u8] {
+  sign = if @is_negative { "-".bytes } else { [] }
+  point = if @fraction.is_empty() { [] } else { ".".bytes }
+  sign + @whole.map(digit => u8('0' + digit)) + point + @fraction.map(digit => u8('0' + digit))
 }

@@ -65,18 +65,58 @@ pub fn Style.display(self, value: Number) -> Displayed {
   Displayed { number, style: self }
 }
 
+// Each of the number's digits, once and in order, with nothing else but the catalog's symbols.
+pub spec fn Displayed.spelling(self, symbols: Symbols) -> [u8] {
+  sign = if @number.is_negative { symbols.minus.bytes } else { [] }
+  point = if @number.fraction.is_empty() { [] } else { symbols.decimal.bytes }
+  sign
+    + @style.prefix.bytes
+    + @whole_spelling(symbols, @number.whole.size)
+    + point
+    + @number.fraction.flat_map(digit => symbols.glyph(digit))
+    + @style.suffix.bytes
+}
+
+// The first `count` digits of the whole part. Groups are counted from the point.
+spec fn Displayed.whole_spelling(self, symbols: Symbols, count: Int) -> [u8] {
+  if not 0 < count <= @number.whole.size { return [] }
+  before_last_group = @number.whole.size - symbols.group_size
+  distance = before_last_group - (count - 1)
+  has_separator = @style.grouping
+    and before_last_group >= symbols.min_grouping
+    and count > 1
+    and distance >= 0
+    and distance % (symbols.higher_group_size else symbols.group_size) == 0
+  separator = if has_separator { symbols.group.bytes } else { [] }
+  @whole_spelling(symbols, count - 1) + separator + symbols.glyph(@number.whole[count - 1])
+}
+
+spec fn Symbols.glyph(self, digit: Digit) -> [u8] { "{@digits.char_list()[digit]}".bytes }
+
 pub fn Displayed.text(self, symbols: Symbols) -> Text {
+  claim result.bytes == @spelling(symbols)
+
   glyphs = symbols.digits.char_list()
   whole = @number.whole[..]
   is_grouped = @style.grouping and whole.size >= symbols.group_size + symbols.min_grouping
   var text = if @number.is_negative { symbols.minus + @style.prefix } else { @style.prefix }
+  spec start = text.bytes
   for i, digit in whole {
+    invariant text.bytes == start + @whole_spelling(symbols, i)
+
     if is_grouped and i > 0 and symbols.starts_group(whole.size - i) { text.add(symbols.group) }
     text.push_char(glyphs[digit])
   }
 
   if not @number.fraction.is_empty() { text.add(symbols.decimal) }
-  for digit in @number.fraction { text.push_char(glyphs[digit]) }
+  spec up_to_point = text.bytes
+  for i, digit in @number.fraction {
+    invariant text.bytes
+      == up_to_point + @number.fraction[..i].flat_map(each => symbols.glyph(each))
+
+    text.push_char(glyphs[digit])
+  }
+
   text + @style.suffix
 }
 

@@ -128,8 +128,9 @@ fn Draft.plural_key(edit self, context: Context, choice: Choice, rules: Rules) -
 }
 
 fn Draft.text_of(self, context: Context, name: Str) -> Text {
-  if @value(context, name) is some(:text(text)) and not context.translation.styles.has(name) {
-    return text
+  if @value(context, name) is some(:text(text)) {
+    // A style is for the message's value, and not for an argument that hides it.
+    if not context.translation.styles.has(name) or @argument(name) is not none { return text }
   }
 
   @displayed(context, name).text(context.catalog.symbols)
@@ -145,11 +146,15 @@ fn Draft.displayed(self, context: Context, name: Str) -> Displayed {
 
 // A term's argument hides the message's value of the same name.
 fn Draft.value(self, context: Context, name: Str) -> read Value? {
+  @argument(name) else context.values.get(name)
+}
+
+fn Draft.argument(self, name: Str) -> read Value? {
   for term in reverse @open_terms {
     if term.arguments.first_where(each => each.name == name) is some(found) { return found.value }
   }
 
-  context.values.get(name)
+  none
 }
 
 fn Draft.note(edit self, problem: Problem) {

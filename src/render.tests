@@ -113,6 +113,11 @@ test "a number takes its message's style, even inside a term" {
   expect outcome(catalog_of(german), "bill", values) == "1.000 × 1,50 €, zusammen 1.500,00 €"
 }
 
+test "a term's argument hides a value's style along with the value" {
+  source = catalog_of(german.replace(`{-sum}`, `{-sum, total: gratis}`))
+  expect outcome(source, "bill", `{"n":1,"price":0,"total":0}`) == "1 × 0,00 €, zusammen gratis"
+}
+
 test "a faulty style breaks only the messages that use it" {
   source = catalog_of(german)
   expect outcome(source, "odd", `{"n":1}`).starts_with("bad_style: ")

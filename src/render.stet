@@ -1,10 +1,12 @@
 // Renders one message from one catalog. Nothing here can reach another catalog, which is why a
 // sentence never mixes languages.
-import ./catalog { Catalog, Translation }
+part wording
+
+import ./catalog { Catalog, Checked, Translation }
 import ./message { Message, Value, Values }
-import ./plural { Rules }
+import ./plural { Rules, form_for }
 import ./problem { Code, Problem }
-import ./style { Displayed }
+import ./style { Displayed, Style }
 import ./template { Choice, Kind, Part, TermUse, max_name_size }
 
 const max_text_size = 1 << 20
@@ -27,6 +29,14 @@ pub fn untranslated() -> Problem {
 }
 
 pub fn render(catalog: Catalog, message: Message) -> Rendering {
+  // It gives just the sentence that wording.stet defines, or if there's one, fails only for its
+  // size.
+  claim match result {
+    :whole(text, _) => can_say(catalog, message) and text.bytes == sentence(catalog, message)
+    :broken(problems) =>
+      problems.size > 0 and (not can_say(catalog, message) or problems[0].code is :too_large)
+  }
+
   translation = match catalog.messages.get(message.name) {
     some(:usable(found)) => found
     some(:broken(problem)) => return :broken([problem])
@@ -56,14 +66,52 @@ type Draft {
 // The draft has reached a limit, and has noted at least one problem.
 type GaveUp {}
 
+// If all is well so far, the draft has gained that text. Otherwise it has a problem.
+spec fn Draft.has_added(self, before: Draft, is_well: Bool, added: [u8]) -> Bool {
+  if before.problems.is_empty() and is_well {
+    @problems.is_empty()
+      and @text.bytes == before.text.bytes + added
+      and identical(@open_terms, before.open_terms)
+  } else {
+    not @problems.is_empty()
+  }
+}
+
+spec fn Draft.has_given_up(self, before: Draft, is_well: Bool) -> Bool {
+  not @problems.is_empty()
+    and (not (before.problems.is_empty() and is_well) or @problems[0].code is :too_large)
+}
+
 fn Draft.add_parts(edit self, context: Context, parts: [Part]) fails GaveUp {
-  for part in parts {
+  spec terms = old @open_terms
+  spec is_well = every part in parts { is_sound(context, terms, part) }
+  claim if fails {
+    @has_given_up(old self, is_well)
+  } else {
+    @has_added(old self, is_well, all_words(context, terms, parts))
+  }
+
+  for at, part in parts {
+    invariant @has_added(
+      old self,
+      every each in parts[..at] { is_sound(context, terms, each) },
+      all_words(context, terms, parts[..at]),
+    )
+
     // allow(may-not-terminate): terms nest at most max_term_depth deep, and each has a limited depth.
     @add_part(context, part) catch Problem(problem) { @note(problem) }
   }
 }
 
 fn Draft.add_part(edit self, context: Context, part: Part) fails GaveUp | Problem {
+  spec is_well = is_sound(context, old @open_terms, part)
+  claim if succeeds {
+    @has_added(old self, is_well, words(context, old @open_terms, part))
+  }
+
+  claim if fails GaveUp(_) { @has_given_up(old self, is_well) }
+  claim if fails Problem(_) { not is_well }
+
   @spend(1)
   match part {
     :text(text) => @add_text(text)
@@ -79,6 +127,14 @@ fn Draft.add_text(edit self, text: Str) {
 }
 
 fn Draft.add_term(edit self, context: Context, term: TermUse) fails GaveUp | Problem {
+  spec is_well = is_sound(context, old @open_terms, :term(term))
+  claim if succeeds {
+    @has_added(old self, is_well, words(context, old @open_terms, :term(term)))
+  }
+
+  claim if fails GaveUp(_) { @has_given_up(old self, is_well) }
+  claim if fails Problem(_) { not is_well }
+
   if @open_terms.any(open => open.name == term.name) {
     fail_with(:term_cycle, "-{term.name} contains itself")
   }
@@ -97,6 +153,14 @@ fn Draft.add_term(edit self, context: Context, term: TermUse) fails GaveUp | Pro
 
 // Returns the position of the branch to take.
 fn Draft.choose(edit self, context: Context, choice: Choice) -> Size {
+  claim if succeeds {
+    branch_taken(context, @open_terms, choice) == some(Int(result))
+      and @has_added(old self, true, [])
+  }
+
+  claim if fails GaveUp(_) { @has_given_up(old self, true) }
+  claim if fails Problem(_) { branch_taken(context, old @open_terms, choice) is none }
+
   @spend(choice.branches.size)
   key: Text? = match choice.kind {
     :select => @select_key(context, choice.name)
@@ -128,6 +192,12 @@ fn Draft.plural_key(edit self, context: Context, choice: Choice, rules: Rules) -
 }
 
 fn Draft.text_of(self, context: Context, name: Str) -> Text {
+  claim if printed(context, @open_terms, name) is some(text) {
+    succeeds and result.bytes == text
+  } else {
+    fails
+  }
+
   if @value(context, name) is some(:text(text)) {
     // A style is for the message's value, and not for an argument that hides it.
     if not context.translation.styles.has(name) or @argument(name) is not none { return text }
@@ -137,6 +207,12 @@ fn Draft.text_of(self, context: Context, name: Str) -> Text {
 }
 
 fn Draft.displayed(self, context: Context, name: Str) -> Displayed {
+  claim if argument_in(@open_terms, name) is none and shown(context, name) is some(number) {
+    succeeds and result == number
+  } else {
+    fails
+  }
+
   match @value(context, name) {
     some(:number(number)) => context.catalog.style_of(context.translation, name).display(number)
     some(:text(_)) => fail_with(:wrong_value, "{name} is text, and has to be a number")
@@ -150,7 +226,11 @@ fn Draft.value(self, context: Context, name: Str) -> read Value? {
 }
 
 fn Draft.argument(self, name: Str) -> read Value? {
-  for term in reverse @open_terms {
+  claim result == argument_in(@open_terms, name)
+
+  for at, term in reverse @open_terms {
+    invariant argument_in(@open_terms, name) == argument_in(@open_terms[..at], name)
+
     if term.arguments.first_where(each => each.name == name) is some(found) { return found.value }
   }
 

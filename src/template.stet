@@ -15,6 +15,8 @@ pub type Part = text(Text) | value(name: Text) | choice(Choice) | term(TermUse)
 
 // Picks one of its branches by the value called `name`.
 pub data Choice { name: Text, kind: Kind, branches: List<Branch> }
+  where kind is not :select or branches.all(branch => branch.key.size <= max_name_size)
+
 pub type Kind = select | plural | selectordinal
 pub data Branch { key: Text, parts: List<Part> }
 
@@ -22,7 +24,7 @@ pub fn Choice.find(self, key: Str) -> Size? { @branches.find_where(branch => bra
 
 // The arguments act as values inside the term, and inside the terms that it uses.
 pub data TermUse { name: Text, arguments: List<Argument> }
-pub data Argument { name: Text, value: Value }
+pub data Argument { name: Text, value: Value } where value is :text(_)
 
 pub data SyntaxError { offset: Int, reason: Text }
 

@@ -22,7 +22,7 @@ test "an exponent moves the point, unless that leaves over 100 digits on one sid
   numeral: Numeral,
   format: Format,
 ) {
-  moved = Format { ..format, least: none, most: none }.shown(numeral)
+  moved = Format { ..format, least: none, most: none }.shown(numeral.text())
   fits = moved.trim_prefix("-").split('.').all(side => side.size <= 100)
   expect read_back("{numeral.text()}e{format.scale else 0}") == if fits { moved } else { "invalid" }
 }

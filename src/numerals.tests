@@ -39,9 +39,9 @@ pub fn Format.style(self) -> json.Writer {
 }
 
 // What README.md says that the reader sees, written as JSON would write it.
-pub fn Format.shown(self, numeral: Numeral) -> Text {
-  var units = Integer.parse_decimal(numeral.text().replace(".", "")) else panic("not digits")
-  var places = digits_in(numeral.fraction).size - (@scale else 0)
+pub fn Format.shown(self, sent: Str) -> Text {
+  var units = Integer.parse_decimal(sent.replace(".", "")) else panic("not digits")
+  var places = (sent.cut('.').1 else "").size - (@scale else 0)
   while places < (@min_decimals() else 0) {
     units = units.mul_int(10)
     places += 1

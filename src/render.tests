@@ -1,5 +1,9 @@
 import json
-import ./samples { catalog_of, english_plurals, message_of }
+import ./numerals { Format, Numeral }
+import ./samples {
+  arabic_plurals, catalog_of, english_plurals, french_plurals, macedonian_plurals, message_of,
+  russian_plurals,
+}
 
 // Returns the text, or else the problems.
 fn outcome(source: Catalog, name: Str, values: Str) -> Text {
@@ -169,6 +173,154 @@ test "whatever the style, it's one star just when the reader sees 1" (
     .int("scale", if is_scaled { 2 } else { 0 })
   said = count(`{n} {-stars}`, style.finish(), "{hundredths}e-2")
   expect said.ends_with(" star") == said.starts_with("1 ")
+}
+
+table Grammar     | rules: Str         | kind: Str {
+  english         | english_plurals    | "plural"
+  french          | french_plurals     | "plural"
+  russian         | russian_plurals    | "plural"
+  arabic          | arabic_plurals     | "plural"
+  macedonian      | macedonian_plurals | "plural"
+  english_ordinal | english_ordinals   | "selectordinal"
+}
+
+const english_ordinals = `
+  {"one": "n % 10 = 1 and n % 100 != 11", "two": "n % 10 = 2 and n % 100 != 12",
+  "few": "n % 10 = 3 and n % 100 != 13"}
+  `
+
+// The form that a reader expects after these digits, worked out with no rules and no arithmetic.
+fn Grammar.form_after(self, digits: Str) -> Str {
+  (whole, places) = digits.trim_prefix("-").cut('.')
+  fraction = places else ""
+  is_whole = fraction.bytes.all(digit => digit == '0')
+  match self {
+    :english => if digits is "1" | "-1" { "one" } else { "other" }
+    :french if whole is "0" | "1" => "one"
+    :french => if places is none and whole.ends_with("000000") { "many" } else { "other" }
+    :russian if places is not none => "other"
+    :russian => match ending(whole) {
+      '1' => "one"
+      '2'..='4' => "few"
+      else => "many"
+    }
+    :arabic if not is_whole => "other"
+    :arabic => match whole {
+      "0" => "zero"
+      "1" => "one"
+      "2" => "two"
+      else => arabic_form(whole)
+    }
+    :macedonian => if ending(places else whole) == '1' { "one" } else { "other" }
+    :english_ordinal if not is_whole => "other"
+    :english_ordinal => match ending(whole) {
+      '1' => "one"
+      '2' => "two"
+      '3' => "few"
+      else => "other"
+    }
+  }
+}
+
+// The last digit, or 0 for the teens.
+fn ending(digits: Str) -> u8 {
+  if digits.get(digits.size - 2) == '1' { '0' } else { digits[digits.size - 1] }
+}
+
+fn arabic_form(whole: Str) -> Str {
+  last_two = "0{whole}".last_bytes(2)
+  if last_two < "03" { "other" } else if last_two <= "10" { "few" } else { "many" }
+}
+
+table Script | digits: Str  | decimal: Str | group: Str | minus: Str {
+  latin      | "0123456789" | "."          | ","        | "-"
+  european   | "0123456789" | ","          | "."        | "-"
+  arabic     | "٠١٢٣٤٥٦٧٨٩" | "٫"          | "٬"        | "−"
+  adlam      | "𞥐𞥑𞥒𞥓𞥔𞥕𞥖𞥗𞥘𞥙" | "·"          | ""         | "~"
+}
+
+type GroupSize = Int where 1 <= it <= 4
+data Grouping { size: GroupSize, higher: GroupSize?, least: GroupSize }
+
+fn Script.symbols(self, grouping: Grouping) -> json.Writer {
+  json.object()
+    .text("digits", @digits)
+    .text("decimal", @decimal)
+    .text("group", @group)
+    .text("minus", @minus)
+    .int("group_size", grouping.size)
+    .int("higher_group_size", grouping.higher.map(size => Int(size)))
+    .int("min_grouping", grouping.least)
+}
+
+// Turns a printed price back into plain digits.
+fn Script.read(self, price: Str) -> Text {
+  price.char_list()
+    .map(char => {
+      if @digits.char_list().find(char) is some(digit) { return "{digit}" }
+      if "{char}" == @decimal { return "." }
+      if "{char}" == @minus { return "-" }
+      expect "{char}" == @group or char is '$' | '!'
+      ""
+    })
+    .join("")
+}
+
+// Returns the forms that were seen.
+fn check_agreement(
+  grammar: Grammar,
+  script: Script,
+  grouping: Grouping,
+  format: Format,
+  values: [Text],
+) -> Set<Text> {
+  branches = ["zero", "one", "two", "few", "many", "other"].map(form => "{form} \{#|{form}}")
+  price = format.style().text("prefix", "$").text("suffix", "!")
+  source = catalog_of(
+    json.object()
+      .raw("plurals", if grammar.kind == "plural" { grammar.rules } else { `{}` })
+      .raw("ordinals", if grammar.kind == "plural" { `{}` } else { grammar.rules })
+      .object("numbers", script.symbols(grouping))
+      .object("styles", json.object().object("price", price))
+      .object("terms", json.object().text("t", "\{n, {grammar.kind}, {branches.join(" ")}}"))
+      .raw("messages", `{"m":{"styles":{"n":"price"},"text":"{n}|{-t, unit: x}"}}`)
+      .finish()
+  )
+
+  Set.of(values.map(value => {
+    said = outcome(source, "m", `{"n":{"number":"` + value + `"}}`)
+    [outside, inside, form] = said.split('|').list() else panic("it said {said}")
+    expect inside == outside
+    expect script.read(outside) == format.shown(value)
+    expect form == grammar.form_after(script.read(outside))
+    copy form
+  }))
+}
+
+test "in any language and script, the form agrees with the digits that are read off the sentence" (
+  numeral: Numeral,
+  format: Format,
+  script: Script,
+  grouping: Grouping,
+) {
+  for grammar in Grammar.all {
+    _ = check_agreement(grammar, script, grouping, format, [numeral.text()])
+  }
+}
+
+test "every form of each language agrees, on both sides of a rounding" {
+  grammar = each(Grammar.all)
+  values = (
+    List.filled_by(25, i => Int(i)) + [99, 100, 101, 102, 110, 111, 999_999, 1_000_000]
+  ).flat_map(n => ["{n}", "-{n}.0", "{n}.049", "{n}.11", "-{n}.5", "{n}.95"].map(value => value))
+  var seen = Set<Text>()
+  for (least, most) in [(none, none), (none, 0), (none, 1), (2, 2)] {
+    format = Format { least, most, scale: none }
+    grouping = Grouping { size: 3, higher: none, least: 1 }
+    seen.add_all(check_agreement(grammar, :european, grouping, format, values))
+  }
+
+  expect seen == Set.of(json.decode<Map<Text, Text>>(grammar.rules).keys() + ["other"])
 }
 
 test "an exact number comes before a form, and has to have the same places" {

@@ -29,7 +29,7 @@ test "a number of any length is shown as big integers would work it out" (
   numeral: Numeral,
   format: Format,
 ) {
-  expect show(numeral.text(), format.style().finish(), `{}`) == format.shown(numeral)
+  expect show(numeral.text(), format.style().finish(), `{}`) == format.shown(numeral.text())
 }
 
 test "a carry runs through the longest number" {

@@ -114,7 +114,16 @@ pub fn Batch.step(edit self, shelf: Shelf) -> Step {
   :answer(answer)
 }
 
+spec fn is_tried(each: Locale, wanted: Locale, fallbacks: [Locale]) -> Bool {
+  each.can_stand_in_for(wanted) or any other in fallbacks { each.can_stand_in_for(other) }
+}
+
 fn chain_for(wanted: Locale, fallbacks: [Locale]) -> List<Locale> {
+  // The message's own locale is first, then its broader ones, and then each fallback in the same
+  // way.
+  claim result.first() == wanted and locale.is_closest_first(result, [wanted] + fallbacks)
+  claim every each: Locale { result.has(each) == is_tried(each, wanted, fallbacks) }
+
   locale.chain([wanted] + fallbacks)
 }
 

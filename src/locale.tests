@@ -23,4 +23,8 @@ test chain_of {
   "de-CH-x-bank" => "de-CH-x-bank de-CH de"
   "gl es-ES en"  => "gl es-ES es en"
   "en-GB en-US"  => "en-GB en en-US"
+  "fr fr-CA fr"  => "fr fr-CA"
+  "fil fi"       => "fil fi"
+  "de-u-co-x-a"  => "de-u-co-x-a de-u-co de"
+  ""             => ""
 }

@@ -24,7 +24,19 @@ pub type Batch {
   // No message waits after the deadline.
   claim if @is_late { @waiting_count == 0 }
 
-spec fn Batch.is_answered(self, index: Int) -> Bool { @progress.get(index) is some(:answered) }
+pub spec fn Batch.is_answered(self, index: Int) -> Bool { @progress.get(index) is some(:answered) }
+
+pub spec fn Batch.is_waiting(self, index: Int) -> Bool { @progress.get(index) is some(:waiting) }
+
+// Each message that's waiting still lacks a catalog that's closer than any that can say it.
+pub spec fn Batch.waits_rightly(self, shelf: Shelf) -> Bool {
+  every index, item in @items {
+    if @is_waiting(index) {
+      item is :readable(wanted, message)
+        and fallback.must_wait(shelf, chain_for(wanted, @fallback), message)
+    }
+  }
+}
 
 spec fn has_same_answers(a: Batch, b: Batch) -> Bool {
   a.items.size == b.items.size
@@ -42,6 +54,7 @@ spec fn index_answered_by(answer: Reply) -> Int? {
 
 pub fn Batch.new(take id: Text, take fallback: List<Locale>, take items: List<Item>) -> Batch {
   claim result.items.size == items.size and every i in 0..items.size { not result.is_answered(i) }
+  claim every shelf: Shelf { result.waits_rightly(shelf) }
 
   progress = List.filled(items.size, Progress.ready)
   Batch { id, fallback, items, progress, cursor: 0, waiting_count: 0, is_late: false }
@@ -73,6 +86,7 @@ pub fn Batch.step(edit self, shelf: Shelf) -> Step {
   }
 
   claim identical(@items, old @items)
+  claim if (old self).waits_rightly(shelf) { @waits_rightly(shelf) }
 
   // A readable message gets just what the fallback decides, labeled with the locale that was used.
   claim if result is not :nothing and @items[old @cursor] is :readable(wanted, message) {
@@ -130,6 +144,22 @@ fn chain_for(wanted: Locale, fallbacks: [Locale]) -> List<Locale> {
 // Tries again the waiting messages that news of this locale might help.
 pub fn Batch.hear_of(edit self, news: Locale) {
   claim has_same_answers(self, old self)
+
+  // No message is left waiting if that locale is one that it would try.
+  claim every index, item in @items {
+    if @is_waiting(index) {
+      (old self).is_waiting(index)
+        and not (item is :readable(wanted, _) and is_tried(news, wanted, @fallback))
+    }
+  }
+
+  claim every before: Shelf {
+    every after: Shelf {
+      if (old self).waits_rightly(before) and after.differs_only_in(news, before) {
+        @waits_rightly(after)
+      }
+    }
+  }
 
   is_fallback = @fallback.any(each => news.covers(each))
   for index in 0..@items.size {

@@ -30,12 +30,9 @@ pub fn resolve(shelf: Shelf, chain: [Locale], message: Message, is_late: Bool) -
     }
   }
 
-  // It only waits before the deadline, and for a catalog that's closer than any that can say it.
-  claim if result is :waiting {
-    not is_late and any at in 0..chain.size {
-      shelf.get(chain[at]) is none and are_passed_over(shelf, chain[..at], message, is_late)
-    }
-  }
+  // It waits just when it's before the deadline, and for a catalog that's closer than any that can
+  // say it.
+  claim (result is :waiting) == (not is_late and must_wait(shelf, chain, message))
 
   // It only fails when there's nothing left to try.
   claim if result is :failed(_) { are_passed_over(shelf, chain, message, is_late) }
@@ -54,6 +51,12 @@ pub fn resolve(shelf: Shelf, chain: [Locale], message: Message, is_late: Bool) -
   }
 
   :failed(skipped)
+}
+
+pub spec fn must_wait(shelf: Shelf, chain: [Locale], message: Message) -> Bool {
+  any at in 0..chain.size {
+    shelf.get(chain[at]) is none and are_passed_over(shelf, chain[..at], message, false)
+  }
 }
 
 spec fn are_passed_over(shelf: Shelf, locales: [Locale], message: Message, is_late: Bool) -> Bool {

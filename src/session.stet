@@ -26,6 +26,9 @@ pub type Session {
   audits: List<AuditJob> = [],  // in the order of their turns
   replies: List<Reply> = [],
 }
+  // Whatever has been sent or dropped, no message is left waiting for a catalog that it doesn't
+  // need.
+  claim every job in @jobs { job.batch.waits_rightly(@shelf) }
 
 // A job with no deadline asks for what's missing, but doesn't wait for it.
 type Job { batch: Batch, deadline: MonotonicTime?, line_size: Size }

@@ -23,6 +23,10 @@ pub fn Shelf.unknown_among(self, locales: [Locale]) -> List<Locale> {
   locales.filter(locale => not @slots.has(locale))
 }
 
+pub spec fn Shelf.differs_only_in(self, locale: Locale, before: Shelf) -> Bool {
+  every other: Locale { other == locale or identical(@get(other), before.get(other)) }
+}
+
 // Replaces what's held for a locale. If that wouldn't fit, it changes nothing and returns false.
 pub fn Shelf.put(edit self, take locale: Locale, take holding: Holding, size: Size) -> Bool {
   // A catalog is only ever found under its own locale.

@@ -15,7 +15,7 @@ pub type Batch {
   progress: List<Progress>,
   cursor: Size,
   waiting_count: Size,
-  is_late: Bool,
+  pub readonly is_late: Bool,
 }
   claim @progress.size == @items.size and @cursor <= @items.size
   claim every index in 0..@cursor { @progress[index] is not :ready }
@@ -38,16 +38,18 @@ pub spec fn Batch.waits_rightly(self, shelf: Shelf) -> Bool {
   }
 }
 
-spec fn has_same_answers(a: Batch, b: Batch) -> Bool {
-  a.items.size == b.items.size
+pub spec fn has_same_answers(a: Batch, b: Batch) -> Bool {
+  a.id == b.id
+    and a.items.size == b.items.size
     and every i in 0..a.items.size { a.is_answered(i) == b.is_answered(i) }
 }
 
-spec fn index_answered_by(answer: Reply) -> Int? {
+// Returns none unless it's the answer to a message of the batch with that id.
+pub spec fn index_answered_by(answer: Reply, batch_id: Str) -> Int? {
   match answer {
-    :message(Rendered { index, .. })
-      | :failed(Failed { index, .. })
-      | :unreadable(Unreadable { index, .. }) => index
+    :message(Rendered { id, index, .. })
+        | :failed(Failed { id, index, .. })
+        | :unreadable(Unreadable { id, index, .. }) if id == batch_id => index
     else => none
   }
 }
@@ -58,6 +60,12 @@ pub fn Batch.new(take id: Text, take fallback: List<Locale>, take items: List<It
 
   progress = List.filled(items.size, Progress.ready)
   Batch { id, fallback, items, progress, cursor: 0, waiting_count: 0, is_late: false }
+}
+
+// Some messages are unanswered, and each of those is waiting.
+pub spec fn Batch.is_held_up(self) -> Bool {
+  (every i in 0..@items.size { @is_answered(i) or @is_waiting(i) })
+    and any i in 0..@items.size { @is_waiting(i) }
 }
 
 pub fn Batch.has_work(self) -> Bool { @cursor < @items.size }
@@ -78,23 +86,28 @@ pub fn Batch.step(edit self, shelf: Shelf) -> Step {
   // An answer is for a message that had none, and whatever it says, the others are left as they
   // were.
   claim match result {
-    :answer(given) => index_answered_by(given) is some(at)
+    :answer(given) => index_answered_by(given, @id) is some(at)
+      and at == old @cursor
       and not (old self).is_answered(at)
       and @is_answered(at)
       and every i in 0..@items.size { i == at or @progress[i] == (old @progress)[i] }
     :wants(_) | :nothing => has_same_answers(self, old self)
   }
 
-  claim identical(@items, old @items)
+  claim identical(@items, old @items) and @id == old @id and @fallback == old @fallback
   claim if (old self).waits_rightly(shelf) { @waits_rightly(shelf) }
 
   // A readable message gets just what the fallback decides, labeled with the locale that was used.
   claim if result is not :nothing and @items[old @cursor] is :readable(wanted, message) {
     match fallback.resolve(shelf, chain_for(wanted, @fallback), message, @is_late) {
-      :said(used, text, _) =>
-        result is :answer(:message(said)) and said.locale == used.tag and said.text == text
-      :failed(_) => result is :answer(:failed(_))
-      :waiting => result is :wants(_)
+      :said(used, text, skipped) => result is :answer(:message(said))
+        and said.locale == used.tag
+        and said.text == text
+        and said.skipped == skipped
+      :failed(skipped) => result is :answer(:failed(failure)) and failure.skipped == skipped
+      :waiting => result is :wants(locales) and every each: Locale {
+        locales.has(each) == (is_tried(each, wanted, @fallback) and shelf.get(each) is none)
+      }
     }
   }
 

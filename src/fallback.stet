@@ -37,15 +37,29 @@ pub fn resolve(shelf: Shelf, chain: [Locale], message: Message, is_late: Bool) -
   // It only fails when there's nothing left to try.
   claim if result is :failed(_) { are_passed_over(shelf, chain, message, is_late) }
 
+  // A reply gives a reason for each locale that was passed over, and for no other.
+  claim match result {
+    :said(used, _, reasons) => any at in 0..chain.size {
+      chain[at] == used and explains(reasons, chain[..at])
+    }
+    :failed(reasons) => explains(reasons, chain)
+    :waiting => true
+  }
+
   var skipped = List<Skipped>()
   for at, locale in chain {
     invariant are_passed_over(shelf, chain[..at], message, is_late)
+    invariant explains(skipped, chain[..at])
 
     if not is_late and shelf.get(locale) is none { return :waiting }
     match attempt(shelf, locale, message) {
       :whole(text, _) => return :said(locale, text, skipped)
-      :broken(problems) => for problem in problems {
+      :broken(problems) => for count, problem in problems {
+        invariant explains(skipped, chain[..if count == 0 { at } else { at + 1 }])
+
+        spec before = skipped
         skipped.push(Skipped { locale: locale.tag, code: problem.code, detail: problem.detail })
+        proof one_more_reason(before, skipped[before.size], chain, at)
       }
     }
   }
@@ -69,7 +83,24 @@ spec fn are_passed_over(shelf: Shelf, locales: [Locale], message: Message, is_la
   }
 }
 
+spec fn explains(reasons: [Skipped], locales: [Locale]) -> Bool {
+  (every locale in locales {
+    any reason in reasons { reason.locale == locale.tag }
+  })
+    and every reason in reasons {
+      any locale in locales { reason.locale == locale.tag }
+    }
+}
+
+proof fn one_more_reason(reasons: [Skipped], next: Skipped, chain: [Locale], at: Int) {
+  require 0 <= at < chain.size, next.locale == chain[at].tag
+  require explains(reasons, chain[..at]) or explains(reasons, chain[..at + 1])
+  claim explains(reasons + [next], chain[..at + 1])
+}
+
 fn attempt(shelf: Shelf, locale: Locale, message: Message) -> Rendering {
+  claim if result is :broken(problems) { problems.size > 0 }
+
   match shelf.get(locale) {
     some(:loaded(catalog)) => render.render(catalog, message)
     some(:absent) => :broken([Problem { code: :no_catalog, detail: "there's no such catalog" }])

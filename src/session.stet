@@ -1,6 +1,6 @@
 // All that the server knows about one connection. Nothing here waits, or reads the clock.
 import ./audit { Audit }
-import ./batch { Batch }
+import ./batch { Batch, has_same_answers, index_answered_by }
 import ./locale { Locale }
 import ./reply { About, Done, Reply }
 import ./request { NotARequest, Refusal, Request, StartAudit }
@@ -29,6 +29,9 @@ pub type Session {
   // Whatever has been sent or dropped, no message is left waiting for a catalog that it doesn't
   // need.
   claim every job in @jobs { job.batch.waits_rightly(@shelf) }
+
+  // No batch gives up on its catalogs while it still has a deadline.
+  claim every job in @jobs { job.deadline is none or not job.batch.is_late }
 
 // A job with no deadline asks for what's missing, but doesn't wait for it.
 type Job { batch: Batch, deadline: MonotonicTime?, line_size: Size }
@@ -125,6 +128,16 @@ fn Session.shelve(edit self, locale: Locale, take holding: Holding, line_size: S
 
 // Takes a step in the oldest batch that needs one. Returns false if they're all waiting.
 pub fn Session.work(edit self, now: MonotonicTime) -> Bool {
+  // It only rests when every unanswered message is waiting, and has a deadline to wait for.
+  claim if not result {
+    identical(self, old self)
+      and every job in @jobs { job.batch.is_held_up() and job.deadline is not none }
+  }
+
+  claim if result {
+    any at in 0..(old @jobs).size { @has_served(old self, at) }
+  }
+
   at = @jobs.find_where(job => job.needs_step()) else return false
   edit job = @jobs[at]
   if job.batch.has_work() {
@@ -143,6 +156,31 @@ pub fn Session.work(edit self, now: MonotonicTime) -> Bool {
   true
 }
 
+// A batch is only dropped when it's finished, and with a `done`. A message only counts as answered
+// when its answer is added to the replies, and the other batches are left as they were.
+spec fn Session.has_served(self, before: Session, at: Int) -> Bool {
+  if not 0 <= at < before.jobs.size or @replies.size < before.replies.size { return false }
+  was = before.jobs[at].batch
+  added = @replies[before.replies.size..]
+  if not identical(@replies[..before.replies.size], before.replies[..]) { return false }
+  if was.is_finished() {
+    return identical(@jobs[..], before.jobs.without(at))
+      and added is [:done(done)]
+      and done.id == was.id
+  }
+
+  some(job) = @jobs.get(at) else return false
+  identical(@jobs[..], before.jobs.with_item_at(at, job))
+    and job.deadline == before.jobs[at].deadline
+    and if added is [answer] and index_answered_by(answer, was.id) is some(index) {
+      not was.is_answered(index) and every i: Int {
+        job.batch.is_answered(i) == (i == index or was.is_answered(i))
+      }
+    } else {
+      has_same_answers(job.batch, was) and every each in added { each is :need_catalog(_) }
+    }
+}
+
 fn Job.needs_step(self) -> Bool {
   @batch.has_work() or @batch.is_finished() or @deadline is none
 }
@@ -151,6 +189,8 @@ pub fn Session.has_background_work(self) -> Bool { @audits.any(job => job.deadli
 
 // Takes a step in the audit whose turn it is, if any.
 pub fn Session.work_in_background(edit self) {
+  claim identical(@jobs, old @jobs) and identical(@shelf, old @shelf)
+
   var job = @audits.remove(@audits.find_where(each => each.deadline is none) else return)
   @replies.append(job.audit.step(@shelf))
   if not job.audit.is_finished { @audits.push(job) }
@@ -171,10 +211,22 @@ fn Session.ask_for(edit self, locale: Locale, now: MonotonicTime) {
 }
 
 pub fn Session.next_deadline(self) -> MonotonicTime? {
+  // The connection wakes in time for each batch.
+  claim every job in @jobs {
+    if job.deadline is some(deadline) { result is some(next) and next <= deadline }
+  }
+
   (@jobs.filter_map(job => job.deadline) + @audits.filter_map(job => job.deadline)).min()
 }
 
 pub fn Session.pass_time(edit self, now: MonotonicTime) {
+  // A batch stops waiting at its deadline, and not before.
+  claim @jobs.size == old @jobs.size and every at, job in old @jobs {
+    identical(@jobs[at].batch, job.batch)
+      and @jobs[at].deadline
+        == if job.deadline is some(deadline) and now < deadline { job.deadline } else { none }
+  }
+
   @drop_deadlines(deadline => deadline <= now)
 }
 

@@ -1,4 +1,5 @@
 import json
+import ./model { Action, Model }
 
 fn Session.settle(edit self, now: MonotonicTime) -> List<Text> {
   @pass_time(now)
@@ -28,96 +29,39 @@ fn batch_of(id: Str, tag: Str, seconds: Int, messages: [Text]) -> json.Writer {
     .raw_list("messages", messages)
 }
 
-// A small world, with one message, in which every batch falls back to English.
-table Place | tag: Str {
-  canada    | "fr-CA"
-  france    | "fr"
-  england   | "en"
+fn Session.lines(edit self, now: MonotonicTime) -> Text {
+  @pass_time(now)
+  while @work(now) {}
+  @take_replies().map(each => each.line()).join("")
 }
 
-type Stock = good | broken | lacking | no_catalog
-type Seconds = Int where 0 <= it <= 2
-type Places = List<Place> where it.size <= 3
-type Action = render(Places, Seconds) | supply(Place, Stock) | tick
-
-data ModelBatch { id: Text, deadline: Int, unanswered: List<(Int, Place)> }
-data Model { stock: Map<Text, Stock> = Map(), batches: List<ModelBatch> = [], time: Int = 0 }
-
-// Returns none if the message has to wait.
-fn Model.answer(self, place: Place, deadline: Int) -> Text? {
-  for each in Place.all[Int(place)..] {
-    if @stock.get(each.tag) == some(:good) { return "in {each.tag}" }
-    if not @stock.has(each.tag) and @time < deadline { return none }
-  }
-
-  "failed"
-}
-
-fn Model.settle(edit self) -> List<Text> {
-  var replies = List<Text>(), unfinished = List<ModelBatch>()
-  for each in @batches {
-    var unanswered = List<(Int, Place)>()
-    for (index, place) in each.unanswered {
-      match @answer(place, each.deadline) {
-        some(text) => replies.push("{each.id}/{index} {text}")
-        none => unanswered.push((index, place))
-      }
-    }
-
-    if unanswered.is_empty() {
-      replies.push("{each.id} done")
-    } else {
-      unfinished.push(ModelBatch { ..each, unanswered })
-    }
-  }
-
-  @batches = unfinished
-  replies
-}
-
-fn supply_of(place: Place, stock: Stock) -> json.Writer {
-  messages = match stock {
-    :good => json.object().text("m", "in {place.tag}")
-    :broken => json.object().text("m", `{-missing}`)
-    :lacking => json.object()
-    :no_catalog => return request_of("no_catalog", place.tag)
-  }
-
-  request_of("catalog", place.tag).object("messages", messages)
-}
-
-test "each message is answered once, as soon as a plain model can answer it" (
-  actions: List<Action>,
-) {
-  var session = Session(), model = Model {}
+fn check_against_model(steps: [(Action, Seconds)]) {
+  var session = Session(), plain = Model()
   start = Clock.monotonic()
-  for number, action in actions + [:tick, :tick] {
-    if action is :tick { model.time += 1 }
-    now = start + 1s * model.time
-    replies = match action {
-      :render(places, seconds) => {
-        unanswered = List.filled_by(places.size, i => (Int(i), places[i]))
-        model.batches.push(ModelBatch {
-          id: "{number}",
-          deadline: model.time + seconds,
-          unanswered,
-        })
-
-        messages =
-          places.map(place => json.object().text("name", "m").text("locale", place.tag).finish())
-        session.send(batch_of("{number}", "de", seconds, messages).texts("fallback", ["en"]), now)
-      }
-      :supply(place, stock) => {
-        model.stock[place.tag] = stock
-        session.send(supply_of(place, stock), now)
-      }
-      :tick => session.settle(now)
-    }
-
-    expect replies.sorted() == model.settle().sorted()
+  for (action, seconds) in steps {
+    line = plain.act(action)
+    if not line.is_empty() { session.receive(line, start + 1s * plain.time) }
+    plain.check(session.lines(start + 1s * plain.time))
+    plain.pass(seconds)
+    plain.check(session.lines(start + 1s * plain.time))
   }
 
+  session.end_input()
+  plain.end_input()
+  plain.check(session.lines(start + 1s * plain.time))
   expect session.is_idle()
+}
+
+type Seconds = Int where 0 <= it <= 5
+
+test "each answer and callback is sent once, as soon as a plain model would send it" (
+  steps: List<(Action, Seconds)>,
+) {
+  check_against_model(steps)
+}
+
+test "so they are when many catalogs come while the batches wait" (actions: List<Action>) {
+  check_against_model(actions.map(action => (action, Seconds(0))))
 }
 
 fn padded_catalog(tag: Str, size: Size) -> json.Writer {

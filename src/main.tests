@@ -1,6 +1,7 @@
 // These tests run the real main on a simulated network and clock.
 import tasks
 import server/scenarios { checkpoint, send_sigterm, wait, write_bytes }
+import ./model { Action, Model }
 
 with scenarios
 
@@ -145,6 +146,30 @@ test "waiting messages are answered before the connection is closed" {
     expect replies[..2] == [late_salut, done]
     expect replies.size == 3 and replies[2].starts_with(`{"type":"goodbye"`)
   })
+}
+
+type Actions = List<Action> where it.size <= 12
+
+// An action is taken at each even second, and deadlines fall on the odd ones.
+test "the server answers when a plain model does, and is silent until then" (actions: Actions) {
+  with_server(() => {
+    var plain = Model()
+    start = checkpoint().at
+    for action in actions + List.filled(5, Action.wait) {
+      now = start + 1000 * plain.time
+      line = plain.act(action)
+      plain.check(exchange_at(now, line))
+      expect exchange_at(now + 800, "") == ""
+      plain.pass(1)
+      plain.check(exchange_at(now + 1050, ""))
+      plain.pass(1)
+    }
+  })
+}
+
+fn exchange_at(time_ms: Int, text: Str) -> Text {
+  wait(Duration.from_ms(time_ms - checkpoint().at))
+  write_bytes("app", text, 50ms).bytes().utf8_lossy()
 }
 
 test "clients that act at once each get their own translations" {

@@ -3,7 +3,7 @@
 import ./catalog { Catalog, Checked, Translation }
 import ./examples { Examples }
 import ./locale { Locale }
-import ./message { Message }
+import ./message { Message, Values }
 import ./problem { Problem }
 import ./render { Gap, Rendering }
 import ./reply { Audited, Finding, Named, Reply }
@@ -117,7 +117,7 @@ fn Audit.try_next_example(edit self, shelf: Shelf) -> List<Reply> {
   }
 
   problems = match rendering {
-    :whole(_, gaps) => gaps.filter_map(gap => suspicion(gap, check.original))
+    :whole(_, gaps) => gaps.filter_map(gap => suspicion(gap, example.values, check.original))
     :broken(found) => found
   }
 
@@ -141,7 +141,14 @@ fn Audit.try_next_example(edit self, shelf: Shelf) -> List<Reply> {
 
 // Returns none for a gap that's just what `other` is for, such as a gender that the source doesn't
 // single out either, or a term that's used without its argument.
-fn suspicion(gap: Gap, original: Survey?) -> Problem? {
+fn suspicion(gap: Gap, values: Values, original: Survey?) -> Problem? {
+  // English often has just =1 and other, which would otherwise be reported for "-1 files".
+  if gap.kind is not :select
+      and values.get(gap.name) is some(:number(count))
+      and count.is_negative {
+    return none
+  }
+
   place = if gap.term is some(term) { "in -{term}, " } else { "" }
   key = gap.key else {
     if gap.term is not none { return none }

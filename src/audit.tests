@@ -1,5 +1,8 @@
 import json
+import ./drafts { Draft, StyleName }
+import ./session { Session }
 import ./samples { catalog_of, english_plurals, locale_of, message_of, russian_plurals }
+import ./number
 
 fn shelf_of(catalogs: [(Str, Str)]) -> Shelf {
   var shelf = Shelf(0)
@@ -89,6 +92,14 @@ test "examples allow for a number's style, and for ordinals" {
   ]
 }
 
+test "a branch that only a negative number reaches is checked, but isn't asked for" {
+  catalog = `
+    {"plurals": {"one": "i = 1 and v = 0"}, "messages": {
+      "degrees": "{n, plural, =1 {} one {{-lost}} other {}}", "files": "{n, plural, =1 {} other {}}"}}
+    `
+  expect summaries(shelf_of([("en", catalog)]), "en") == [`en degrees missing_term {"n":-1}`]
+}
+
 test "missing catalogs aren't taken for a pass" {
   expect run(shelf_of([("ru", russian)]), "ru") is [:refused(_)]
   expect run(shelf_of([("en", english)]), "ru").last() is some(:audited(end))
@@ -157,4 +168,81 @@ test "the audit finds just the faults that a sweep of values does" (pieces: Piec
       }
     }
   }
+}
+
+const sender = `
+  {"messages":{"m":"{g, select, female {} male {}} {n, plural, other {}} {k, plural, other {}}"}}
+  `
+
+// Gives a session the catalog, and returns its answer to a finding's values, as an app would send
+// them.
+fn replay(target: Str, found: Finding) -> Reply {
+  var session = Session()
+  now = Clock.monotonic()
+  session.receive(`{"type":"catalog","locale":"xx",` + target[1..], now)
+  sent = json.object().text("name", found.name).raw("values", json.encode(found.values)).finish()
+  order = json.object().text("type", "render").text("id", "b").text("locale", found.locale)
+  session.receive(order.raw_list("messages", [sent]).finish(), now)
+  while session.work(now) {}
+  session.take_replies()[1]
+}
+
+test "sending a finding's values reaches its fault, whatever the rules, styles and terms" (
+  draft: Draft,
+) {
+  target = draft.catalog()
+  for each in findings(shelf_of([("en", sender), ("xx", target)]), "xx") {
+    match replay(target, each) {
+      :message(said) => expect each.code is :uses_other and each.text == said.text
+      :failed(failure) =>
+        expect failure.skipped.any(why => why.code == each.code and why.detail == each.detail)
+      else => panic("the values weren't accepted")
+    }
+  }
+}
+
+// Numbers that the style shows as these, or as near as it can.
+fn sweep(shown: Str, style: StyleName) -> List<message.Value> {
+  shown.words()
+    .map(each => :number(number.parse("{each}e{-style.scale}") else panic("not a number")))
+}
+
+const many_numbers =
+  "0 1 2 3 4 5 8 9 10 11 12 13 21 22 23 31 71 80 100 101 102 103 111 800 1001 2000000 "
+    + "0.0 1.0 2.0 3.0 11.0 21.0 0.00 1.00 0.01 1.01 0.1 0.11 0.21 1.5 2.25 7.001 -1 -2 -21 -1.0 -0.01"
+
+test "the audit misses no fault or form that a sweep finds, whatever the rules, styles and terms" (
+  draft: Draft,
+) {
+  target = draft.catalog()
+  found = findings(shelf_of([("en", sender), ("xx", target)]), "xx")
+    .map(each => Problem { code: each.code, detail: each.detail })
+
+  catalog = catalog_of(target)
+  var met = Set<Problem>(), left_to_other = Set<Problem>()
+  counts = sweep(many_numbers, draft.n_style)
+  for k in sweep("0 1 3 5 21 1.5 -1", draft.k_style) {
+    for gender in ["female", "male", "other"] {
+      for n in counts {
+        values: Values = Map.of_pairs([("g", :text(gender)), ("n", n), ("k", k)])
+        match render.render(catalog, Message { name: "m", values }) {
+          :broken(problems) => met.extend(problems)
+          :whole(_, gaps) => left_to_other.extend(gaps.filter_map(gap => due_for(gap, values)))
+        }
+      }
+    }
+  }
+
+  // A fault may hide a gap from the audit, which only sees one in an example that renders.
+  for problem in if met.is_empty() { left_to_other } else { met } {
+    expect found.count(each => each == problem) == 1
+  }
+}
+
+// What README.md and NOTES.md say that the audit reports for a gap, given the source above.
+fn due_for(gap: Gap, values: Values) -> Problem? {
+  if gap.kind is :select and gap.name != "g" { return none }
+  if values.get(gap.name) is some(:number(n)) and n.is_negative { return none }
+  place = if gap.term is some(term) { "in -{term}, " } else { "" }
+  Problem { code: :uses_other, detail: "{place}{gap.name} has no branch for {try gap.key}" }
 }

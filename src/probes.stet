@@ -11,7 +11,10 @@ const max_moduli = 10
 // forms that the rules can give. They're numbers for a caller to send, before the style is applied.
 pub fn for_plural(rule_sets: [Rules], style: Style, exact: Set<Number>) -> List<Number> {
   var probes = List<Number>(), seen = Set<(Number?, List<Form>)>()
-  for shown in guesses(rule_sets, style) + exact.keys() {
+
+  // Rules ignore the sign, so -1 reaches the form that a branch for =1 hides.
+  opposites = exact.filter_map(each => number.parse("-{each.plain()}"))
+  for shown in guesses(rule_sets, style) + exact.keys() + opposites {
     // Reading it back leaves out a number that's too long to be sent.
     value = number.parse(shown.times_ten_to(-style.scale).plain()) else continue
     displayed = style.display(value)

@@ -1,6 +1,7 @@
 import json
 import ./samples {
-  arabic_plurals, catalog_of, english_plurals, french_plurals, macedonian_plurals, russian_plurals,
+  arabic_plurals, breton_plurals, catalog_of, english_plurals, french_plurals, latvian_plurals,
+  macedonian_plurals, russian_plurals,
 }
 
 fn rules_of(plurals: Str) -> Rules { catalog_of(`{"plurals":` + plurals + "}").plurals.value() }
@@ -23,15 +24,6 @@ test probes {
   russian_plurals, `{}`, "1"                 => "0 1 2 21 0.5"
   russian_plurals, `{"max_decimals":0}`, ""  => "0 1 2"
 }
-
-const latvian_plurals = `
-  {"zero": "n % 10 = 0 or n % 100 = 11..19 or v = 2 and f % 100 = 11..19",
-  "one": "n % 10 = 1 and n % 100 != 11 or v = 2 and f % 10 = 1 and f % 100 != 11 or v != 2 and f % 10 = 1"}
-  `
-const breton_plurals = `
-  {"one": "n % 10 = 1 and n % 100 != 11,71,91", "two": "n % 10 = 2 and n % 100 != 12,72,92",
-  "few": "n % 10 = 3..4,9 and n % 100 != 10..19,70..79,90..99", "many": "n != 0 and n % 1000000 = 0"}
-  `
 
 test "probes reach every form that a sweep of numbers does" {
   rules = rules_of(

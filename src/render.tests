@@ -1,8 +1,8 @@
 import json
 import ./numerals { Format, Numeral }
 import ./samples {
-  arabic_plurals, catalog_of, english_plurals, french_plurals, macedonian_plurals, message_of,
-  russian_plurals,
+  arabic_plurals, catalog_of, english_ordinals, english_plurals, french_plurals, macedonian_plurals,
+  message_of, russian_plurals,
 }
 
 // Returns the text, or else the problems.
@@ -183,11 +183,6 @@ table Grammar     | rules: Str         | kind: Str {
   macedonian      | macedonian_plurals | "plural"
   english_ordinal | english_ordinals   | "selectordinal"
 }
-
-const english_ordinals = `
-  {"one": "n % 10 = 1 and n % 100 != 11", "two": "n % 10 = 2 and n % 100 != 12",
-  "few": "n % 10 = 3 and n % 100 != 13"}
-  `
 
 // The form that a reader expects after these digits, worked out with no rules and no arithmetic.
 fn Grammar.form_after(self, digits: Str) -> Str {

@@ -28,3 +28,15 @@ pub const arabic_plurals = `
 pub const macedonian_plurals = `
   {"one":"v = 0 and i % 10 = 1 and i % 100 != 11 or f % 10 = 1 and f % 100 != 11"}
   `
+pub const latvian_plurals = `
+  {"zero": "n % 10 = 0 or n % 100 = 11..19 or v = 2 and f % 100 = 11..19",
+  "one": "n % 10 = 1 and n % 100 != 11 or v = 2 and f % 10 = 1 and f % 100 != 11 or v != 2 and f % 10 = 1"}
+  `
+pub const breton_plurals = `
+  {"one": "n % 10 = 1 and n % 100 != 11,71,91", "two": "n % 10 = 2 and n % 100 != 12,72,92",
+  "few": "n % 10 = 3..4,9 and n % 100 != 10..19,70..79,90..99", "many": "n != 0 and n % 1000000 = 0"}
+  `
+pub const english_ordinals = `
+  {"one": "n % 10 = 1 and n % 100 != 11", "two": "n % 10 = 2 and n % 100 != 12",
+  "few": "n % 10 = 3 and n % 100 != 13"}
+  `

@@ -110,38 +110,85 @@ fn Audit.try_next_example(edit self, shelf: Shelf) -> List<Reply> {
   }
 
   example = Message { name: check.name, values }
-  target = closest(shelf, @targets, example.name)
+  var replies = List<Reply>()
+  for finding in check.findings_for(example, shelf, @targets, @locale, @id) {
+    @finding_count += 1
+    replies.push(:finding(finding))
+  }
+
+  replies
+}
+
+// Renders an example, and returns the faults that it reaches and no earlier one did.
+fn Check.findings_for(
+  edit self,
+  example: Message,
+  shelf: Shelf,
+  targets: [Locale],
+  audited: Locale,
+  id: Str,
+) -> List<Finding> {
+  // A finding names the message and the values that were rendered, and a fault that they reach.
+  claim every finding in result {
+    finding.name == example.name and identical(finding.values, message.to_json(example.values))
+  }
+
+  claim every finding in result { is_reached(finding, example, shelf, targets) }
+
+  target = closest(shelf, targets, example.name)
   rendering: Rendering = match target {
     some(found) => render.render(found.catalog, example)
     none => :broken([render.untranslated()])
   }
 
   problems = match rendering {
-    :whole(_, gaps) => gaps.filter_map(gap => suspicion(gap, example.values, check.original))
+    :whole(_, gaps) => gaps.filter_map(gap => suspicion(gap, example.values, @original))
     :broken(found) => found
   }
 
-  var replies = List<Reply>()
+  var findings = List<Finding>()
   for problem in problems {
-    if not check.reported.add(problem) { continue }
-    @finding_count += 1
-    replies.push(:finding(Finding {
-      id: @id,
+    invariant every finding in findings { is_reached(finding, example, shelf, targets) }
+
+    if not @reported.add(problem) { continue }
+    findings.push(Finding {
+      id,
       name: example.name,
       values: message.to_json(example.values),
-      locale: target?.locale.tag else @locale.tag,
+      locale: target?.locale.tag else audited.tag,
       code: problem.code,
       detail: problem.detail,
       text: if rendering is :whole(text, _) { text } else { none },
-    }))
+    })
   }
 
-  replies
+  findings
+}
+
+spec fn is_reached(finding: Finding, example: Message, shelf: Shelf, targets: [Locale]) -> Bool {
+  if every each in targets { not has_message(shelf, each, example.name) } {
+    return finding.code is :missing_message
+  }
+
+  any each in targets {
+    each.tag == finding.locale
+      and shelf.catalog(each) is some(catalog)
+      and match render.render(catalog, example) {
+        :broken(problems) => problems.has(Problem { code: finding.code, detail: finding.detail })
+        :whole(text, gaps) => finding.code is :uses_other and finding.text == text and gaps.size > 0
+      }
+  }
+}
+
+spec fn has_message(shelf: Shelf, each: Locale, name: Str) -> Bool {
+  shelf.catalog(each) is some(catalog) and catalog.messages.has(name)
 }
 
 // Returns none for a gap that's just what `other` is for, such as a gender that the source doesn't
 // single out either, or a term that's used without its argument.
 fn suspicion(gap: Gap, values: Values, original: Survey?) -> Problem? {
+  claim if result is some(problem) { problem.code is :uses_other }
+
   // English often has just =1 and other, which would otherwise be reported for "-1 files".
   if gap.kind is not :select
       and values.get(gap.name) is some(:number(count))
@@ -166,6 +213,14 @@ type Found { locale: Locale, catalog: read Catalog, entry: read Checked<Translat
 
 // A regional catalog may leave a message to a broader one, so only the first that has it counts.
 fn closest(shelf: Shelf, chain: [Locale], name: Str) -> Found? {
+  claim match result {
+    some(found) => chain.has(found.locale)
+      and has_message(shelf, found.locale, name)
+      and shelf.catalog(found.locale) is some(held)
+      and identical(held, found.catalog)
+    none => every each in chain { not has_message(shelf, each, name) }
+  }
+
   for each in chain {
     catalog = shelf.catalog(each) else continue
     if catalog.messages.get(name) is some(entry) { return Found { locale: each, catalog, entry } }

@@ -1,0 +1,20 @@
+import ./numerals { Numeral }
+import ./samples { message_of }
+
+test "values that are written for a finding are read back the same" (numeral: Numeral, text: Text) {
+  exact = number.parse(numeral.text()) else panic("not a number")
+  values: Values =
+    Map.of_pairs([("n", :number(exact)), ("t", :text(text)), ("like", :text(numeral.text()))])
+  expect message_of("m", json.encode(to_json(values))).values == values
+}
+
+fn written(text: Str) -> Text {
+  json.encode(Value.number(number.parse(text) else panic("not a number")).to_json())
+}
+
+// A caller that reads numbers as floats would change the quoted ones.
+test written {
+  "-999999999999999" => "-999999999999999"
+  "9007199254740993" => `{"number":"9007199254740993"}`
+  "1.0"              => `{"number":"1.0"}`
+}

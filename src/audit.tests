@@ -74,6 +74,12 @@ test "a form or a gender that's left to other is reported, with the text that a 
   ]
 }
 
+test "a gender that only the translation singles out needn't have a branch in each select" {
+  target = `{"messages":{"files":"{g, select, female {} male {} other {}} {g, select, female {} other {}}"}}`
+  expect not findings(shelf_of([("en", english), ("ru", target)]), "ru")
+    .any(each => each.name == "files")
+}
+
 test "examples allow for a number's style, and for ordinals" {
   catalog = `
     {"plurals": {"one": "i = 1 and v = 0"}, "ordinals": {"two": "n % 10 = 2"},

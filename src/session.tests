@@ -96,6 +96,21 @@ test "a batch that has no room to wait is answered at once" {
   expect session.send(batch_of("c", "fr-CA", 1, one_message), now + 1s).is_empty()
 }
 
+test "each of a great many locales is asked for, though not all of them are remembered" {
+  var session = Session()
+  now = Clock.monotonic()
+  for id in ["a", "b"] {
+    messages = List.filled_by(
+      6000,
+      i => json.object().text("name", "m").text("locale", "en-{id}x{i}x").finish(),
+    )
+    session.receive(batch_of(id, "en", 1, messages).finish(), now)
+    callbacks =
+      session.lines(now).lines().filter(line => line.contains(`"need_catalog","locale":"en-`))
+    expect callbacks.size == 6000 and Set.of(callbacks.map(line => copy line)).size == 6000
+  }
+}
+
 test "audits take turns, and only so many run at once" {
   var session = Session(Quotas { audits: 2 })
   now = Clock.monotonic()

@@ -39,3 +39,48 @@ test "any text can be escaped" (text: Text) {
   expected: List<Part> = if text.is_empty() { [] } else { [:text(text)] }
   expect parse(escaped) == expected
 }
+
+type Name = a | b | c
+type Node = value(Name) | hash | term(Name, Name?) | choice(Name, Kind, List<Node>, List<Node>)
+
+// Returns a template, and the parts that it should be read as. Some text comes before each node.
+fn written(nodes: [Node], counted: Name?, space: Str) -> (Text, List<Part>) {
+  var text = "", parts = List<Part>()
+  for node in nodes {
+    (source, part): (Text, Part) = match node {
+      :value(name) => ("\{_{name}_}", :value(name.name))
+      :hash => ("#", if counted is some(name) { :value(name.name) } else { :text("#") })
+      :term(name, none) => ("\{_-{name}_}", :term(TermUse { name: name.name, arguments: [] }))
+      :term(name, some(key)) => (
+        "\{-{name}_,_{key}_:_x_}",
+        :term(TermUse {
+          name: name.name,
+          arguments: [Argument { name: key.name, value: :text("x") }],
+        }),
+      )
+      :choice(name, kind, first, second) => {
+        inner = if kind is :select { counted } else { some(name) }
+        (one, one_parts) = written(first, inner, space)
+        (other, other_parts) = written(second, inner, space)
+        branches = [
+          Branch { key: "one", parts: one_parts },
+          Branch { key: "other", parts: other_parts },
+        ]
+        (
+          "\{_{name}_,_{kind}_,_one_\{{one}}_other_\{{other}}_}",
+          :choice(Choice { name: name.name, kind, branches }),
+        )
+      }
+    }
+
+    text.add(" l'été " + source.replace("_", space))
+    parts.extend([:text(" l'été "), part])
+  }
+
+  (text, parts)
+}
+
+test "a template is read as it was written, however it's spaced" (nodes: List<Node>) {
+  (text, parts) = written(nodes, none, each("", " ", "\n\t"))
+  expect parse(text) == parts
+}

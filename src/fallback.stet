@@ -49,7 +49,6 @@ pub fn resolve(shelf: Shelf, chain: [Locale], message: Message, is_late: Bool) -
   var skipped = List<Skipped>()
   for at, locale in chain {
     invariant are_passed_over(shelf, chain[..at], message, is_late)
-    invariant explains(skipped, chain[..at])
 
     if not is_late and shelf.get(locale) is none { return :waiting }
     match attempt(shelf, locale, message) {

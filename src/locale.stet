@@ -78,8 +78,6 @@ pub fn chain(preferred: [Locale]) -> List<Locale> {
             or (other.rank(preferred) == at and other.tag.size > (next?.tag.size else -1)))
       }
 
-      invariant is_closest_first(locales, preferred)
-
       next = each.broader()
       locales.push_unique(each)
     }

@@ -98,7 +98,6 @@ pub fn Number.times_ten_to(self, power: Power) -> Number {
   digits =
     zeros(max(-power - @whole.size, 0)) + @whole + @fraction + zeros(max(power - @fraction.size, 0))
   point = max(@whole.size + power, 0)
-  prove digits[..point] + digits[point..] == digits
   prove every places: Int { leading(digits, point + places) == @units(places + power) } by {
     same_digits(digits, @whole + @fraction, @whole.size + power - point, point + places)
   }
@@ -124,6 +123,8 @@ pub fn Number.rounded(take self, places: Places) -> Number {
   if next >= 5 {
     for i in reverse 0..digits.size {
       invariant digits.size == cut.size and i > 0
+
+      // The carry has turned a run of nines into zeros, and hasn't touched the digits before them.
       invariant every at in 0..i { digits[at] == cut[at] }
       invariant every at in i..cut.size { cut[at] == 9 and digits[at] == 0 }
 
@@ -138,16 +139,12 @@ pub fn Number.rounded(take self, places: Places) -> Number {
   }
 
   point = digits.size - places
-  prove digits[..point] + digits[point..] == digits
   tidy(@is_negative, digits[..point], digits[point..])
 }
 
 // Adds or drops trailing zeros, to have as few places as possible, but at least that many.
 pub fn Number.padded(take self, places: Places) -> Number {
-  claim every unit: Int { result.units(unit) == @units(unit) } by {
-    same_digits(result.whole + result.fraction, @whole + @fraction, 0, @whole.size + unit)
-  }
-
+  claim every unit: Int { result.units(unit) == @units(unit) }
   claim result.is_negative == @is_negative
   claim result.fraction.size == places
     or (result.fraction.size > places and result.fraction.last() != 0)

@@ -1,6 +1,6 @@
 // Plural rules, in the syntax of Unicode's CLDR, such as `v = 0 and i % 10 = 2..4`.
 import scan { ParseError, Scanner }
-import ./number { Digit, Number, leading, more_digits_are_more }
+import ./number { Digit, Number, leading }
 import ./style { Displayed }
 
 pub type Form = zero | one | two | few | many | other
@@ -110,7 +110,6 @@ fn Relation.digits_value(self, digits: [Digit]) -> Int? {
   for at, digit in digits {
     invariant remainder(value, @modulus) == remainder(leading(digits, at), @modulus)
 
-    proof more_digits_are_more(digits, at + 1, digits.size)
     if @modulus is some(modulus) {
       proof same_remainders(value, leading(digits, at), digit, modulus)
     }

@@ -228,9 +228,7 @@ fn Draft.value(self, context: Context, name: Str) -> read Value? {
 fn Draft.argument(self, name: Str) -> read Value? {
   claim result == argument_in(@open_terms, name)
 
-  for at, term in reverse @open_terms {
-    invariant argument_in(@open_terms, name) == argument_in(@open_terms[..at], name)
-
+  for term in reverse @open_terms {
     if term.arguments.first_where(each => each.name == name) is some(found) { return found.value }
   }
 

@@ -19,14 +19,5 @@ proof fn carry_adds_one(before: [Digit], after: [Digit], stop: Int, count: Int) 
   claim leading(after, count) == leading(before, count) + 1
   decreases count
 
-  if count - 1 > stop {
-    carry_adds_one(before, after, stop, count - 1)
-  } else {
-    same_digits(after, before, 0, stop)
-  }
-}
-
-pub proof fn more_digits_are_more(digits: [Digit], fewer: Int, more: Int) {
-  require fewer <= more
-  claim leading(digits, fewer) <= leading(digits, more)
+  if count - 1 > stop { carry_adds_one(before, after, stop, count - 1) }
 }

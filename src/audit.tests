@@ -98,6 +98,18 @@ test "examples allow for a number's style, and for ordinals" {
   ]
 }
 
+test "examples allow for cents, and for a number that's both counted and ranked" {
+  catalog = `
+    {"plurals": {"one": "i = 1 and v = 0"}, "ordinals": {"many": "n = 800"},
+    "styles": {"cents": {"scale": -2}},
+    "messages": {
+      "fee": {"text": "{n, plural, =7.50 {{-lost}} other {}}", "styles": {"n": "cents"}},
+      "rank": "{n, plural, one {} other {{n, selectordinal, many {{-lost}} other {}}}}"}}
+    `
+  expect summaries(shelf_of([("en", catalog)]), "en")
+    == [`en fee missing_term {"n":750}`, `en rank missing_term {"n":800}`]
+}
+
 test "a branch that only a negative number reaches is checked, but isn't asked for" {
   catalog = `
     {"plurals": {"one": "i = 1 and v = 0"}, "messages": {

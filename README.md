@@ -125,17 +125,23 @@ An audit goes through the messages of `source` and `locale`, with their broader 
 | An audited message | 10,000 examples, 10,000 parts and branches, and 16 numbers with plurals |
 
 ## What's proved and what's tested
+The proofs begin once a request and its catalogs have been read, and end before a reply is written as JSON.
+
 Proved:
-- A sentence is exactly what the renderer makes of one catalog, the one that it's labeled with. That the renderer words it correctly is only tested.
-- Of a message's list of locales, a closer one is passed over only if it can't render the message, has no catalog, or has missed the deadline. A message fails only if they all are. Making that list is only tested.
-- A message waits only for a catalog that's closer than any that can render it, and never once its batch has been told that the deadline has passed. Keeping the time, and waking a message when its catalog comes, are only tested.
-- A batch never answers a message twice, changes no other message when it answers one, and counts as finished only when all are answered. Sending those answers is only tested.
-- A number is rounded or padded to a count of decimal places that its style allows.
+- **Plurals agree with the printed digits.** A value is one number throughout a sentence and its terms. Just its digits are printed, in the catalog's symbols, and those digits choose its exact branch or its form, by CLDR's arithmetic. Whether a catalog's symbols can be told apart isn't checked.
+- **That number is the right one,** at any length. It's the value that was sent, scaled and rounded as its style says, with the right sign and places.
+- **A sentence is worded from one catalog,** the one that it's labeled with, just as src/wording.stet defines. A catalog that has the words is only passed over as `too_large`. The limits that give that code, and which code a fault gets, are only tested.
+- **The closest language is used.** A message tries its locale, the broader ones, and then each fallback in the same way. One is passed over only if it can't render the message, has no catalog, or has missed the deadline, and `skipped` names just those locales. A message fails only if they all are.
+- **No message is left waiting needlessly.** It waits only for a catalog that's closer than any that can render it, whatever has been sent or dropped since. A connection's session rests only when each unanswered message is waiting like that, with a deadline.
+- **A deadline is kept, once the session is told the time.** It's dropped just when it has come, and a batch doesn't give up while it has one. Setting it, ending it early when the input closes, and waking in time are only tested.
+- **Each message is answered once.** A step of work answers one at most, with its batch's id and its index, and leaves the other messages and batches alone. It queues `done` only when all are answered. That the steps come to an end, and that the replies are sent, are only tested.
+- **An audit's finding is real.** Rendering its values in the catalog that it names reaches its fault, or gives its `text`. If no catalog has the message, the code is `missing_message`. The `detail` of a `uses_other`, and that the values survive being written and sent back, are only tested.
 - No input makes this program's own code index out of range or overflow a number, apart from counters. The depth of its recursion and four stated assumptions are checked at run time.
 
 Only tested:
-- Plurals agree with the number that's shown. They can only be chosen from a number that has been through a style, and examples and generated cases check the result.
-- Rounding, against integer arithmetic, and the parsing of templates and rules.
-- Batches, callbacks and deadlines, against a plain model and on a simulated network.
-- The audit's examples reach their faults, and it finds all that a sweep of values does, on generated translations. It tries a sample of numbers, so it could miss a form of a very unusual rule.
+- Reading numbers, templates and plural rules, on generated ones, and reading language tags, catalogs and requests, on examples.
+- The way from a catalog's JSON to a sentence. Its digits are read back in four sets of symbols, and compared with big-integer arithmetic and with hand-written grammars of five languages (src/render.tests).
+- Callbacks and their repeats, the codes in `skipped`, and the timing of replies, against a plain model (src/model.tests). It runs against a session, and against the whole server on a simulated network.
+- That a malformed message doesn't spoil its batch, and that a batch doesn't wait for an audit.
+- That the audit finds all that a sweep of values does, on generated translations with seven languages' rules, ordinals, styles and term arguments (src/drafts.tests). It tries a sample of numbers, so it could miss a form of a very unusual rule.
 - The largest batches, catalogs and audits, on the built server (test/run.py).

@@ -133,9 +133,9 @@ Proved:
 - **A sentence is worded from one catalog,** the one that it's labeled with, just as src/wording.stet defines. A catalog that has the words is only passed over as `too_large`. The limits that give that code, and which code a fault gets, are only tested.
 - **The closest language is used.** A message tries its locale, the broader ones, and then each fallback in the same way. One is passed over only if it can't render the message, has no catalog, or has missed the deadline, and `skipped` names just those locales. A message fails only if they all are.
 - **No message is left waiting needlessly.** It waits only for a catalog that's closer than any that can render it, whatever has been sent or dropped since. A connection's session rests only when each unanswered message is waiting like that, with a deadline.
-- **A deadline is kept, once the session is told the time.** It's dropped just when it has come, and a batch doesn't give up while it has one. Setting it, ending it early when the input closes, and waking in time are only tested.
-- **Each message is answered once.** A step of work answers one at most, with its batch's id and its index, and leaves the other messages and batches alone. It queues `done` only when all are answered. That the steps come to an end, and that the replies are sent, are only tested.
-- **An audit's finding is real.** Rendering its values in the catalog that it names reaches its fault, or gives its `text`. If no catalog has the message, the code is `missing_message`. The `detail` of a `uses_other`, and that the values survive being written and sent back, are only tested.
+- **A deadline is kept, once the session is told the time.** That ends just the deadlines that have come, and a batch doesn't give up while it has one. Setting it, ending it early when the input closes, and waking in time are only tested.
+- **Each message is answered once.** A step of work answers one at most, with its batch's id and its index, and leaves the other messages and batches alone. It queues `done` only when all are answered. That other requests leave a batch in place, that its steps come to an end, and that the replies are sent, are only tested.
+- **An audit's finding is real.** Rendering its values in the catalog that it names reaches its fault, or gives its `text`. If neither the audited locale nor a broader one has the message, the code is `missing_message`. The `detail` of a `uses_other`, and that the values survive being written and sent back, are only tested.
 - No input makes this program's own code index out of range or overflow a number, apart from counters. The depth of its recursion and four stated assumptions are checked at run time.
 
 Only tested:

@@ -1,7 +1,9 @@
 import json
 import ./drafts { Draft, StyleName }
 import ./session { Session }
-import ./samples { catalog_of, english_plurals, locale_of, message_of, russian_plurals }
+import ./samples {
+  catalog_of, english_plurals, locale_of, macedonian_plurals, message_of, russian_plurals,
+}
 import ./number
 
 fn shelf_of(catalogs: [(Str, Str)]) -> Shelf {
@@ -108,6 +110,18 @@ test "examples allow for cents, and for a number that's both counted and ranked"
     `
   expect summaries(shelf_of([("en", catalog)]), "en")
     == [`en fee missing_term {"n":750}`, `en rank missing_term {"n":800}`]
+}
+
+test "a form that goes by the last decimal place is checked, however many places are shown" {
+  catalog = `{"plurals":` + macedonian_plurals + `
+    , "styles": {"kilos": {"scale": -3}, "fine": {"min_decimals": 3}, "cents": {"scale": -2}},
+    "messages": {
+      "weight": {"text": "{n, plural, one {{-lost}} other {}}", "styles": {"n": "kilos"}},
+      "dose": {"text": "{n, plural, other {}}", "styles": {"n": "fine"}},
+      "fee": {"text": "{n, plural, =0.01 {} other {}}", "styles": {"n": "cents"}}}}
+    `
+  expect findings(shelf_of([("en", catalog)]), "en").map(each => "{each.name} {each.code.name}")
+    == ["weight missing_term", "dose uses_other", "fee uses_other"]
 }
 
 test "a branch that only a negative number reaches is checked, but isn't asked for" {

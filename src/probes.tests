@@ -1,4 +1,5 @@
 import json
+import ./numerals { Format }
 import ./samples {
   arabic_plurals, breton_plurals, catalog_of, english_plurals, french_plurals, latvian_plurals,
   macedonian_plurals, russian_plurals,
@@ -25,13 +26,18 @@ test probes {
   russian_plurals, `{"max_decimals":0}`, ""  => "0 1 2"
 }
 
+const languages: List<Text> = [
+  english_plurals,
+  french_plurals,
+  russian_plurals,
+  arabic_plurals,
+  macedonian_plurals,
+  latvian_plurals,
+  breton_plurals,
+]
+
 test "probes reach every form that a sweep of numbers does" {
-  rules = rules_of(
-    each(
-      english_plurals, french_plurals, russian_plurals, arabic_plurals, macedonian_plurals,
-      latvian_plurals, breton_plurals,
-    )
-  )
+  rules = rules_of(each(languages))
   style = json.decode<Style>(
     each(
       `{}`,
@@ -54,4 +60,32 @@ test "probes reach every form that a sweep of numbers does" {
 fn forms(rules: Rules, style: Style, exact: Set<Number>, values: [Number]) -> Set<Form> {
   shown = values.map(value => style.display(value)).filter(each => not exact.has(each.number))
   Set.of(shown.map(each => rules.form_of(each)))
+}
+
+type FewPlaces = Int where 0 <= it <= 4
+type SmallScale = Int where -4 <= it <= 4
+
+const exact_keys: List<Text> = ["0", "1", "2", "21", "0.0", "1.0", "0.1", "0.01", "1.00", "0.001"]
+type Pick = Int where 0 <= it < 10
+
+// An audit doesn't ask for a form that only a negative number takes, so those don't count here.
+test "whatever the style and the exact branches, each form that can be shown is probed" (
+  least: FewPlaces?,
+  most: FewPlaces?,
+  scale: SmallScale,
+  picks: List<Pick>,
+) {
+  format = Format { least: least.map(n => Int(n)), most: most.map(n => Int(n)), scale: Int(scale) }
+  style = json.decode<Style>(format.style().finish())
+  exact = Set.of(picks.map(pick => number_of(exact_keys[pick])))
+  var sweep = List<Number>()
+  for digits in [0, 1, 2, 3, 5, 10, 11, 21, 100, 101, 1000, 1001] {
+    for power in -9..=10 { sweep.push(number_of("{digits}e{power}")) }
+  }
+
+  for plurals in languages {
+    rules = rules_of(plurals)
+    probed = for_plural([rules], style, exact).filter(each => not each.is_negative)
+    expect forms(rules, style, exact, probed).has_all(forms(rules, style, exact, sweep))
+  }
 }

@@ -11,10 +11,7 @@ const max_moduli = 10
 // forms that the rules can give. They're numbers for a caller to send, before the style is applied.
 pub fn for_plural(rule_sets: [Rules], style: Style, exact: Set<Number>) -> List<Number> {
   var probes = List<Number>(), seen = Set<(Number?, List<Form>)>()
-
-  // Rules ignore the sign, so -1 reaches the form that a branch for =1 hides.
-  opposites = exact.filter_map(each => number.parse("-{each.plain()}"))
-  for shown in guesses(rule_sets, style) + exact.keys() + opposites {
+  for shown in guesses(rule_sets, style) + exact.keys() + lookalikes(exact.keys()) {
     // Reading it back leaves out a number that's too long to be sent.
     value = number.parse(shown.times_ten_to(-style.scale).plain()) else continue
     displayed = style.display(value)
@@ -23,6 +20,15 @@ pub fn for_plural(rule_sets: [Rules], style: Style, exact: Set<Number>) -> List<
   }
 
   probes
+}
+
+// A branch for =1 may hide a form that 1.0, 1001 or -1 still takes. The negative ones come last,
+// since they make the worst examples.
+fn lookalikes(exact: [Number]) -> List<Number> {
+  longer = exact.map(each => each.plain() + if each.fraction.is_empty() { ".0" } else { "0" })
+  larger = exact.map(each => "100{each.plain()}")
+  opposite = exact.map(each => "-{each.plain()}")
+  (longer + larger + opposite).filter_map(text => number.parse(text))
 }
 
 // A form can only change at the end of a range, so those ends are tried as whole numbers, beyond
@@ -42,9 +48,12 @@ fn guesses(rule_sets: [Rules], style: Style) -> List<Number> {
     for end in ends { texts.push("{i128(offset) + end}") }
   }
 
+  // A rule may go by the last decimal place, and a style may pad a short fraction with zeros.
+  fewest = style.min_decimals else -style.scale
+  widths = Set.of([1, 2, max(fewest, 1), style.max_decimals else 1])
   for end in ends {
-    texts.extend(["{end}.5", "{end}.0", "0.{end}", "0.{end.zero_pad(2)}"])
-    if style.max_decimals is some(places) { texts.push("0.{end.zero_pad(places)}") }
+    texts.extend(["{end}.5", "{end}.0"])
+    for width in widths { texts.push("0.{end.zero_pad(width)}") }
   }
 
   texts.filter_map(text => number.parse(text))

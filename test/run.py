@@ -57,6 +57,8 @@ FILES = (
     "{n, plural, one {# one} few {# few} many {# many} other {# other}} to {-brand}"
 )
 
+PADDING = "x" * ((4 << 20) - 200)  # It leaves a line just under the limit.
+
 
 def full_batch():
     values = ({"who": "Ann", "g": "female", "n": n} for n in range(10_000))
@@ -79,6 +81,22 @@ def the_largest_batches_wait_for_the_largest_catalog():
     for replies in answers:
         texts = [reply["text"] for reply in replies if reply["type"] == "message"]
         assert len(texts) == 10_000 and texts[9_992] == "Ann sent 9992 few to Fox"
+
+
+def callbacks_can_be_answered_one_by_one():
+    """As in README.md, the caller stops reading while it sends each catalog."""
+    client = Client()
+    client.load("en", messages={"page": "x" * 3000})
+    foreign = [{"name": "page", "locale": f"x{letter}"} for letter in "abcdefg"]
+    messages = foreign + [{"name": "page"}] * 9_000
+    client.send("render", id="b", locale="en", deadline_ms=60_000, messages=messages)
+    locales = []
+    while (reply := client.receive())["type"] != "done":
+        if reply["type"] == "need_catalog":
+            client.send("catalog", locale=reply["locale"], messages={"page": "", "pad": PADDING})
+        elif reply["type"] != "loaded":
+            locales.append(reply["locale"])
+    assert sorted(locales) == ["en"] * 9_000 + [each["locale"] for each in foreign]
 
 
 def a_full_shelf_refuses_more():
@@ -136,6 +154,7 @@ def an_endless_line_is_cut_off():
 CHECKS = [
     many_clients_keep_their_own_catalogs,
     the_largest_batches_wait_for_the_largest_catalog,
+    callbacks_can_be_answered_one_by_one,
     a_full_shelf_refuses_more,
     a_batch_overtakes_the_largest_audit,
     runaway_terms_are_stopped,

@@ -99,6 +99,21 @@ def callbacks_can_be_answered_one_by_one():
     assert sorted(locales) == ["en"] * 9_000 + [each["locale"] for each in foreign]
 
 
+def all_that_may_be_kept_can_be_sent_without_reading():
+    """That's 32 MiB of catalogs and 16 MiB of waiting batches, behind replies that don't fit."""
+    client = Client()
+    client.load("en", messages={"page": "x" * 500})
+    client.send("render", id="first", locale="en", messages=[{"name": "page"}] * 10_000)
+    client.send("render", id="second", locale="en", messages=[{"name": "page"}] * 10_000)
+    for id in "abcd":
+        messages = [{"name": "page", "values": {"pad": PADDING}}]
+        client.send("render", id=id, locale="xh", deadline_ms=60_000, messages=messages)
+    for letter in "abcdefgh":
+        client.send("catalog", locale=f"x{letter}", messages={"page": letter, "pad": PADDING})
+    assert [len(client.until_done()) for _ in range(2)] == [10_000, 10_000]
+    assert [client.until_done()[-1]["text"] for _ in range(4)] == ["h"] * 4
+
+
 def a_full_shelf_refuses_more():
     client = Client()
     catalog = large_catalog()
@@ -155,6 +170,7 @@ CHECKS = [
     many_clients_keep_their_own_catalogs,
     the_largest_batches_wait_for_the_largest_catalog,
     callbacks_can_be_answered_one_by_one,
+    all_that_may_be_kept_can_be_sent_without_reading,
     a_full_shelf_refuses_more,
     a_batch_overtakes_the_largest_audit,
     runaway_terms_are_stopped,

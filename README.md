@@ -122,6 +122,7 @@ An audit goes through the messages of `source` and `locale`, with their broader 
 | A plural rule | 500 bytes, apart from its samples |
 | A connection | 32 MiB of catalogs, 16 audits and 10 minutes of silence. It's cut off if it takes 1 GiB of memory. |
 | Waiting | 1,000 batches or 16 MiB on a connection. Further ones fall back at once, as if their deadline were 0. |
+| Not reading | A caller can send 48 MiB while it reads no replies. One that leaves the server stuck on a write for 60 s is cut off. |
 | An audited message | 10,000 examples, 10,000 parts and branches, and 16 numbers with plurals |
 
 ## What's proved and what's tested

@@ -6,7 +6,7 @@ import tasks
 import server/listener { Connection, EndReason }
 import ./reply { Goodbye, Reply }
 import ./request { NotARequest, max_line_size }
-import ./session { Session }
+import ./session { Quotas, Session }
 
 pub const options: listener.Options = listener.Options {
   shutdown_timeout: 4s,
@@ -17,6 +17,11 @@ pub const options: listener.Options = listener.Options {
   limits: tasks.Limits { cpu: :per_slice(10s), memory: 1 << 30 },
 }
 
+const quotas: Quotas = Quotas {}
+
+// A caller may send all that its session can keep, before it reads anything more.
+const max_unread_input = quotas.shelf_bytes + quotas.waiting_bytes
+
 const write_size = 64 << 10
 const shutdown_check_interval = 250ms
 
@@ -25,7 +30,7 @@ const audit_time_after_close = 30s
 const never_woken = tasks.Notify.new()
 
 // `output` holds replies back, so that many small ones share a write.
-type Talk { session: Session = Session(), output: Text = "" }
+type Talk { session: Session = Session(quotas), output: Text = "" }
 
 // Whatever ends the requests, the batches that were accepted are still answered if that's possible.
 pub fn handle_connection(edit connection: Connection) {
@@ -136,10 +141,10 @@ fn Talk.pass_on_replies(edit self, edit connection: Connection) {
   if not tasks.yield_now() { fail EndReason.aborted }
 }
 
-// It reads meanwhile, since a caller may send a whole catalog before it reads anything more.
+// It reads meanwhile, or it and a caller that's sending catalogs would wait for each other.
 fn Talk.flush(edit self, edit connection: Connection) {
   if @output.is_empty() { return }
-  connection.send_while_reading(replace(edit @output, ""), 2 * max_line_size)
+  connection.send_while_reading(replace(edit @output, ""), max_unread_input)
 }
 
 fn goodbye(reason: Str) -> Text { Reply.goodbye(Goodbye { reason }).line() }

@@ -32,6 +32,7 @@ test "a message that can't be read doesn't fail its batch" {
     `7`,
     `{"name":"hi","values":{"a":[]}}`,
     `{"name":"hi","values":{"a":1e999}}`,
+    `{"name":"hi","values":{"a":NaN}}`,
     `{"name":"hi","locale":"?"}`,
     `{"name":"hi","valeus":{}}`,
     `{"name":"hi","name":7}`,

@@ -1,0 +1,47 @@
+import ./message { Value }
+
+// Text that a careless reader could take for the end of a string, or for a bare word.
+table Snippet | text: Str {
+  quote       | `"`
+  backslash   | `\`
+  nan         | "NaN"
+  infinity    | "-Infinity"
+  accent      | "é"
+}
+
+// What an app's JSON library may write for a value that no sentence can show.
+table Unsayable     | written: Str {
+  nan               | "NaN"
+  infinity          | "Infinity"
+  negative_infinity | "-Infinity"
+  huge              | "1.7976931348623157e+308"
+  tiny              | "5e-324"
+  list              | `[NaN,"NaN"]`
+  object            | `{"number":Infinity}`
+}
+
+data Sent { snippets: List<Snippet>, fault: Unsayable? }
+
+fn Sent.text(self) -> Text { @snippets.map(each => each.text).join("") }
+
+fn Sent.written(self) -> Text {
+  text = json.quote(@text())
+  `{"name":` + text + `,"values":{"n":` + (@fault?.written else "1") + `,"t":` + text + "}}"
+}
+
+test "whatever values a batch's broken messages hold, the others are read just as they were sent" (
+  batch: List<Sent>,
+) {
+  messages = batch.map(each => each.written()).join(",")
+  :render(render) = parse(`{"type":"render","id":"b","locale":"en","messages":[` + messages + "]}")
+    else panic("not a batch")
+  expect render.items.size == batch.size
+  for index, sent in batch {
+    match render.items[index] {
+      :unreadable(_) => expect sent.fault is not none
+      :readable(_, read) => expect sent.fault is none
+        and read.name == sent.text()
+        and read.values.get("t") == Value.text(sent.text())
+    }
+  }
+}

@@ -81,7 +81,7 @@ Each line is a JSON object with a `type`. Members marked `?` may be left out.
 | `refused` | `id?`, `locale?`, `reason` | The request wasn't carried out. The connection goes on. |
 | `goodbye` | `reason` | The server is closing the connection, as it does after a line that isn't a request. |
 
-An `id` is a string that no unfinished request is using. A value is a string, a boolean (which acts as `"true"` or `"false"`), null (which is no value) or a number. Numbers are exact, and `1.0` keeps its decimal place. If your JSON library would change one, send `{"number": "1.0"}`.
+An `id` is a string that no unfinished request is using. A value is a string, a boolean (which acts as `"true"` or `"false"`), null (which is no value) or a number. Numbers are exact, and `1.0` keeps its decimal place. If your JSON library would change one, send `{"number": "1.0"}`. A message with a value of `NaN` or `Infinity` is `unreadable`.
 
 **Fallback.** A message tries its locale and the broader ones, and then each of `fallback` in the same way, as in fr-CA, fr, en. It passes over a catalog that can't render all of it. If it comes to one that you haven't sent, it waits for up to `deadline_ms`, which is 1000 by default. `skipped` gives a `locale`, a `code` and a `detail` for each reason that one was passed over. The codes are `no_catalog`, `late_catalog`, `missing_message`, `bad_syntax`, `missing_term`, `term_cycle`, `bad_rules`, `bad_style`, `missing_value`, `wrong_value`, `missing_branch` and `too_large`.
 

@@ -35,7 +35,7 @@ fn read_value(node: json.Node) -> Value {
 fn read_number(node: json.Node, written: Str) -> Value {
   :number(
     number.parse(written) else fail node.error(
-      "must be a number with at most {max_digits} digits on each side of its point"
+      "must be a finite number with at most {max_digits} digits on each side of its point"
     )
   )
 }

@@ -35,11 +35,38 @@ pub data Refusal { id: Text? = none, locale: Text? = none, reason: Text }
 pub fn parse(line: [u8]) -> Request fails NotARequest | Refusal {
   // These options keep one message's odd values from making the whole line unreadable.
   options = json.Options { allow_duplicates: true, keep_deeper_raw: true }
-  document = json.parse_with(line, options) catch e { fail NotARequest { reason: "{e}" } }
+  document = json.parse_with(line, options) catch _ {
+    json.parse_with(without_non_finite(line), options) catch e {
+      fail NotARequest { reason: "{e}" }
+    }
+  }
+
   root = document.root()
   read(root) catch json.Error(e) {
     fail Refusal { id: echo(root.at("id")), locale: echo(root.at("locale")), reason: "{e}" }
   }
+}
+
+// These aren't JSON, but some libraries write them, as Python's does.
+const non_finite_words: List<Text> = ["NaN", "Infinity", "-Infinity"]
+
+// Each becomes a number that's too large for any use, so it only spoils what holds it.
+fn without_non_finite(line: [u8]) -> List<u8> {
+  var mended = List<u8>(), rest = line, is_in_string = false
+  while rest.first() is some(byte) {
+    if not is_in_string
+        and non_finite_words.first_where(each => rest.starts_with(each)) is some(word) {
+      mended.extend(" 1e999 ")
+      rest = rest[word.size..]
+    } else {
+      if byte == '"' { is_in_string = not is_in_string }
+      kept = rest.first_items(if byte == '\\' { 2 } else { 1 })
+      mended.extend(kept)
+      rest = rest[kept.size..]
+    }
+  }
+
+  mended
 }
 
 fn echo(node: json.Node) -> Text? { copy (try node.as_text()) }

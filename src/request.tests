@@ -45,3 +45,10 @@ test "whatever values a batch's broken messages hold, the others are read just a
     }
   }
 }
+
+test "a null that comes last takes back a value" {
+  line = `{"type":"render","id":"b","locale":"en","messages":[{"name":"m","values":{"g":"male","g":null}}]}`
+  expect parse(line) is :render(render)
+    and render.items is [:readable(_, read)]
+    and read.values.is_empty()
+}

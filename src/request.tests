@@ -52,3 +52,23 @@ test "a null that comes last takes back a value" {
     and render.items is [:readable(_, read)]
     and read.values.is_empty()
 }
+
+// Between them, these have an object of each kind that's read. No string has a quote in it.
+const full_requests: List<Text> = [
+  `{"type":"render","id":"b","locale":"fr","fallback":["en"],"deadline_ms":5,"messages":[`
+    + `{"name":"m","locale":"de","values":{"t":"x","n":{"number":"1.0"},"none":null}}]}`,
+  `{"type":"catalog","locale":"fr","plurals":{"one":"i = 1"},"ordinals":{"two":"n = 2"},`
+    + `"numbers":{"decimal":","},"styles":{"s":{"scale":2}},"terms":{"t":"x"},`
+    + `"messages":{"a":"x","b":{"text":"y","styles":{"n":"s"}}}}`,
+  `{"type":"audit","id":"a","locale":"fr","source":"en"}`,
+]
+
+test "in each object of a request, a member hides an earlier one of the same name" {
+  line = each(full_requests)
+  decoy = each(`"zz"`, "7", "null", "[]", "NaN", `{"a":1}`)
+  for at in 0..line.size {
+    if not line[at..].starts_with(`":`) { continue }
+    start = line[..at].find_last('"') else panic("a name begins with a quote")
+    expect parse("{line[..at]}\":{decoy},{line[start..]}") == parse(line)
+  }
+}

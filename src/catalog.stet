@@ -1,5 +1,5 @@
 // One locale's translations. A fault in one is kept with it, and doesn't spoil the others.
-import json
+import json { Json }
 import ./plural { Form, Rules }
 import ./problem { Code, Problem }
 import ./style { Style, Symbols }
@@ -39,7 +39,7 @@ pub fn read(request: json.Node) -> Catalog fails json.Error {
     terms: read_each(request.at("terms"), read_parts),
     plurals: :usable(read_rules(request, "plurals")) catch problem { :broken(problem) },
     ordinals: :usable(read_rules(request, "ordinals")) catch problem { :broken(problem) },
-    symbols: if numbers.has_value() { numbers.decode_strict<Symbols>() } else { Symbols {} },
+    symbols: if numbers.has_value() { decode<Symbols>(numbers) } else { Symbols {} },
     styles: read_each(request.at("styles"), read_style),
   }
 }
@@ -63,7 +63,7 @@ fn read_translation(node: json.Node) -> Translation fails Problem {
   styles = {
     node.deny_unknown_names(["text", "styles"])
     given = node.at("styles")
-    if given.has_value() { given.decode<Map<Text, Name>>() } else { Map<Text, Name>() }
+    if given.has_value() { decode<Map<Text, Name>>(given) } else { Map<Text, Name>() }
   } catch e {
     fail unreadable(:bad_syntax, e)
   }
@@ -98,7 +98,14 @@ fn read_rules(request: json.Node, name: Str) -> Rules fails Problem {
 }
 
 fn read_style(node: json.Node) -> Style fails Problem {
-  node.decode_strict<Style>() catch e { fail unreadable(:bad_style, e) }
+  decode<Style>(node) catch e { fail unreadable(:bad_style, e) }
+}
+
+// The library won't decode a repeated name, but a tree keeps just the last.
+fn decode<T: Json + Owned>(node: json.Node) -> T fails json.Error {
+  if not node.has_duplicate_names() { return node.decode_strict<T>() }
+  tree = node.tree()
+  tree.root().decode_strict<T>()
 }
 
 // The detail is cut short, since it's repeated for each message that meets the problem.

@@ -10,8 +10,12 @@ pub type Value = text(Text) | number(Number)
 pub fn read(node: json.Node) -> Message fails json.Error {
   var message = Message { name: node.at("name").text() }
   if not node.at("values").has_value() { return message }
-  for member in node.at("values").entries() {
-    if member.value.has_value() { message.values[member.name] = read_value(member.value) }
+
+  // Only the last of a repeated name is read.
+  var given = Map<Str, json.Node>()
+  for member in node.at("values").entries() { given[member.name] = member.value }
+  for name, value in given {
+    if value.has_value() { message.values[name] = read_value(value) }
   }
 
   message

@@ -126,7 +126,7 @@ An audit goes through the messages of `source` and `locale`, with their broader 
 | An audited message | 10,000 examples, 10,000 parts and branches, and 16 numbers with plurals |
 
 ## What's proved and what's tested
-The proofs begin once a request and its catalogs have been read, and end before a reply is written as JSON.
+The proofs are about what's decided for a batch, from the catalogs that a connection holds. The code on either side is only tested. It reads a request, stores its catalog or hands on its messages and fallbacks, and passes each sentence or finding unchanged to the caller.
 
 Proved:
 - **Plurals agree with the printed digits.** A value is one number throughout a sentence and its terms. Just its digits are printed, in the catalog's symbols, and those digits choose its exact branch or its form, by CLDR's arithmetic. Whether a catalog's symbols can be told apart isn't checked.
@@ -143,6 +143,6 @@ Only tested:
 - Reading numbers, templates and plural rules, on generated ones, and reading language tags, catalogs and requests, on examples.
 - The way from a catalog's JSON to a sentence. Its digits are read back in four sets of symbols, and compared with big-integer arithmetic and with hand-written grammars of five languages (src/render.tests).
 - Callbacks and their repeats, the codes in `skipped`, and the timing of replies, against a plain model (src/model.tests). It runs against a session, and against the whole server on a simulated network.
-- That a malformed message doesn't spoil its batch, and that a batch doesn't wait for an audit.
-- That the audit finds all that a sweep of values does, on generated translations with seven languages' rules, ordinals, styles and term arguments (src/drafts.tests). It tries a sample of numbers, so it could miss a form of a very unusual rule.
-- The largest batches, catalogs and audits, on the built server (test/run.py).
+- That a malformed message doesn't spoil its batch, that the last of a repeated name counts (src/request.tests), and that a batch doesn't wait for an audit.
+- That the audit finds all that a sweep of values does, on generated translations with seven languages' rules, ordinals, styles and term arguments (src/drafts.tests). It tries a sample of numbers, so it could miss a form of a very unusual rule, or one that several exact branches nearly hide.
+- The largest batches, catalogs and audits, and a caller that sends them without reading, on the built server (test/run.py).

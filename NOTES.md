@@ -4,8 +4,13 @@
 - **Does `=1` match a number that's shown as `1.0`?** ICU says yes. The spec says that plural choices use the decimal places too, so here it doesn't, and a price of nothing is `=0.00`.
 - **Is a translation broken if it lacks a plural form but has `other`?** Here it's rendered with `other`, since that's better than a foreign language, and the audit reports it.
 - **Do callers share catalogs?** The spec has no accounts, so here each connection has its own, and nobody can change what another caller's users read. A new connection is asked for them again.
-- **Should a catalog be refused if its number symbols can't be told apart?** Here it's accepted. With `group` set to "." and `decimal` left as ".", a thousand and 1.000 look the same but may take different plurals, and so may two digits that share a character.
+- **Should a catalog be refused if its number symbols can't be told apart?** Here it's accepted. With `group` set to "." and `decimal` left as ".", 1234.5 is shown as "1.234.5". A thousand and 1.000 look the same but may take different plurals, and so may two digits that share a character.
 - **Should the audit report "-1 files"?** A plural with `=1` and `other` but no `one` says that. It's a common way to write English, so here the audit reports faults that negative numbers reach, but never `uses_other` for one.
+- **Is an empty translation a missing one?** Translation tools often export "" for what nobody has translated. Here it's a sentence with no words, so it doesn't fall back and the audit passes it.
+- **Should the audit report a misspelled choice inside a term?** `{-brand, case: genitiv}` quietly takes `other`, and so does a term that selects on `gendre`. Here neither is reported, since they look just like a case or an argument that's meant to be left to `other`.
+- **Should a locale fall back to another script?** Here a broader locale is just a shorter tag, so zh-Hant falls back to zh before any of `fallback`, whatever script that catalog is in.
+- **Should a message that isn't UTF-8 fail by itself?** Here its line isn't a request, so the batch is lost and the connection is closed. The bad bytes could instead make that message `unreadable`, or become U+FFFD.
+- **Should all connections share a limit on memory?** Here each may take 1 GiB, and the server admits them as if each took 4 MiB. A full 32 MiB of ordinary catalogs takes about 470 MB, and one 4 MiB catalog that's built to be costly takes 800 MB, so a few dozen connections could fill a machine.
 
 ## Rules that must always hold
 1. The words agree with the number that I see: a plural is chosen by the digits that are shown, with their decimal places.
@@ -16,13 +21,15 @@
 6. The audit's examples are real: sending one's values reaches the fault that it names.
 
 ## Other rules
-- Where a line's JSON repeats a name, the last one counts. Half of a surrogate pair becomes U+FFFD, but a line that isn't UTF-8 isn't a request.
+- Where a line's JSON repeats a name, the last one counts. Half of a surrogate pair becomes U+FFFD.
+- A request needs its newline. If the input ends without one, the last line gets no reply.
+- An `id` has 1 to 128 characters, and a language tag has at most 8 subtags.
 - A number that rounds to zero has no minus sign, and a minus sign comes before a style's prefix.
 - If a number meets two plural rules, the first of zero, one, two, few and many is used.
 - A term's argument hides the message's value of the same name, along with its style.
-- A broader locale is just a shorter tag, so zh-Hant falls back to zh, whatever script that catalog is in.
 - A refused catalog changes nothing. An earlier one stays in use, and messages that were waiting go on waiting.
 - A deadline counts from when the server reads the request. A connection's requests are taken in order, so its own heavy batches can delay its other replies.
+- A shutdown takes at most 4 s. Replies that a caller hasn't made room for by then are lost.
 - An audit checks a message in the closest catalog that has it, and not in the broader ones behind that.
 - An audit reports `uses_other` only from examples that render, so mending a fault can bring more findings.
 - A message that meets 16 problems stops there, so an audit may only find later ones once those are mended.

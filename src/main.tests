@@ -1,4 +1,5 @@
 // These tests run the real main on a simulated network and clock.
+import json
 import tasks
 import server/scenarios { checkpoint, send_sigterm, wait, write_bytes }
 import ./model { Action, Model }
@@ -230,5 +231,70 @@ test "an audit can be canceled, and is canceled by a shutdown" {
     send_sigterm()
     expect send("app", [])
       == [canceled, `{"type":"goodbye","reason":"the server is shutting down"}`]
+  })
+}
+
+fn catalog_line(tag: Str, members: Str) -> Text {
+  `{"type":"catalog","locale":"` + tag + `",` + members + "}"
+}
+
+// A batch that falls back to English, and doesn't wait.
+fn batch_line(tag: Str, messages: Str) -> Text {
+  `{"type":"render","id":"b","locale":"`
+    + tag
+    + `","fallback":["en"],"deadline_ms":0,"messages":[`
+    + messages
+    + "]}"
+}
+
+fn audit_line(tag: Str) -> Text {
+  `{"type":"audit","id":"a","locale":"` + tag + `","source":"en","deadline_ms":0}`
+}
+
+// Sends a line, and returns the replies as the model words them.
+fn answers(line: [u8]) -> List<Text> {
+  replies = write_bytes("app", concat([line, "\n"]), 100ms).bytes().utf8() else panic("not UTF-8")
+  replies.lines().map(reply => model.summary(json.parse(reply).root()))
+}
+
+fn load(tag: Str, members: Str) {
+  expect answers(catalog_line(tag, members)) == ["loaded {tag}"]
+}
+
+test "an empty translation falls back, and the audit reports it" {
+  with_server(() => {
+    load("en", `"messages":{"pay":"Pay now","sum":"Total {n}"}`)
+    load("fr", `"messages":{"pay":"","sum":{"text":""}}`)
+    expect answers(batch_line("fr", `{"name":"pay"},{"name":"sum","values":{"n":3}}`))
+      == ["b/0 fr missing_message, en: Pay now", "b/1 fr missing_message, en: Total 3", "b/done"]
+    expect send("app", [audit_line("fr")]) == [
+      missing_bye.replace("bye", "pay").replace(`"name":"<name>"`, ""),
+      missing_bye.replace("bye", "sum").replace(`"name":"<name>"`, `"n":"<n>"`),
+      audited.replace(":1", ":2"),
+    ]
+  })
+}
+
+test "an empty regional translation leaves its message to the broader catalog" {
+  with_server(() => {
+    load("en", `"messages":{"pay":"Pay now"}`)
+    load("fr", `"messages":{"pay":"Payer"}`)
+    load("fr-CA", `"messages":{"pay":""}`)
+    expect answers(batch_line("fr-CA", `{"name":"pay"}`))
+      == ["b/0 fr-CA missing_message, fr: Payer", "b/done"]
+    expect send("app", [audit_line("fr-CA")]) == [audited.replace(":1", ":0").replace(":2", ":1")]
+  })
+}
+
+test "an empty term, an empty branch and a space are all translations" {
+  with_server(() => {
+    load("en", `"messages":{"title":"Mr","gap":"-","mark":"{g, select, f {y} other {z}}"}`)
+    load(
+      "fr",
+      `"terms":{"none":""},`
+        + `"messages":{"title":"{-none}","gap":" ","mark":"{g, select, f {} other {x}}"}`,
+    )
+    batch = batch_line("fr", `{"name":"title"},{"name":"gap"},{"name":"mark","values":{"g":"f"}}`)
+    expect answers(batch) == ["b/0 fr: ", "b/1 fr:  ", "b/2 fr: ", "b/done"]
   })
 }

@@ -177,7 +177,7 @@ pub fn Model.check(edit self, lines: Str) {
   }
 }
 
-fn summary(reply: json.Node) -> Text {
+pub fn summary(reply: json.Node) -> Text {
   kind = reply.at("type").text()
   if kind is "need_catalog" | "loaded" | "refused" { return "{kind} {reply.at("locale").text()}" }
 

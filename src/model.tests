@@ -13,7 +13,7 @@ table Place   | tag: Str     | tries: Str {
 }
 
 // A needy catalog can only say the message if it has a value. A faulty one is refused.
-type Stock = good | needy | broken | lacking | no_catalog | faulty
+type Stock = good | needy | broken | lacking | blank | no_catalog | faulty
 type Item = usual(has_value: Bool) | elsewhere(Place) | malformed
 
 // These are odd, so that none ends at the very moment of an action in a scene.
@@ -114,6 +114,7 @@ fn Model.supply(edit self, tag: Str, stock: Stock) -> json.Writer {
     :good => line.object("messages", json.object().text("m", "in {tag}"))
     :needy => line.object("messages", json.object().text("m", "\{who} in {tag}"))
     :broken => line.raw("messages", `{"m":"half {-missing}"}`)
+    :blank => line.raw("messages", `{"m":""}`)
     :lacking | :no_catalog => line
     :faulty => line.raw("messages", `{"m":"never said"}`).raw("numbers", `{"decimal":""}`)
   }
@@ -137,7 +138,7 @@ fn Model.answer(self, message: Unanswered, is_late: Bool) -> Text? {
       some(:needy) if message.has_value => return "{skipped}{tag}: Ann in {tag}"
       some(:needy) => "missing_value"
       some(:broken) => "missing_term"
-      some(:lacking) => "missing_message"
+      some(:lacking | :blank) => "missing_message"
       some(:no_catalog) => "no_catalog"
       none | some(:faulty) => if is_late { "late_catalog" } else { return none }
     }

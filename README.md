@@ -98,6 +98,8 @@ A catalog takes nothing from a broader one, so a regional catalog needs its own 
 | `numbers` | `decimal` ("."), `group` (""), `group_size` (3), `higher_group_size` (2 gives 12,34,567), `min_grouping` (1), `minus` ("-") and `digits` ("0123456789"). |
 | `styles` | For each name, `min_decimals`, `max_decimals`, `scale` (a power of ten: 2 for a percentage, -2 for cents), `grouping` (true), `prefix` and `suffix`. |
 
+A message whose template is `""`, plainly or as its `text`, counts as left out, since that's what translation tools export for one that nobody has translated. So it falls back with `missing_message`, and an audit goes on as if it weren't there, in a source catalog too. A message that's meant to be blank can use an empty term: `"{-none}"`, with `"terms": {"none": ""}`.
+
 | In a template | |
 |-|-|
 | `{name}` | A value. |
@@ -144,5 +146,6 @@ Only tested:
 - The way from a catalog's JSON to a sentence. Its digits are read back in four sets of symbols, and compared with big-integer arithmetic and with hand-written grammars of five languages (src/render.tests).
 - Callbacks and their repeats, the codes in `skipped`, and the timing of replies, against a plain model (src/model.tests). It runs against a session, and against the whole server on a simulated network.
 - That a malformed message doesn't spoil its batch, that the last of a repeated name counts (src/request.tests), and that a batch doesn't wait for an audit.
+- That an empty translation changes no sentence and no audit, on generated catalogs (src/catalog.tests).
 - That the audit finds all that a sweep of values does, on generated translations with seven languages' rules, ordinals, styles and term arguments (src/drafts.tests). It tries a sample of numbers, so it could miss a form of a very unusual rule, or one that several exact branches nearly hide.
 - The largest batches, catalogs and audits, and a caller that sends them without reading, on the built server (test/run.py).

@@ -35,7 +35,7 @@ pub fn Checked.value(self) -> read T fails Problem {
 pub fn read(request: json.Node) -> Catalog fails json.Error {
   numbers = request.at("numbers")
   Catalog {
-    messages: read_each(request.at("messages"), read_translation),
+    messages: read_messages(request.at("messages")),
     terms: read_each(request.at("terms"), read_parts),
     plurals: :usable(read_rules(request, "plurals")) catch problem { :broken(problem) },
     ordinals: :usable(read_rules(request, "ordinals")) catch problem { :broken(problem) },
@@ -58,8 +58,18 @@ fn read_each<T: Owned>(
   entries
 }
 
+// Translation tools export an empty template for what nobody has translated, so that's left out.
+fn read_messages(node: json.Node) -> Map<Text, Checked<Translation>> {
+  var messages = read_each(node, read_translation)
+  messages.retain((_, entry) => entry is not :usable(Translation { parts: [], .. }))
+  messages
+}
+
 fn read_translation(node: json.Node) -> Translation fails Problem {
   if node.as_object() is none { return Translation { parts: read_parts(node) } }
+
+  // Faults beside an empty text don't count, or it would hide a broader translation from an audit.
+  if node.at("text").as_text() == "" { return Translation { parts: [] } }
   styles = {
     node.deny_unknown_names(["text", "styles"])
     given = node.at("styles")

@@ -93,7 +93,7 @@ def callbacks_can_be_answered_one_by_one():
     locales = []
     while (reply := client.receive())["type"] != "done":
         if reply["type"] == "need_catalog":
-            client.send("catalog", locale=reply["locale"], messages={"page": "", "pad": PADDING})
+            client.send("catalog", locale=reply["locale"], messages={"page": "x", "pad": PADDING})
         elif reply["type"] != "loaded":
             locales.append(reply["locale"])
     assert sorted(locales) == ["en"] * 9_000 + [each["locale"] for each in foreign]

@@ -298,3 +298,63 @@ test "an empty term, an empty branch and a space are all translations" {
     expect answers(batch) == ["b/0 fr: ", "b/1 fr:  ", "b/2 fr: ", "b/done"]
   })
 }
+
+// Sends a line that has to be refused, and returns the reason.
+fn refusal_of(line: [u8]) -> Text {
+  reply = json.parse(write_bytes("app", concat([line, "\n"]), 100ms).bytes())
+  expect reply.at("type").text() == "refused"
+  reply.at("reason").text()
+}
+
+test "a catalog whose group is its decimal point is refused, and the earlier one stays" {
+  with_server(() => {
+    german = `"numbers":{"group":".","decimal":","},"messages":{"m":"{n} Liter"}`
+    load("de", german)
+    reason = refusal_of(catalog_line("de", german.replace(`,"decimal":","`, "")))
+    expect reason.contains("decimal") and reason.contains("group")
+    expect answers(batch_line("de", `{"name":"m","values":{"n":1234.5}}`))
+      == ["b/0 de: 1.234,5 Liter", "b/done"]
+  })
+}
+
+const clashes: List<(Text, Text)> = [
+  (`{"decimal":",","group":","}`, "decimal group"),
+  (`{"digits":"0123456788"}`, "digits"),
+  (`{"group":"0"}`, "group digits"),
+  (`{"minus":"-1"}`, "minus digits"),
+  (`{"digits":"012345678."}`, "decimal digits"),
+  (`{"digits":"٠١٢٣٤٥٦٧٨٩","decimal":"٫٩"}`, "decimal digits"),
+]
+
+test "number symbols that clash are refused by name" {
+  (numbers, members) = each(clashes)
+  with_server(() => {
+    reason = refusal_of(catalog_line("de", `"numbers":` + numbers))
+    for name in ["decimal", "group", "minus", "digits"] {
+      expect reason.contains(name) == members.contains(name)
+    }
+  })
+}
+
+test "number symbols that can be told apart are loaded" {
+  numbers = each(
+    `{}`,
+    `{"decimal":","}`,
+    `{"digits":"٠١٢٣٤٥٦٧٨٩","decimal":"٫","group":"٬"}`,
+    `{"digits":"٠١٢٣٤٥٦٧٨٩","group":"0"}`,
+    `{"decimal":"..","group":".","minus":"."}`,
+  )
+  with_server(() => load("de", `"numbers":` + numbers))
+}
+
+test "a style's prefix and suffix may hold digits and symbols" {
+  with_server(() => {
+    load(
+      "de",
+      `"styles":{"s":{"prefix":"-1.","suffix":".000"}},`
+        + `"messages":{"m":{"text":"{n}","styles":{"n":"s"}}}`,
+    )
+    expect answers(batch_line("de", `{"name":"m","values":{"n":2}}`))
+      == ["b/0 de: -1.2.000", "b/done"]
+  })
+}

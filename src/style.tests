@@ -49,3 +49,76 @@ test "styles and symbols that make no sense are refused" {
     each(`{"digits":"01"}`, `{"decimal":""}`, `{"group_size":0}`),
   ) fails json.Error { .. }
 }
+
+// There are only a few, so that generated symbols often share one. The Arabic two share a byte.
+table Mark   | text: Str {
+  point      | "."
+  comma      | ","
+  dash       | "-"
+  zero       | "0"
+  one        | "1"
+  arabic_one | "١"
+  arabic_dot | "٫"
+}
+
+type Marks = List<Mark> where it.size <= 2
+type Small = Int where 1 <= it <= 2
+
+fn joined(marks: Marks) -> Text { marks.map(mark => mark.text).join("") }
+
+// A catalog's `numbers`. `zero` and `one` take the place of those digits.
+data Numbers { decimal: Marks, group: Marks, minus: Marks, zero: Mark?, one: Mark?, size: Small }
+
+fn Numbers.digits(self) -> Text { "{@zero?.text else "0"}{@one?.text else "1"}23456789" }
+
+fn Numbers.read(self) -> Symbols? {
+  json.try_decode<Symbols>(
+    json.object()
+      .text("decimal", joined(@decimal))
+      .text("group", joined(@group))
+      .text("minus", joined(@minus))
+      .text("digits", @digits())
+      .int("group_size", @size)
+      .finish()
+  )
+}
+
+// Each number of zeros and ones that has up to three digits before its point, and two after it.
+fn binary_numbers() -> List<Number> {
+  var numbers = List<Number>()
+  for sign in ["", "-"] {
+    for whole in ["0", "1", "10", "11", "100", "101", "110", "111"] {
+      for fraction in ["", ".0", ".1", ".00", ".01", ".10", ".11"] {
+        numbers.push(number.parse(sign + whole + fraction) else panic("not a number"))
+      }
+    }
+  }
+
+  numbers
+}
+
+test "with any symbols that are accepted, no two numbers print alike in one style" (
+  numbers: Numbers,
+  prefix: Marks,
+  suffix: Marks,
+  grouping: Bool,
+) {
+  symbols = numbers.read() else return
+  style = Style { prefix: joined(prefix), suffix: joined(suffix), grouping }
+  var printed = Map<Text, Text>()
+  for value in binary_numbers() {
+    expect printed.get_or_insert(style.display(value).text(symbols), value.plain()) == value.plain()
+  }
+}
+
+test "symbols are refused just when README.md says that they're faulty" (numbers: Numbers) {
+  decimal = joined(numbers.decimal)
+  group = joined(numbers.group)
+  minus = joined(numbers.minus)
+  digits = numbers.digits()
+  is_faulty = decimal.is_empty()
+    or minus.is_empty()
+    or decimal == group
+    or digits.char_list().any(digit => (digits + decimal + group + minus).count("{digit}") > 1)
+  expect (numbers.read() is none) == is_faulty
+}

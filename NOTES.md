@@ -4,7 +4,6 @@
 - **Does `=1` match a number that's shown as `1.0`?** ICU says yes. The spec says that plural choices use the decimal places too, so here it doesn't, and a price of nothing is `=0.00`.
 - **Is a translation broken if it lacks a plural form but has `other`?** Here it's rendered with `other`, since that's better than a foreign language, and the audit reports it.
 - **Do callers share catalogs?** The spec has no accounts, so here each connection has its own, and nobody can change what another caller's users read. A new connection is asked for them again.
-- **Should a catalog be refused if its number symbols can't be told apart?** Here it's accepted. With `group` set to "." and `decimal` left as ".", 1234.5 is shown as "1.234.5". A thousand and 1.000 look the same but may take different plurals, and so may two digits that share a character.
 - **Should the audit report "-1 files"?** A plural with `=1` and `other` but no `one` says that. It's a common way to write English, so here the audit reports faults that negative numbers reach, but never `uses_other` for one.
 - **Should the audit report a misspelled choice inside a term?** `{-brand, case: genitiv}` quietly takes `other`, and so does a term that selects on `gendre`. Here neither is reported, since they look just like a case or an argument that's meant to be left to `other`.
 - **Should a locale fall back to another script?** Here a broader locale is just a shorter tag, so zh-Hant falls back to zh before any of `fallback`, whatever script that catalog is in.
@@ -19,6 +18,7 @@
 5. A message that's ready never waits for another's catalog or for an audit to end, and none waits for a catalog past its deadline.
 6. The audit's examples are real: sending one's values reaches the fault that it names.
 7. A translation that nobody has filled in never hides one that works.
+8. In any catalog that's loaded, two numbers that print alike in one style have the same sign, digits and decimal places, and so take the same words.
 
 ## Other rules
 - Where a line's JSON repeats a name, the last one counts. Half of a surrogate pair becomes U+FFFD.
@@ -28,6 +28,7 @@
 - If a number meets two plural rules, the first of zero, one, two, few and many is used.
 - A term's argument hides the message's value of the same name, along with its style.
 - A message whose `text` is empty is left out whatever else it holds, even faulty `styles`.
+- If a catalog's `numbers` has several faults, the refusal names one of them.
 - A refused catalog changes nothing. An earlier one stays in use, and messages that were waiting go on waiting.
 - A deadline counts from when the server reads the request. A connection's requests are taken in order, so its own heavy batches can delay its other replies.
 - A shutdown takes at most 4 s. Replies that a caller hasn't made room for by then are lost.

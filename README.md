@@ -98,6 +98,8 @@ A catalog takes nothing from a broader one, so a regional catalog needs its own 
 | `numbers` | `decimal` ("."), `group` (""), `group_size` (3), `higher_group_size` (2 gives 12,34,567), `min_grouping` (1), `minus` ("-") and `digits` ("0123456789"). |
 | `styles` | For each name, `min_decimals`, `max_decimals`, `scale` (a power of ten: 2 for a percentage, -2 for cents), `grouping` (true), `prefix` and `suffix`. |
 
+Once its defaults are filled in, `numbers` is faulty if `decimal` and `group` are the same, if `digits` has a character twice, or if `decimal`, `group` or `minus` contains a character of `digits`. The refusal names the members that clash. A style's `prefix` and `suffix` may hold anything.
+
 A message whose template is `""`, plainly or as its `text`, counts as left out, since that's what translation tools export for one that nobody has translated. So it falls back with `missing_message`, and an audit goes on as if it weren't there, in a source catalog too. A message that's meant to be blank can use an empty term: `"{-none}"`, with `"terms": {"none": ""}`.
 
 | In a template | |
@@ -131,7 +133,7 @@ An audit goes through the messages of `source` and `locale`, with their broader 
 The proofs are about what's decided for a batch, from the catalogs that a connection holds. The code on either side is only tested. It reads a request, stores its catalog or hands on its messages and fallbacks, and passes each sentence or finding unchanged to the caller.
 
 Proved:
-- **Plurals agree with the printed digits.** A value is one number throughout a sentence and its terms. Just its digits are printed, in the catalog's symbols, and those digits choose its exact branch or its form, by CLDR's arithmetic. Whether a catalog's symbols can be told apart isn't checked.
+- **Plurals agree with the printed digits.** A value is one number throughout a sentence and its terms. Just its digits are printed, in the catalog's symbols, and those digits choose its exact branch or its form, by CLDR's arithmetic.
 - **That number is the right one,** at any length. It's the value that was sent, scaled and rounded as its style says, with the right sign and places.
 - **A sentence is worded from one catalog,** the one that it's labeled with, just as src/wording.stet defines. A catalog that has the words is only passed over as `too_large`. The limits that give that code, and which code a fault gets, are only tested.
 - **The closest language is used.** A message tries its locale, the broader ones, and then each fallback in the same way. One is passed over only if it can't render the message, has no catalog, or has missed the deadline, and `skipped` names just those locales. A message fails only if they all are.
@@ -146,6 +148,7 @@ Only tested:
 - The way from a catalog's JSON to a sentence. Its digits are read back in four sets of symbols, and compared with big-integer arithmetic and with hand-written grammars of five languages (src/render.tests).
 - Callbacks and their repeats, the codes in `skipped`, and the timing of replies, against a plain model (src/model.tests). It runs against a session, and against the whole server on a simulated network.
 - That a malformed message doesn't spoil its batch, that the last of a repeated name counts (src/request.tests), and that a batch doesn't wait for an audit.
+- Which `numbers` are refused, and that the rest print no two numbers alike, on generated symbols (src/style.tests).
 - That an empty translation changes no sentence and no audit, on generated catalogs (src/catalog.tests).
 - That the audit finds all that a sweep of values does, on generated translations with seven languages' rules, ordinals, styles and term arguments (src/drafts.tests). It tries a sample of numbers, so it could miss a form of a very unusual rule, or one that several exact branches nearly hide.
 - The largest batches, catalogs and audits, and a caller that sends them without reading, on the built server (test/run.py).

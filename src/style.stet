@@ -8,7 +8,7 @@ type GroupSize = Int where 1 <= it <= 9
 type Scale = Int where -20 <= it <= 20
 type Digits = Text where it.char_count() == 10, "must have ten characters"
 
-// What all of a locale's numbers have in common.
+// What all of a locale's numbers have in common. The rules keep two numbers from printing alike.
 pub data Symbols is Json {
   decimal: Separator = ".",
   group: Symbol = "",
@@ -18,6 +18,18 @@ pub data Symbols is Json {
   minus: Separator = "-",
   digits: Digits = "0123456789",
 }
+  where decimal != group, "decimal and group can't be the same",
+    not has_repeat(digits), "digits can't have a character twice",
+    not has_any_of(decimal, digits), "decimal can't contain a character of digits",
+    not has_any_of(group, digits), "group can't contain a character of digits",
+    not has_any_of(minus, digits), "minus can't contain a character of digits"
+
+fn has_repeat(text: Str) -> Bool {
+  chars = text.char_list()
+  chars.any(char => chars.count(each => each == char) > 1)
+}
+
+fn has_any_of(text: Str, others: Str) -> Bool { text.chars.any(char => others.chars.has(char)) }
 
 // A named way to show a number, such as a price or a percentage.
 pub data Style is Json {

@@ -358,3 +358,36 @@ test "a style's prefix and suffix may hold digits and symbols" {
       == ["b/0 de: -1.2.000", "b/done"]
   })
 }
+
+// The bytes of a line, with `broken` in place of its ?.
+fn with_bytes(line: Str, broken: [u8]) -> List<u8> { line.bytes.replace("?", broken) }
+
+test "a character that's cut short is read as U+FFFD, and the connection goes on" {
+  with_server(() => {
+    load("en", `"messages":{"hi":"Hi {who}"}`)
+    messages = ["Ann", "Zo?", "Zoé"].map(who => `{"name":"hi","values":{"who":"` + who + `"}}`)
+    expect answers(with_bytes(batch_line("en", messages.join(",")), [0xC3]))
+      == ["b/0 en: Hi Ann", "b/1 en: Hi Zo\u{FFFD}", "b/2 en: Hi Zoé", "b/done"]
+    expect answers(batch_line("en", messages[0])) == ["b/0 en: Hi Ann", "b/done"]
+  })
+}
+
+test "a message whose name isn't UTF-8 fails by itself" {
+  with_server(() => {
+    load("en", `"messages":{"hi":"Hello"}`)
+    expect answers(with_bytes(batch_line("en", `{"name":"hi"},{"name":"h?i"}`), [0xFF]))
+      == ["b/0 en: Hello", "b/1 en missing_message, failed", "b/done"]
+  })
+}
+
+test "a catalog in Latin-1 is refused, and only a line that's no request ends the connection" {
+  with_server(() => {
+    load("fr", `"messages":{"cafe":"Café"}`)
+    latin = with_bytes(catalog_line("fr", `"messages":{"cafe":"Th?"}`), [0xE9])
+    expect refusal_of(latin).contains("UTF-8")
+    expect answers(batch_line("fr", `{"name":"cafe"}`)) == ["b/0 fr: Café", "b/done"]
+
+    reply = write_bytes("app", [0xFF, 0xFE, '\n'], 1s)
+    expect reply.bytes().starts_with(`{"type":"goodbye"`) and reply.is_closed()
+  })
+}

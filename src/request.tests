@@ -72,3 +72,89 @@ test "in each object of a request, a member hides an earlier one of the same nam
     expect parse("{line[..at]}\":{decoy},{line[start..]}") == parse(line)
   }
 }
+
+// Bytes that aren't UTF-8, and how many U+FFFDs Unicode's standard recommends for them.
+const broken_characters: List<(List<u8>, Size)> = [
+  ([0xC3], 1),  // cut short, as are the next two
+  ([0xE2, 0x82], 1),
+  ([0xF0, 0x9F, 0x98], 1),
+  ([0xA9], 1),        // the end of a character, without its start
+  ([0xE9, 0xE9], 2),  // Latin-1
+  ([0xFF], 1),
+  ([0xC0, 0xA2], 2),              // a quote, in too many bytes
+  ([0xED, 0xA0, 0xBD], 3),        // half of a surrogate pair
+  ([0xF4, 0x90, 0x80, 0x80], 4),  // past the last character
+]
+
+test "a broken character takes none of the good ones around it" {
+  (broken, count) = each(broken_characters)
+  (written, meant) = each(("", ""), ("é", "é"), ("😀", "😀"), (`\"`, `"`), (`\ud83d`, "\u{FFFD}"))
+  line = concat([
+    `{"type":"render","id":"b","locale":"en","messages":[{"name":"` + written,
+    broken,
+    written + `"}]}`,
+  ])
+  expect parse(line) is :render(render)
+    and render.items is [:readable(_, read)]
+    and read.name == meant + "\u{FFFD}".repeat(count) + meant
+}
+
+type Outcome = accepted(Request) | refused(reason: Text) | goodbye
+
+fn outcome_of(line: [u8]) -> Outcome {
+  :accepted(parse(line)) catch e {
+    match e {
+      Refusal(refusal) => :refused(refusal.reason)
+      NotARequest(_) => :goodbye
+    }
+  }
+}
+
+test "a broken character in any string is replaced in a batch, and refuses any other request" {
+  line = each(full_requests + [`{"type":"no_catalog","locale":"fr"}`, `{"type":"cancel","id":"a"}`])
+  (broken, count) = each(broken_characters)
+  end_of_type = line.find(',') else panic("the type comes first")
+  for at in 0..=line.size {
+    outcome = outcome_of(concat([line[..at], broken, line[at..]]))
+    is_in_string = line[..at].count(`"`) % 2 == 1
+    if not is_in_string or at < end_of_type {
+      expect outcome is :goodbye
+    } else if line.contains("render") {
+      expect outcome is not :goodbye
+      expect outcome == outcome_of(line[..at] + "\u{FFFD}".repeat(count) + line[at..])
+    } else {
+      expect outcome is :refused(reason) and reason.contains("UTF-8")
+    }
+  }
+}
+
+test "a catalog may have U+FFFD itself, or half of a surrogate pair" {
+  text = each("\u{FFFD}", `\ud83d`)
+  expect parse(`{"type":"catalog","locale":"fr","terms":{"t":"` + text + `"}}`) is :catalog(_, _)
+}
+
+type HighByte = u8 where it >= 0x80
+
+fn items_of(messages: [List<u8>]) -> List<Item> {
+  start = `{"type":"render","id":"b","locale":"en","messages":[`
+  :render(render) = parse(concat([start, messages.join(",".bytes), "]}"])) else panic("not a batch")
+  render.items
+}
+
+test "whatever bytes end a message's strings, the others are read just as before" (
+  before: List<Sent>,
+  damaged: Sent,
+  junk: List<HighByte>,
+  after: List<Sent>,
+) {
+  var messages = (before + [damaged] + after).map(each => copy each.written().bytes)
+  var expected = items_of(messages)
+  for ending in [`",`, `"}`] {
+    messages[before.size] = messages[before.size].replace(ending, concat([junk, ending]))
+  }
+
+  var items = items_of(messages)
+  expect (items.remove(before.size) is :readable(_, _)) == (damaged.fault is none)
+  _ = expected.remove(before.size)
+  expect items == expected
+}

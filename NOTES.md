@@ -7,7 +7,6 @@
 - **Should the audit report "-1 files"?** A plural with `=1` and `other` but no `one` says that. It's a common way to write English, so here the audit reports faults that negative numbers reach, but never `uses_other` for one.
 - **Should the audit report a misspelled choice inside a term?** `{-brand, case: genitiv}` quietly takes `other`, and so does a term that selects on `gendre`. Here neither is reported, since they look just like a case or an argument that's meant to be left to `other`.
 - **Should a locale fall back to another script?** Here a broader locale is just a shorter tag, so zh-Hant falls back to zh before any of `fallback`, whatever script that catalog is in.
-- **Should a message that isn't UTF-8 fail by itself?** Here its line isn't a request, so the batch is lost and the connection is closed. The bad bytes could instead make that message `unreadable`, or become U+FFFD.
 - **Should all connections share a limit on memory?** Here each may take 1 GiB, and the server admits them as if each took 4 MiB. A full 32 MiB of ordinary catalogs takes about 470 MB, and one 4 MiB catalog that's built to be costly takes 800 MB, so a few dozen connections could fill a machine.
 
 ## Rules that must always hold
@@ -19,9 +18,11 @@
 6. The audit's examples are real: sending one's values reaches the fault that it names.
 7. A translation that nobody has filled in never hides one that works.
 8. In any catalog that's loaded, two numbers that print alike in one style have the same sign, digits and decimal places, and so take the same words.
+9. A broken character in one message never changes the answers to the others, and never costs me the connection.
 
 ## Other rules
 - Where a line's JSON repeats a name, the last one counts. Half of a surrogate pair becomes U+FFFD.
+- A character that's cut short becomes one U+FFFD, and so does each other byte that isn't UTF-8. The limits on a line and on waiting batches count the bytes that were sent.
 - A request needs its newline. If the input ends without one, the last line gets no reply.
 - An `id` has 1 to 128 characters, and a language tag has at most 8 subtags.
 - A number that rounds to zero has no minus sign, and a minus sign comes before a style's prefix.

@@ -83,6 +83,8 @@ Each line is a JSON object with a `type`. Members marked `?` may be left out.
 
 An `id` is a string that no unfinished request is using. A value is a string, a boolean (which acts as `"true"` or `"false"`), null (which is no value) or a number. Numbers are exact, and `1.0` keeps its decimal place. If your JSON library would change one, send `{"number": "1.0"}`. A message with a value of `NaN` or `Infinity` is `unreadable`.
 
+**Broken characters.** In any string of a `render` request, bytes that aren't UTF-8 are read as U+FFFD, and the good characters around them are kept. Any other request with such bytes in a string is `refused`, so a catalog that was saved in Latin-1 is never shown garbled. A line that wouldn't be a request even with those bytes replaced gets `goodbye`.
+
 **Fallback.** A message tries its locale and the broader ones, and then each of `fallback` in the same way, as in fr-CA, fr, en. It passes over a catalog that can't render all of it. If it comes to one that you haven't sent, it waits for up to `deadline_ms`, which is 1000 by default. `skipped` gives a `locale`, a `code` and a `detail` for each reason that one was passed over. The codes are `no_catalog`, `late_catalog`, `missing_message`, `bad_syntax`, `missing_term`, `term_cycle`, `bad_rules`, `bad_style`, `missing_value`, `wrong_value`, `missing_branch` and `too_large`.
 
 **Closing.** If you close your sending side, or the server gets SIGTERM, waiting messages fall back at once. Audits get 30 s more in the first case, and are canceled in the second.
@@ -147,7 +149,7 @@ Only tested:
 - Reading numbers, templates and plural rules, on generated ones, and reading language tags, catalogs and requests, on examples.
 - The way from a catalog's JSON to a sentence. Its digits are read back in four sets of symbols, and compared with big-integer arithmetic and with hand-written grammars of five languages (src/render.tests).
 - Callbacks and their repeats, the codes in `skipped`, and the timing of replies, against a plain model (src/model.tests). It runs against a session, and against the whole server on a simulated network.
-- That a malformed message doesn't spoil its batch, that the last of a repeated name counts (src/request.tests), and that a batch doesn't wait for an audit.
+- That a malformed message or a broken character doesn't spoil its batch, that other requests are refused for such a character, that the last of a repeated name counts (src/request.tests), and that a batch doesn't wait for an audit.
 - Which `numbers` are refused, and that the rest print no two numbers alike, on generated symbols (src/style.tests).
 - That an empty translation changes no sentence and no audit, on generated catalogs (src/catalog.tests).
 - That the audit finds all that a sweep of values does, on generated translations with seven languages' rules, ordinals, styles and term arguments (src/drafts.tests). It tries a sample of numbers, so it could miss a form of a very unusual rule, or one that several exact branches nearly hide.

@@ -33,16 +33,17 @@ pub data NotARequest { reason: Text }
 pub data Refusal { id: Text? = none, locale: Text? = none, reason: Text }
 
 pub fn parse(line: [u8]) -> Request fails NotARequest | Refusal {
-  // These options keep one message's odd values from making the whole line unreadable.
+  // These options, and the second try, keep one message's odd values from making the whole line
+  // unreadable.
   options = json.Options { allow_duplicates: true, keep_deeper_raw: true }
   document = json.parse_with(line, options) catch _ {
-    json.parse_with(without_non_finite(line), options) catch e {
+    json.parse_with(without_non_finite(line).utf8_lossy(), options) catch e {
       fail NotARequest { reason: "{e}" }
     }
   }
 
   root = document.root()
-  read(root) catch json.Error(e) {
+  read(root, is_utf8: line.utf8() is not none) catch json.Error(e) {
     fail Refusal { id: echo(root.at("id")), locale: echo(root.at("locale")), reason: "{e}" }
   }
 }
@@ -71,25 +72,31 @@ fn without_non_finite(line: [u8]) -> List<u8> {
 
 fn echo(node: json.Node) -> Text? { copy (try node.as_text()) }
 
-fn read(root: json.Node) -> Request {
-  match root.at("type").as_text() else "" {
-    "render" => :render(read_render(root))
-    "catalog" => {
+type Kind = render | catalog | no_catalog | audit | cancel
+
+fn read(root: json.Node, is_utf8: Bool) -> Request {
+  kind = Kind.from_name(root.at("type").as_text() else "")
+    else fail NotARequest { reason: `"type" isn't a kind of request` }
+
+  // A batch can do with U+FFFD for its broken characters, but a catalog would be garbled for good.
+  if not is_utf8 and kind is not :render { fail root.error("must be in UTF-8") }
+  match kind {
+    :render => :render(read_render(root))
+    :catalog => {
       root.deny_unknown_names([
         "type", "locale", "messages", "terms", "plurals", "ordinals", "numbers", "styles",
       ])
       :catalog(read_locale(root.at("locale")), catalog.read(root))
     }
-    "no_catalog" => {
+    :no_catalog => {
       root.deny_unknown_names(["type", "locale"])
       :no_catalog(read_locale(root.at("locale")))
     }
-    "audit" => :audit(read_audit(root))
-    "cancel" => {
+    :audit => :audit(read_audit(root))
+    :cancel => {
       root.deny_unknown_names(["type", "id"])
       :cancel(read_id(root))
     }
-    else => fail NotARequest { reason: `"type" isn't a kind of request` }
   }
 }
 

@@ -114,6 +114,23 @@ def all_that_may_be_kept_can_be_sent_without_reading():
     assert [client.until_done()[-1]["text"] for _ in range(4)] == ["h"] * 4
 
 
+def the_largest_lines_of_broken_characters_are_answered():
+    """Each byte becomes three, so the line that's read is far over the limit on one that's sent."""
+    client = Client()
+    client.load("en", messages={"hi": "Hi {who}"})
+    junk = b"\xff" * len(PADDING)
+    client.socket.sendall(b'{"type":"catalog","locale":"en","messages":{"hi":"%s"}}\n' % junk)
+    assert "UTF-8" in client.receive()["reason"]
+
+    batch = b'{"type":"render","id":"b","locale":"en","messages":[%s]}\n'
+    hi = b'{"name":"hi","values":{"who":"%s"}}'
+    client.socket.sendall(batch % b",".join([hi % junk[:380]] * 10_000))
+    assert [reply["text"] for reply in client.until_done()] == ["Hi " + "\ufffd" * 380] * 10_000
+    client.socket.sendall(batch % b",".join([hi % junk, hi % b"Ann"]))
+    long, short = sorted(client.until_done(), key=lambda reply: reply["index"])
+    assert long["skipped"][0]["code"] == "too_large" and short["text"] == "Hi Ann"
+
+
 def a_full_shelf_refuses_more():
     client = Client()
     catalog = large_catalog()
@@ -171,6 +188,7 @@ CHECKS = [
     the_largest_batches_wait_for_the_largest_catalog,
     callbacks_can_be_answered_one_by_one,
     all_that_may_be_kept_can_be_sent_without_reading,
+    the_largest_lines_of_broken_characters_are_answered,
     a_full_shelf_refuses_more,
     a_batch_overtakes_the_largest_audit,
     runaway_terms_are_stopped,

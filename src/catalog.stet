@@ -6,6 +6,7 @@ import ./style { Style, Symbols }
 import ./template { Part, max_name_size }
 
 const max_detail_size = 500
+const default_symbols: Symbols = Symbols {}
 
 type Name = Text where it.size <= max_name_size
 
@@ -39,7 +40,7 @@ pub fn read(request: json.Node) -> Catalog fails json.Error {
     terms: read_each(request.at("terms"), read_parts),
     plurals: :usable(read_rules(request, "plurals")) catch problem { :broken(problem) },
     ordinals: :usable(read_rules(request, "ordinals")) catch problem { :broken(problem) },
-    symbols: if numbers.has_value() { decode<Symbols>(numbers) } else { Symbols {} },
+    symbols: if numbers.has_value() { decode<Symbols>(numbers) } else { default_symbols },
     styles: read_each(request.at("styles"), read_style),
   }
 }

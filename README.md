@@ -136,7 +136,8 @@ The proofs are about what's decided for a batch, from the catalogs that a connec
 
 Proved:
 - **Plurals agree with the printed digits.** A value is one number throughout a sentence and its terms. Just its digits are printed, in the catalog's symbols, and those digits choose its exact branch or its form, by CLDR's arithmetic.
-- **That number is the right one,** at any length. It's the value that was sent, scaled and rounded as its style says, with the right sign and places.
+- **Different numbers never print alike.** With any `numbers` that a catalog can hold, two numbers that are the same characters in one style have the same sign, digits and places. Whether two characters look alike in a font isn't checked.
+- **The number that's printed is the right one,** at any length. It's the value that was sent, scaled and rounded as its style says, with the right sign and places.
 - **A sentence is worded from one catalog,** the one that it's labeled with, just as src/wording.stet defines. A catalog that has the words is only passed over as `too_large`. The limits that give that code, and which code a fault gets, are only tested.
 - **The closest language is used.** A message tries its locale, the broader ones, and then each fallback in the same way. One is passed over only if it can't render the message, has no catalog, or has missed the deadline, and `skipped` names just those locales. A message fails only if they all are.
 - **No message is left waiting needlessly.** It waits only for a catalog that's closer than any that can render it, whatever has been sent or dropped since. A connection's session rests only when each unanswered message is waiting like that, with a deadline.
@@ -150,7 +151,7 @@ Only tested:
 - The way from a catalog's JSON to a sentence. Its digits are read back in four sets of symbols, and compared with big-integer arithmetic and with hand-written grammars of five languages (src/render.tests).
 - Callbacks and their repeats, the codes in `skipped`, and the timing of replies, against a plain model (src/model.tests). It runs against a session, and against the whole server on a simulated network.
 - That a malformed message or a broken character doesn't spoil its batch, that other requests are refused for such a character, that the last of a repeated name counts (src/request.tests), and that a batch doesn't wait for an audit.
-- Which `numbers` are refused, and that the rest print no two numbers alike, on generated symbols (src/style.tests).
+- Which `numbers` are refused, and with what reason, on examples and on generated symbols (src/style.tests).
 - That an empty translation changes no sentence and no audit, on generated catalogs (src/catalog.tests).
 - That the audit finds all that a sweep of values does, on generated translations with seven languages' rules, ordinals, styles and term arguments (src/drafts.tests). It tries a sample of numbers, so it could miss a form of a very unusual rule, or one that several exact branches nearly hide.
 - The largest batches, catalogs and audits, and a caller that sends them without reading, on the built server (test/run.py).

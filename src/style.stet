@@ -1,4 +1,6 @@
 // How a catalog writes numbers.
+part proofs/style
+
 import json { Json }
 import ./number { Digit, Number, Places }
 
@@ -29,7 +31,10 @@ fn has_repeat(text: Str) -> Bool {
   chars.any(char => chars.count(each => each == char) > 1)
 }
 
-fn has_any_of(text: Str, others: Str) -> Bool { text.chars.any(char => others.chars.has(char)) }
+fn has_any_of(text: Str, others: Str) -> Bool {
+  chars = others.char_list()
+  text.char_list().any(char => chars.has(char))
+}
 
 // A named way to show a number, such as a price or a percentage.
 pub data Style is Json {
@@ -89,9 +94,16 @@ pub spec fn Displayed.spelling(self, symbols: Symbols) -> [u8] {
     + @style.suffix.bytes
 }
 
-// The first `count` digits of the whole part. Groups are counted from the point.
+// The first `count` digits of the whole part.
 spec fn Displayed.whole_spelling(self, symbols: Symbols, count: Int) -> [u8] {
   if not 0 < count <= @number.whole.size { return [] }
+  @whole_spelling(symbols, count - 1)
+    + @group_before(symbols, count)
+    + symbols.glyph(@number.whole[count - 1])
+}
+
+// What comes before the last of those digits. Groups are counted from the point.
+spec fn Displayed.group_before(self, symbols: Symbols, count: Int) -> [u8] {
   before_last_group = @number.whole.size - symbols.group_size
   distance = before_last_group - (count - 1)
   has_separator = @style.grouping
@@ -99,8 +111,7 @@ spec fn Displayed.whole_spelling(self, symbols: Symbols, count: Int) -> [u8] {
     and count > 1
     and distance >= 0
     and distance % (symbols.higher_group_size else symbols.group_size) == 0
-  separator = if has_separator { symbols.group.bytes } else { [] }
-  @whole_spelling(symbols, count - 1) + separator + symbols.glyph(@number.whole[count - 1])
+  if has_separator { symbols.group.bytes } else { [] }
 }
 
 spec fn Symbols.glyph(self, digit: Digit) -> [u8] { "{@digits.char_list()[digit]}".bytes }

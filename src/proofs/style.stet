@@ -1,5 +1,5 @@
-// Why two numbers never print alike. It takes their characters apart from the end, a digit at a
-// time.
+// Why two numbers never print alike. No symbol has a digit in it, so equal texts have equally many
+// digits, and can be taken apart from the end, a digit and its separator at a time.
 part of style
 
 pub proof fn numbers_never_print_alike(a: Displayed, b: Displayed, symbols: Symbols) {
@@ -12,9 +12,6 @@ pub proof fn numbers_never_print_alike(a: Displayed, b: Displayed, symbols: Symb
   counts_digits(a, symbols, a.digits().size)
   counts_digits(b, symbols, b.digits().size)
   same_start(a, b, symbols, a.digits().size)
-  prove a.digits() == b.digits()
-  prove a.number.whole == a.digits()[..a.number.whole.size]
-  prove a.number.fraction == a.digits()[a.number.whole.size..]
 }
 
 spec fn Displayed.digits(self) -> [Digit] { @number.whole + @number.fraction }
@@ -25,6 +22,7 @@ spec fn Displayed.start(self, symbols: Symbols) -> [u8] {
   (if @number.is_negative { symbols.minus.bytes } else { [] }) + @style.prefix.bytes
 }
 
+// What comes before the last of the first `count` digits.
 spec fn Displayed.separator(self, symbols: Symbols, count: Int) -> [u8] {
   if count == @number.whole.size + 1 {
     symbols.decimal.bytes
@@ -53,18 +51,6 @@ proof fn symbols_have_no_digit(symbols: Symbols) {
   claim symbols.has_no_digit(utf8_chars(symbols.decimal))
   claim symbols.has_no_digit(utf8_chars(symbols.group))
   claim symbols.has_no_digit(utf8_chars(symbols.minus))
-
-  shares_no_code(symbols.decimal, symbols.digits)
-  shares_no_code(symbols.group, symbols.digits)
-  shares_no_code(symbols.minus, symbols.digits)
-}
-
-proof fn shares_no_code(text: Str, others: Str) {
-  require not has_any_of(text, others)
-  claim every code in utf8_chars(text) { not utf8_chars(others).has(code) }
-
-  prove utf8_chars(text) == text.char_list().map(char => Int(u32(char)))
-  prove utf8_chars(others) == others.char_list().map(char => Int(u32(char)))
 }
 
 proof fn digits_differ(symbols: Symbols, a: Digit, b: Digit) {
@@ -77,6 +63,7 @@ proof fn glyph_is_one_char(symbols: Symbols, digit: Digit) {
     and utf8_chars(symbols.glyph(digit)) == [symbols.code_of(digit)]
 }
 
+// The same as `chars`, in UTF-8.
 spec fn Displayed.bytes(self, symbols: Symbols, count: Int) -> [u8] {
   if not 0 < count <= @digits().size { return @start(symbols) }
   @bytes(symbols, count - 1) + @separator(symbols, count) + symbols.glyph(@digits()[count - 1])
@@ -91,11 +78,6 @@ proof fn decodes(shown: Displayed, symbols: Symbols, count: Int) {
   if count > 0 {
     decodes(shown, symbols, count - 1)
     glyph_is_one_char(symbols, shown.digits()[count - 1])
-    utf8_chars_join(shown.bytes(symbols, count - 1), shown.separator(symbols, count))
-    utf8_chars_join(
-      shown.bytes(symbols, count - 1) + shown.separator(symbols, count),
-      symbols.glyph(shown.digits()[count - 1]),
-    )
   }
 }
 
@@ -124,9 +106,6 @@ proof fn spells_chars(shown: Displayed, symbols: Symbols) {
 
   spells(shown, symbols, shown.digits().size)
   decodes(shown, symbols, shown.digits().size)
-  prove shown.spelling(symbols)
-    == shown.bytes(symbols, shown.digits().size) + shown.style.suffix.bytes
-  utf8_chars_join(shown.bytes(symbols, shown.digits().size), shown.style.suffix)
 }
 
 proof fn counts_digits(shown: Displayed, symbols: Symbols, count: Int) {
@@ -136,24 +115,16 @@ proof fn counts_digits(shown: Displayed, symbols: Symbols, count: Int) {
   decreases count
 
   symbols_have_no_digit(symbols)
-  if count > 0 {
-    counts_digits(shown, symbols, count - 1)
-    digits_differ(symbols, shown.digits()[count - 1], 0)
-  } else {
-    utf8_chars_join(symbols.minus, shown.style.prefix)
-  }
+  if count > 0 { counts_digits(shown, symbols, count - 1) }
 }
 
 proof fn same_separator(symbols: Symbols, a: [Int], after_a: [Int], b: [Int], after_b: [Int]) {
   require a + after_a == b + after_b, symbols.has_no_digit(after_a), symbols.has_no_digit(after_b)
   require a.size > 0, b.size > 0, symbols.is_digit(a[a.size - 1]), symbols.is_digit(b[b.size - 1])
   claim a == b and after_a == after_b
-
-  prove (a + after_a)[a.size - 1] == a[a.size - 1]
-  prove (b + after_b)[b.size - 1] == b[b.size - 1]
-  prove a.size == b.size
 }
 
+// If two numbers print alike up to some digit, they agree so far on their digits and their point.
 proof fn same_start(a: Displayed, b: Displayed, symbols: Symbols, count: Int) {
   require a.style == b.style, 0 <= count <= min(a.digits().size, b.digits().size)
   require a.chars(symbols, count) == b.chars(symbols, count)
@@ -166,8 +137,8 @@ proof fn same_start(a: Displayed, b: Displayed, symbols: Symbols, count: Int) {
     utf8_back(a.start(symbols), b.start(symbols))
   } else {
     digits_differ(symbols, a.digits()[count - 1], b.digits()[count - 1])
-    prove a.digits()[count - 1] == b.digits()[count - 1]
     if count > 1 {
+      // In both texts, the separator is all that follows the digit before it.
       symbols_have_no_digit(symbols)
       digits_differ(symbols, a.digits()[count - 2], 0)
       digits_differ(symbols, b.digits()[count - 2], 0)

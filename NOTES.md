@@ -1,14 +1,5 @@
 # Notes
 
-## Open questions
-- **Does `=1` match a number that's shown as `1.0`?** ICU says yes. The spec says that plural choices use the decimal places too, so here it doesn't, and a price of nothing is `=0.00`.
-- **Is a translation broken if it lacks a plural form but has `other`?** Here it's rendered with `other`, since that's better than a foreign language, and the audit reports it.
-- **Do callers share catalogs?** The spec has no accounts, so here each connection has its own, and nobody can change what another caller's users read. A new connection is asked for them again.
-- **Should the audit report "-1 files"?** A plural with `=1` and `other` but no `one` says that. It's a common way to write English, so here the audit reports faults that negative numbers reach, but never `uses_other` for one.
-- **Should the audit report a misspelled choice inside a term?** `{-brand, case: genitiv}` quietly takes `other`, and so does a term that selects on `gendre`. Here neither is reported, since they look just like a case or an argument that's meant to be left to `other`.
-- **Should a locale fall back to another script?** Here a broader locale is just a shorter tag, so zh-Hant falls back to zh before any of `fallback`, whatever script that catalog is in.
-- **Should all connections share a limit on memory?** Here each may take 1 GiB, and the server admits them as if each took 4 MiB. A full 32 MiB of ordinary catalogs takes about 470 MB, and one 4 MiB catalog that's built to be costly takes 800 MB, so a few dozen connections could fill a machine.
-
 ## Rules that must always hold
 1. The words agree with the number that I see: a plural is chosen by the digits that are shown, with their decimal places.
 2. A sentence is never in two languages: all of its words, terms, plural rules and number styles come from one catalog.
@@ -27,6 +18,7 @@
 - An `id` has 1 to 128 characters, and a language tag has at most 8 subtags.
 - A number that rounds to zero has no minus sign, and a minus sign comes before a style's prefix.
 - If a number meets two plural rules, the first of zero, one, two, few and many is used.
+- A translation that lacks a plural form is rendered with its `other`, and doesn't fall back. The audit reports it.
 - A term's argument hides the message's value of the same name, along with its style.
 - A message whose `text` is empty is left out whatever else it holds, even faulty `styles`.
 - If a catalog's `numbers` has several faults, the refusal names one of them.
@@ -35,5 +27,7 @@
 - A shutdown takes at most 4 s. Replies that a caller hasn't made room for by then are lost.
 - An audit checks a message in the closest catalog that has it, and not in the broader ones behind that.
 - An audit reports `uses_other` only from examples that render, so mending a fault can bring more findings.
+- An audit reports the faults that a negative number reaches, but no `uses_other` for one. So `=1` and `other` pass, though they say "-1 files".
+- An audit gives no `uses_other` for a misspelled choice inside a term, such as `{-brand, case: genitiv}` or a term that selects on `gendre`.
 - A message that meets 16 problems stops there, so an audit may only find later ones once those are mended.
 - A catalog that's replaced during an audit is used from then on. What was already checked isn't checked again.

@@ -87,6 +87,8 @@ An `id` is a string that no unfinished request is using. A value is a string, a 
 
 **Fallback.** A message tries its locale and the broader ones, and then each of `fallback` in the same way, as in fr-CA, fr, en. It passes over a catalog that can't render all of it. If it comes to one that you haven't sent, it waits for up to `deadline_ms`, which is 1000 by default. `skipped` gives a `locale`, a `code` and a `detail` for each reason that one was passed over. The codes are `no_catalog`, `late_catalog`, `missing_message`, `bad_syntax`, `missing_term`, `term_cycle`, `bad_rules`, `bad_style`, `missing_value`, `wrong_value`, `missing_branch` and `too_large`.
 
+A broader locale is a shorter tag, whatever its script, so zh-Hant falls back to zh before any of `fallback`. If your app has both Chinese scripts, call their catalogs zh-Hans and zh-Hant, and have none called zh.
+
 **Closing.** If you close your sending side, or the server gets SIGTERM, waiting messages fall back at once. Audits get 30 s more in the first case, and are canceled in the second.
 
 ## Catalogs
@@ -112,7 +114,7 @@ A message whose template is `""`, plainly or as its `text`, counts as left out, 
 | `{-brand}`, `{-brand, case: genitive}` | A term. It sees its arguments and the message's values, and may use other terms. |
 | `\{`, `\}`, `\#`, `\\` | Those characters. An apostrophe needs no escape. |
 
-A style is given to a value, and not to a placeholder as in ICU. So a number looks the same throughout a sentence and its terms, and its plural goes by those digits: "1 star", but "1.0 stars". So does an exact branch, and `=0.00` isn't `=0`. Halves round away from zero. A number keeps the places that it was sent with, unless its style sets `min_decimals` or `max_decimals`. To show one in two ways, send it under two names.
+A style is given to a value, and not to a placeholder as in ICU. So a number looks the same throughout a sentence and its terms, and its plural goes by those digits: "1 star", but "1.0 stars". So does an exact branch: `=1` doesn't match a number that's shown as 1.0, and `=0.00` isn't `=0`. Halves round away from zero. A number keeps the places that it was sent with, unless its style sets `min_decimals` or `max_decimals`. To show one in two ways, send it under two names.
 
 ## Audits
 An audit goes through the messages of `source` and `locale`, with their broader locales. It takes the source's message to say which values the app sends, makes up examples for each branch of the translation, and renders them. Each fault is reported once for each message, with one of the codes above. It also reports `uses_other`, with the `text` that a user would read, where a translation renders but has no branch for one of its language's plural forms, or for a gender that the source has, or selects on a value that the source doesn't use.
@@ -130,6 +132,8 @@ An audit goes through the messages of `source` and `locale`, with their broader 
 | Waiting | 1,000 batches or 16 MiB on a connection. Further ones fall back at once, as if their deadline were 0. |
 | Not reading | A caller can send 48 MiB while it reads no replies. One that leaves the server stuck on a write for 60 s is cut off. |
 | An audited message | 10,000 examples, 10,000 parts and branches, and 16 numbers with plurals |
+
+Connections share no limit on memory, so size the machine by how many you'll open. One with a full 32 MiB of catalogs takes about 470 MB if each message has a plural and a gender, and about 190 MB if they're plain sentences. Catalogs that are built to be costly can take it up to its limit of 1 GiB.
 
 ## What's proved and what's tested
 The proofs are about what's decided for a batch, from the catalogs that a connection holds. The code on either side is only tested. It reads a request, stores its catalog or hands on its messages and fallbacks, and passes each sentence or finding unchanged to the caller.

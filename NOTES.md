@@ -1,5 +1,9 @@
 # Notes
 
+## Open questions
+- Should an audit take a value for a date or a list if the source's style of that kind is faulty? It does, so that a sound translation isn't blamed for the source's fault. A style that mixes kinds counts as a date's if it has `date`, and otherwise as a list's.
+- Should it do so if the source gives the value such a style, but its text never uses the value? It does, by the ticket's words. A number that's styled and never used still counts as not sent.
+
 ## Rules that must always hold
 1. The words agree with the number that I see: a plural is chosen by the digits that are shown, with their decimal places.
 2. A sentence is never in two languages: all of its words, terms, plural rules and number styles come from one catalog.
@@ -10,6 +14,9 @@
 7. A translation that nobody has filled in never hides one that works.
 8. In any catalog that's loaded, two numbers that print alike in one style have the same sign, digits and decimal places, and so take the same words.
 9. A broken character in one message never changes the answers to the others, and never costs me the connection.
+10. A printed date is the day and time that I sent, with its true weekday.
+11. A printed list has each of my items once, in order and unchanged, and its plural agrees with how many there are.
+12. A date's names and a list's joining words come from the same catalog as the rest of the sentence.
 
 ## Other rules
 - Where a line's JSON repeats a name, the last one counts. Half of a surrogate pair becomes U+FFFD.
@@ -20,12 +27,18 @@
 - If a number meets two plural rules, the first of zero, one, two, few and many is used.
 - A translation that lacks a plural form is rendered with its `other`, and doesn't fall back. The audit reports it.
 - A term's argument hides the message's value of the same name, along with its style.
+- Printing text that has a style is `wrong_value`, even if the style is faulty or unknown. For any other value, such a style is `bad_style`.
+- A list that's only counted doesn't use its style, so that may be faulty or unknown. One that's printed needs a sound style, even if it's empty.
+- A choice on a date, or a `selectordinal` on a list, is `wrong_value` even if the catalog's rules are missing or faulty.
+- Printing a date or a list is one of a sentence's steps, however many fields or items it has.
+- No catalog is refused for its `date_names`. If that isn't an object, all names are missing. Members that aren't fields with names are ignored, and so is `E`, whose names go under `EEE`.
 - A message whose `text` is empty is left out whatever else it holds, even faulty `styles`.
 - If a catalog's `numbers` has several faults, the refusal names one of them.
 - A refused catalog changes nothing. An earlier one stays in use, and messages that were waiting go on waiting.
 - A deadline counts from when the server reads the request. A connection's requests are taken in order, so its own heavy batches can delay its other replies.
 - A shutdown takes at most 4 s. Replies that a caller hasn't made room for by then are lost.
 - An audit checks a message in the closest catalog that has it, and not in the broader ones behind that.
+- If the source lacks a message, or its template is faulty, the translation's own styles tell an audit which values are dates and lists.
 - An audit reports `uses_other` only from examples that render, so mending a fault can bring more findings.
 - An audit reports the faults that a negative number reaches, but no `uses_other` for one. So `=1` and `other` pass, though they say "-1 files".
 - An audit gives no `uses_other` for a misspelled choice inside a term, such as `{-brand, case: genitiv}` or a term that selects on `gendre`.

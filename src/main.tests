@@ -31,7 +31,7 @@ test "a batch is rendered from the catalog that was sent" {
 test "a message that can't be read doesn't fail its batch" {
   odd = each(
     `7`,
-    `{"name":"hi","values":{"a":[]}}`,
+    `{"name":"hi","values":{"a":[[]]}}`,
     `{"name":"hi","values":{"a":1e999}}`,
     `{"name":"hi","values":{"a":NaN}}`,
     `{"name":"hi","locale":"?"}`,

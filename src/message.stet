@@ -4,7 +4,9 @@ import ./number { Number, max_digits }
 
 pub data Message { name: Text, values: Values = Map() }
 pub type Values = Map<Text, Value>
-pub type Value = text(Text) | number(Number)
+pub type Value = text(Text) | number(Number) | list(List<Text>)
+
+pub const max_list_size = 1000
 
 // Reads the name and the values of one of a batch's messages. A null counts as no value.
 pub fn read(node: json.Node) -> Message fails json.Error {
@@ -26,13 +28,14 @@ fn read_value(node: json.Node) -> Value {
     :text(text) => :text(text)
     :bool(is_true) => :text("{is_true}")
     :number(written) => read_number(node, written)
+    :list(_) => :list(node.list(0, max_list_size, item => item.text()))
 
     // This form is for callers whose JSON can't write 1.50, or a number of many digits.
     :object(_) => {
       node.deny_unknown_names(["number"])
       read_number(node, node.at("number").text())
     }
-    else => fail node.error("must be a string, a number, a boolean or null")
+    else => fail node.error("must be a string, a number, a list, a boolean or null")
   }
 }
 
@@ -58,5 +61,6 @@ fn Value.to_json(self) -> RawJson {
     :number(exact) if exact.fraction.is_empty() and exact.whole.size <= max_exact_float_digits =>
       RawJson.read_json(exact.plain()) else panic("a plain number is JSON")
     :number(exact) => json.object().text("number", exact.plain()).finish_raw()
+    :list(items) => json.encode_raw(items)
   }
 }

@@ -8,6 +8,22 @@ test "values that are written for a finding are read back the same" (numeral: Nu
   expect message_of("m", json.encode(to_json(values))).values == values
 }
 
+test "so are lists" (items: List<Text>) {
+  values: Values = Map.of_pairs([("l", :list(items))])
+  expect message_of("m", json.encode(to_json(values))).values == values
+}
+
+fn is_readable(value: Str) -> Bool {
+  _ = read_value(json.parse(value).root()) catch _ { return false }
+  true
+}
+
+test "a list has only strings, and at most 1,000" {
+  expect is_readable(json.encode(List.filled(each(0, 1, 1000), "")))
+  expect not is_readable(json.encode(List.filled(1001, "")))
+  expect not is_readable(`["a",` + each("3", "null", "true", `["b"]`, `{"number":"1"}`) + "]")
+}
+
 fn written(text: Str) -> Text {
   json.encode(Value.number(number.parse(text) else panic("not a number")).to_json())
 }

@@ -87,6 +87,16 @@ fn digits_of(text: Str) -> List<Digit>? {
   digits
 }
 
+pub fn of_count(count: Size) -> Number {
+  var digits: List<Digit> = [Digit(count % 10)], rest = count / 10
+  while rest > 0 {
+    digits.insert(0, Digit(rest % 10))
+    rest /= 10
+  }
+
+  tidy(false, digits, [])
+}
+
 pub type Power = Int where -2 * max_digits <= it <= 2 * max_digits
 
 // Moves the point, so 150 becomes 1.50 and 0.125 becomes 12.5.

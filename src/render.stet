@@ -116,6 +116,7 @@ fn Draft.add_part(edit self, context: Context, part: Part) fails GaveUp | Proble
   match part {
     :text(text) => @add_text(text)
     :value(name) => @add_text(@text_of(context, name))
+    :count(name) => @add_text(@displayed(context, name).text(context.catalog.symbols))
     :choice(choice) => @add_parts(context, choice.branches[@choose(context, choice)].parts)
     :term(term) => @add_term(context, term)
   }
@@ -164,8 +165,8 @@ fn Draft.choose(edit self, context: Context, choice: Choice) -> Size {
   @spend(choice.branches.size)
   key: Text? = match choice.kind {
     :select => @select_key(context, choice.name)
-    :plural => @plural_key(context, choice, context.catalog.plurals.value())
-    :selectordinal => @plural_key(context, choice, context.catalog.ordinals.value())
+    :plural => @plural_key(context, choice, context.catalog.plurals)
+    :selectordinal => @plural_key(context, choice, context.catalog.ordinals)
   }
 
   if key is some(wanted) and choice.find(wanted) is some(position) { return position }
@@ -180,10 +181,17 @@ fn Draft.select_key(self, context: Context, name: Str) -> Text? {
   match try @value(context, name) {
     :text(text) => text.first_bytes(max_name_size + 4)  // What's left is still longer than any key.
     :number(_) => fail_with(:wrong_value, "{name} is a number, and a select needs text")
+    :list(_) => fail_with(:wrong_value, "{name} is a list, and a select needs text")
   }
 }
 
-fn Draft.plural_key(edit self, context: Context, choice: Choice, rules: Rules) -> Text {
+fn Draft.plural_key(edit self, context: Context, choice: Choice, checked: Checked<Rules>) -> Text {
+  // No rules would help with this, so it comes before any fault in them.
+  if choice.kind is :selectordinal and @value(context, choice.name) is some(:list(_)) {
+    fail_with(:wrong_value, "{choice.name} is a list, and a selectordinal needs a number")
+  }
+
+  rules = checked.value()
   displayed = @displayed(context, choice.name)
   exact = template.exact_key(displayed.number)
   if choice.find(exact) is not none { return exact }
@@ -203,11 +211,15 @@ fn Draft.text_of(self, context: Context, name: Str) -> Text {
     if not context.translation.styles.has(name) or @argument(name) is not none { return text }
   }
 
+  if @value(context, name) is some(:list(_)) {
+    fail_with(:bad_style, "{name} is a list, and needs a style")
+  }
+
   @displayed(context, name).text(context.catalog.symbols)
 }
 
 fn Draft.displayed(self, context: Context, name: Str) -> Displayed {
-  claim if argument_in(@open_terms, name) is none and shown(context, name) is some(number) {
+  claim if counted(context, @open_terms, name) is some(number) {
     succeeds and result == number
   } else {
     fails
@@ -215,6 +227,7 @@ fn Draft.displayed(self, context: Context, name: Str) -> Displayed {
 
   match @value(context, name) {
     some(:number(number)) => context.catalog.style_of(context.translation, name).display(number)
+    some(:list(items)) => style.display_length(items.size)
     some(:text(_)) => fail_with(:wrong_value, "{name} is text, and has to be a number")
     none => fail_with(:missing_value, "there's no value for {name}")
   }

@@ -339,3 +339,40 @@ test "a plural needs a branch for its form, and rules that can be read" {
   expect outcome(source, "a", `{"n":1}`).starts_with("bad_rules: in plurals.one at byte 2, ")
   expect outcome(source, "b", `{"n":1}`) == "1"
 }
+
+fn list_of(length: Size) -> Text { json.encode(List.filled(length, "x")) }
+
+test "a plural on a list goes by its length, whatever its style" {
+  text = `{n, plural, =0 {none} =2.0 {never} other {{g, select, other {#}} {-stars}}}`
+  given = each(`{}`, `{"min_decimals":1,"scale":2,"prefix":"$"}`, `{"faulty":1}`)
+  expect [0, 1, 2, 1000].map(length => count(text, given, list_of(length)))
+    == ["none", "1 star", "2 stars", "1000 stars"]
+}
+
+test "a list of any length takes the form that its printed length does" {
+  grammar = each(Grammar.all.filter(each => each.kind == "plural"))
+  branches = ["zero", "one", "two", "few", "many", "other"].map(form => "{form} \{# {form}}")
+  source = catalog_of(
+    json.object()
+      .raw("plurals", grammar.rules)
+      .object("messages", json.object().text("m", "\{n, plural, {branches.join(" ")}}"))
+      .finish()
+  )
+
+  for length in 0..=1000 {
+    values: Values = Map.of_pairs([("n", :list(List.filled(length, "")))])
+    expect render(source, Message { name: "m", values }) is :whole(text, _)
+      and text == "{length} {grammar.form_after("{length}")}"
+  }
+}
+
+test "a list can't be selected on or ranked, with or without ordinals" {
+  text = each(`{n, select, other {}}`, `{n, selectordinal, =1 {} other {}}`)
+  expect count(text, `{}`, list_of(1)).starts_with("wrong_value: n is a list")
+  expect say(text, `{"n":["x"]}`).starts_with("wrong_value: n is a list")
+}
+
+test "a list needs rules to be counted, and a style to be printed" {
+  expect say(`{n, plural, other {}}`, `{"n":[]}`) == "bad_rules: the catalog has no plurals"
+  expect say(`{n}`, `{"n":[]}`) == "bad_style: n is a list, and needs a style"
+}

@@ -82,6 +82,11 @@ pub fn Style.display(self, value: Number) -> Displayed {
   Displayed { number, style: self }
 }
 
+// A list's length is shown as a number with no style.
+pub fn display_length(length: Size) -> Displayed {
+  Displayed { number: number.of_count(length), style: Style {} }
+}
+
 // Each of the number's digits, once and in order, with nothing else but the catalog's symbols.
 pub spec fn Displayed.spelling(self, symbols: Symbols) -> [u8] {
   sign = if @number.is_negative { symbols.minus.bytes } else { [] }

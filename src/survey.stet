@@ -48,7 +48,9 @@ fn Walk.visit(edit self, catalog: Catalog, parts: [Part], nest: [Text]) {
     if not @spend() { return }
     match part {
       :text(_) => {}
-      :value(name) => if not @is_argument(name) { _ = @found.usages.get_or_insert(name, Usage {}) }
+      :value(name) | :count(name) => if not @is_argument(name) {
+        _ = @found.usages.get_or_insert(name, Usage {})
+      }
       // allow(may-not-terminate): terms nest at most max_term_depth deep, and each has a limited depth.
       :choice(choice) => @visit_choice(catalog, choice, nest)
       :term(term) => @visit_term(catalog, term, nest)

@@ -11,7 +11,8 @@ pub const max_name_size = 128
 const max_nesting = 32
 const max_arguments = 8
 
-pub type Part = text(Text) | value(name: Text) | choice(Choice) | term(TermUse)
+// A `count` is a #. It differs from its plural's `value` only for a list.
+pub type Part = text(Text) | value(name: Text) | count(name: Text) | choice(Choice) | term(TermUse)
 
 // Picks one of its branches by the value called `name`.
 pub data Choice { name: Text, kind: Kind, branches: List<Branch> }
@@ -58,7 +59,7 @@ fn parse_parts(edit input: Scanner, nesting: Nesting) -> List<Part> fails Syntax
     text = parse_text(edit input)
     if not text.is_empty() { parts.push(:text(text)) }
     if input.eat("#") {
-      parts.push(if nesting.counted is some(name) { :value(name) } else { :text("#") })
+      parts.push(if nesting.counted is some(name) { :count(name) } else { :text("#") })
     } else if input.eat("\{") {
       // allow(may-not-terminate): each level adds to nesting.depth, which is checked above.
       parts.push(parse_placeholder(edit input, nesting))

@@ -49,7 +49,7 @@ fn written(nodes: [Node], counted: Name?, space: Str) -> (Text, List<Part>) {
   for node in nodes {
     (source, part): (Text, Part) = match node {
       :value(name) => ("\{_{name}_}", :value(name.name))
-      :hash => ("#", if counted is some(name) { :value(name.name) } else { :text("#") })
+      :hash => ("#", if counted is some(name) { :count(name.name) } else { :text("#") })
       :term(name, none) => ("\{_-{name}_}", :term(TermUse { name: name.name, arguments: [] }))
       :term(name, some(key)) => (
         "\{-{name}_,_{key}_:_x_}",

@@ -28,6 +28,10 @@ spec fn words(context: Context, terms: [TermUse], part: Part) -> [u8] {
   match part {
     :text(text) => text.bytes
     :value(name) => printed(context, terms, name) else []
+    :count(name) => {
+      count = counted(context, terms, name) else return []
+      count.spelling(context.catalog.symbols)
+    }
     :choice(choice) => {
       at = branch_taken(context, terms, choice) else return []
       all_words(context, terms, choice.branches[at].parts)
@@ -46,6 +50,7 @@ spec fn is_sound(context: Context, terms: [TermUse], part: Part) -> Bool {
   match part {
     :text(_) => true
     :value(name) => printed(context, terms, name) is not none
+    :count(name) => counted(context, terms, name) is not none
     :choice(choice) => branch_taken(context, terms, choice) is some(at)
       and every inner in choice.branches[at].parts { is_sound(context, terms, inner) }
     :term(term) => context.catalog.terms.get(term.name) is some(:usable(parts))
@@ -63,12 +68,19 @@ spec fn weight(part: Part) -> Int {
 }
 
 // Rule 1 is here. This is the one number that a name stands for, in the whole sentence and all of
-// its terms. `printed` spells it out, and `plural_key_of` chooses by it.
+// its terms. `printed` spells it out, and `counted` gives it to a plural.
 spec fn shown(context: Context, name: Str) -> Displayed? {
   some(:number(sent)) = context.values.get(name) else return none
   style_name = context.translation.styles.get(name) else return Style {}.display(sent)
   some(:usable(style)) = context.catalog.styles.get(style_name) else return none
   style.display(sent)
+}
+
+// What a plural chooses by, and what its # spells out. For a list, that's how many items it has.
+spec fn counted(context: Context, terms: [TermUse], name: Str) -> Displayed? {
+  if argument_in(terms, name) is not none { return none }
+  if context.values.get(name) is some(:list(items)) { return style.display_length(items.size) }
+  shown(context, name)
 }
 
 spec fn printed(context: Context, terms: [TermUse], name: Str) -> [u8]? {
@@ -86,7 +98,7 @@ spec fn branch_taken(context: Context, terms: [TermUse], choice: Choice) -> Int?
   key = match choice.kind {
     :select => match argument_in(terms, choice.name) else context.values.get(choice.name) {
       some(:text(text)) => text.bytes
-      some(:number(_)) => return none
+      some(:number(_) | :list(_)) => return none
       none => "other".bytes
     }
     :plural => try plural_key_of(context, terms, choice, context.catalog.plurals)
@@ -103,8 +115,11 @@ spec fn plural_key_of(
   checked: Checked<Rules>,
 ) -> [u8]? {
   :usable(rules) = checked else return none
-  if argument_in(terms, choice.name) is not none { return none }
-  digits = (try shown(context, choice.name)).number
+  if choice.kind is :selectordinal and context.values.get(choice.name) is some(:list(_)) {
+    return none
+  }
+
+  digits = (try counted(context, terms, choice.name)).number
   exact = "=".bytes + digits.spelling()
   if branch_for(choice, exact) is not none { exact } else { form_for(rules, digits).name.bytes }
 }

@@ -1,5 +1,6 @@
 // One locale's translations. A fault in one is kept with it, and doesn't spoil the others.
 import json { Json }
+import ./joiners { Joiners }
 import ./plural { Form, Rules }
 import ./problem { Code, Problem }
 import ./style { Style, Symbols }
@@ -16,7 +17,16 @@ pub data Catalog {
   plurals: Checked<Rules>,
   ordinals: Checked<Rules>,
   symbols: Symbols,
-  styles: Map<Text, Checked<Style>>,
+  styles: Map<Text, Checked<AnyStyle>>,
+}
+
+pub type AnyStyle = number(Style) | list(Joiners)
+
+pub fn AnyStyle.noun(self) -> Str {
+  match self {
+    :number(_) => "a number"
+    :list(_) => "a list"
+  }
 }
 
 pub type Checked<T> = usable(T) | broken(Problem)
@@ -108,8 +118,17 @@ fn read_rules(request: json.Node, name: Str) -> Rules fails Problem {
   }
 }
 
-fn read_style(node: json.Node) -> Style fails Problem {
-  decode<Style>(node) catch e { fail unreadable(:bad_style, e) }
+fn read_style(node: json.Node) -> AnyStyle fails Problem {
+  {
+    if node.get("list") is some(list) {
+      node.deny_unknown_names(["list"])
+      return :list(decode<Joiners>(list))
+    }
+
+    :number(decode<Style>(node))
+  } catch e {
+    fail unreadable(:bad_style, e)
+  }
 }
 
 // The library won't decode a repeated name, but a tree keeps just the last.
@@ -131,10 +150,24 @@ fn read_parts(node: json.Node) -> List<Part> fails Problem {
   }
 }
 
-// The style that a translation gives to one of its values, or else the plain one.
-pub fn Catalog.style_of(self, translation: Translation, value_name: Str) -> Style fails Problem {
-  name = translation.styles.get(value_name) else return Style {}
+// The style that a translation gives to one of its values, if any.
+pub fn Catalog.style_of(self, translation: Translation, value_name: Str) -> read AnyStyle?
+    fails Problem {
+  name = try translation.styles.get(value_name)
   style = @styles.get(name)
     else fail Problem { code: :bad_style, detail: "there's no style called {name}" }
   style.value()
+}
+
+// The same for a number, which can do without one.
+pub fn Catalog.number_style_of(self, translation: Translation, value_name: Str) -> Style
+    fails Problem {
+  match @style_of(translation, value_name) {
+    none => Style {}
+    some(:number(style)) => style
+    some(other) => fail Problem {
+      code: :wrong_value,
+      detail: "{value_name} is a number, and has to be {other.noun()}",
+    }
+  }
 }

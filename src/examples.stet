@@ -91,7 +91,7 @@ fn numbers(catalog: Catalog, translation: Translation, name: Str, usage: Usage) 
   var rule_sets = List<Rules>()
   if usage.is_cardinal and catalog.plurals is :usable(rules) { rule_sets.push(rules) }
   if usage.is_ordinal and catalog.ordinals is :usable(rules) { rule_sets.push(rules) }
-  style = catalog.style_of(translation, name) catch _ { return [any_number()] }
+  style = catalog.number_style_of(translation, name) catch _ { return [any_number()] }
   found: List<Value?> =
     probes.for_plural(rule_sets, style, usage.exact).map(each => some(:number(each)))
   Candidates.of(found) else panic("zero is always a probe")

@@ -391,3 +391,50 @@ test "a catalog in Latin-1 is refused, and only a line that's no request ends th
     expect reply.bytes().starts_with(`{"type":"goodbye"`) and reply.is_closed()
   })
 }
+
+const english_wording = `
+  "plurals": {"one": "i = 1 and v = 0"}, "numbers": {"group": ","},
+  "styles": {"all": {"list": {"between": ", ", "last": ", and ", "pair": " and "}}}
+  `
+
+// Loads a catalog with these members and messages, which may be written on several lines.
+fn load_with(tag: Str, wording: Str, messages: [Text]) {
+  load(tag, (wording + `,"messages":{` + messages.join(",") + "}").replace("\n", " "))
+}
+
+// One of a catalog's messages. `styles` has the members of an object.
+fn styled(name: Str, text: Str, styles: Str) -> Text {
+  json.quote(name) + ":" + json.object().text("text", text).raw("styles", "\{{styles}}").finish()
+}
+
+// Renders the message once for each of the values, which it knows as `value_name`.
+fn said(tag: Str, name: Str, value_name: Str, values: [Str]) -> List<Text> {
+  messages = values.map(value => {
+    json.object().text("name", name).object("values", json.object().raw(value_name, value)).finish()
+  })
+
+  var replies = answers(batch_line(tag, messages.join(",")))
+  expect replies.pop() == "b/done"
+  replies.map(reply => copy (reply.cut(' ').1 else ""))
+}
+
+const came = styled(
+  "came",
+  `{who, plural, =0 {Nobody came} one {{who} was here} other {{who} were here (#)}}`,
+  `"who":"all"`,
+)
+
+const guests = styled("count", `{who, plural, one {# guest} other {# guests}}`, "")
+
+test "a list is joined and counted" {
+  with_server(() => {
+    load_with("en", english_wording, [came, guests])
+    expect said("en", "came", "who", ["[]", `["Ann"]`, `["Ann","Bo"]`, `["Ann","{x}","Ann"]`]) == [
+      "en: Nobody came",
+      "en: Ann was here",
+      "en: Ann and Bo were here (2)",
+      `en: Ann, {x}, and Ann were here (3)`,
+    ]
+    expect said("en", "count", "who", [json.encode(List.filled(1000, "x"))]) == ["en: 1,000 guests"]
+  })
+}

@@ -2,7 +2,7 @@
 // sentence never mixes languages.
 part wording
 
-import ./catalog { Catalog, Checked, Translation }
+import ./catalog { AnyStyle, Catalog, Checked, Translation }
 import ./message { Message, Value, Values }
 import ./plural { Rules, form_for }
 import ./problem { Code, Problem }
@@ -206,16 +206,24 @@ fn Draft.text_of(self, context: Context, name: Str) -> Text {
     fails
   }
 
-  if @value(context, name) is some(:text(text)) {
-    // A style is for the message's value, and not for an argument that hides it.
-    if not context.translation.styles.has(name) or @argument(name) is not none { return text }
+  match @value(context, name) {
+    some(:text(text)) => {
+      // A style is for the message's value, and not for an argument that hides it.
+      if not context.translation.styles.has(name) or @argument(name) is not none { return text }
+      wanted = context.required_style(name, "text").noun() catch _ { "a number" }
+      fail_with(:wrong_value, "{name} is text, and has to be {wanted}")
+    }
+    some(:list(items)) => match context.required_style(name, "a list") {
+      :list(joiners) => joiners.join(items)
+      other => fail_with(:wrong_value, "{name} is a list, and has to be {other.noun()}")
+    }
+    some(:number(_)) | none => @displayed(context, name).text(context.catalog.symbols)
   }
+}
 
-  if @value(context, name) is some(:list(_)) {
-    fail_with(:bad_style, "{name} is a list, and needs a style")
-  }
-
-  @displayed(context, name).text(context.catalog.symbols)
+fn Context.required_style(self, name: Str, noun: Str) -> read AnyStyle {
+  @catalog.style_of(@translation, name)
+    else fail_with(:bad_style, "{name} is {noun}, and needs a style")
 }
 
 fn Draft.displayed(self, context: Context, name: Str) -> Displayed {
@@ -226,7 +234,8 @@ fn Draft.displayed(self, context: Context, name: Str) -> Displayed {
   }
 
   match @value(context, name) {
-    some(:number(number)) => context.catalog.style_of(context.translation, name).display(number)
+    some(:number(number)) =>
+      context.catalog.number_style_of(context.translation, name).display(number)
     some(:list(items)) => style.display_length(items.size)
     some(:text(_)) => fail_with(:wrong_value, "{name} is text, and has to be a number")
     none => fail_with(:missing_value, "there's no value for {name}")

@@ -340,11 +340,13 @@ test "a plural needs a branch for its form, and rules that can be read" {
   expect outcome(source, "b", `{"n":1}`) == "1"
 }
 
+const commas = `{"list":{"between":","}}`
+
 fn list_of(length: Size) -> Text { json.encode(List.filled(length, "x")) }
 
 test "a plural on a list goes by its length, whatever its style" {
   text = `{n, plural, =0 {none} =2.0 {never} other {{g, select, other {#}} {-stars}}}`
-  given = each(`{}`, `{"min_decimals":1,"scale":2,"prefix":"$"}`, `{"faulty":1}`)
+  given = each(`{}`, `{"min_decimals":1,"scale":2,"prefix":"$"}`, `{"faulty":1}`, commas)
   expect [0, 1, 2, 1000].map(length => count(text, given, list_of(length)))
     == ["none", "1 star", "2 stars", "1000 stars"]
 }
@@ -375,4 +377,47 @@ test "a list can't be selected on or ranked, with or without ordinals" {
 test "a list needs rules to be counted, and a style to be printed" {
   expect say(`{n, plural, other {}}`, `{"n":[]}`) == "bad_rules: the catalog has no plurals"
   expect say(`{n}`, `{"n":[]}`) == "bad_style: n is a list, and needs a style"
+}
+
+test "a list is printed in its style, unless an argument hides it" {
+  expect count(`{n, plural, other {#: {n}}}`, commas, `["a","","{n}#"]`) == `3: a,,{n}#`
+  source = catalog_of(
+    `{"terms":{"t":"{n}"},"messages":{"m":{"text":"{-t} {-t, n: c}","styles":{"n":"s"}}},"styles":{"s":`
+      + commas
+      + "}}"
+  )
+  expect outcome(source, "m", `{"n":["a","b"]}`) == "a,b c"
+}
+
+test "a list's style fits no other value, and no other style fits a list" {
+  expect count(`{n}`, commas, `"a"`) == "wrong_value: n is text, and has to be a list"
+  expect count(each(`{n}`, `{n, plural, other {}}`, `{n, selectordinal, other {}}`), commas, "1")
+    == "wrong_value: n is a number, and has to be a list"
+  expect count(`{n}`, `{}`, "[]") == "wrong_value: n is a list, and has to be a number"
+}
+
+test "a list's style is faulty without between, or with anything else in it" {
+  faulty = each(
+    `{"list":{}}`,
+    `{"list":null}`,
+    `{"list":","}`,
+    `{"list":{"last":","}}`,
+    `{"list":{"between":1}}`,
+    `{"list":{"between":",","first":","}}`,
+    `{"list":{"between":","},"prefix":""}`,
+  )
+  expect count(`{n}`, faulty, "[]").starts_with("bad_style: ")
+}
+
+test "each joining word has at most 64 bytes" {
+  members = each(`"between"`, `"between":"","last"`, `"between":"","pair"`)
+  given = `{"list":{` + members + `:"` + "é".repeat(32)
+  expect count(`{n}`, given + `"}}`, list_of(2)) == "x{"é".repeat(32)}x"
+  expect count(`{n}`, given + `."}}`, list_of(2)).starts_with("bad_style: ")
+}
+
+test "a list's joining words count toward a sentence's size" {
+  half = "x".repeat(1 << 19)
+  expect count(`{n}`, commas, json.encode([half, copy half[1..]])).size == 1 << 20
+  expect count(`{n}`, commas, json.encode([half, half])).starts_with("too_large: ")
 }

@@ -71,9 +71,16 @@ spec fn weight(part: Part) -> Int {
 // its terms. `printed` spells it out, and `counted` gives it to a plural.
 spec fn shown(context: Context, name: Str) -> Displayed? {
   some(:number(sent)) = context.values.get(name) else return none
-  style_name = context.translation.styles.get(name) else return Style {}.display(sent)
-  some(:usable(style)) = context.catalog.styles.get(style_name) else return none
+  if not context.translation.styles.has(name) { return Style {}.display(sent) }
+  some(:number(style)) = given_style(context, name) else return none
   style.display(sent)
+}
+
+// Returns none unless the message gives the value a sound style of this same catalog.
+spec fn given_style(context: Context, name: Str) -> AnyStyle? {
+  style_name = try context.translation.styles.get(name)
+  some(:usable(style)) = context.catalog.styles.get(style_name) else return none
+  style
 }
 
 // What a plural chooses by, and what its # spells out. For a list, that's how many items it has.
@@ -87,6 +94,11 @@ spec fn printed(context: Context, terms: [TermUse], name: Str) -> [u8]? {
   if argument_in(terms, name) is some(:text(text)) { return text.bytes }
   if context.values.get(name) is some(:text(text)) {
     return if context.translation.styles.has(name) { none } else { text.bytes }
+  }
+
+  if context.values.get(name) is some(:list(items)) {
+    some(:list(joiners)) = given_style(context, name) else return none
+    return joiners.spelling(items, items.size)
   }
 
   (try shown(context, name)).spelling(context.catalog.symbols)

@@ -25,6 +25,7 @@ fn listed(source: Str, target: Str) -> Text {
         .map((name, value) => match value {
           :text(text) => "{name}={text}"
           :number(exact) => "{name}={exact.plain()}"
+          :date(sent) => "{name}={sent.plain()}"
           :list(items) => "{name}=[{items.join(",")}]"
         })
         .join(" ")

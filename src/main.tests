@@ -438,3 +438,20 @@ test "a list is joined and counted" {
     expect said("en", "count", "who", [json.encode(List.filled(1000, "x"))]) == ["en: 1,000 guests"]
   })
 }
+
+fn dated(text: Str) -> Text { json.object().text("date", text).finish() }
+
+test "a date or a list that can't be read doesn't fail its batch" {
+  with_server(() => {
+    load_with("en", english_wording, [guests])
+    dates = "2027-02-29 1900-02-29 2027-1-8 2027-01-08T24:00 2027-01-08T14:05Z".words().map(dated)
+    others: List<Text> = [
+      `["Ann",3]`,
+      json.encode(List.filled(1001, "x")),
+      dated("2027-01-08"),
+      `["Ann"]`,
+    ]
+    expect said("en", "count", "who", dates + others)
+      == List<Text>.filled(7, "unreadable") + ["en wrong_value, failed", "en: 1 guest"]
+  })
+}

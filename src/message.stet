@@ -1,10 +1,11 @@
 // What a caller wants said: a message's name, and the values to put in it.
 import json { RawJson }
+import ./date { Date }
 import ./number { Number, max_digits }
 
 pub data Message { name: Text, values: Values = Map() }
 pub type Values = Map<Text, Value>
-pub type Value = text(Text) | number(Number) | list(List<Text>)
+pub type Value = text(Text) | number(Number) | date(Date) | list(List<Text>)
 
 pub const max_list_size = 1000
 
@@ -29,13 +30,14 @@ fn read_value(node: json.Node) -> Value {
     :bool(is_true) => :text("{is_true}")
     :number(written) => read_number(node, written)
     :list(_) => :list(node.list(0, max_list_size, item => item.text()))
+    :object(_) if node.get("date") is not none => read_date(node)
 
     // This form is for callers whose JSON can't write 1.50, or a number of many digits.
     :object(_) => {
       node.deny_unknown_names(["number"])
       read_number(node, node.at("number").text())
     }
-    else => fail node.error("must be a string, a number, a list, a boolean or null")
+    else => fail node.error("must be a string, a number, a date, a list, a boolean or null")
   }
 }
 
@@ -43,6 +45,15 @@ fn read_number(node: json.Node, written: Str) -> Value {
   :number(
     number.parse(written) else fail node.error(
       "must be a finite number with at most {max_digits} digits on each side of its point"
+    )
+  )
+}
+
+fn read_date(node: json.Node) -> Value {
+  node.deny_unknown_names(["date"])
+  :date(
+    date.parse(node.at("date").text()) else fail node.error(
+      "must be a real date, such as 2027-01-08, 2027-01-08T14:05 or 2027-01-08T14:05:09"
     )
   )
 }
@@ -61,6 +72,7 @@ fn Value.to_json(self) -> RawJson {
     :number(exact) if exact.fraction.is_empty() and exact.whole.size <= max_exact_float_digits =>
       RawJson.read_json(exact.plain()) else panic("a plain number is JSON")
     :number(exact) => json.object().text("number", exact.plain()).finish_raw()
+    :date(sent) => json.object().text("date", sent.plain()).finish_raw()
     :list(items) => json.encode_raw(items)
   }
 }

@@ -181,14 +181,18 @@ fn Draft.select_key(self, context: Context, name: Str) -> Text? {
   match try @value(context, name) {
     :text(text) => text.first_bytes(max_name_size + 4)  // What's left is still longer than any key.
     :number(_) => fail_with(:wrong_value, "{name} is a number, and a select needs text")
+    :date(_) => fail_with(:wrong_value, "{name} is a date, and a select needs text")
     :list(_) => fail_with(:wrong_value, "{name} is a list, and a select needs text")
   }
 }
 
 fn Draft.plural_key(edit self, context: Context, choice: Choice, checked: Checked<Rules>) -> Text {
-  // No rules would help with this, so it comes before any fault in them.
-  if choice.kind is :selectordinal and @value(context, choice.name) is some(:list(_)) {
-    fail_with(:wrong_value, "{choice.name} is a list, and a selectordinal needs a number")
+  // No rules would help with these, so they come before any fault in the rules.
+  match @value(context, choice.name) {
+    some(:date(_)) => fail_with(:wrong_value, "{choice.name} is a date, and can't be counted")
+    some(:list(_)) if choice.kind is :selectordinal =>
+      fail_with(:wrong_value, "{choice.name} is a list, and a selectordinal needs a number")
+    else => {}
   }
 
   rules = checked.value()
@@ -213,6 +217,10 @@ fn Draft.text_of(self, context: Context, name: Str) -> Text {
       wanted = context.required_style(name, "text").noun() catch _ { "a number" }
       fail_with(:wrong_value, "{name} is text, and has to be {wanted}")
     }
+    some(:date(_)) => fail_with(
+      :wrong_value,
+      "{name} is a date, and has to be {context.required_style(name, "a date").noun()}",
+    )
     some(:list(items)) => match context.required_style(name, "a list") {
       :list(joiners) => joiners.join(items)
       other => fail_with(:wrong_value, "{name} is a list, and has to be {other.noun()}")
@@ -238,6 +246,7 @@ fn Draft.displayed(self, context: Context, name: Str) -> Displayed {
       context.catalog.number_style_of(context.translation, name).display(number)
     some(:list(items)) => style.display_length(items.size)
     some(:text(_)) => fail_with(:wrong_value, "{name} is text, and has to be a number")
+    some(:date(_)) => fail_with(:wrong_value, "{name} is a date, and has to be a number")
     none => fail_with(:missing_value, "there's no value for {name}")
   }
 }

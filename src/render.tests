@@ -421,3 +421,11 @@ test "a list's joining words count toward a sentence's size" {
   expect count(`{n}`, commas, json.encode([half, copy half[1..]])).size == 1 << 20
   expect count(`{n}`, commas, json.encode([half, half])).starts_with("too_large: ")
 }
+
+const friday = `{"date":"2027-01-08"}`
+
+test "no choice can be made on a date, with or without rules" {
+  text = "\{n, {each(Kind.all).name}, other \{}}"
+  expect count(text, `{}`, friday).starts_with("wrong_value: n is a date")
+  expect say(text, `{"n":` + friday + "}").starts_with("wrong_value: n is a date")
+}

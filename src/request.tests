@@ -56,7 +56,8 @@ test "a null that comes last takes back a value" {
 // Between them, these have an object of each kind that's read. No string has a quote in it.
 const full_requests: List<Text> = [
   `{"type":"render","id":"b","locale":"fr","fallback":["en"],"deadline_ms":5,"messages":[`
-    + `{"name":"m","locale":"de","values":{"t":"x","n":{"number":"1.0"},"l":["x"],"none":null}}]}`,
+    + `{"name":"m","locale":"de","values":{"t":"x","n":{"number":"1.0"},`
+    + `"d":{"date":"2027-01-08"},"l":["x"],"none":null}}]}`,
   `{"type":"catalog","locale":"fr","plurals":{"one":"i = 1"},"ordinals":{"two":"n = 2"},`
     + `"numbers":{"decimal":","},"terms":{"t":"x"},`
     + `"styles":{"s":{"scale":2},"l":{"list":{"between":"x","last":"y"}}},`

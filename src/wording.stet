@@ -110,7 +110,7 @@ spec fn branch_taken(context: Context, terms: [TermUse], choice: Choice) -> Int?
   key = match choice.kind {
     :select => match argument_in(terms, choice.name) else context.values.get(choice.name) {
       some(:text(text)) => text.bytes
-      some(:number(_) | :list(_)) => return none
+      some(:number(_) | :date(_) | :list(_)) => return none
       none => "other".bytes
     }
     :plural => try plural_key_of(context, terms, choice, context.catalog.plurals)

@@ -152,3 +152,17 @@ pub fn Displayed.text(self, symbols: Symbols) -> Text {
 fn Symbols.starts_group(self, count: Size) -> Bool {
   count >= @group_size and (count - @group_size) % (@higher_group_size else @group_size) == 0
 }
+
+// One of a date's numbers.
+pub type Numeral = Int where 0 <= it <= 9999
+
+// It's never grouped. If it's padded, it has at least two digits.
+pub fn Symbols.numeral(self, value: Numeral, is_padded: Bool) -> Text {
+  glyphs = @digits.char_list()
+  var text = ""
+  if value >= 1000 { text.push_char(glyphs[value / 1000]) }
+  if value >= 100 { text.push_char(glyphs[value / 100 % 10]) }
+  if value >= 10 or is_padded { text.push_char(glyphs[value / 10 % 10]) }
+  text.push_char(glyphs[value % 10])
+  text
+}

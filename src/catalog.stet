@@ -1,6 +1,7 @@
 // One locale's translations. A fault in one is kept with it, and doesn't spoil the others.
 import json { Json }
 import ./joiners { Joiners }
+import ./pattern { DateNames, Pattern }
 import ./plural { Form, Rules }
 import ./problem { Code, Problem }
 import ./style { Style, Symbols }
@@ -10,6 +11,7 @@ const max_detail_size = 500
 const default_symbols: Symbols = Symbols {}
 
 type Name = Text where it.size <= max_name_size
+type PatternText = Text where 1 <= it.size <= 200
 
 pub data Catalog {
   messages: Map<Text, Checked<Translation>>,
@@ -20,11 +22,12 @@ pub data Catalog {
   styles: Map<Text, Checked<AnyStyle>>,
 }
 
-pub type AnyStyle = number(Style) | list(Joiners)
+pub type AnyStyle = number(Style) | date(Pattern) | list(Joiners)
 
 pub fn AnyStyle.noun(self) -> Str {
   match self {
     :number(_) => "a number"
+    :date(_) => "a date"
     :list(_) => "a list"
   }
 }
@@ -45,13 +48,14 @@ pub fn Checked.value(self) -> read T fails Problem {
 // Reads the members of a `catalog` request.
 pub fn read(request: json.Node) -> Catalog fails json.Error {
   numbers = request.at("numbers")
+  date_names = pattern.read_names(request.at("date_names"))
   Catalog {
     messages: read_messages(request.at("messages")),
     terms: read_each(request.at("terms"), read_parts),
     plurals: :usable(read_rules(request, "plurals")) catch problem { :broken(problem) },
     ordinals: :usable(read_rules(request, "ordinals")) catch problem { :broken(problem) },
     symbols: if numbers.has_value() { decode<Symbols>(numbers) } else { default_symbols },
-    styles: read_each(request.at("styles"), read_style),
+    styles: read_each(request.at("styles"), node => read_style(node, date_names)),
   }
 }
 
@@ -118,15 +122,23 @@ fn read_rules(request: json.Node, name: Str) -> Rules fails Problem {
   }
 }
 
-fn read_style(node: json.Node) -> AnyStyle fails Problem {
+fn read_style(node: json.Node, date_names: DateNames) -> AnyStyle fails Problem {
   {
-    if node.get("list") is some(list) {
+    if node.get("date") is some(given) {
+      node.deny_unknown_names(["date"])
+      text = decode<PatternText>(given)
+      return :date(pattern.parse(text, date_names) catch e {
+        fail Problem { code: :bad_style, detail: "in the pattern \"{text}\", {e.message}" }
+      })
+    }
+
+    if node.get("list") is some(given) {
       node.deny_unknown_names(["list"])
-      return :list(decode<Joiners>(list))
+      return :list(decode<Joiners>(given))
     }
 
     :number(decode<Style>(node))
-  } catch e {
+  } catch json.Error(e) {
     fail unreadable(:bad_style, e)
   }
 }

@@ -3,7 +3,9 @@
 part wording
 
 import ./catalog { AnyStyle, Catalog, Checked, Translation }
+import ./date { Date }
 import ./message { Message, Value, Values }
+import ./pattern { Pattern }
 import ./plural { Rules, form_for }
 import ./problem { Code, Problem }
 import ./style { Displayed, Style }
@@ -115,7 +117,7 @@ fn Draft.add_part(edit self, context: Context, part: Part) fails GaveUp | Proble
   @spend(1)
   match part {
     :text(text) => @add_text(text)
-    :value(name) => @add_text(@text_of(context, name))
+    :value(name) => @add_value(context, name)
     :count(name) => @add_text(@displayed(context, name).text(context.catalog.symbols))
     :choice(choice) => @add_parts(context, choice.branches[@choose(context, choice)].parts)
     :term(term) => @add_term(context, term)
@@ -203,29 +205,41 @@ fn Draft.plural_key(edit self, context: Context, choice: Choice, checked: Checke
   rules.form_of(displayed).name
 }
 
-fn Draft.text_of(self, context: Context, name: Str) -> Text {
-  claim if printed(context, @open_terms, name) is some(text) {
-    succeeds and result.bytes == text
-  } else {
-    fails
-  }
+fn Draft.add_value(edit self, context: Context, name: Str) fails GaveUp | Problem {
+  spec text = printed(context, old @open_terms, name)
+  claim if succeeds { text is some(added) and @has_added(old self, true, added) }
+  claim if fails GaveUp(_) { @has_given_up(old self, true) }
+  claim if fails Problem(_) { text is none }
 
   match @value(context, name) {
-    some(:text(text)) => {
+    some(:text(sent)) => {
       // A style is for the message's value, and not for an argument that hides it.
-      if not context.translation.styles.has(name) or @argument(name) is not none { return text }
+      if not context.translation.styles.has(name) or @argument(name) is not none {
+        return @add_text(sent)
+      }
+
       wanted = context.required_style(name, "text").noun() catch _ { "a number" }
       fail_with(:wrong_value, "{name} is text, and has to be {wanted}")
     }
-    some(:date(_)) => fail_with(
-      :wrong_value,
-      "{name} is a date, and has to be {context.required_style(name, "a date").noun()}",
-    )
+    some(:date(sent)) => match context.required_style(name, "a date") {
+      :date(shape) => @add_date(context, name, sent, shape)
+      other => fail_with(:wrong_value, "{name} is a date, and has to be {other.noun()}")
+    }
     some(:list(items)) => match context.required_style(name, "a list") {
-      :list(joiners) => joiners.join(items)
+      :list(joiners) => @add_text(joiners.join(items))
       other => fail_with(:wrong_value, "{name} is a list, and has to be {other.noun()}")
     }
-    some(:number(_)) | none => @displayed(context, name).text(context.catalog.symbols)
+    some(:number(_)) | none => @add_text(@displayed(context, name).text(context.catalog.symbols))
+  }
+}
+
+// It's added a piece at a time, since names have no limit but the sentence's.
+fn Draft.add_date(edit self, context: Context, name: Str, sent: Date, shape: Pattern) {
+  for piece in shape.pieces {
+    @add_text(
+      piece.shown(sent, context.catalog.symbols)
+        else fail_with(:wrong_value, "{name} has no time, and its style shows one")
+    )
   }
 }
 

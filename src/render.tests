@@ -141,6 +141,7 @@ fn count(text: Str, style: Str, n: Str) -> Text {
   source = json.object()
     .raw("plurals", english_plurals)
     .raw("ordinals", `{"one":"n % 10 = 1 and n % 100 != 11","two":"n % 10 = 2 and n % 100 != 12"}`)
+    .raw("date_names", `{"a":["AM","PM"]}`)
     .raw("styles", `{"s":` + style + "}")
     .raw("terms", `{"stars":"{n, plural, one {star} other {stars}}"}`)
     .raw("messages", `{"m":{"styles":{"n":"s"},"text":` + json.quote(text) + "}}")
@@ -346,7 +347,8 @@ fn list_of(length: Size) -> Text { json.encode(List.filled(length, "x")) }
 
 test "a plural on a list goes by its length, whatever its style" {
   text = `{n, plural, =0 {none} =2.0 {never} other {{g, select, other {#}} {-stars}}}`
-  given = each(`{}`, `{"min_decimals":1,"scale":2,"prefix":"$"}`, `{"faulty":1}`, commas)
+  given =
+    each(`{}`, `{"min_decimals":1,"scale":2,"prefix":"$"}`, `{"faulty":1}`, commas, `{"date":"d"}`)
   expect [0, 1, 2, 1000].map(length => count(text, given, list_of(length)))
     == ["none", "1 star", "2 stars", "1000 stars"]
 }
@@ -428,4 +430,40 @@ test "no choice can be made on a date, with or without rules" {
   text = "\{n, {each(Kind.all).name}, other \{}}"
   expect count(text, `{}`, friday).starts_with("wrong_value: n is a date")
   expect say(text, `{"n":` + friday + "}").starts_with("wrong_value: n is a date")
+}
+
+test "a date's style fits no other value, and no other style fits a date" {
+  day = `{"date":"d"}`
+  expect count(`{n}`, day, friday) == "8"
+  expect count(`{n}`, day, `"a"`) == "wrong_value: n is text, and has to be a date"
+  expect count(each(`{n}`, `{n, plural, other {}}`), day, "1")
+    == "wrong_value: n is a number, and has to be a date"
+  expect count(`{n}`, `{}`, friday) == "wrong_value: n is a date, and has to be a number"
+}
+
+test "each time field needs a time" {
+  given = `{"date":"d ` + each("H", "HH", "h", "hh", "mm", "ss", "a") + `"}`
+  expect count(`{n}`, given, friday) == "wrong_value: n has no time, and its style shows one"
+}
+
+test "a date's style has a pattern of 1 to 200 bytes, and nothing else" {
+  longest = "é".repeat(100)
+  expect count(`{n}`, `{"date":"` + longest + `"}`, friday) == longest
+  faulty =
+    each(`""`, json.quote(longest + "."), "null", "7", `"d","list":{"between":""}`, `"d","x":1`)
+  expect count(`{n}`, `{"date":` + faulty + "}", friday).starts_with("bad_style: ")
+}
+
+test "a date's names count toward a sentence's size" {
+  source = catalog_of(
+    json
+      .object()
+      .object("date_names", json.object()
+        .put("a", ["x".repeat((1 << 19) - 1), "x".repeat(1 << 19)]))
+      .raw("styles", `{"s":{"date":"a, a"}}`)
+      .raw("messages", `{"m":{"text":"{n}","styles":{"n":"s"}}}`)
+      .finish()
+  )
+  expect outcome(source, "m", `{"n":{"date":"2027-01-08T00:00"}}`).size == 1 << 20
+  expect outcome(source, "m", `{"n":{"date":"2027-01-08T12:00"}}`).starts_with("too_large: ")
 }

@@ -84,7 +84,8 @@ fn read(root: json.Node, is_utf8: Bool) -> Request {
     :render => :render(read_render(root))
     :catalog => {
       root.deny_unknown_names([
-        "type", "locale", "messages", "terms", "plurals", "ordinals", "numbers", "styles",
+        "type", "locale", "messages", "terms", "plurals", "ordinals", "numbers", "date_names",
+        "styles",
       ])
       :catalog(read_locale(root.at("locale")), catalog.read(root))
     }

@@ -60,7 +60,8 @@ const full_requests: List<Text> = [
     + `"d":{"date":"2027-01-08"},"l":["x"],"none":null}}]}`,
   `{"type":"catalog","locale":"fr","plurals":{"one":"i = 1"},"ordinals":{"two":"n = 2"},`
     + `"numbers":{"decimal":","},"terms":{"t":"x"},`
-    + `"styles":{"s":{"scale":2},"l":{"list":{"between":"x","last":"y"}}},`
+    + `"styles":{"s":{"scale":2},"l":{"list":{"between":"x","last":"y"}},"d":{"date":"a"}},`
+    + `"date_names":{"a":["x","y"]},`
     + `"messages":{"a":"x","b":{"text":"y","styles":{"n":"s"}}}}`,
   `{"type":"audit","id":"a","locale":"fr","source":"en"}`,
 ]
@@ -73,6 +74,12 @@ test "in each object of a request, a member hides an earlier one of the same nam
     start = line[..at].find_last('"') else panic("a name begins with a quote")
     expect parse("{line[..at]}\":{decoy},{line[start..]}") == parse(line)
   }
+}
+
+test "faulty names that come last take back the sound ones" {
+  line = full_requests[1]
+  expect parse(line.replace(`["x","y"]`, `["x","y"],"a":[]`))
+    == parse(line.replace(`["x","y"]`, "[]"))
 }
 
 // Bytes that aren't UTF-8, and how many U+FFFDs Unicode's standard recommends for them.

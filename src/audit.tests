@@ -132,6 +132,49 @@ test "a branch that only a negative number reaches is checked, but isn't asked f
   expect summaries(shelf_of([("en", catalog)]), "en") == [`en degrees missing_term {"n":-1}`]
 }
 
+// A catalog whose message m gives its value x that style.
+fn styling(text: Str, style: Str) -> Text {
+  json.object()
+    .raw("plurals", english_plurals)
+    .raw("styles", `{"s":` + style + "}")
+    .raw("messages", `{"m":{"styles":{"x":"s"},"text":` + json.quote(text) + "}}")
+    .finish()
+}
+
+// The example for a missing translation, which is also the one for a broken translation.
+fn example_for(text: Str, style: Str) -> Text {
+  examples = [`{}`, `{"messages":{"m":"{-lost}"}}`].flat_map(target => {
+    findings(shelf_of([("en", styling(text, style)), ("fr", target)]), "fr")
+      .map(each => json.encode(each.values))
+  })
+
+  expect examples.size == 2 and examples[0] == examples[1]
+  examples[0]
+}
+
+test example_for {
+  `{x}`, `{"date":"d 'h'"}`        => `{"x":{"date":"2027-01-08"}}`
+  `{x}`, `{"date":"d ''h"}`        => `{"x":{"date":"2027-01-08T14:05:09"}}`
+  `{x}`, `{"list":{"between":""}}` => `{"x":["<1>","<2>"]}`
+  `{x}`, `{"date":"YYYY"}`         => `{"x":{"date":"2027-01-08"}}`
+  `{x}`, `{"date":"h a"}`          => `{"x":{"date":"2027-01-08T14:05:09"}}`
+  `{x}`, `{"list":{}}`             => `{"x":["<1>","<2>"]}`
+  `{x}`, `{"faulty":1}`            => `{"x":2}`
+  "Soon", `{"date":"d"}`           => `{"x":{"date":"2027-01-08"}}`
+  "Soon", `{}`                     => `{}`
+}
+
+test "a translation's own style makes a date or a list only if there's no source for it" {
+  target = styling(`{x}`, each(`{"date":"H"}`, `{"list":{"between":""}}`))
+  (messages, expected): (Str, List<Text>) = each(
+    (`{"m":"{x}"}`, [`fr m wrong_value {"x":"<x>"}`]),
+    (`{"m":"{x, plural, other {}}"}`, [`fr m wrong_value {"x":2}`]),
+    (`{}`, []),
+  )
+  expect summaries(shelf_of([("en", `{"messages":` + messages + "}"), ("fr", target)]), "fr")
+    == expected
+}
+
 test "missing catalogs aren't taken for a pass" {
   expect run(shelf_of([("ru", russian)]), "ru") is [:refused(_)]
   expect run(shelf_of([("en", english)]), "ru").last() is some(:audited(end))

@@ -20,16 +20,17 @@ pub data Catalog {
   ordinals: Checked<Rules>,
   symbols: Symbols,
   styles: Map<Text, Checked<AnyStyle>>,
+  style_kinds: Map<Text, StyleKind>,
 }
 
 pub type AnyStyle = number(Style) | date(Pattern) | list(Joiners)
 
-pub fn AnyStyle.noun(self) -> Str {
-  match self {
-    :number(_) => "a number"
-    :date(_) => "a date"
-    :list(_) => "a list"
-  }
+// The value that a style is meant for, which even a faulty one can tell an audit.
+pub table StyleKind | noun: Str {
+  number            | "a number"
+  date              | "a date"
+  date_and_time     | "a date"
+  list              | "a list"
 }
 
 pub type Checked<T> = usable(T) | broken(Problem)
@@ -56,6 +57,7 @@ pub fn read(request: json.Node) -> Catalog fails json.Error {
     ordinals: :usable(read_rules(request, "ordinals")) catch problem { :broken(problem) },
     symbols: if numbers.has_value() { decode<Symbols>(numbers) } else { default_symbols },
     styles: read_each(request.at("styles"), node => read_style(node, date_names)),
+    style_kinds: read_style_kinds(request.at("styles")),
   }
 }
 
@@ -143,6 +145,21 @@ fn read_style(node: json.Node, date_names: DateNames) -> AnyStyle fails Problem 
   }
 }
 
+fn read_style_kinds(node: json.Node) -> Map<Text, StyleKind> {
+  var kinds = Map<Text, StyleKind>()
+  for member in node.as_object() else return kinds {
+    kinds[member.name] = if member.value.get("date") is some(given) {
+      if pattern.shows_time(given.as_text() else "") { :date_and_time } else { :date }
+    } else if member.value.get("list") is not none {
+      :list
+    } else {
+      :number
+    }
+  }
+
+  kinds
+}
+
 // The library won't decode a repeated name, but a tree keeps just the last.
 fn decode<T: Json + Owned>(node: json.Node) -> T fails json.Error {
   if not node.has_duplicate_names() { return node.decode_strict<T>() }
@@ -177,9 +194,17 @@ pub fn Catalog.number_style_of(self, translation: Translation, value_name: Str) 
   match @style_of(translation, value_name) {
     none => Style {}
     some(:number(style)) => style
-    some(other) => fail Problem {
-      code: :wrong_value,
-      detail: "{value_name} is a number, and has to be {other.noun()}",
-    }
+    some(:date(_) | :list(_)) => fail @misfit(translation, value_name, "a number")
   }
+}
+
+// A style that the catalog lacks is taken for a number's.
+pub fn Catalog.style_kind_of(self, translation: Translation, value_name: Str) -> StyleKind {
+  @style_kinds.get(translation.styles.get(value_name) else return :number) else :number
+}
+
+// The problem with a value whose style is of another kind.
+pub fn Catalog.misfit(self, translation: Translation, value_name: Str, noun: Str) -> Problem {
+  wanted = @style_kind_of(translation, value_name).noun
+  Problem { code: :wrong_value, detail: "{value_name} is {noun}, and has to be {wanted}" }
 }

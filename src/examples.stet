@@ -1,5 +1,6 @@
 // Makes up values that between them reach every branch of a translation.
-import ./catalog { Catalog, Translation }
+import ./catalog { Catalog, StyleKind, Translation }
+import ./date
 import ./message { Value, Values }
 import ./number { Number }
 import ./plural { Rules }
@@ -9,8 +10,11 @@ import ./survey { Survey, Usage }
 const max_examples = 10_000
 const max_probed_values = 16
 
-// What to try for one value, where none is to leave it out. The first is used by default.
-type Candidates = List<Value?> where it.size > 0
+// What to try for one value. The first is used by default.
+type Candidates = List<Candidate> where it.size > 0
+
+// A list is only built when it's tried, since there may be one of every length.
+type Candidate = left_out | value(Value) | list(length: Size)
 
 // Values are only combined within a nest, so ten choices in a row cost their sum and not their
 // product.
@@ -38,23 +42,40 @@ pub fn Examples.new(catalog: Catalog, translation: Translation, sent: Survey) ->
   for name, source in sent.usages {
     target = used.usages.get(name) else Usage {}
 
-    // A value that the source only shows could be of either kind.
-    if not source.is_number() and not (source.keys.is_empty() and target.is_number()) {
-      examples.candidates[name] = texts(name, source, target)
-    } else if target.is_counted() and probed < max_probed_values {
+    // A value that the source only shows could be text or a number.
+    is_guessed_number = source.keys.is_empty() and target.is_number()
+    kind = source.kind()
+      else if is_guessed_number {
+        StyleKind.number
+      } else {
+        examples.candidates[name] = texts(name, source, target)
+        continue
+      }
+
+    needs_probes = match kind {
+      :number => target.is_counted()
+      :list => target.is_cardinal
+      :date | :date_and_time => false
+    }
+
+    if needs_probes and probed < max_probed_values {
       probed += 1
-      examples.candidates[name] = numbers(catalog, translation, name, target)
+      examples.candidates[name] = if kind is :list {
+        lists(catalog, target)
+      } else {
+        numbers(catalog, translation, name, target)
+      }
     } else {
-      if target.is_counted() { examples.is_complete = false }
-      examples.candidates[name] = [any_number()]
+      if needs_probes { examples.is_complete = false }
+      examples.candidates[name] = [any_of(kind)]
     }
   }
 
   // A translation may select on a gender that the source has no use for.
   for name, target in used.usages {
     if sent.usages.has(name) { continue }
-    var candidates: Candidates = [none]
-    for key in target.keys { candidates.push(some(:text(key))) }
+    var candidates: Candidates = [:left_out]
+    for key in target.keys { candidates.push(:value(:text(key))) }
     examples.candidates[name] = candidates
   }
 
@@ -66,8 +87,8 @@ pub fn Examples.just_one(sent: Survey) -> Examples {
   var examples = Examples { candidates: Map(), nests: Deque(), is_complete: true }
   examples.nests.push_back([])
   for name, usage in sent.usages {
-    examples.candidates[name] = if usage.is_number() {
-      [any_number()]
+    examples.candidates[name] = if usage.kind() is some(kind) {
+      [any_of(kind)]
     } else {
       texts(name, usage, Usage {})
     }
@@ -77,10 +98,10 @@ pub fn Examples.just_one(sent: Survey) -> Examples {
 }
 
 fn texts(name: Str, source: Usage, target: Usage) -> Candidates {
-  if source.keys.is_empty() and target.keys.is_empty() { return [some(:text("<{name}>"))] }
-  var candidates: Candidates = [some(:text("other"))]
+  if source.keys.is_empty() and target.keys.is_empty() { return [:value(:text("<{name}>"))] }
+  var candidates: Candidates = [:value(:text("other"))]
   for key in source.keys.union(target.keys) {
-    if key != "other" { candidates.push(some(:text(key))) }
+    if key != "other" { candidates.push(:value(:text(key))) }
   }
 
   candidates
@@ -91,13 +112,31 @@ fn numbers(catalog: Catalog, translation: Translation, name: Str, usage: Usage) 
   var rule_sets = List<Rules>()
   if usage.is_cardinal and catalog.plurals is :usable(rules) { rule_sets.push(rules) }
   if usage.is_ordinal and catalog.ordinals is :usable(rules) { rule_sets.push(rules) }
-  style = catalog.number_style_of(translation, name) catch _ { return [any_number()] }
-  found: List<Value?> =
-    probes.for_plural(rule_sets, style, usage.exact).map(each => some(:number(each)))
+  style = catalog.number_style_of(translation, name) catch _ { return [any_of(:number)] }
+  found: List<Candidate> =
+    probes.for_plural(rule_sets, style, usage.exact).map(each => :value(:number(each)))
   Candidates.of(found) else panic("zero is always a probe")
 }
 
-fn any_number() -> Value? { :number(number.parse("2") else panic("2 is a number")) }
+// If the rules are broken, any list will show that.
+fn lists(catalog: Catalog, usage: Usage) -> Candidates {
+  :usable(rules) = catalog.plurals else return [any_of(:list)]
+  found: List<Candidate> = probes.for_list(rules, usage.exact).map(length => :list(length))
+  Candidates.of(found) else panic("zero is always a probe")
+}
+
+fn any_of(kind: StyleKind) -> Candidate {
+  match kind {
+    :number => :value(:number(number.of_count(2)))
+    :date => any_date("2027-01-08")
+    :date_and_time => any_date("2027-01-08T14:05:09")
+    :list => :list(2)
+  }
+}
+
+fn any_date(text: Str) -> Candidate {
+  :value(:date(date.parse(text) else panic("it's a real date")))
+}
 
 pub fn Examples.next(edit self) -> Values? {
   nest = try @nests.first()
@@ -116,7 +155,11 @@ pub fn Examples.next(edit self) -> Values? {
       if pick < candidates.size - 1 { is_last = false }
     }
 
-    if candidates[pick] is some(value) { values[name] = value }
+    match candidates[pick] {
+      :left_out => {}
+      :value(value) => values[name] = value
+      :list(length) => values[name] = :list(List.filled_by(length, at => "<{at + 1}>"))
+    }
   }
 
   @given += 1

@@ -553,3 +553,54 @@ test "a date has its catalog's digits, ungrouped, and its pattern's quoted text"
     expect said("en", "clock", "day", [afternoon]) == ["en: 2 o'clock, January '27"]
   })
 }
+
+data Found { name: Text, code: Text, values: Text }
+
+fn findings_in(tag: Str) -> List<Found> {
+  var replies = send("app", [audit_line(tag)])
+  expect replies.pop() is some(end) and end.contains(`"type":"audited"`)
+  replies.map(line => {
+    reply = json.parse(line)
+    Found {
+      name: reply.at("name").text(),
+      code: reply.at("code").text(),
+      values: reply.at("values").json(),
+    }
+  })
+}
+
+test "an audit sends a date as the source's style shows it" {
+  with_server(() => {
+    full = `"day":"full"`
+    load_with("en", english_wording, [
+      styled("due", `Due {day}`, full),
+      styled("sent", `Sent {day}`, full),
+    ])
+    load_with("ru", russian_wording, [
+      styled("due", `До {day}`, ""),
+      styled("sent", `Отправлено {day}`, `"day":"stamp"`),
+    ])
+    values = `{"day":` + friday + "}"
+    expect findings_in("ru") == [
+      Found { name: "due", code: "bad_style", values },
+      Found { name: "sent", code: "wrong_value", values },
+    ]
+    expect said("ru", "due", "day", [friday]) == ["ru bad_style, en: Due Friday, January 8, 2027"]
+    expect said("ru", "sent", "day", [friday])
+      == ["ru wrong_value, en: Sent Friday, January 8, 2027"]
+  })
+}
+
+test "an audit asks for just the forms that a list can take" {
+  with_server(() => {
+    load_with("en", english_wording, [came])
+    two_forms = `{who, plural, one {# гость: {who}} few {# гостя: {who}}`
+    load_with("ru", russian_wording, [styled("came", two_forms + "}", `"who":"all"`)])
+    expect findings_in("ru")
+      == [Found { name: "came", code: "missing_branch", values: `{"who":[]}` }]
+    load_with("ru", russian_wording, [
+      styled("came", two_forms + `many {# гостей: {who}}}`, `"who":"all"`),
+    ])
+    expect findings_in("ru").is_empty()
+  })
+}

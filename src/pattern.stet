@@ -104,6 +104,17 @@ fn parse_quoted(edit input: Scanner) -> Text {
   }
 }
 
+// Whether a pattern has a time field, even if it's faulty.
+pub fn shows_time(text: Str) -> Bool {
+  var is_quoted = false
+  for byte in text.bytes {
+    if byte == '\'' { is_quoted = not is_quoted }
+    if not is_quoted and byte is 'H' | 'h' | 'm' | 's' | 'a' { return true }
+  }
+
+  false
+}
+
 // Returns none if it shows a time, and the date has none.
 pub fn Piece.shown(self, sent: Date, symbols: Symbols) -> Text? {
   match self {

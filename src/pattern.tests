@@ -77,3 +77,21 @@ test "faulty names are left out, and the others are kept" {
 
   expect read_names(json.parse(faulty).root()).is_empty()
 }
+
+table Scrap    | text: Str {
+  apostrophe   | "'"
+  space        | " "
+  day          | "d"
+  month        | "MMM"
+  hour         | "H"
+  hour_of_half | "h"
+  minute       | "mm"
+  second       | "ss"
+  half         | "a"
+}
+
+test "a pattern is said to show a time just when it needs one" (scraps: List<Scrap>) {
+  text = scraps.map(scrap => scrap.text).join("")
+  _ = parse(text, sample_names()) catch _ { return }
+  expect shows_time(text) == show(text, "2027-01-08").contains("?")
+}

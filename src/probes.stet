@@ -1,7 +1,8 @@
-// Finds a few numbers that between them take every path through a plural.
+// Finds a few numbers, or lengths of a list, that between them take every path through a plural.
+import ./message { max_list_size }
 import ./number { Number }
 import ./plural { Form, Rules }
-import ./style { Style }
+import ./style { Style, display_length }
 
 // Rules that name more constants or moduli than these are only partly probed. No language's do.
 const max_constants = 100
@@ -20,6 +21,18 @@ pub fn for_plural(rule_sets: [Rules], style: Style, exact: Set<Number>) -> List<
   }
 
   probes
+}
+
+// Returns each exact number that a list's length can be, and the shortest other length of each
+// form.
+pub fn for_list(rules: Rules, exact: Set<Number>) -> List<Size> {
+  var lengths = List<Size>(), seen = Set<Form>()
+  for length in 0..=max_list_size {
+    displayed = display_length(length)
+    if exact.has(displayed.number) or seen.add(rules.form_of(displayed)) { lengths.push(length) }
+  }
+
+  lengths
 }
 
 // A branch for =1 may hide a form that 1.0, 1001 or -1 still takes. The negative ones come last,

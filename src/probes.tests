@@ -89,3 +89,16 @@ test "whatever the style and the exact branches, each form that can be shown is 
     expect forms(rules, style, exact, probed).has_all(forms(rules, style, exact, sweep))
   }
 }
+
+fn lengths(plurals: Str, exact: Str) -> Text {
+  for_list(rules_of(plurals), Set.of(exact.words().map(number_of))).map(each => "{each}").join(" ")
+}
+
+test lengths {
+  english_plurals, ""                       => "0 1"
+  english_plurals, "0 1000 1001 -7 7.0"     => "0 1 2 1000"
+  french_plurals, ""                        => "0 2"
+  russian_plurals, "1"                      => "0 1 2 21"
+  arabic_plurals, ""                        => "0 1 2 3 11 100"
+  `{"one":"n = 1000","two":"n = 1001"}`, "" => "0 1000"
+}

@@ -218,16 +218,15 @@ fn Draft.add_value(edit self, context: Context, name: Str) fails GaveUp | Proble
         return @add_text(sent)
       }
 
-      wanted = context.required_style(name, "text").noun() catch _ { "a number" }
-      fail_with(:wrong_value, "{name} is text, and has to be {wanted}")
+      fail context.catalog.misfit(context.translation, name, "text")
     }
     some(:date(sent)) => match context.required_style(name, "a date") {
       :date(shape) => @add_date(context, name, sent, shape)
-      other => fail_with(:wrong_value, "{name} is a date, and has to be {other.noun()}")
+      else => fail context.catalog.misfit(context.translation, name, "a date")
     }
     some(:list(items)) => match context.required_style(name, "a list") {
       :list(joiners) => @add_text(joiners.join(items))
-      other => fail_with(:wrong_value, "{name} is a list, and has to be {other.noun()}")
+      else => fail context.catalog.misfit(context.translation, name, "a list")
     }
     some(:number(_)) | none => @add_text(@displayed(context, name).text(context.catalog.symbols))
   }

@@ -1,5 +1,5 @@
 // Works out how a translation uses its values, in all of its branches and terms.
-import ./catalog { Catalog, Translation }
+import ./catalog { Catalog, StyleKind, Translation }
 import ./number { Number }
 import ./render { max_term_depth }
 import ./template { Choice, Kind, Part, TermUse }
@@ -16,7 +16,7 @@ pub data Survey {
 }
 
 pub data Usage {
-  is_styled: Bool = false,
+  style_kind: StyleKind? = none,
   is_cardinal: Bool = false,
   is_ordinal: Bool = false,
   exact: Set<Number> = Set(),  // the numbers that have a branch of their own
@@ -25,13 +25,23 @@ pub data Usage {
 
 pub fn Usage.is_counted(self) -> Bool { @is_cardinal or @is_ordinal }
 
-pub fn Usage.is_number(self) -> Bool { @is_styled or @is_counted() }
+pub fn Usage.is_number(self) -> Bool { @style_kind is some(:number) or @is_counted() }
+
+// Returns none for text.
+pub fn Usage.kind(self) -> StyleKind? {
+  if @style_kind is none and @is_counted() { :number } else { @style_kind }
+}
 
 pub fn of(catalog: Catalog, translation: Translation) -> Survey {
   var walk = Walk {}
   walk.visit(catalog, translation.parts, [])
   for name, _ in translation.styles {
-    if edit walk.found.usages.get(name) is some(usage) { usage.is_styled = true }
+    kind = catalog.style_kind_of(translation, name)
+
+    // Its style is enough to make a value a date or a list, even if the text has no use for it.
+    if walk.found.usages.has(name) or (kind is not :number and walk.spend()) {
+      walk.found.usages.get_or_insert(name, Usage {}).style_kind = kind
+    }
   }
 
   walk.found

@@ -265,8 +265,25 @@ fn replay(target: Str, found: Finding) -> Reply {
 test "sending a finding's values reaches its fault, whatever the rules, styles and terms" (
   draft: Draft,
 ) {
+  check_replays(sender, draft)
+}
+
+// The app sends n as a date or a list.
+fn sender_with(style: Str) -> Text {
+  styling(`{g, select, female {} male {}} {n} {k, plural, other {}}`, style).replace(`"x"`, `"n"`)
+}
+
+const list_sender = sender_with(`{"list":{"between":""}}`)
+
+test "so does sending a date or a list" (draft: Draft) {
+  for source in [list_sender, sender_with(`{"date":"d"}`), sender_with(`{"date":"H"}`)] {
+    check_replays(source, draft)
+  }
+}
+
+fn check_replays(source: Str, draft: Draft) {
   target = draft.catalog()
-  for each in findings(shelf_of([("en", sender), ("xx", target)]), "xx") {
+  for each in findings(shelf_of([("en", source), ("xx", target)]), "xx") {
     match replay(target, each) {
       :message(said) => expect each.code is :uses_other and each.text == said.text
       :failed(failure) =>
@@ -289,13 +306,22 @@ const many_numbers =
 test "the audit misses no fault or form that a sweep finds, whatever the rules, styles and terms" (
   draft: Draft,
 ) {
+  check_against_sweep(sender, draft, sweep(many_numbers, draft.n_style))
+}
+
+test "nor does it miss one that a sweep of lists finds" (draft: Draft) {
+  lengths = [0, 1, 2, 3, 4, 5, 9, 10, 11, 12, 21, 22, 31, 71, 100, 101, 102]
+  lists: List<message.Value> = lengths.map(length => :list(List.filled(length, "")))
+  check_against_sweep(list_sender, draft, lists)
+}
+
+fn check_against_sweep(source: Str, draft: Draft, counts: [message.Value]) {
   target = draft.catalog()
-  found = findings(shelf_of([("en", sender), ("xx", target)]), "xx")
+  found = findings(shelf_of([("en", source), ("xx", target)]), "xx")
     .map(each => Problem { code: each.code, detail: each.detail })
 
   catalog = catalog_of(target)
   var met = Set<Problem>(), left_to_other = Set<Problem>()
-  counts = sweep(many_numbers, draft.n_style)
   for k in sweep("0 1 3 5 21 1.5 -1", draft.k_style) {
     for gender in ["female", "male", "other"] {
       for n in counts {

@@ -32,12 +32,15 @@ pub table StyleName | scale: Int {
   percent           | 2
   cents             | -2
   unknown           | 0
+  commas            | 0
+  day               | 0
 }
 
 const styles = `
   {"whole": {"max_decimals": 0}, "rating": {"max_decimals": 1},
   "price": {"min_decimals": 2, "max_decimals": 2},
-  "percent": {"scale": 2, "max_decimals": 1}, "cents": {"scale": -2}}
+  "percent": {"scale": 2, "max_decimals": 1}, "cents": {"scale": -2},
+  "commas": {"list": {"between": ","}}, "day": {"date": "d"}}
   `
 
 // The app sends a gender g and numbers n and k. Only a term's argument gives a case.

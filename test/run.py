@@ -3,6 +3,7 @@
 
 PROGRAM is the server's path, and PORT is a free port.
 """
+import datetime
 import json
 import os
 import socket
@@ -131,6 +132,64 @@ def the_largest_lines_of_broken_characters_are_answered():
     assert long["skipped"][0]["code"] == "too_large" and short["text"] == "Hi Ann"
 
 
+def styled(text):
+    return {"text": text, "styles": {"x": "s"}}
+
+
+def render_each(client, values):
+    """Returns what message m says for each value of x, or else the code of its fault."""
+    messages = [{"name": "m", "values": {"x": value}} for value in values]
+    client.send("render", id="b", locale="en", messages=messages)
+    replies = sorted(client.until_done(), key=lambda reply: reply["index"])
+    return [reply["text"] if "text" in reply else reply["skipped"][0]["code"] for reply in replies]
+
+
+def a_full_batch_of_dates_agrees_with_python():
+    client = Client()
+    start = datetime.datetime.min
+    names = {
+        "MMMM": [f"{start.replace(month=n + 1):%B}" for n in range(12)],
+        "EEE": [f"{start.replace(day=n + 1):%a}" for n in range(7)],
+        "a": ["AM", "PM"],
+    }
+    style = {"date": "E MMMM y yy-MM-dd HH hh:mm:ss a"}
+    client.load("en", date_names=names, styles={"s": style}, messages={"m": styled("{x}")})
+    dates = [start + (datetime.datetime.max - start) // 9_999 * n for n in range(10_000)]
+    texts = render_each(client, [{"date": date.isoformat(timespec="seconds")} for date in dates])
+    assert texts == [f"{date:%a %B} {date.year} {date:%y-%m-%d %H %I:%M:%S %p}" for date in dates]
+
+
+def the_longest_names_are_not_multiplied():
+    """A copy of the names for each style, or for each field, would be far over 1 GiB."""
+    client = Client()
+    styles = {name: {"date": "a " * 100} for name in ["s", *range(9_000)]}
+    names = {"a": ["x" * (1 << 20)] * 2}
+    client.load("en", date_names=names, styles=styles, messages={"m": styled("{x}")})
+    assert render_each(client, [{"date": "2027-01-08T14:05"}] * 100) == ["too_large"] * 100
+
+
+def the_longest_lists_fill_a_line():
+    client = Client()
+    message = styled("{x, plural, many {#: {x}}}")
+    styles = {"s": {"list": {"between": "," * 64}}}
+    client.load("en", plurals=RUSSIAN, styles=styles, messages={"m": message})
+    items = [str(n) for n in range(1000)]
+    assert render_each(client, [items] * 700) == ["1000: " + ("," * 64).join(items)] * 700
+
+
+def a_list_is_audited_at_every_length():
+    client = Client()
+    branches = " ".join(f"={n} {{{{x}} {{-lost{n}}}}}" for n in range(1002))
+    message = styled(f"{{x, plural, {branches}}}")
+    client.load("en", plurals={}, styles={"s": {"list": {"between": ","}}}, messages={"m": message})
+    client.send("audit", id="a", locale="en", source="en")
+    lists = []
+    while (reply := client.receive())["type"] != "audited":
+        lists.append(reply["values"]["x"])
+    assert [len(items) for items in lists] == list(range(1001))
+    assert render_each(client, lists[-1:]) == ["missing_term"]
+
+
 def a_full_shelf_refuses_more():
     client = Client()
     catalog = large_catalog()
@@ -189,6 +248,10 @@ CHECKS = [
     callbacks_can_be_answered_one_by_one,
     all_that_may_be_kept_can_be_sent_without_reading,
     the_largest_lines_of_broken_characters_are_answered,
+    a_full_batch_of_dates_agrees_with_python,
+    the_longest_names_are_not_multiplied,
+    the_longest_lists_fill_a_line,
+    a_list_is_audited_at_every_length,
     a_full_shelf_refuses_more,
     a_batch_overtakes_the_largest_audit,
     runaway_terms_are_stopped,

@@ -88,13 +88,21 @@ fn digits_of(text: Str) -> List<Digit>? {
 }
 
 pub fn of_count(count: Size) -> Number {
-  var digits: List<Digit> = [Digit(count % 10)], rest = count / 10
-  while rest > 0 {
-    digits.insert(0, Digit(rest % 10))
-    rest /= 10
-  }
+  claim result.units(0) == count and result.fraction.is_empty() and not result.is_negative
 
-  tidy(false, digits, [])
+  tidy(false, digits_of_count(count), [])
+}
+
+fn digits_of_count(count: Size) -> List<Digit> {
+  claim leading(result, result.size) == count
+  decreases count
+
+  if count == 0 { return [] }
+  var digits = digits_of_count(count / 10)
+  spec higher = digits
+  digits.push(Digit(count % 10))
+  proof same_digits(digits, higher, 0, higher.size)
+  digits
 }
 
 pub type Power = Int where -2 * max_digits <= it <= 2 * max_digits

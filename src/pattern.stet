@@ -117,6 +117,11 @@ pub fn shows_time(text: Str) -> Bool {
 
 // Returns none if it shows a time, and the date has none.
 pub fn Piece.shown(self, sent: Date, symbols: Symbols) -> Text? {
+  claim match result {
+    some(text) => @can_show(sent) and text.bytes == @spelling(sent, symbols)
+    none => not @can_show(sent)
+  }
+
   match self {
     :text(text) => text
     :number(quantity, is_padded) => symbols.numeral(try quantity.of(sent), is_padded)
@@ -140,7 +145,47 @@ fn Quantity.of(self, sent: Date) -> Numeral? {
 fn Cycle.position_of(self, sent: Date) -> Size? {
   match self {
     :months => sent.day.month - 1
-    :weekdays => sent.day.weekday() - 1
+    :weekdays => sent.days_since_monday()
     :halves => (try sent.clock).hour / 12
+  }
+}
+
+pub spec fn Piece.can_show(self, sent: Date) -> Bool {
+  sent.clock is not none or match self {
+    :text(_) => true
+    :number(quantity, _) => quantity is :year | :short_year | :month | :day
+    :name(names) => names.cycle is :months | :weekdays
+  }
+}
+
+// What the first `count` pieces have to say.
+pub spec fn Pattern.spelling(self, sent: Date, symbols: Symbols, count: Int) -> [u8] {
+  if not 0 < count <= @pieces.size { return [] }
+  @spelling(sent, symbols, count - 1) + @pieces[count - 1].spelling(sent, symbols)
+}
+
+pub spec fn Piece.spelling(self, sent: Date, symbols: Symbols) -> [u8] {
+  hour = sent.clock?.hour else 0
+  match self {
+    :text(text) => text.bytes
+    :number(quantity, is_padded) => {
+      value: Int = match quantity {
+        :year => sent.day.year
+        :short_year => sent.day.year % 100
+        :month => sent.day.month
+        :day => sent.day.day
+        :hour => hour
+        :hour_of_half => if hour == 0 { 12 } else if hour > 12 { hour - 12 } else { hour }
+        :minute => sent.clock?.minute else 0
+        :second => sent.clock?.second else 0
+      }
+
+      symbols.numeral_spelling(value, if is_padded { 2 } else { 1 })
+    }
+    :name(names) => match names.cycle {
+      :months => names.words[sent.day.month - 1].bytes
+      :weekdays => names.words[sent.days_since_first_monday() % 7].bytes
+      :halves => names.words[if hour < 12 { 0 } else { 1 }].bytes
+    }
   }
 }

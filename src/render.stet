@@ -233,8 +233,25 @@ fn Draft.add_value(edit self, context: Context, name: Str) fails GaveUp | Proble
 }
 
 // It's added a piece at a time, since names have no limit but the sentence's.
-fn Draft.add_date(edit self, context: Context, name: Str, sent: Date, shape: Pattern) {
-  for piece in shape.pieces {
+fn Draft.add_date(edit self, context: Context, name: Str, sent: Date, shape: Pattern)
+    fails GaveUp | Problem {
+  spec is_well = every piece in shape.pieces { piece.can_show(sent) }
+  claim if succeeds {
+    is_well
+      and @has_added(
+        old self,
+        true,
+        shape.spelling(sent, context.catalog.symbols, shape.pieces.size),
+      )
+  }
+
+  claim if fails GaveUp(_) { @has_given_up(old self, true) }
+  claim if fails Problem(_) { not is_well }
+
+  for at, piece in shape.pieces {
+    invariant every each in shape.pieces[..at] { each.can_show(sent) }
+    invariant @has_added(old self, true, shape.spelling(sent, context.catalog.symbols, at))
+
     @add_text(
       piece.shown(sent, context.catalog.symbols)
         else fail_with(:wrong_value, "{name} has no time, and its style shows one")

@@ -84,6 +84,9 @@ pub fn Style.display(self, value: Number) -> Displayed {
 
 // A list's length is shown as a number with no style.
 pub fn display_length(length: Size) -> Displayed {
+  claim result.number.units(0) == length and result.number.fraction.is_empty()
+  claim not result.number.is_negative and result.style == Style {}
+
   Displayed { number: number.of_count(length), style: Style {} }
 }
 
@@ -158,6 +161,8 @@ pub type Numeral = Int where 0 <= it <= 9999
 
 // It's never grouped. If it's padded, it has at least two digits.
 pub fn Symbols.numeral(self, value: Numeral, is_padded: Bool) -> Text {
+  claim result.bytes == @numeral_spelling(value, if is_padded { 2 } else { 1 })
+
   glyphs = @digits.char_list()
   var text = ""
   if value >= 1000 { text.push_char(glyphs[value / 1000]) }
@@ -165,4 +170,12 @@ pub fn Symbols.numeral(self, value: Numeral, is_padded: Bool) -> Text {
   if value >= 10 or is_padded { text.push_char(glyphs[value / 10 % 10]) }
   text.push_char(glyphs[value % 10])
   text
+}
+
+// The number in base ten, with zeros before it up to that width.
+pub spec fn Symbols.numeral_spelling(self, value: Int, width: Int) -> [u8] {
+  decreases max(value, 0) + max(width, 0)
+
+  if value < 0 or (value == 0 and width <= 0) { return [] }
+  @numeral_spelling(value / 10, width - 1) + @glyph(Digit(value % 10))
 }

@@ -96,6 +96,12 @@ spec fn printed(context: Context, terms: [TermUse], name: Str) -> [u8]? {
     return if context.translation.styles.has(name) { none } else { text.bytes }
   }
 
+  if context.values.get(name) is some(:date(sent)) {
+    some(:date(shape)) = given_style(context, name) else return none
+    if any piece in shape.pieces { not piece.can_show(sent) } { return none }
+    return shape.spelling(sent, context.catalog.symbols, shape.pieces.size)
+  }
+
   if context.values.get(name) is some(:list(items)) {
     some(:list(joiners)) = given_style(context, name) else return none
     return joiners.spelling(items, items.size)

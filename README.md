@@ -1,6 +1,6 @@
 # Messages in Every Language
 
-A localization server. An app sends it batches of message names and values, as lines of JSON over TCP, and gets back sentences with the right plurals, genders, number styles and terms. The server asks the app for any catalog that it lacks, answers the messages that are ready meanwhile, and falls back to a broader language at the deadline. It can also audit a language in the background.
+A localization server. An app sends it batches of message names and values, as lines of JSON over TCP, and gets back sentences with the right plurals, genders, number styles, dates, lists and terms. The server asks the app for any catalog that it lacks, answers the messages that are ready meanwhile, and falls back to a broader language at the deadline. It can also audit a language in the background.
 
     stet build
     tmp/main --listen 127.0.0.1:7100
@@ -81,7 +81,7 @@ Each line is a JSON object with a `type`. Members marked `?` may be left out.
 | `refused` | `id?`, `locale?`, `reason` | The request wasn't carried out. The connection goes on. |
 | `goodbye` | `reason` | The server is closing the connection, as it does after a line that isn't a request. |
 
-An `id` is a string that no unfinished request is using. A value is a string, a boolean (which acts as `"true"` or `"false"`), null (which is no value) or a number. Numbers are exact, and `1.0` keeps its decimal place. If your JSON library would change one, send `{"number": "1.0"}`. A message with a value of `NaN` or `Infinity` is `unreadable`.
+An `id` is a string that no unfinished request is using. A value is a string, a boolean (which acts as `"true"` or `"false"`), null (which is no value), a number, a date or a list. Numbers are exact, and `1.0` keeps its decimal place. If your JSON library would change one, send `{"number": "1.0"}`. A message with a value of `NaN` or `Infinity` is `unreadable`.
 
 **Broken characters.** In any string of a `render` request, bytes that aren't UTF-8 are read as U+FFFD, and the good characters around them are kept. Any other request with such bytes in a string is `refused`, so a catalog that was saved in Latin-1 is never shown garbled. A line that wouldn't be a request even with those bytes replaced gets `goodbye`.
 
@@ -92,7 +92,7 @@ A broader locale is a shorter tag, whatever its script, so zh-Hant falls back to
 **Closing.** If you close your sending side, or the server gets SIGTERM, waiting messages fall back at once. Audits get 30 s more in the first case, and are canceled in the second.
 
 ## Catalogs
-A catalog takes nothing from a broader one, so a regional catalog needs its own rules, numbers and terms for the messages that it has. Each member is optional, and a faulty message, term, style or rule only breaks the messages that use it. A catalog with faulty `numbers` is refused.
+A catalog takes nothing from a broader one, so a regional catalog needs its own rules, numbers, date names, styles and terms for the messages that it has. Each member is optional, and a faulty message, term, style or rule only breaks the messages that use it. A catalog with faulty `numbers` is refused.
 
 | Member | |
 |-|-|
@@ -100,7 +100,8 @@ A catalog takes nothing from a broader one, so a regional catalog needs its own 
 | `terms` | A template for each name. |
 | `plurals`, `ordinals` | A CLDR rule for each form, such as `"few": "v = 0 and i % 10 = 2..4 and i % 100 != 12..14"`. A language with one form has `{}`. |
 | `numbers` | `decimal` ("."), `group` (""), `group_size` (3), `higher_group_size` (2 gives 12,34,567), `min_grouping` (1), `minus` ("-") and `digits` ("0123456789"). |
-| `styles` | For each name, `min_decimals`, `max_decimals`, `scale` (a power of ten: 2 for a percentage, -2 for cents), `grouping` (true), `prefix` and `suffix`. |
+| `date_names` | The names of months, weekdays and halves of the day. See Dates and lists. |
+| `styles` | For each name, a style for a number, a date or a list. A number's has `min_decimals`, `max_decimals`, `scale` (a power of ten: 2 for a percentage, -2 for cents), `grouping` (true), `prefix` and `suffix`. |
 
 Once its defaults are filled in, `numbers` is faulty if `decimal` and `group` are the same, if `digits` has a character twice, or if `decimal`, `group` or `minus` contains a character of `digits`. The refusal names the members that clash. A style's `prefix` and `suffix` may hold anything.
 
@@ -110,14 +111,58 @@ A message whose template is `""`, plainly or as its `text`, counts as left out, 
 |-|-|
 | `{name}` | A value. |
 | `{g, select, female {…} male {…} other {…}}` | A choice by text. With no value, it takes `other`. |
-| `{n, plural, =0 {…} one {# …} other {# …}}` | A choice by number, where `#` is the number. `selectordinal` uses `ordinals` instead. |
+| `{n, plural, =0 {…} one {# …} other {# …}}` | A choice by number, or by a list's length, where `#` is that number. `selectordinal` uses `ordinals` instead. |
 | `{-brand}`, `{-brand, case: genitive}` | A term. It sees its arguments and the message's values, and may use other terms. |
 | `\{`, `\}`, `\#`, `\\` | Those characters. An apostrophe needs no escape. |
 
 A style is given to a value, and not to a placeholder as in ICU. So a number looks the same throughout a sentence and its terms, and its plural goes by those digits: "1 star", but "1.0 stars". So does an exact branch: `=1` doesn't match a number that's shown as 1.0, and `=0.00` isn't `=0`. Halves round away from zero. A number keeps the places that it was sent with, unless its style sets `min_decimals` or `max_decimals`. To show one in two ways, send it under two names.
 
+## Dates and lists
+Send these as values, and not as text, so that they're worded in the sentence's language even when it falls back.
+```json
+{
+  "plurals": {"one": "i = 1 and v = 0"},
+  "date_names": {"EEE": ["Mon", "Tue", "Wed", "Thu", "Fri", "Sat", "Sun"], "a": ["AM", "PM"]},
+  "styles": {
+    "when": {"date": "E M/d/y 'at' h:mm a"},
+    "all": {"list": {"between": ", ", "last": ", and ", "pair": " and "}}
+  },
+  "messages": {
+    "trip": {
+      "text": "{who} {who, plural, one {arrives} other {(# guests) arrive}} on {day}",
+      "styles": {"who": "all", "day": "when"}
+    }
+  }
+}
+```
+With the values `{"who": ["Ann", "Bo"], "day": {"date": "2027-01-08T14:05"}}`, that says "Ann and Bo (2 guests) arrive on Fri 1/8/2027 at 2:05 PM".
+
+**A date** is `{"date": "2027-01-08"}`, and may end in a time, as `T14:05` or `T14:05:09`. Omitted seconds are 00. Its style holds a CLDR pattern, in which a run of one ASCII letter is a field.
+
+| Fields | |
+|-|-|
+| `y`, `M`, `d`, `H`, `h` | The year, month, day, hour from 0 to 23, and hour from 1 to 12, unpadded. |
+| `yy`, `MM`, `dd`, `HH`, `hh`, `mm`, `ss` | The same, and the minute and second, in two digits. `yy` is the year's last two. |
+| `MMM`, `MMMM`, `LLL`, `LLLL` | The month's name, out of 12 from January. |
+| `EEE`, `EEEE` | The weekday's name, out of 7 from Monday. `E` means `EEE`. |
+| `a` | The half of the day, out of 2 from the morning. |
+
+Digits are the catalog's, and are never grouped. Names come from the array that `date_names` has under the field. Other characters, and text between apostrophes, print as they are, and `''` is an apostrophe anywhere. The style is faulty if it has any other field, an unclosed apostrophe, or a field whose names are missing or aren't that many nonempty strings.
+
+**A list** is an array of strings. In its style, `pair` joins exactly two items. In a longer list, `last` comes before the final item, and `between` elsewhere. `between` is required, `last` defaults to it, and `pair` defaults to `last`. An empty list prints as nothing. A `plural` goes by a list's length whatever its style, and `#` prints that length as a number with no style.
+
+| Fault | Cause |
+|-|-|
+| `unreadable` | Any other date or array, or one that's past the limits below. |
+| `bad_style` | Printing a date or a list with no style, or with a faulty one. A style that mixes kinds is faulty. |
+| `wrong_value` | Printing a value, or counting a number, whose style is of another kind. A time field for a date with no time. Any choice on a date, or a `select` or `selectordinal` on a list. |
+
+There are no time zones, so send the reader's own time. There's no calendar but the Gregorian. A joining word can't depend on the next item, as Spanish's "y" and "e" do.
+
 ## Audits
 An audit goes through the messages of `source` and `locale`, with their broader locales. It takes the source's message to say which values the app sends, makes up examples for each branch of the translation, and renders them. Each fault is reported once for each message, with one of the codes above. It also reports `uses_other`, with the `text` that a user would read, where a translation renders but has no branch for one of its language's plural forms, or for a gender that the source has, or selects on a value that the source doesn't use.
+
+An audit takes a value for a date or a list just when the source's message gives it that kind of style, so give a list one even if the source only counts it. An example date has a time just when the source's pattern shows one. Example lists reach each branch and plural form that a list can, and no other form is reported. A finding's `values` can be sent back as they are.
 
 ## Limits
 | | |
@@ -125,13 +170,15 @@ An audit goes through the messages of `source` and `locale`, with their broader 
 | A line | 4 MiB |
 | A batch | 10,000 messages, 4 fallbacks and a deadline of 60 s |
 | A number | 100 digits on each side of the point |
+| A date | The years 0001 to 9999, times up to 23:59:59, and a pattern of 1 to 200 bytes |
+| A list | 1,000 strings, and 64 bytes for each joining word |
 | A sentence | 1 MiB, 10,000 steps, terms 16 deep and choices 32 deep |
 | Names | 128 ASCII letters, digits, `_`, `-` or `.` in a template, and 8 arguments for a term |
 | A plural rule | 500 bytes, apart from its samples |
 | A connection | 32 MiB of catalogs, 16 audits and 10 minutes of silence. It's cut off if it takes 1 GiB of memory. |
 | Waiting | 1,000 batches or 16 MiB on a connection. Further ones fall back at once, as if their deadline were 0. |
 | Not reading | A caller can send 48 MiB while it reads no replies. One that leaves the server stuck on a write for 60 s is cut off. |
-| An audited message | 10,000 examples, 10,000 parts and branches, and 16 numbers with plurals |
+| An audited message | 10,000 examples, 10,000 parts and branches, and 16 numbers or lists with plurals |
 
 Connections share no limit on memory, so size the machine by how many you'll open. One with a full 32 MiB of catalogs takes about 470 MB if each message has a plural and a gender, and about 190 MB if they're plain sentences. Catalogs that are built to be costly can take it up to its limit of 1 GiB.
 
@@ -142,7 +189,9 @@ Proved:
 - **Plurals agree with the printed digits.** A value is one number throughout a sentence and its terms. Just its digits are printed, in the catalog's symbols, and those digits choose its exact branch or its form, by CLDR's arithmetic.
 - **Different numbers never print alike.** With any `numbers` that a catalog can hold, two numbers that are the same characters in one style have the same sign, digits and places. Whether two characters look alike in a font isn't checked.
 - **The number that's printed is the right one,** at any length. It's the value that was sent, scaled and rounded as its style says, with the right sign and places.
-- **A sentence is worded from one catalog,** the one that it's labeled with, just as src/wording.stet defines. A catalog that has the words is only passed over as `too_large`. The limits that give that code, and which code a fault gets, are only tested.
+- **A printed date is the day and time that were sent, with the true weekday.** A date's string is read just when it's a real date in one of the three forms, and as that date. Each field of a parsed pattern prints its own part of it, in the catalog's digits or as the name in that place. Parsing a pattern, and giving each field its array of names, are only tested.
+- **A printed list has each item once, in order and unchanged,** with just its style's joining words between them. Its plural and its `#` go by how many items there are.
+- **A sentence is worded from one catalog,** the one that it's labeled with, just as src/wording.stet defines. That includes the styles that hold its dates' names and its lists' joining words. A catalog that has the words is only passed over as `too_large`. The limits that give that code, and which code a fault gets, are only tested.
 - **The closest language is used.** A message tries its locale, the broader ones, and then each fallback in the same way. One is passed over only if it can't render the message, has no catalog, or has missed the deadline, and `skipped` names just those locales. A message fails only if they all are.
 - **No message is left waiting needlessly.** It waits only for a catalog that's closer than any that can render it, whatever has been sent or dropped since. A connection's session rests only when each unanswered message is waiting like that, with a deadline.
 - **A deadline is kept, once the session is told the time.** That ends just the deadlines that have come, and a batch doesn't give up while it has one. Setting it, ending it early when the input closes, and waking in time are only tested.
@@ -153,9 +202,11 @@ Proved:
 Only tested:
 - Reading numbers, templates and plural rules, on generated ones, and reading language tags, catalogs and requests, on examples.
 - The way from a catalog's JSON to a sentence. Its digits are read back in four sets of symbols, and compared with big-integer arithmetic and with hand-written grammars of five languages (src/render.tests).
+- Reading date patterns, `date_names`, joining words and the JSON of dates and lists, and which of them are faulty (src/pattern.tests, src/render.tests and src/message.tests). The built server's print of 10,000 dates is compared with Python's (test/run.py).
+- Which values an audit takes for dates and lists, on examples, and that it finds all that a sweep of lists does, on generated translations (src/audit.tests).
 - Callbacks and their repeats, the codes in `skipped`, and the timing of replies, against a plain model (src/model.tests). It runs against a session, and against the whole server on a simulated network.
 - That a malformed message or a broken character doesn't spoil its batch, that other requests are refused for such a character, that the last of a repeated name counts (src/request.tests), and that a batch doesn't wait for an audit.
 - Which `numbers` are refused, and with what reason, on examples and on generated symbols (src/style.tests).
 - That an empty translation changes no sentence and no audit, on generated catalogs (src/catalog.tests).
 - That the audit finds all that a sweep of values does, on generated translations with seven languages' rules, ordinals, styles and term arguments (src/drafts.tests). It tries a sample of numbers, so it could miss a form of a very unusual rule, or one that several exact branches nearly hide.
-- The largest batches, catalogs and audits, and a caller that sends them without reading, on the built server (test/run.py).
+- The largest batches, catalogs, lists, date names and audits, and a caller that sends them without reading, on the built server (test/run.py).

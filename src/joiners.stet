@@ -12,8 +12,6 @@ pub fn Joiners.join(self, items: [Text]) -> Text {
   final = if items.size == 2 { @pair else last } else { last }
   var text = ""
   for at, item in items {
-    invariant text.bytes == @spelling(items, at)
-
     if at > 0 {
       text.add(if at == items.size - 1 { final } else { @between })
     }

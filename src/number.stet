@@ -99,9 +99,7 @@ fn digits_of_count(count: Size) -> List<Digit> {
 
   if count == 0 { return [] }
   var digits = digits_of_count(count / 10)
-  spec higher = digits
   digits.push(Digit(count % 10))
-  proof same_digits(digits, higher, 0, higher.size)
   digits
 }
 

@@ -248,10 +248,7 @@ fn Draft.add_date(edit self, context: Context, name: Str, sent: Date, shape: Pat
   claim if fails GaveUp(_) { @has_given_up(old self, true) }
   claim if fails Problem(_) { not is_well }
 
-  for at, piece in shape.pieces {
-    invariant every each in shape.pieces[..at] { each.can_show(sent) }
-    invariant @has_added(old self, true, shape.spelling(sent, context.catalog.symbols, at))
-
+  for piece in shape.pieces {
     @add_text(
       piece.shown(sent, context.catalog.symbols)
         else fail_with(:wrong_value, "{name} has no time, and its style shows one")

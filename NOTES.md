@@ -1,8 +1,8 @@
 # Notes
 
 ## Open questions
-- Should an audit take a value for a date or a list if the source's style of that kind is faulty? It does, so that a sound translation isn't blamed for the source's fault. A style that mixes kinds counts as a date's if it has `date`, and otherwise as a list's.
-- Should it do so if the source gives the value such a style, but its text never uses the value? It does, by the ticket's words. A number that's styled and never used still counts as not sent.
+- Should an exact branch for the cap itself, such as `=99`, take a number that's shown as "99+"? It does, since by rule 1 the digits that are shown choose the branch. So if that branch, or the cap's plural form, doesn't print the number, the reader sees no mark: with a cap of 1, `=1 {One message}` is also said of 250.
+- May a `cap_mark` read as decimal places, as ".0" does? Not in a style that can also print the cap with those places. With a cap of 99, both 250 and 99.0 would print as "99.0" and could take different words, against rule 8. So that style is faulty, though the ticket allows any mark.
 
 ## Rules that must always hold
 1. The words agree with the number that I see: a plural is chosen by the digits that are shown, with their decimal places.
@@ -17,6 +17,7 @@
 10. A printed date is the day and time that I sent, with its true weekday.
 11. A printed list has each of my items once, in order and unchanged, and its plural agrees with how many there are.
 12. A date's names and a list's joining words come from the same catalog as the rest of the sentence.
+13. I see a cap's mark just when my number would otherwise have printed as more than the cap.
 
 ## Other rules
 - Where a line's JSON repeats a name, the last one counts. Half of a surrogate pair becomes U+FFFD.
@@ -24,6 +25,8 @@
 - A request needs its newline. If the input ends without one, the last line gets no reply.
 - An `id` has 1 to 128 characters, and a language tag has at most 8 subtags.
 - A number that rounds to zero has no minus sign, and a minus sign comes before a style's prefix.
+- A capped number takes the plural form and the exact branch of the cap as it's printed, and never those of the number that was sent.
+- A `cap` is written without a point or an exponent, as a style's other numbers are. A `cap` or a `cap_mark` that's null makes the style faulty.
 - If a number meets two plural rules, the first of zero, one, two, few and many is used.
 - A translation that lacks a plural form is rendered with its `other`, and doesn't fall back. The audit reports it.
 - A term's argument hides the message's value of the same name, along with its style.
@@ -38,6 +41,8 @@
 - A deadline counts from when the server reads the request. A connection's requests are taken in order, so its own heavy batches can delay its other replies.
 - A shutdown takes at most 4 s. Replies that a caller hasn't made room for by then are lost.
 - An audit checks a message in the closest catalog that has it, and not in the broader ones behind that.
+- An audit takes a value for a date or a list even if the source's style of that kind is faulty. A style that mixes kinds counts as a date's if it has `date`, and otherwise as a list's if it has `list`.
+- It does so even if the source's text never uses the value. A number that's styled and never used counts as not sent.
 - If the source lacks a message, or its template is faulty, the translation's own styles tell an audit which values are dates and lists.
 - An audit reports `uses_other` only from examples that render, so mending a fault can bring more findings.
 - An audit reports the faults that a negative number reaches, but no `uses_other` for one. So `=1` and `other` pass, though they say "-1 files".

@@ -139,6 +139,11 @@ fn read_style(node: json.Node, date_names: DateNames) -> AnyStyle fails Problem 
       return :list(decode<Joiners>(given))
     }
 
+    // The decoder would take a null for a member that's left out.
+    for name in ["cap", "cap_mark"] {
+      if node.get(name) is some(given) and not given.has_value() { fail given.error("is null") }
+    }
+
     :number(decode<Style>(node))
   } catch json.Error(e) {
     fail unreadable(:bad_style, e)

@@ -103,6 +103,18 @@ fn digits_of_count(count: Size) -> List<Digit> {
   digits
 }
 
+// Goes by worth, so 99.01 is over 99, and 99.0 isn't.
+pub fn Number.is_over(self, limit: Size) -> Bool {
+  if @is_negative { return false }
+  var whole = 0
+  for digit in @whole {
+    whole = whole * 10 + digit
+    if whole > limit { return true }
+  }
+
+  whole == limit and @fraction.any(digit => digit != 0)
+}
+
 pub type Power = Int where -2 * max_digits <= it <= 2 * max_digits
 
 // Moves the point, so 150 becomes 1.50 and 0.125 becomes 12.5.

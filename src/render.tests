@@ -341,6 +341,30 @@ test "a plural needs a branch for its form, and rules that can be read" {
   expect outcome(source, "b", `{"n":1}`) == "1"
 }
 
+test "a cap is from 1 to 999,999,999, and its mark has 1 to 64 bytes" {
+  longest = "é".repeat(32)
+  expect count(`{n}`, `{"cap":1,"cap_mark":"` + longest + `"}`, "2") == "1{longest}"
+  expect count(`{n}`, `{"cap":999999999}`, "1e9") == "999999999+"
+  faulty = each(
+    `{"cap":-1}`,
+    `{"cap":9.0}`,
+    `{"cap":null}`,
+    `{"cap":9,"cap_mark":null}`,
+    `{"cap":9,"cap_mark":1}`,
+    `{"cap":9,"cap_mark":"` + longest + `."}`,
+  )
+  expect count(`{n}`, faulty, "1").starts_with("bad_style: ")
+}
+
+test "a capped number takes the cap's form and exact branch, and never its own" {
+  ranked = `{n, selectordinal, =250 {exactly #} one {#st} two {#nd} other {#th}}`
+  expect ["21", "101", "102", "250"].map(n => count(ranked, `{"cap":99}`, n))
+    == ["21st", "99+th", "99+th", "99+th"]
+  expect count(`{n, plural, =99 {top #} other {#}}`, `{"cap":99}`, "250") == "top 99+"
+  expect count(`{n} {-stars}`, `{"cap":1}`, "2.5") == "1+ star"
+  expect count(`{n} {-stars}`, `{"cap":1,"min_decimals":1}`, "2") == "1.0+ stars"
+}
+
 const commas = `{"list":{"between":","}}`
 
 fn list_of(length: Size) -> Text { json.encode(List.filled(length, "x")) }
@@ -407,6 +431,9 @@ test "a list's style is faulty without between, or with anything else in it" {
     `{"list":{"between":1}}`,
     `{"list":{"between":",","first":","}}`,
     `{"list":{"between":","},"prefix":""}`,
+    `{"list":{"between":","},"cap":9}`,
+    `{"list":{"between":","},"cap_mark":"+"}`,
+    `{"list":{"between":",","cap":9}}`,
   )
   expect count(`{n}`, faulty, "[]").starts_with("bad_style: ")
 }

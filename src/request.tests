@@ -60,7 +60,8 @@ const full_requests: List<Text> = [
     + `"d":{"date":"2027-01-08"},"l":["x"],"none":null}}]}`,
   `{"type":"catalog","locale":"fr","plurals":{"one":"i = 1"},"ordinals":{"two":"n = 2"},`
     + `"numbers":{"decimal":","},"terms":{"t":"x"},`
-    + `"styles":{"s":{"scale":2},"l":{"list":{"between":"x","last":"y"}},"d":{"date":"a"}},`
+    + `"styles":{"s":{"scale":2,"cap":9,"cap_mark":"x"},`
+    + `"l":{"list":{"between":"x","last":"y"}},"d":{"date":"a"}},`
     + `"date_names":{"a":["x","y"]},`
     + `"messages":{"a":"x","b":{"text":"y","styles":{"n":"s"}}}}`,
   `{"type":"audit","id":"a","locale":"fr","source":"en"}`,

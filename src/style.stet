@@ -8,6 +8,8 @@ type Symbol = Text where it.size <= 64
 type Separator = Text where 1 <= it.size <= 64
 type GroupSize = Int where 1 <= it <= 9
 type Scale = Int where -20 <= it <= 20
+type Cap = Int where 1 <= it <= 999_999_999
+type CapMark = Text where 1 <= it.size <= 64
 type Digits = Text where it.char_count() == 10, "must have ten characters"
 
 // What all of a locale's numbers have in common. The rules keep two numbers from printing alike.
@@ -44,34 +46,52 @@ pub data Style is Json {
   grouping: Bool = true,
   prefix: Symbol = "",
   suffix: Symbol = "",
-} where is_ordered(min_decimals, max_decimals), "min_decimals can't be over max_decimals"
+  cap: Cap? = none,  // It's shown in place of a greater number, with the mark after it.
+  cap_mark: CapMark? = none,
+}
+  where is_ordered(min_decimals, max_decimals), "min_decimals can't be over max_decimals",
+    cap_mark is none or cap is not none, "cap_mark needs a cap"
 
 fn is_ordered(least: Places?, most: Places?) -> Bool { (least else 0) <= (most else return true) }
 
+fn Style.mark(self) -> Str { @cap_mark else "+" }
+
 // A number with just the digits that the reader sees. Both its text and its plural form are taken
-// from here, so they can't disagree.
-pub type Displayed { pub readonly number: Number, style: Style }
+// from here, so they can't disagree. If it's capped, those digits are the cap's.
+pub type Displayed { pub readonly number: Number, is_capped: Bool = false, style: Style }
+
+pub fn Style.display(self, value: Number) -> Displayed {
+  claim result.style == self
+  claim if not result.is_capped { result.number == @uncapped(value) }
+
+  uncapped = @uncapped(value)
+  if @cap is some(cap) and uncapped.is_over(cap) {
+    shown = number.of_count(cap).padded(@min_decimals else 0)
+    return Displayed { number: shown, is_capped: true, style: self }
+  }
+
+  Displayed { number: uncapped, style: self }
+}
 
 // A style that sets neither count of decimals keeps the places that the number was sent with.
-pub fn Style.display(self, value: Number) -> Displayed {
-  claim result.number.fraction.size >= (@min_decimals else 0)
-  claim if @max_decimals is some(most) { result.number.fraction.size <= most }
+fn Style.uncapped(self, value: Number) -> Number {
+  claim result.fraction.size >= (@min_decimals else 0)
+  claim if @max_decimals is some(most) { result.fraction.size <= most }
 
   // It has no trailing zeros but those that its style asks for, or that it was sent with.
   claim if @min_decimals is none and @max_decimals is none {
-    result.number.fraction.size == max(value.fraction.size - @scale, 0)
+    result.fraction.size == max(value.fraction.size - @scale, 0)
   } else {
-    result.number.fraction.size == (@min_decimals else 0) or result.number.fraction.last() != 0
+    result.fraction.size == (@min_decimals else 0) or result.fraction.last() != 0
   }
 
   // It's the scaled value, rounded to the nearest that can be shown. A half goes away from zero.
   claim match @max_decimals {
-    some(most) => result.number.units(most) == (value.units(most + @scale + 1) + 5) / 10
-    none => every places: i32 { result.number.units(places) == value.units(places + @scale) }
+    some(most) => result.units(most) == (value.units(most + @scale + 1) + 5) / 10
+    none => every places: i32 { result.units(places) == value.units(places + @scale) }
   }
 
-  claim result.number.is_negative == (value.is_negative and not result.number.is_zero())
-  claim result.style == self
+  claim result.is_negative == (value.is_negative and not result.is_zero())
 
   var number = value.times_ten_to(@scale)
   if @max_decimals is some(places) { number = number.rounded(places) }
@@ -79,7 +99,7 @@ pub fn Style.display(self, value: Number) -> Displayed {
     number = number.padded(@min_decimals else 0)
   }
 
-  Displayed { number, style: self }
+  number
 }
 
 // A list's length is shown as a number with no style.
@@ -99,7 +119,13 @@ pub spec fn Displayed.spelling(self, symbols: Symbols) -> [u8] {
     + @whole_spelling(symbols, @number.whole.size)
     + point
     + @number.fraction.flat_map(digit => symbols.glyph(digit))
+    + @mark_spelling()
     + @style.suffix.bytes
+}
+
+spec fn Displayed.mark_spelling(self) -> [u8] {
+  if not @is_capped { return [] }
+  if @style.cap_mark is some(mark) { mark.bytes } else { "+".bytes }
 }
 
 // The first `count` digits of the whole part.
@@ -148,6 +174,7 @@ pub fn Displayed.text(self, symbols: Symbols) -> Text {
     text.push_char(glyphs[digit])
   }
 
+  if @is_capped { text.add(@style.mark()) }
   text + @style.suffix
 }
 

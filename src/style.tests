@@ -8,6 +8,7 @@ fn show(value: Str, style: Str, symbols: Str) -> Text {
 const english = `{"group":","}`
 const spanish = `{"decimal":",","group":".","min_grouping":2}`
 const dollars = `{"min_decimals":2,"max_decimals":2,"prefix":"$"}`
+const badge = `{"cap":99}`
 
 test show {
   "1234567.50", `{}`, english                              => "1,234,567.50"
@@ -23,6 +24,21 @@ test show {
   "12345", `{}`, spanish                                   => "12.345"
   "123456789", `{}`, `{"group":",","higher_group_size":2}` => "12,34,56,789"
   "-1090.5", `{}`, `{"decimal":"٫","minus":"−","digits":"٠١٢٣٤٥٦٧٨٩"}` => "−١٠٩٠٫٥"
+}
+
+test "a cap is printed for a greater number, and for no other" {
+  expect show(each("99.{"0".repeat(99)}1", "100", "9".repeat(100)), badge, english) == "99+"
+  for value in ["0", "98.999", "99", "99.{"0".repeat(100)}", "-99.5", "-" + "9".repeat(100)] {
+    expect show(value, badge, `{}`) == value
+  }
+}
+
+test "a cap has its style's grouping and least places, and isn't scaled" {
+  expect show("1e9", `{"cap":999999999}`, english) == "999,999,999+"
+  expect show("1e9", `{"cap":9999,"grouping":false}`, english) == "9999+"
+  expect show("1e9", `{"cap":9999,"min_decimals":1,"max_decimals":3}`, spanish) == "9999,0+"
+  expect show("9900", `{"cap":99,"scale":-2}`, english) == "99.00"
+  expect show("9901", `{"cap":99,"scale":-2}`, english) == "99+"
 }
 
 test "a number of any length is shown as big integers would work it out" (

@@ -50,13 +50,16 @@ pub fn Checked.value(self) -> read T fails Problem {
 pub fn read(request: json.Node) -> Catalog fails json.Error {
   numbers = request.at("numbers")
   date_names = pattern.read_names(request.at("date_names"))
+  messages = read_messages(request.at("messages"))
+  terms = read_each(request.at("terms"), read_parts)
+  symbols = if numbers.has_value() { decode<Symbols>(numbers) } else { default_symbols }
   Catalog {
-    messages: read_messages(request.at("messages")),
-    terms: read_each(request.at("terms"), read_parts),
+    messages,
+    terms,
     plurals: :usable(read_rules(request, "plurals")) catch problem { :broken(problem) },
     ordinals: :usable(read_rules(request, "ordinals")) catch problem { :broken(problem) },
-    symbols: if numbers.has_value() { decode<Symbols>(numbers) } else { default_symbols },
-    styles: read_each(request.at("styles"), node => read_style(node, date_names)),
+    symbols,
+    styles: read_each(request.at("styles"), node => read_style(node, symbols, date_names)),
     style_kinds: read_style_kinds(request.at("styles")),
   }
 }
@@ -124,7 +127,7 @@ fn read_rules(request: json.Node, name: Str) -> Rules fails Problem {
   }
 }
 
-fn read_style(node: json.Node, date_names: DateNames) -> AnyStyle fails Problem {
+fn read_style(node: json.Node, symbols: Symbols, date_names: DateNames) -> AnyStyle fails Problem {
   {
     if node.get("date") is some(given) {
       node.deny_unknown_names(["date"])
@@ -139,15 +142,24 @@ fn read_style(node: json.Node, date_names: DateNames) -> AnyStyle fails Problem 
       return :list(decode<Joiners>(given))
     }
 
-    // The decoder would take a null for a member that's left out.
-    for name in ["cap", "cap_mark"] {
-      if node.get(name) is some(given) and not given.has_value() { fail given.error("is null") }
-    }
-
-    :number(decode<Style>(node))
+    :number(read_number_style(node, symbols))
   } catch json.Error(e) {
     fail unreadable(:bad_style, e)
   }
+}
+
+fn read_number_style(node: json.Node, symbols: Symbols) -> Style fails json.Error {
+  // The decoder would take a null for a member that's left out.
+  for name in ["cap", "cap_mark"] {
+    if node.get(name) is some(given) and not given.has_value() { fail given.error("is null") }
+  }
+
+  style = decode<Style>(node)
+  if style.has_ambiguous_mark(symbols) {
+    fail node.at("cap_mark").error("can't read as the cap's decimal places")
+  }
+
+  style
 }
 
 fn read_style_kinds(node: json.Node) -> Map<Text, StyleKind> {

@@ -692,3 +692,22 @@ test "a faulty cap breaks only the messages that use its style" {
     expect findings_in("de") == [Found { name: "unread", code: "bad_style", values: `{"n":2}` }]
   })
 }
+
+test "a mark may hold digits and symbols, unless two numbers would then print alike" {
+  (members, expected) = each(
+    (`"cap_mark":",0"`, "de bad_style, en: 99+"),
+    (`"cap_mark":",00","scale":-2`, "de bad_style, en: 99+"),
+    (`"cap_mark":",0","scale":-2`, "de: 99,0"),
+    (`"cap_mark":",0","max_decimals":1`, "de: 99,0"),
+    (`"cap_mark":".0"`, "de: 99.0"),
+    (`"cap_mark":",5"`, "de: 99,5"),
+    (`"cap_mark":","`, "de: 99,"),
+    (`"cap_mark":"0"`, "de: 990"),
+  )
+  with_server(() => {
+    load_with("en", capped_wording, [unread])
+    german = `"numbers":{"decimal":","},"styles":{"badge":{"cap":99,` + members + "}}"
+    load_with("de", german, [unread])
+    expect said("de", "unread", "n", ["25000"]) == [expected]
+  })
+}

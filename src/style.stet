@@ -56,6 +56,15 @@ fn is_ordered(least: Places?, most: Places?) -> Bool { (least else 0) <= (most e
 
 fn Style.mark(self) -> Str { @cap_mark else "+" }
 
+// Whether the mark reads as decimal places that the cap itself can be shown with. With a cap of 99
+// and the mark ".0", 250 would print just as 99.0 does.
+pub fn Style.has_ambiguous_mark(self, symbols: Symbols) -> Bool {
+  if @min_decimals is not none or @max_decimals is not none { return false }
+  places = (@mark().strip_prefix(symbols.decimal) else return false).char_list()
+  zero = symbols.digits.char_list()[0]
+  places.size >= max(-@scale, 1) and places.all(char => char == zero)
+}
+
 // A number with just the digits that the reader sees. Both its text and its plural form are taken
 // from here, so they can't disagree. If it's capped, those digits are the cap's.
 pub type Displayed { pub readonly number: Number, is_capped: Bool = false, style: Style }

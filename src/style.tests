@@ -127,6 +127,42 @@ test "with any symbols that are accepted, no two numbers print alike in one styl
   }
 }
 
+type Shift = Int where -2 <= it <= 1
+
+// Whether a number that's capped prints just as one that isn't.
+fn has_lookalike(style: Style, symbols: Symbols) -> Bool {
+  values = binary_numbers()
+  shown = (values + values.map(value => value.times_ten_to(-style.scale))).map(
+    value => style.display(value)
+  )
+  capped = style.display(number.of_count(1_000_000)).text(symbols)
+  shown.any(each => not each.is_capped and each.text(symbols) == capped)
+}
+
+test "a mark is ambiguous just when it makes a capped number print as another does" (
+  numbers: Numbers,
+  prefix: Marks,
+  has_point: Bool,
+  rest: Marks,
+  least: Small?,
+  scale: Shift,
+) {
+  symbols = numbers.read() else Symbols {}
+  zero = "{symbols.digits.char_list()[0]}"
+  for ending in [joined(rest), copy zero, zero + zero] {
+    mark = CapMark.of(if has_point { symbols.decimal + ending } else { ending }) else continue
+    style = Style {
+      min_decimals: least.map(n => Int(n)),
+      scale: Int(scale),
+      prefix: joined(prefix),
+      cap: 10,
+      cap_mark: mark,
+    }
+
+    expect style.has_ambiguous_mark(symbols) == has_lookalike(style, symbols)
+  }
+}
+
 test "symbols are refused just when README.md says that they're faulty" (numbers: Numbers) {
   decimal = joined(numbers.decimal)
   group = joined(numbers.group)

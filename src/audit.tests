@@ -132,6 +132,22 @@ test "a branch that only a negative number reaches is checked, but isn't asked f
   expect summaries(shelf_of([("en", catalog)]), "en") == [`en degrees missing_term {"n":-1}`]
 }
 
+test "an audit checks what a cap lets a user see, and nothing else" {
+  catalog = `{"plurals":` + russian_plurals + `
+    , "styles": {"tiny": {"cap": 1}, "badge": {"cap": 99}, "cents": {"scale": -2, "cap": 9999}},
+    "messages": {
+      "hidden": {"text": "{n, plural, =2 {{-lost}} one {} many {} other {}}", "styles": {"n": "tiny"}},
+      "debt": {"text": "{n, plural, few {{-lost}} one {} many {} other {}}", "styles": {"n": "tiny"}},
+      "late": {"text": "{n, plural, =1 {} =21 {} few {} many {} other {}}", "styles": {"n": "badge"}},
+      "fee": {"text": "{n, plural, other {#}}", "styles": {"n": "cents"}}}}
+    `
+  expect summaries(shelf_of([("en", catalog)]), "en") == [
+    `en debt missing_term {"n":-2}`,
+    `en late uses_other {"n":31}`,
+    `en fee uses_other {"n":1000000}`,
+  ]
+}
+
 // A catalog whose message m gives its value x that style.
 fn styling(text: Str, style: Str) -> Text {
   json.object()

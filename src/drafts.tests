@@ -31,6 +31,9 @@ pub table StyleName | scale: Int {
   price             | 0
   percent           | 2
   cents             | -2
+  badge             | 0
+  tiny_badge        | 0
+  capped_cents      | -2
   unknown           | 0
   commas            | 0
   day               | 0
@@ -40,6 +43,8 @@ const styles = `
   {"whole": {"max_decimals": 0}, "rating": {"max_decimals": 1},
   "price": {"min_decimals": 2, "max_decimals": 2},
   "percent": {"scale": 2, "max_decimals": 1}, "cents": {"scale": -2},
+  "badge": {"cap": 99}, "tiny_badge": {"cap": 2, "min_decimals": 1},
+  "capped_cents": {"scale": -2, "cap": 9999},
   "commas": {"list": {"between": ","}}, "day": {"date": "d"}}
   `
 

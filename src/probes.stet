@@ -12,7 +12,8 @@ const max_moduli = 10
 // forms that the rules can give. They're numbers for a caller to send, before the style is applied.
 pub fn for_plural(rule_sets: [Rules], style: Style, exact: Set<Number>) -> List<Number> {
   var probes = List<Number>(), seen = Set<(Number?, List<Form>)>()
-  for shown in guesses(rule_sets, style) + exact.keys() + lookalikes(exact.keys()) {
+  tried = guesses(rule_sets, style) + exact.keys() + lookalikes(exact.keys())
+  for shown in tried + past_cap(tried, style) {
     // Reading it back leaves out a number that's too long to be sent.
     value = number.parse(shown.times_ten_to(-style.scale).plain()) else continue
     displayed = style.display(value)
@@ -44,6 +45,12 @@ fn lookalikes(exact: [Number]) -> List<Number> {
   (longer + larger + opposite).filter_map(text => number.parse(text))
 }
 
+// Negative numbers aren't capped, so they still take the forms that a cap hides.
+fn past_cap(tried: [Number], style: Style) -> List<Number> {
+  cap = style.cap else return []
+  tried.filter(each => each.is_over(cap)).filter_map(each => number.parse("-{each.plain()}"))
+}
+
 // A form can only change at the end of a range, so those ends are tried as whole numbers, beyond
 // each modulus, and as decimal places. The plainest come first, since they make the best examples.
 fn guesses(rule_sets: [Rules], style: Style) -> List<Number> {
@@ -67,6 +74,16 @@ fn guesses(rule_sets: [Rules], style: Style) -> List<Number> {
   for end in ends {
     texts.extend(["{end}.5", "{end}.0"])
     for width in widths { texts.push("0.{end.zero_pad(width)}") }
+  }
+
+  // A cap hides the larger numbers, so their forms are sought among more of the small ones. The cap
+  // itself may be shown with fewer places than any other number.
+  if style.cap is some(cap) {
+    for small in 0..100 { texts.push("{small}") }
+    texts.push("{cap + 1}")
+    for width in widths {
+      for small in 0..100 { texts.push("{small}e-{width}") }
+    }
   }
 
   texts.filter_map(text => number.parse(text))

@@ -76,10 +76,41 @@ test "whatever the style and the exact branches, each form that can be shown is 
   picks: List<Pick>,
 ) {
   format = Format { least: least.map(n => Int(n)), most: most.map(n => Int(n)), scale: Int(scale) }
-  style = json.decode<Style>(format.style().finish())
+  check_against_sweep(format.style(), picks)
+}
+
+table Cap | size: Int {
+  one     | 1
+  two     | 2
+  small   | 20
+  usual   | 99
+  hundred | 100
+  large   | 9999
+  million | 1_000_000
+}
+
+test "so is each that can be shown under a cap" (
+  least: FewPlaces?,
+  most: FewPlaces?,
+  scale: SmallScale,
+  picks: List<Pick>,
+  cap: Cap,
+) {
+  format = Format { least: least.map(n => Int(n)), most: most.map(n => Int(n)), scale: Int(scale) }
+  check_against_sweep(format.style().int("cap", cap.size), picks)
+}
+
+test "a form that an exact branch hides is sought in the last decimal place, under the cap" {
+  expect probes(latvian_plurals, `{"min_decimals":1,"max_decimals":1,"cap":20}`, "0.1 1.0")
+    .words()
+    .has("1.1")
+}
+
+fn check_against_sweep(take members: json.Writer, picks: [Pick]) {
+  style = json.decode<Style>(members.finish())
   exact = Set.of(picks.map(pick => number_of(exact_keys[pick])))
   var sweep = List<Number>()
-  for digits in [0, 1, 2, 3, 5, 10, 11, 21, 100, 101, 1000, 1001] {
+  for digits in [0, 1, 2, 3, 5, 10, 11, 21, 31, 100, 101, 1000, 1001] {
     for power in -9..=10 { sweep.push(number_of("{digits}e{power}")) }
   }
 

@@ -63,3 +63,14 @@ pub fn Format.shown(self, sent: Str) -> Text {
   if places > 0 { digits.insert(digits.size - places, ".") }
   if units.negative { "-" + digits } else { digits }
 }
+
+// The same, if the style also has this cap, and the usual mark.
+pub fn Format.shown_under(self, cap: Int?, sent: Str) -> Text {
+  plain = @shown(sent)
+  limit = cap else return plain
+  units = Integer.parse_decimal(plain.replace(".", "")) else panic("not digits")
+  places = (plain.cut('.').1 else "").size
+  if units.compare(Integer.from_int(10).pow(places).mul_int(limit)) <= 0 { return plain }
+  least = @min_decimals() else 0
+  if least == 0 { "{limit}+" } else { "{limit}.{"0".repeat(least)}+" }
+}

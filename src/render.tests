@@ -256,6 +256,7 @@ fn Script.read(self, price: Str) -> Text {
       if @digits.char_list().find(char) is some(digit) { return "{digit}" }
       if "{char}" == @decimal { return "." }
       if "{char}" == @minus { return "-" }
+      if char == '+' { return "+" }
       expect "{char}" == @group or char is '$' | '!'
       ""
     })
@@ -269,9 +270,11 @@ fn check_agreement(
   grouping: Grouping,
   format: Format,
   values: [Text],
+  cap: Int? = none,
 ) -> Set<Text> {
   branches = ["zero", "one", "two", "few", "many", "other"].map(form => "{form} \{#|{form}}")
-  price = format.style().text("prefix", "$").text("suffix", "!")
+  var price = format.style().text("prefix", "$").text("suffix", "!")
+  if cap is some(limit) { price = price.int("cap", limit) }
   source = catalog_of(
     json.object()
       .raw("plurals", if grammar.kind == "plural" { grammar.rules } else { `{}` })
@@ -287,8 +290,8 @@ fn check_agreement(
     said = outcome(source, "m", `{"n":{"number":"` + value + `"}}`)
     [outside, inside, form] = said.split('|').list() else panic("it said {said}")
     expect inside == outside
-    expect script.read(outside) == format.shown(value)
-    expect form == grammar.form_after(script.read(outside))
+    expect script.read(outside) == format.shown_under(cap, value)
+    expect form == grammar.form_after(script.read(outside).trim_suffix("+"))
     copy form
   }))
 }
@@ -301,6 +304,20 @@ test "in any language and script, the form agrees with the digits that are read 
 ) {
   for grammar in Grammar.all {
     _ = check_agreement(grammar, script, grouping, format, [numeral.text()])
+  }
+}
+
+type Cap = Int where 1 <= it <= 999_999_999
+
+test "so does the form of a number that has a cap" (
+  numeral: Numeral,
+  format: Format,
+  script: Script,
+  grouping: Grouping,
+  cap: Cap,
+) {
+  for grammar in Grammar.all {
+    _ = check_agreement(grammar, script, grouping, format, [numeral.text()], Int(cap))
   }
 }
 

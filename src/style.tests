@@ -48,6 +48,19 @@ test "a number of any length is shown as big integers would work it out" (
   expect show(numeral.text(), format.style().finish(), `{}`) == format.shown(numeral.text())
 }
 
+test "so is one with a cap, even a cap that's next to it" (
+  numeral: Numeral,
+  format: Format,
+  any_cap: Cap,
+) {
+  whole = format.shown(numeral.text()).trim_prefix("-").cut('.').0.first_bytes(9)
+  near = whole.to_int() else panic("not digits")
+  for cap in [Int(any_cap), near - 1, near, near + 1].filter_map(each => Cap.of(each)) {
+    expect show(numeral.text(), format.style().int("cap", cap).finish(), `{}`)
+      == format.shown_under(cap, numeral.text())
+  }
+}
+
 test "a carry runs through the longest number" {
   nines = "9".repeat(100)
   expect show("-{nines}.{nines}", `{"max_decimals":99}`, `{}`) == "-1" + "0".repeat(100)

@@ -144,6 +144,22 @@ def render_each(client, values):
     return [reply["text"] if "text" in reply else reply["skipped"][0]["code"] for reply in replies]
 
 
+def a_full_batch_of_the_longest_numbers_is_capped():
+    client = Client()
+    cap, mark = 999_999_999, "!" * 64
+    style = {"cap": cap, "cap_mark": mark, "min_decimals": 100}
+    client.load("en", numbers={"group": ","}, styles={"s": style}, messages={"m": styled("{x}")})
+    zeros, nines = "0" * 100, "9" * 100
+    texts = {
+        f"{cap}.{zeros}": f"{cap:,}.{zeros}",
+        f"{cap}.{zeros[1:]}1": f"{cap:,}.{zeros}{mark}",
+        f"{nines}.{nines}": f"{cap:,}.{zeros}{mark}",
+        f"-{nines}.{nines}": f"-{int(nines):,}.{nines}",
+    }
+    values = [{"number": sent} for sent in texts]
+    assert render_each(client, values * 2_500) == list(texts.values()) * 2_500
+
+
 def a_full_batch_of_dates_agrees_with_python():
     client = Client()
     start = datetime.datetime.min
@@ -248,6 +264,7 @@ CHECKS = [
     callbacks_can_be_answered_one_by_one,
     all_that_may_be_kept_can_be_sent_without_reading,
     the_largest_lines_of_broken_characters_are_answered,
+    a_full_batch_of_the_longest_numbers_is_capped,
     a_full_batch_of_dates_agrees_with_python,
     the_longest_names_are_not_multiplied,
     the_longest_lists_fill_a_line,

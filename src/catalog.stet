@@ -48,6 +48,13 @@ pub fn Checked.value(self) -> read T fails Problem {
 
 // Reads the members of a `catalog` request.
 pub fn read(request: json.Node) -> Catalog fails json.Error {
+  // This is what style.numbers_never_print_alike needs of a style.
+  claim if succeeds {
+    every _, entry in result.styles {
+      if entry is :usable(:number(style)) { not style.has_ambiguous_mark(result.symbols) }
+    }
+  }
+
   numbers = request.at("numbers")
   date_names = pattern.read_names(request.at("date_names"))
   messages = read_messages(request.at("messages"))

@@ -103,13 +103,28 @@ fn digits_of_count(count: Size) -> List<Digit> {
   digits
 }
 
-// Goes by worth, so 99.01 is over 99, and 99.0 isn't.
+// Goes by worth, so 99.01 exceeds 99, and 99.0 doesn't.
+pub spec fn Number.exceeds(self, limit: Int) -> Bool {
+  not @is_negative and (@units(0) > limit or (@units(0) == limit and not @is_whole()))
+}
+
+pub spec fn Number.is_whole(self) -> Bool {
+  every digit in @fraction { digit == 0 }
+}
+
 pub fn Number.is_over(self, limit: Size) -> Bool {
+  claim result == @exceeds(limit)
+
   if @is_negative { return false }
   var whole = 0
-  for digit in @whole {
+  for at, digit in @whole {
+    invariant whole == leading(@whole + @fraction, at) and whole <= limit
+
     whole = whole * 10 + digit
-    if whole > limit { return true }
+    if whole > limit {
+      proof more_digits_are_more(@whole + @fraction, at + 1, @whole.size)
+      return true
+    }
   }
 
   whole == limit and @fraction.any(digit => digit != 0)
@@ -173,7 +188,7 @@ pub fn Number.rounded(take self, places: Places) -> Number {
 // Adds or drops trailing zeros, to have as few places as possible, but at least that many.
 pub fn Number.padded(take self, places: Places) -> Number {
   claim every unit: Int { result.units(unit) == @units(unit) }
-  claim result.is_negative == @is_negative
+  claim result.is_negative == @is_negative and result.is_whole() == @is_whole()
   claim result.fraction.size == places
     or (result.fraction.size > places and result.fraction.last() != 0)
 

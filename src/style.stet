@@ -68,10 +68,31 @@ pub fn Style.has_ambiguous_mark(self, symbols: Symbols) -> Bool {
 // A number with just the digits that the reader sees. Both its text and its plural form are taken
 // from here, so they can't disagree. If it's capped, those digits are the cap's.
 pub type Displayed { pub readonly number: Number, is_capped: Bool = false, style: Style }
+  // A capped number is the cap, with just the places that min_decimals asks for.
+  claim if @is_capped {
+    @style.cap is some(cap)
+      and @number.units(0) == cap
+      and @number.is_whole()
+      and not @number.is_negative
+      and @number.fraction.size == (@style.min_decimals else 0)
+  }
+
+  // No number is shown as more than its cap.
+  claim if @style.cap is some(cap) { not @number.exceeds(cap) }
+
+// Whether a number that's within a cap has only as many places as its style could have left it.
+pub spec fn Displayed.has_possible_places(self) -> Bool {
+  if @style.cap is none or @is_capped { return true }
+  places = @number.fraction.size
+  if @style.min_decimals is none and @style.max_decimals is none { return places >= -@style.scale }
+  places == (@style.min_decimals else 0) or @number.fraction.last() != 0
+}
 
 pub fn Style.display(self, value: Number) -> Displayed {
-  claim result.style == self
+  // It's capped just when it would otherwise be shown as more than the cap.
+  claim result.is_capped == (@cap is some(cap) and @uncapped(value).exceeds(cap))
   claim if not result.is_capped { result.number == @uncapped(value) }
+  claim result.style == self and result.has_possible_places()
 
   uncapped = @uncapped(value)
   if @cap is some(cap) and uncapped.is_over(cap) {
@@ -133,6 +154,8 @@ pub spec fn Displayed.spelling(self, symbols: Symbols) -> [u8] {
 }
 
 spec fn Displayed.mark_spelling(self) -> [u8] {
+  claim is_utf8(result) and (result.size > 0) == @is_capped
+
   if not @is_capped { return [] }
   if @style.cap_mark is some(mark) { mark.bytes } else { "+".bytes }
 }

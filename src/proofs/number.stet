@@ -2,7 +2,7 @@
 part of number
 
 // Zeros at either end don't change what some digits are worth.
-proof fn same_digits(a: [Digit], b: [Digit], offset: Int, count: Int) {
+pub proof fn same_digits(a: [Digit], b: [Digit], offset: Int, count: Int) {
   require every at in min(0, -offset)..count { digit_at(a, at) == digit_at(b, at + offset) }
   claim leading(a, count) == leading(b, count + offset)
   decreases max(count - min(0, -offset), 0)
@@ -20,4 +20,12 @@ proof fn carry_adds_one(before: [Digit], after: [Digit], stop: Int, count: Int) 
   decreases count
 
   if count - 1 > stop { carry_adds_one(before, after, stop, count - 1) }
+}
+
+pub proof fn more_digits_are_more(digits: [Digit], fewer: Int, count: Int) {
+  require 0 <= fewer <= count
+  claim leading(digits, fewer) <= leading(digits, count)
+  decreases count
+
+  if fewer < count { more_digits_are_more(digits, fewer, count - 1) }
 }

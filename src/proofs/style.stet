@@ -4,14 +4,23 @@ part of style
 
 pub proof fn numbers_never_print_alike(a: Displayed, b: Displayed, symbols: Symbols) {
   require a.style == b.style, a.spelling(symbols) == b.spelling(symbols)
-  claim a.number == b.number
+
+  // These hold of any style with no cap. For the rest, catalog.read and Style.display claim them.
+  require not a.style.has_ambiguous_mark(symbols), a.has_possible_places(), b.has_possible_places()
+  claim a.number == b.number and a.is_capped == b.is_capped
 
   spells_chars(a, symbols)
   spells_chars(b, symbols)
-  prove a.chars(symbols, a.digits().size) == b.chars(symbols, b.digits().size)
-  counts_digits(a, symbols, a.digits().size)
-  counts_digits(b, symbols, b.digits().size)
-  same_start(a, b, symbols, a.digits().size)
+  if a.is_capped == b.is_capped {
+    prove a.chars(symbols, a.digits().size) == b.chars(symbols, b.digits().size)
+    counts_digits(a, symbols, a.digits().size)
+    counts_digits(b, symbols, b.digits().size)
+    same_start(a, b, symbols, a.digits().size)
+  } else if a.is_capped {
+    only_zeros_mimic_a_mark(a, b, symbols)
+  } else {
+    only_zeros_mimic_a_mark(b, a, symbols)
+  }
 }
 
 spec fn Displayed.digits(self) -> [Digit] { @number.whole + @number.fraction }
@@ -102,10 +111,16 @@ proof fn spells(shown: Displayed, symbols: Symbols, count: Int) {
 
 proof fn spells_chars(shown: Displayed, symbols: Symbols) {
   claim utf8_chars(shown.spelling(symbols))
-    == shown.chars(symbols, shown.digits().size) + utf8_chars(shown.style.suffix)
+    == shown.chars(symbols, shown.digits().size)
+      + utf8_chars(shown.mark_spelling())
+      + utf8_chars(shown.style.suffix)
 
   spells(shown, symbols, shown.digits().size)
   decodes(shown, symbols, shown.digits().size)
+  spec digits = shown.bytes(symbols, shown.digits().size)
+  prove shown.spelling(symbols) == digits + (shown.mark_spelling() + shown.style.suffix.bytes)
+  utf8_chars_join(shown.mark_spelling(), shown.style.suffix)
+  utf8_chars_join(digits, shown.mark_spelling() + shown.style.suffix.bytes)
 }
 
 proof fn counts_digits(shown: Displayed, symbols: Symbols, count: Int) {
@@ -154,4 +169,134 @@ proof fn same_start(a: Displayed, b: Displayed, symbols: Symbols, count: Int) {
 
     same_start(a, b, symbols, count - 1)
   }
+}
+
+proof fn chars_grow(shown: Displayed, symbols: Symbols, fewer: Int, count: Int) {
+  require 0 <= fewer <= count <= shown.digits().size
+  claim shown.chars(symbols, fewer).is_prefix_of(shown.chars(symbols, count))
+  decreases count
+
+  if fewer < count { chars_grow(shown, symbols, fewer, count - 1) }
+}
+
+// Two starts of one text are the same if each ends in a digit, and they have equally many.
+proof fn same_cut(symbols: Symbols, a: [Int], b: [Int], text: [Int]) {
+  require a.is_prefix_of(text), b.is_prefix_of(text), 0 < a.size <= b.size
+  require symbols.is_digit(b[b.size - 1])
+  require a.count(code => symbols.is_digit(code)) == b.count(code => symbols.is_digit(code))
+  claim a == b
+
+  prove b == a + b[a.size..]
+}
+
+// A number that prints as a capped one does begins with all of the cap's digits.
+proof fn starts_with_cap(capped: Displayed, other: Displayed, symbols: Symbols) {
+  spec count = capped.digits().size
+
+  require capped.style == other.style
+  require capped.chars(symbols, count).is_prefix_of(other.chars(symbols, other.digits().size))
+
+  claim count <= other.digits().size and capped.chars(symbols, count) == other.chars(symbols, count)
+
+  spec start = capped.chars(symbols, count)
+  spec text = other.chars(symbols, other.digits().size)
+  counts_digits(capped, symbols, count)
+  counts_digits(other, symbols, other.digits().size)
+  prove text == start + text[start.size..]
+  prove count <= other.digits().size
+  counts_digits(other, symbols, count)
+  chars_grow(other, symbols, count, other.digits().size)
+  digits_differ(symbols, capped.digits()[count - 1], 0)
+  digits_differ(symbols, other.digits()[count - 1], 0)
+  if start.size <= other.chars(symbols, count).size {
+    same_cut(symbols, start, other.chars(symbols, count), text)
+  } else {
+    same_cut(symbols, other.chars(symbols, count), start, text)
+  }
+}
+
+// If a number isn't over the cap, and has more after the cap's digits, that's a point and zeros.
+proof fn has_only_zeros_left(capped: Displayed, other: Displayed) {
+  spec count = capped.digits().size
+
+  require capped.style == other.style, capped.is_capped, not other.is_capped
+  require other.has_possible_places(), not other.number.is_negative, count < other.digits().size
+  require capped.digits() == other.digits()[..count]
+  require capped.number.whole.size == min(count, other.number.whole.size)
+
+  claim other.number.whole.size == count and other.number.is_whole()
+  claim other.style.min_decimals is none and other.style.max_decimals is none
+
+  spec size = capped.number.whole.size
+  number.same_digits(capped.digits(), other.digits(), 0, size)
+  if other.number.whole.size > size {
+    number.more_digits_are_more(other.digits(), size + 1, other.number.whole.size)
+  }
+}
+
+proof fn spells_zeros(shown: Displayed, symbols: Symbols, places: Int) {
+  spec size = shown.number.whole.size
+
+  require shown.number.is_whole(), 1 <= places <= shown.number.fraction.size
+
+  claim shown.chars(symbols, size + places)
+    == shown.chars(symbols, size) + utf8_chars(symbols.decimal) + symbols.zeros(places)
+
+  decreases places
+
+  if places > 1 { spells_zeros(shown, symbols, places - 1) }
+}
+
+spec fn Symbols.zeros(self, count: Int) -> [Int] {
+  claim result.size == max(count, 0) and every code in result { code == @code_of(0) }
+
+  if count <= 0 { [] } else { @zeros(count - 1) + [@code_of(0)] }
+}
+
+spec fn Symbols.zero_bytes(self, count: Int) -> [u8] {
+  if count <= 0 { [] } else { @zero_bytes(count - 1) + @glyph(0) }
+}
+
+proof fn zeros_decode(symbols: Symbols, count: Int) {
+  claim is_utf8(symbols.zero_bytes(count))
+  claim utf8_chars(symbols.zero_bytes(count)) == symbols.zeros(count)
+  decreases max(count, 0)
+
+  glyph_is_one_char(symbols, 0)
+  if count > 0 { zeros_decode(symbols, count - 1) }
+}
+
+proof fn zeros_are_ambiguous(style: Style, symbols: Symbols, places: Int) {
+  require style.min_decimals is none, style.max_decimals is none, places >= max(-style.scale, 1)
+  require utf8_chars(style.mark()) == utf8_chars(symbols.decimal) + symbols.zeros(places)
+  claim style.has_ambiguous_mark(symbols)
+
+  glyph_is_one_char(symbols, 0)
+  zeros_decode(symbols, places)
+  spec spelled = symbols.decimal.bytes + symbols.zero_bytes(places)
+  utf8_join(symbols.decimal, symbols.zero_bytes(places))
+  utf8_chars_join(symbols.decimal, symbols.zero_bytes(places))
+  utf8_back(style.mark(), spelled)
+  prove style.mark().strip_prefix(symbols.decimal) is some(rest)
+    and rest.bytes == symbols.zero_bytes(places)
+}
+
+proof fn only_zeros_mimic_a_mark(capped: Displayed, other: Displayed, symbols: Symbols) {
+  spec count = capped.digits().size
+
+  require capped.style == other.style, capped.is_capped, not other.is_capped
+  require other.has_possible_places()
+  require capped.chars(symbols, count) + utf8_chars(capped.mark_spelling())
+    == other.chars(symbols, other.digits().size)
+
+  claim capped.style.has_ambiguous_mark(symbols)
+
+  starts_with_cap(capped, other, symbols)
+  same_start(capped, other, symbols, count)
+  utf8_back(capped.mark_spelling(), "")
+  prove utf8_chars(capped.mark_spelling()).size > 0
+  prove count != other.digits().size
+  has_only_zeros_left(capped, other)
+  spells_zeros(other, symbols, other.number.fraction.size)
+  zeros_are_ambiguous(capped.style, symbols, other.number.fraction.size)
 }

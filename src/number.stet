@@ -118,6 +118,7 @@ pub fn Number.is_over(self, limit: Size) -> Bool {
   if @is_negative { return false }
   var whole = 0
   for at, digit in @whole {
+    // It stops once the limit is passed, so a number of any length can't overflow.
     invariant whole == leading(@whole + @fraction, at) and whole <= limit
 
     whole = whole * 10 + digit

@@ -119,8 +119,6 @@ proof fn spells_chars(shown: Displayed, symbols: Symbols) {
   decodes(shown, symbols, shown.digits().size)
   spec digits = shown.bytes(symbols, shown.digits().size)
   prove shown.spelling(symbols) == digits + (shown.mark_spelling() + shown.style.suffix.bytes)
-  utf8_chars_join(shown.mark_spelling(), shown.style.suffix)
-  utf8_chars_join(digits, shown.mark_spelling() + shown.style.suffix.bytes)
 }
 
 proof fn counts_digits(shown: Displayed, symbols: Symbols, count: Int) {
@@ -202,9 +200,6 @@ proof fn starts_with_cap(capped: Displayed, other: Displayed, symbols: Symbols) 
   spec text = other.chars(symbols, other.digits().size)
   counts_digits(capped, symbols, count)
   counts_digits(other, symbols, other.digits().size)
-  prove text == start + text[start.size..]
-  prove count <= other.digits().size
-  counts_digits(other, symbols, count)
   chars_grow(other, symbols, count, other.digits().size)
   digits_differ(symbols, capped.digits()[count - 1], 0)
   digits_differ(symbols, other.digits()[count - 1], 0)
@@ -271,16 +266,12 @@ proof fn zeros_are_ambiguous(style: Style, symbols: Symbols, places: Int) {
   require utf8_chars(style.mark()) == utf8_chars(symbols.decimal) + symbols.zeros(places)
   claim style.has_ambiguous_mark(symbols)
 
-  glyph_is_one_char(symbols, 0)
   zeros_decode(symbols, places)
   spec spelled = symbols.decimal.bytes + symbols.zero_bytes(places)
-  utf8_join(symbols.decimal, symbols.zero_bytes(places))
-  utf8_chars_join(symbols.decimal, symbols.zero_bytes(places))
   utf8_back(style.mark(), spelled)
-  prove style.mark().strip_prefix(symbols.decimal) is some(rest)
-    and rest.bytes == symbols.zero_bytes(places)
 }
 
+// So a capped number can only print as an uncapped one does if its mark is a point and zeros.
 proof fn only_zeros_mimic_a_mark(capped: Displayed, other: Displayed, symbols: Symbols) {
   spec count = capped.digits().size
 
@@ -293,8 +284,6 @@ proof fn only_zeros_mimic_a_mark(capped: Displayed, other: Displayed, symbols: S
 
   starts_with_cap(capped, other, symbols)
   same_start(capped, other, symbols, count)
-  utf8_back(capped.mark_spelling(), "")
-  prove utf8_chars(capped.mark_spelling()).size > 0
   prove count != other.digits().size
   has_only_zeros_left(capped, other)
   spells_zeros(other, symbols, other.number.fraction.size)

@@ -101,7 +101,7 @@ A catalog takes nothing from a broader one, so a regional catalog needs its own 
 | `plurals`, `ordinals` | A CLDR rule for each form, such as `"few": "v = 0 and i % 10 = 2..4 and i % 100 != 12..14"`. A language with one form has `{}`. |
 | `numbers` | `decimal` ("."), `group` (""), `group_size` (3), `higher_group_size` (2 gives 12,34,567), `min_grouping` (1), `minus` ("-") and `digits` ("0123456789"). |
 | `date_names` | The names of months, weekdays and halves of the day. See Dates and lists. |
-| `styles` | For each name, a style for a number, a date or a list. A number's has `min_decimals`, `max_decimals`, `scale` (a power of ten: 2 for a percentage, -2 for cents), `grouping` (true), `prefix` and `suffix`. |
+| `styles` | For each name, a style for a number, a date or a list. A number's has `min_decimals`, `max_decimals`, `scale` (a power of ten: 2 for a percentage, -2 for cents), `grouping` (true), `prefix`, `suffix`, `cap` and `cap_mark` ("+"). |
 
 Once its defaults are filled in, `numbers` is faulty if `decimal` and `group` are the same, if `digits` has a character twice, or if `decimal`, `group` or `minus` contains a character of `digits`. The refusal names the members that clash. A style's `prefix` and `suffix` may hold anything.
 
@@ -116,6 +116,25 @@ A message whose template is `""`, plainly or as its `text`, counts as left out, 
 | `\{`, `\}`, `\#`, `\\` | Those characters. An apostrophe needs no escape. |
 
 A style is given to a value, and not to a placeholder as in ICU. So a number looks the same throughout a sentence and its terms, and its plural goes by those digits: "1 star", but "1.0 stars". So does an exact branch: `=1` doesn't match a number that's shown as 1.0, and `=0.00` isn't `=0`. Halves round away from zero. A number keeps the places that it was sent with, unless its style sets `min_decimals` or `max_decimals`. To show one in two ways, send it under two names.
+
+## Caps
+Where there's no room for a long number, give its style a `cap`, and send the real number.
+```json
+{
+  "plurals": {"one": "i = 1 and v = 0"},
+  "styles": {"badge": {"cap": 99}},
+  "messages": {
+    "mail": {"text": "{n, plural, one {# new message} other {# new messages}}", "styles": {"n": "badge"}}
+  }
+}
+```
+That says "99 new messages" for 99, and "99+ new messages" for 250.
+
+If a number is greater than the cap once it's scaled and rounded, the cap is printed in its place, and then the `cap_mark`. The cap isn't scaled. It has the catalog's digits, the style's grouping and just the places that `min_decimals` asks for, and it goes with its mark between the `prefix` and the `suffix`, as in "$500.00+" or "100+%". A negative number or a list's length is never capped.
+
+The words go by the digits that are shown, so "99+" takes the form that 99 does, and a branch for `=99` if there is one. Print the number in that branch, or the reader won't see the mark.
+
+A style is faulty if its `cap` or `cap_mark` is null or outside the limits below, if it has a `cap_mark` and no `cap`, or if it's a date's or a list's and has either. It's also faulty if its mark would make a capped number print just as an uncapped one does. Only the catalog's `decimal` and then zeros can do that, in a style that sets neither count of decimals: with `{"cap": 99, "cap_mark": ".0"}`, 250 would look just like 99.0.
 
 ## Dates and lists
 Send these as values, and not as text, so that they're worded in the sentence's language even when it falls back.
@@ -170,6 +189,7 @@ An audit takes a value for a date or a list just when the source's message gives
 | A line | 4 MiB |
 | A batch | 10,000 messages, 4 fallbacks and a deadline of 60 s |
 | A number | 100 digits on each side of the point |
+| A cap | A whole number from 1 to 999,999,999, and a mark of 1 to 64 bytes |
 | A date | The years 0001 to 9999, times up to 23:59:59, and a pattern of 1 to 200 bytes |
 | A list | 1,000 strings, and 64 bytes for each joining word |
 | A sentence | 1 MiB, 10,000 steps, terms 16 deep and choices 32 deep |
@@ -187,8 +207,9 @@ The proofs are about what's decided for a batch, from the catalogs that a connec
 
 Proved:
 - **Plurals agree with the printed digits.** A value is one number throughout a sentence and its terms. Just its digits are printed, in the catalog's symbols, and those digits choose its exact branch or its form, by CLDR's arithmetic.
-- **Different numbers never print alike.** With any `numbers` that a catalog can hold, two numbers that are the same characters in one style have the same sign, digits and places. Whether two characters look alike in a font isn't checked.
-- **The number that's printed is the right one,** at any length. It's the value that was sent, scaled and rounded as its style says, with the right sign and places.
+- **Different numbers never print alike.** With any `numbers` that a catalog can hold, two numbers that are the same characters in one style are shown with the same sign, digits and places, and either both are capped or neither is. Whether two characters look alike in a font isn't checked.
+- **The number that's printed is the right one,** at any length. It's the value that was sent, scaled and rounded as its style says, with the right sign and places, unless it's capped.
+- **A number is capped just when it would otherwise be shown as more than the cap.** Wherever it's printed, it's then the cap, with the places that `min_decimals` asks for and the mark before the suffix. No other number, and no list's length, is given a mark.
 - **A printed date is the day and time that were sent, with the true weekday.** A date's string is read just when it's a real date in one of the three forms, and as that date. Each field of a parsed pattern prints its own part of it, in the catalog's digits or as the name in that place. Parsing a pattern, and giving each field its array of names, are only tested.
 - **A printed list has each item once, in order and unchanged,** with just its style's joining words between them. Its plural and its `#` go by how many items there are.
 - **A sentence is worded from one catalog,** the one that it's labeled with, just as src/wording.stet defines. That includes the styles that hold its dates' names and its lists' joining words. A catalog that has the words is only passed over as `too_large`. The limits that give that code, and which code a fault gets, are only tested.
@@ -207,6 +228,7 @@ Only tested:
 - Callbacks and their repeats, the codes in `skipped`, and the timing of replies, against a plain model (src/model.tests). It runs against a session, and against the whole server on a simulated network.
 - That a malformed message or a broken character doesn't spoil its batch, that other requests are refused for such a character, that the last of a repeated name counts (src/request.tests), and that a batch doesn't wait for an audit.
 - Which `numbers` are refused, and with what reason, on examples and on generated symbols (src/style.tests).
+- Reading `cap` and `cap_mark`, and which are faulty, on examples (src/render.tests and src/main.tests). That a mark is only refused for printing like another number if it really does, on generated symbols (src/style.tests).
 - That an empty translation changes no sentence and no audit, on generated catalogs (src/catalog.tests).
-- That the audit finds all that a sweep of values does, on generated translations with seven languages' rules, ordinals, styles and term arguments (src/drafts.tests). It tries a sample of numbers, so it could miss a form of a very unusual rule, or one that several exact branches nearly hide.
-- The largest batches, catalogs, lists, date names and audits, and a caller that sends them without reading, on the built server (test/run.py).
+- That the audit finds all that a sweep of values does, on generated translations with seven languages' rules, ordinals, styles, caps and term arguments (src/drafts.tests). It tries a sample of numbers, so it could miss a form of a very unusual rule, or one that several exact branches nearly hide.
+- The largest batches, catalogs, caps, lists, date names and audits, and a caller that sends them without reading, on the built server (test/run.py).

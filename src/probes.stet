@@ -12,8 +12,9 @@ const max_moduli = 10
 // forms that the rules can give. They're numbers for a caller to send, before the style is applied.
 pub fn for_plural(rule_sets: [Rules], style: Style, exact: Set<Number>) -> List<Number> {
   var probes = List<Number>(), seen = Set<(Number?, List<Form>)>()
-  tried = guesses(rule_sets, style) + exact.keys() + lookalikes(exact.keys())
-  for shown in tried + past_cap(tried, style) {
+  var tried = guesses(rule_sets, style) + exact.keys() + lookalikes(exact.keys())
+  if style.cap is some(cap) { tried.append(past_cap(tried, cap)) }
+  for shown in tried {
     // Reading it back leaves out a number that's too long to be sent.
     value = number.parse(shown.times_ten_to(-style.scale).plain()) else continue
     displayed = style.display(value)
@@ -46,8 +47,7 @@ fn lookalikes(exact: [Number]) -> List<Number> {
 }
 
 // Negative numbers aren't capped, so they still take the forms that a cap hides.
-fn past_cap(tried: [Number], style: Style) -> List<Number> {
-  cap = style.cap else return []
+fn past_cap(tried: [Number], cap: Size) -> List<Number> {
   tried.filter(each => each.is_over(cap)).filter_map(each => number.parse("-{each.plain()}"))
 }
 

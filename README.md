@@ -203,22 +203,22 @@ An audit takes a value for a date or a list just when the source's message gives
 Connections share no limit on memory, so size the machine by how many you'll open. One with a full 32 MiB of catalogs takes about 470 MB if each message has a plural and a gender, and about 190 MB if they're plain sentences. Catalogs that are built to be costly can take it up to its limit of 1 GiB.
 
 ## What's proved and what's tested
-The proofs are about what's decided for a batch, from the catalogs that a connection holds. The code on either side is only tested. It reads a request, stores its catalog or hands on its messages and fallbacks, and passes each sentence or finding unchanged to the caller.
+The proofs start once a request or a catalog has been read and stored, and end once an answer has been chosen. So in each rule below, two things are only tested: reading and storing what you send, including its numbers, templates, plural rules and styles, and getting the answer to you unchanged.
 
 Proved:
-- **Plurals agree with the printed digits.** A value is one number throughout a sentence and its terms. Just its digits are printed, in the catalog's symbols, and those digits choose its exact branch or its form, by CLDR's arithmetic.
-- **Different numbers never print alike.** With any `numbers` that a catalog can hold, two numbers that are the same characters in one style are shown with the same sign, digits and places, and either both are capped or neither is. Whether two characters look alike in a font isn't checked.
-- **The number that's printed is the right one,** at any length. It's the value that was sent, scaled and rounded as its style says, with the right sign and places, unless it's capped.
-- **A number is capped just when it would otherwise be shown as more than the cap.** Wherever it's printed, it's then the cap, with the places that `min_decimals` asks for and the mark before the suffix. No other number, and no list's length, is given a mark.
-- **A printed date is the day and time that were sent, with the true weekday.** A date's string is read just when it's a real date in one of the three forms, and as that date. Each field of a parsed pattern prints its own part of it, in the catalog's digits or as the name in that place. Parsing a pattern, and giving each field its array of names, are only tested.
+- **Plurals agree with the printed digits.** A number is shown with the same digits throughout a sentence and its terms. Those digits choose its exact branch or its form, by CLDR's arithmetic. Any digits in a prefix, a suffix or a cap's mark don't count.
+- **Numbers that print alike in one style take the same words.** A style's decimal places or its cap can make two numbers print alike, as 100 and 250 do in "99+". Nothing else can, whatever symbols the catalog has, and a capped number never prints as an uncapped one does. Whether two characters look alike in a font isn't checked.
+- **The number that's printed is the right one,** at any length. Unless it's capped, it's your value, scaled and rounded as its style says, with the right sign and decimal places.
+- **A number is capped just when it would otherwise be shown as more than the cap.** It then prints as the cap, with the places that `min_decimals` asks for, and the mark. No other number, and no list's length, gets a mark. A branch that doesn't print the number shows no mark.
+- **A printed date is the day and time that you sent, with the true weekday.** A date is accepted just when it's real and in one of the three forms. Each field prints its own part of it. Finding a pattern's fields, and the right array of names for each, is only tested.
 - **A printed list has each item once, in order and unchanged,** with just its style's joining words between them. Its plural and its `#` go by how many items there are.
-- **A sentence is worded from one catalog,** the one that it's labeled with, just as src/wording.stet defines. That includes the styles that hold its dates' names and its lists' joining words. A catalog that has the words is only passed over as `too_large`. The limits that give that code, and which code a fault gets, are only tested.
-- **The closest language is used.** A message tries its locale, the broader ones, and then each fallback in the same way. One is passed over only if it can't render the message, has no catalog, or has missed the deadline, and `skipped` names just those locales. A message fails only if they all are.
-- **No message is left waiting needlessly.** It waits only for a catalog that's closer than any that can render it, whatever has been sent or dropped since. A connection's session rests only when each unanswered message is waiting like that, with a deadline.
-- **A deadline is kept, once the session is told the time.** That ends just the deadlines that have come, and a batch doesn't give up while it has one. Setting it, ending it early when the input closes, and waking in time are only tested.
-- **Each message is answered once.** A step of work answers one at most, with its batch's id and its index, and leaves the other messages and batches alone. It queues `done` only when all are answered. That other requests leave a batch in place, that its steps come to an end, and that the replies are sent, are only tested.
-- **An audit's finding is real.** Rendering its values in the catalog that it names reaches its fault, or gives its `text`. If neither the audited locale nor a broader one has the message, the code is `missing_message`. The `detail` of a `uses_other`, and that the values survive being written and sent back, are only tested.
-- No input makes this program's own code index out of range or overflow a number, apart from counters. The depth of its recursion and four stated assumptions are checked at run time.
+- **A sentence is worded from one catalog,** the one that the reply names, and so are its dates' names and its lists' joining words. src/wording.stet defines the wording. A catalog that has the words is never passed over, except as `too_large`. What counts as too large, and which code a fault gets, are only tested.
+- **The closest language is used.** A message tries its locale, the broader ones, and then each fallback in the same way. One is passed over only if it can't render the message, has no catalog, or has missed the deadline, and `skipped` names just those locales. A message fails only if all of them are passed over.
+- **No message waits needlessly.** It waits only while its batch has a deadline, and only for a catalog that's closer than any that can render it. That stays true as you send and drop catalogs.
+- **A batch stops waiting when the server sees that its deadline has come.** One batch's deadline never ends another's wait. Setting the deadline, looking at the clock in time, and ending the wait early when the connection closes are only tested, as are audits' deadlines.
+- **No message is answered twice, and `done` comes only when all are answered.** Each answer has its batch's id and its own index. That every batch does finish, and that other requests don't disturb it, are only tested.
+- **An audit's finding is real.** Rendering its values in the catalog that it names reaches its fault, or gives its `text`. If neither the audited locale nor a broader one has the message, the code is `missing_message`. It isn't proved that an audit finds every fault, that it checks the closest catalog, or that a `uses_other` has the right `detail`. Those are only tested.
+- **No input makes this program's own code index out of range or overflow a number,** apart from counters. The depth of its recursion and a few stated assumptions are checked as it runs.
 
 Only tested:
 - Reading numbers, templates and plural rules, on generated ones, and reading language tags, catalogs and requests, on examples.
@@ -230,5 +230,5 @@ Only tested:
 - Which `numbers` are refused, and with what reason, on examples and on generated symbols (src/style.tests).
 - Reading `cap` and `cap_mark`, and which are faulty, on examples (src/render.tests and src/main.tests). That a mark is only refused for printing like another number if it really does, on generated symbols (src/style.tests).
 - That an empty translation changes no sentence and no audit, on generated catalogs (src/catalog.tests).
-- That the audit finds all that a sweep of values does, on generated translations with seven languages' rules, ordinals, styles, caps and term arguments (src/drafts.tests). It tries a sample of numbers, so it could miss a form of a very unusual rule, or one that several exact branches nearly hide.
+- That the audit finds all that a sweep of values does, on generated translations with seven languages' rules, ordinals, styles, caps and term arguments (src/drafts.tests). It tries a sample of numbers, so it could miss a form of a very unusual rule, one that several exact branches nearly hide, or a branch that needs decimals where one number has both a `plural` and a `selectordinal`.
 - The largest batches, catalogs, caps, lists, date names and audits, and a caller that sends them without reading, on the built server (test/run.py).

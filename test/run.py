@@ -4,13 +4,21 @@
 PROGRAM is the server's path, and PORT is a free port.
 """
 import datetime
+import itertools
 import json
 import os
+import queue
 import socket
+import string
 import subprocess
+import threading
 import time
 
 PORT = int(os.environ["PORT"])
+
+
+def line_of(type, **members):
+    return json.dumps({"type": type, **members}, separators=(",", ":")).encode() + b"\n"
 
 
 class Client:
@@ -19,8 +27,7 @@ class Client:
         self.lines = self.socket.makefile("rb")
 
     def send(self, type, **members):
-        line = json.dumps({"type": type, **members}, separators=(",", ":"))
-        self.socket.sendall(line.encode() + b"\n")
+        self.socket.sendall(line_of(type, **members))
 
     def receive(self):
         return json.loads(self.lines.readline())
@@ -36,6 +43,20 @@ class Client:
             assert reply["type"] not in ("refused", "goodbye"), reply
             replies.append(reply)
         return replies
+
+
+class BusyClient(Client):
+    """It goes on reading while another thread sends the lines that it posts, in order."""
+
+    def __init__(self):
+        super().__init__()
+        self.outbox = queue.SimpleQueue()
+        self.post = self.outbox.put
+        threading.Thread(target=self.send_posted, daemon=True).start()
+
+    def send_posted(self):
+        while True:
+            self.socket.sendall(self.outbox.get())
 
 
 def many_clients_keep_their_own_catalogs():
@@ -98,6 +119,65 @@ def callbacks_can_be_answered_one_by_one():
         elif reply["type"] != "loaded":
             locales.append(reply["locale"])
     assert sorted(locales) == ["en"] * 9_000 + [each["locale"] for each in foreign]
+
+
+def languages(count):
+    tags = map("".join, itertools.product(string.ascii_lowercase, repeat=2))
+    return [tag for tag in tags if tag != "en"][:count]
+
+
+def mail(batches, size, locales, catalog, is_sent_first=False, **options):
+    """Answers each callback at once, behind the batches. Returns the seconds that it all took."""
+    client = BusyClient()
+    client.load("en", messages={"hi": "Hello"})
+    catalogs = {tag: line_of("catalog", locale=tag, **catalog) for tag in locales}
+    turns = itertools.cycle(locales)
+    wanted = [list(itertools.islice(turns, size)) for _ in range(batches)]
+    lines = list(catalogs.values()) if is_sent_first else []
+    for id, tags in enumerate(wanted):
+        messages = [{"name": "hi", "locale": tag} for tag in tags]
+        order = {"id": str(id), "locale": "en", "fallback": ["en"], "messages": messages}
+        lines.append(line_of("render", **order, **options))
+
+    start = time.monotonic()
+    client.post(b"".join(lines))
+    answers, done = [], 0
+    while done < batches:
+        line = client.lines.readline()
+        if line.startswith(b'{"type":"message"'):
+            answers.append(line)
+        elif (reply := json.loads(line))["type"] == "need_catalog":
+            if reply["locale"] in catalogs:
+                client.post(catalogs.pop(reply["locale"]))
+        elif reply["type"] != "loaded":
+            assert reply["type"] == "done", reply
+            done += 1
+    seconds = time.monotonic() - start
+
+    right = sum(
+        reply["locale"] == wanted[int(reply["id"])][reply["index"]] and not reply["skipped"]
+        for reply in map(json.loads, answers)
+    )
+    assert right == len(answers) == batches * size, f"{right} of {batches * size} were right"
+    return seconds
+
+
+ONLY_HI = {"messages": {"hi": "Hi"}}
+OTHER_MESSAGES = {f"m{n}": f"This is the plain message number {n}." for n in range(10_000)}  # 510 KB
+
+
+def a_mailing_in_many_batches_is_in_its_own_languages():
+    mail(1000, 100, languages(40), {"messages": {"hi": "Hi", **OTHER_MESSAGES}})
+
+
+def compare_waiting_with_sending_first(batches, size, locales):
+    first = mail(batches, size, locales, ONLY_HI, is_sent_first=True, deadline_ms=60_000)
+    waiting = mail(batches, size, locales, ONLY_HI, deadline_ms=60_000)
+    assert waiting < 5 * first + 1, f"{batches} batches took {waiting:.1f} s, not {first:.1f} s"
+
+
+def waiting_costs_little_more_than_sending_catalogs_first():
+    compare_waiting_with_sending_first(1000, 500, languages(100))
 
 
 def all_that_may_be_kept_can_be_sent_without_reading():
@@ -262,6 +342,8 @@ CHECKS = [
     many_clients_keep_their_own_catalogs,
     the_largest_batches_wait_for_the_largest_catalog,
     callbacks_can_be_answered_one_by_one,
+    a_mailing_in_many_batches_is_in_its_own_languages,
+    waiting_costs_little_more_than_sending_catalogs_first,
     all_that_may_be_kept_can_be_sent_without_reading,
     the_largest_lines_of_broken_characters_are_answered,
     a_full_batch_of_the_longest_numbers_is_capped,

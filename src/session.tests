@@ -64,6 +64,38 @@ test "so they are when many catalogs come while the batches wait" (actions: List
   check_against_model(actions.map(action => (action, Seconds(0))))
 }
 
+table Tag | text: Str | tries: Str {
+  canada  | "fr-CA"   | "fr-CA fr"
+  french  | "fr"      | "fr"
+  frisian | "fry"     | "fry"
+  german  | "de"      | "de"
+}
+
+fn Session.count_steps(edit self, take line: json.Writer, now: MonotonicTime) -> Int {
+  @receive(line.finish(), now)
+  var steps = 0
+  while @work(now) { steps += 1 }
+  steps
+}
+
+test "a catalog costs a step for each message that might use it, however they're split up" (
+  batches: List<List<Tag>>,
+  catalogs: List<Tag>,
+) {
+  var session = Session()
+  now = Clock.monotonic()
+  for id, tags in batches {
+    messages = tags.map(tag => json.object().text("name", "m").text("locale", tag.text).finish())
+    expect session.count_steps(batch_of("{id}", "en", 1, messages), now) <= tags.size + 1
+  }
+
+  for news in catalogs {
+    users = batches.sum(tags => tags.count(tag => tag.tries.words().has(news.text)))
+    steps = session.count_steps(padded_catalog(news.text, 0), now)
+    expect steps <= users + session.take_replies().count(each => each is :done(_))
+  }
+}
+
 fn padded_catalog(tag: Str, size: Size) -> json.Writer {
   request_of("catalog", tag)
     .object("messages", json.object().text("m", tag).text("x", "x".repeat(size)))

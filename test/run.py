@@ -55,8 +55,11 @@ class BusyClient(Client):
         threading.Thread(target=self.send_posted, daemon=True).start()
 
     def send_posted(self):
-        while True:
-            self.socket.sendall(self.outbox.get())
+        while lines := self.outbox.get():
+            self.socket.sendall(lines)
+
+    def close(self):
+        self.post(None)
 
 
 def many_clients_keep_their_own_catalogs():
@@ -153,6 +156,7 @@ def mail(batches, size, locales, catalog, is_sent_first=False, **options):
             assert reply["type"] == "done", reply
             done += 1
     seconds = time.monotonic() - start
+    client.close()
 
     right = sum(
         reply["locale"] == wanted[int(reply["id"])][reply["index"]] and not reply["skipped"]
@@ -170,14 +174,24 @@ def a_mailing_in_many_batches_is_in_its_own_languages():
     mail(1000, 100, languages(40), {"messages": {"hi": "Hi", **OTHER_MESSAGES}})
 
 
-def compare_waiting_with_sending_first(batches, size, locales):
-    first = mail(batches, size, locales, ONLY_HI, is_sent_first=True, deadline_ms=60_000)
-    waiting = mail(batches, size, locales, ONLY_HI, deadline_ms=60_000)
-    assert waiting < 5 * first + 1, f"{batches} batches took {waiting:.1f} s, not {first:.1f} s"
+def a_prompt_catalog_is_not_late_however_much_is_waiting():
+    """The messages for the first catalogs take longer to render than the deadline allows."""
+    terms = {"slow": "{-none}" * 1000, "none": ""}
+    catalog = {"terms": terms, "messages": {"hi": "{-slow}", **OTHER_MESSAGES}}
+    mail(1000, 100, languages(40), catalog)
 
 
 def waiting_costs_little_more_than_sending_catalogs_first():
-    compare_waiting_with_sending_first(1000, 500, languages(100))
+    regions = [f"fr-{number:04}" for number in range(2000)]
+    for split in [
+        (1000, 500, languages(100)),
+        (1000, 100, languages(600)),
+        (100, 1000, regions),
+        (10, 10_000, regions),
+    ]:
+        first = mail(*split, ONLY_HI, is_sent_first=True, deadline_ms=60_000)
+        waiting = mail(*split, ONLY_HI, deadline_ms=60_000)
+        assert waiting < 5 * first + 1, f"{split[:2]} took {waiting:.1f} s, against {first:.1f} s"
 
 
 def all_that_may_be_kept_can_be_sent_without_reading():
@@ -343,6 +357,7 @@ CHECKS = [
     the_largest_batches_wait_for_the_largest_catalog,
     callbacks_can_be_answered_one_by_one,
     a_mailing_in_many_batches_is_in_its_own_languages,
+    a_prompt_catalog_is_not_late_however_much_is_waiting,
     waiting_costs_little_more_than_sending_catalogs_first,
     all_that_may_be_kept_can_be_sent_without_reading,
     the_largest_lines_of_broken_characters_are_answered,

@@ -13,16 +13,38 @@ pub type Batch {
   fallback: List<Locale>,
   items: List<Item>,
   progress: List<Progress>,
-  cursor: Size,
-  waiting_count: Size,
-  pub readonly is_late: Bool,
+  cursor: Size = 0,              // the first message that has never been looked at
+  woken: Deque<Size> = Deque(),  // the ready ones before that
+  waiting_count: Size = 0,
+
+  // The messages that have had to wait, under their own locale and each broader one.
+  waiters: Map<Locale, List<Size>> = Map(),
+  pub readonly is_late: Bool = false,
 }
   claim @progress.size == @items.size and @cursor <= @items.size
-  claim every index in 0..@cursor { @progress[index] is not :ready }
+  claim every index in @cursor..@items.size { @progress[index] is :ready }
+  claim every index: Size {
+    @woken.count(each => each == index)
+      == if index < @cursor and @progress[index] is :ready { 1 } else { 0 }
+  }
+
   claim @waiting_count == @progress.count(each => each is :waiting)
+
+  // News of a locale can find each message that has waited, and has yet to be answered.
+  claim every index in 0..@cursor {
+    if @progress[index] is not :answered {
+      @items[index] is :readable(wanted, _) and every each: Locale {
+        if each.can_stand_in_for(wanted) { is_listed(@waiters, each, index) }
+      }
+    }
+  }
 
   // No message waits after the deadline.
   claim if @is_late { @waiting_count == 0 }
+
+spec fn is_listed(waiters: Map<Locale, List<Size>>, under: Locale, index: Int) -> Bool {
+  waiters.get(under) is some(listed) and any each in listed { each == index }
+}
 
 pub spec fn Batch.is_answered(self, index: Int) -> Bool { @progress.get(index) is some(:answered) }
 
@@ -59,7 +81,7 @@ pub fn Batch.new(take id: Text, take fallback: List<Locale>, take items: List<It
   claim every shelf: Shelf { result.waits_rightly(shelf) }
 
   progress = List.filled(items.size, Progress.ready)
-  Batch { id, fallback, items, progress, cursor: 0, waiting_count: 0, is_late: false }
+  Batch { id, fallback, items, progress }
 }
 
 // Some messages are unanswered, and each of those is waiting.
@@ -68,7 +90,9 @@ pub spec fn Batch.is_held_up(self) -> Bool {
     and any i in 0..@items.size { @is_waiting(i) }
 }
 
-pub fn Batch.has_work(self) -> Bool { @cursor < @items.size }
+pub fn Batch.has_work(self) -> Bool { not @woken.is_empty() or @cursor < @items.size }
+
+fn Batch.next_index(self) -> Size { @woken.first() else @cursor }
 
 pub fn Batch.is_finished(self) -> Bool {
   claim result == (not @has_work() and every i in 0..@items.size { @is_answered(i) })
@@ -76,29 +100,30 @@ pub fn Batch.is_finished(self) -> Bool {
   not @has_work() and @waiting_count == 0
 }
 
-pub type Step = answer(Reply) | wants(List<Locale>) | nothing
+pub type Step = answer(Reply) | wants(List<Locale>)
 
-// Looks at the next message. One that has to wait wants all the unknown catalogs of its chain, so
-// that a broader one is already there at the deadline.
+// Looks at the next ready message. One that has to wait wants all the unknown catalogs of its
+// chain, so that a broader one is already there at the deadline.
 pub fn Batch.step(edit self, shelf: Shelf) -> Step {
   require @has_work()
+  spec next = (old self).next_index()
 
   // An answer is for a message that had none, and whatever it says, the others are left as they
   // were.
   claim match result {
     :answer(given) => index_answered_by(given, @id) is some(at)
-      and at == old @cursor
+      and at == next
       and not (old self).is_answered(at)
       and @is_answered(at)
       and every i in 0..@items.size { i == at or @progress[i] == (old @progress)[i] }
-    :wants(_) | :nothing => has_same_answers(self, old self)
+    :wants(_) => has_same_answers(self, old self)
   }
 
   claim identical(@items, old @items) and @id == old @id and @fallback == old @fallback
   claim if (old self).waits_rightly(shelf) { @waits_rightly(shelf) }
 
   // A readable message gets just what the fallback decides, labeled with the locale that was used.
-  claim if result is not :nothing and @items[old @cursor] is :readable(wanted, message) {
+  claim if @items[next] is :readable(wanted, message) {
     match fallback.resolve(shelf, chain_for(wanted, @fallback), message, @is_late) {
       :said(used, text, skipped) => result is :answer(:message(said))
         and said.locale == used.tag
@@ -111,14 +136,13 @@ pub fn Batch.step(edit self, shelf: Shelf) -> Step {
     }
   }
 
-  // No ready message is skipped, and after the deadline each one is answered.
-  claim @cursor == old @cursor + 1
-  claim (result is :nothing) == ((old @progress)[old @cursor] is not :ready)
+  // Each step deals with a message that was ready, and after the deadline it answers it.
+  claim (old @progress)[next] is :ready and @progress[next] is not :ready
   claim if @is_late { result is not :wants(_) }
 
-  index = @cursor
-  @cursor += 1
-  if @progress[index] is not :ready { return :nothing }
+  index = @next_index()
+  is_new = @woken.pop_front() is none
+  if is_new { @cursor += 1 }
   id = @id
   answer: Reply = match @items[index] {
     :unreadable(reason) => :unreadable(Unreadable { id, index, reason })
@@ -131,6 +155,7 @@ pub fn Batch.step(edit self, shelf: Shelf) -> Step {
         :waiting => {
           @progress[index] = :waiting
           @waiting_count += 1
+          if is_new { add_waiter(edit @waiters, index, wanted, chain) }
           return :wants(shelf.unknown_among(chain))
         }
       }
@@ -139,6 +164,22 @@ pub fn Batch.step(edit self, shelf: Shelf) -> Step {
 
   @progress[index] = :answered
   :answer(answer)
+}
+
+fn add_waiter(edit waiters: Map<Locale, List<Size>>, index: Size, wanted: Locale, chain: [Locale]) {
+  claim every each in chain {
+    if each.can_stand_in_for(wanted) { is_listed(waiters, each, index) }
+  }
+
+  claim every each: Locale {
+    every other: Int {
+      if is_listed(old waiters, each, other) { is_listed(waiters, each, other) }
+    }
+  }
+
+  for each in chain {
+    if each.covers(wanted) { waiters.get_or_insert(each, []).push(index) }
+  }
 }
 
 spec fn is_tried(each: Locale, wanted: Locale, fallbacks: [Locale]) -> Bool {
@@ -174,10 +215,12 @@ pub fn Batch.hear_of(edit self, news: Locale) {
     }
   }
 
-  is_fallback = @fallback.any(each => news.covers(each))
-  for index in 0..@items.size {
-    if @progress[index] is not :waiting { continue }
-    if is_fallback or @items[index] is :readable(wanted, _) and news.covers(wanted) { @wake(index) }
+  if @fallback.any(each => news.covers(each)) { return @wake_all() }
+  listed = @waiters.get(news) else return
+  for at, index in listed {
+    invariant every each in listed[..at] { not @is_waiting(each) }
+
+    @wake(index)
   }
 }
 
@@ -185,17 +228,17 @@ pub fn Batch.hear_of(edit self, news: Locale) {
 pub fn Batch.stop_waiting(edit self) {
   claim @is_late and has_same_answers(self, old self)
 
-  for index in 0..@items.size {
-    if @progress[index] is :waiting { @wake(index) }
-  }
-
+  @wake_all()
   @is_late = true
 }
 
-fn Batch.wake(edit self, index: Size) {
-  require index < @progress.size and @progress[index] is :waiting
+fn Batch.wake_all(edit self) {
+  for index in 0..@cursor { @wake(index) }
+}
 
+fn Batch.wake(edit self, index: Size) {
+  if @progress.get(index) is not some(:waiting) { return }
   @progress[index] = :ready
   @waiting_count -= 1
-  @cursor = min(@cursor, index)
+  @woken.push_back(index)
 }

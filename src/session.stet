@@ -23,6 +23,7 @@ pub type Session {
   shelf: Shelf,
   asked_at: Map<Locale, MonotonicTime> = Map(),
   jobs: List<Job> = [],         // oldest first
+  resting_count: Size = 0,      // how many of the oldest are known to need no step
   audits: List<AuditJob> = [],  // in the order of their turns
   replies: List<Reply> = [],
 }
@@ -32,6 +33,9 @@ pub type Session {
 
   // No batch gives up on its catalogs while it still has a deadline.
   claim every job in @jobs { job.deadline is none or not job.batch.is_late }
+
+  claim @resting_count <= @jobs.size
+    and every at in 0..@resting_count { not @jobs[at].needs_step() }
 
 // A job with no deadline asks for what's missing, but doesn't wait for it.
 type Job { batch: Batch, deadline: MonotonicTime?, line_size: Size }
@@ -120,6 +124,7 @@ fn Session.shelve(edit self, locale: Locale, take holding: Holding, line_size: S
   }
 
   @asked_at.swap_remove(locale)
+  @resting_count = 0
   for edit job in @jobs { job.batch.hear_of(locale) }
   for edit job in @audits {
     if job.audit.wanted(@shelf).is_empty() { job.deadline = none }
@@ -138,13 +143,14 @@ pub fn Session.work(edit self, now: MonotonicTime) -> Bool {
     any at in 0..(old @jobs).size { @has_served(old self, at) }
   }
 
-  at = @jobs.find_where(job => job.needs_step()) else return false
+  at = @resting_count
+    + (@jobs[@resting_count..].find_where(job => job.needs_step()) else return false)
+  @resting_count = at
   edit job = @jobs[at]
   if job.batch.has_work() {
     match job.batch.step(@shelf) {
       :answer(answer) => @replies.push(answer)
       :wants(locales) => for locale in locales { @ask_for(locale, now) }
-      :nothing => {}
     }
   } else if job.batch.is_finished() {
     @replies.push(:done(Done { id: job.batch.id }))
@@ -234,6 +240,7 @@ pub fn Session.pass_time(edit self, now: MonotonicTime) {
 pub fn Session.end_input(edit self) { @drop_deadlines(_ => true) }
 
 fn Session.drop_deadlines(edit self, is_over: fn(MonotonicTime) -> Bool) {
+  @resting_count = 0
   for edit job in @jobs {
     if job.deadline is some(deadline) and is_over(deadline) { job.deadline = none }
   }

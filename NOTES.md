@@ -3,6 +3,7 @@
 ## Open questions
 - Should an exact branch for the cap itself, such as `=99`, take a number that's shown as "99+"? It does, since by rule 1 the digits that are shown choose the branch. So if that branch, or the cap's plural form, doesn't print the number, the reader sees no mark: with a cap of 1, `=1 {One message}` is also said of 250.
 - May a `cap_mark` read as decimal places, as ".0" does? Not in a style that can also print the cap with those places. With a cap of 99, both 250 and 99.0 would print as "99.0" and could take different words, against rule 8. So that style is faulty, though the ticket allows any mark.
+- Does rule 14 hold past the limits on waiting? It's taken not to. A batch beyond 1,000 or 16 MiB still falls back at once with `late_catalog`, as README.md says, so an app has to keep within those.
 
 ## Rules that must always hold
 1. The words agree with the number that I see: a plural is chosen by the digits that are shown, with their decimal places.
@@ -18,6 +19,7 @@
 11. A printed list has each of my items once, in order and unchanged, and its plural agrees with how many there are.
 12. A date's names and a list's joining words come from the same catalog as the rest of the sentence.
 13. I see a cap's mark just when my number would otherwise have printed as more than the cap.
+14. A catalog that I send promptly isn't made late by how many batches are waiting.
 
 ## Other rules
 - Where a line's JSON repeats a name, the last one counts. Half of a surrogate pair becomes U+FFFD.
@@ -39,6 +41,7 @@
 - If a catalog's `numbers` has several faults, the refusal names one of them.
 - A refused catalog changes nothing. An earlier one stays in use, and messages that were waiting go on waiting.
 - A deadline counts from when the server reads the request. A connection's requests are taken in order, so its own heavy batches can delay its other replies.
+- A catalog is in time if it reaches the server by the deadline, behind at most 48 MiB of other requests. So a message can wait past its deadline while the server works through what's ahead of a catalog, or of any line with `catalog"` in it.
 - A shutdown takes at most 4 s. Replies that a caller hasn't made room for by then are lost.
 - An audit checks a message in the closest catalog that has it, and not in the broader ones behind that.
 - An audit takes a value for a date or a list even if the source's style of that kind is faulty. A style that mixes kinds counts as a date's if it has `date`, and otherwise as a list's if it has `list`.

@@ -85,7 +85,7 @@ An `id` is a string that no unfinished request is using. A value is a string, a 
 
 **Broken characters.** In any string of a `render` request, bytes that aren't UTF-8 are read as U+FFFD, and the good characters around them are kept. Any other request with such bytes in a string is `refused`, so a catalog that was saved in Latin-1 is never shown garbled. A line that wouldn't be a request even with those bytes replaced gets `goodbye`.
 
-**Fallback.** A message tries its locale and the broader ones, and then each of `fallback` in the same way, as in fr-CA, fr, en. It passes over a catalog that can't render all of it. If it comes to one that you haven't sent, it waits for up to `deadline_ms`, which is 1000 by default. `skipped` gives a `locale`, a `code` and a `detail` for each reason that one was passed over. The codes are `no_catalog`, `late_catalog`, `missing_message`, `bad_syntax`, `missing_term`, `term_cycle`, `bad_rules`, `bad_style`, `missing_value`, `wrong_value`, `missing_branch` and `too_large`.
+**Fallback.** A message tries its locale and the broader ones, and then each of `fallback` in the same way, as in fr-CA, fr, en. It passes over a catalog that can't render all of it. If it comes to one that you haven't sent, it waits for up to `deadline_ms`, which is 1000 by default. A catalog that has arrived by then counts, even if it's queued behind other requests, and waiting for catalogs costs little more than sending them first. `skipped` gives a `locale`, a `code` and a `detail` for each reason that one was passed over. The codes are `no_catalog`, `late_catalog`, `missing_message`, `bad_syntax`, `missing_term`, `term_cycle`, `bad_rules`, `bad_style`, `missing_value`, `wrong_value`, `missing_branch` and `too_large`.
 
 A broader locale is a shorter tag, whatever its script, so zh-Hant falls back to zh before any of `fallback`. If your app has both Chinese scripts, call their catalogs zh-Hans and zh-Hant, and have none called zh.
 
@@ -231,4 +231,5 @@ Only tested:
 - Reading `cap` and `cap_mark`, and which are faulty, on examples (src/render.tests and src/main.tests). That a mark is only refused for printing like another number if it really does, on generated symbols (src/style.tests).
 - That an empty translation changes no sentence and no audit, on generated catalogs (src/catalog.tests).
 - That the audit finds all that a sweep of values does, on generated translations with seven languages' rules, ordinals, styles, caps and term arguments (src/drafts.tests). It tries a sample of numbers, so it could miss a form of a very unusual rule, one that several exact branches nearly hide, or a branch that needs decimals where one number has both a `plural` and a `selectordinal`.
+- That a prompt catalog isn't late with 1,000 batches waiting, that waiting costs little however the messages are split, and that a flood of batches doesn't put a deadline off, on the built server (test/run.py). A generated test counts the steps that a catalog costs (src/session.tests). slow/slow_reader.py, which is run by hand, has a caller that takes over a minute to read a batch.
 - The largest batches, catalogs, caps, lists, date names and audits, and a caller that sends them without reading, on the built server (test/run.py).

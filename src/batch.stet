@@ -92,6 +92,8 @@ pub spec fn Batch.is_held_up(self) -> Bool {
 
 pub fn Batch.has_work(self) -> Bool { not @woken.is_empty() or @cursor < @items.size }
 
+pub fn Batch.has_waiting(self) -> Bool { @waiting_count > 0 }
+
 fn Batch.next_index(self) -> Size { @woken.first() else @cursor }
 
 pub fn Batch.is_finished(self) -> Bool {

@@ -48,6 +48,13 @@ pub fn parse(line: [u8]) -> Request fails NotARequest | Refusal {
   }
 }
 
+// A place in the last line that may be a `catalog` or a `no_catalog`, found without parsing any.
+pub fn find_last_catalog(lines: [u8]) -> Size? {
+  claim if result is some(at) { at <= lines.size }
+
+  lines.find_last_bytes(`catalog"`)
+}
+
 // These aren't JSON, but some libraries write them, as Python's does.
 const non_finite_words: List<Text> = ["NaN", "Infinity", "-Infinity"]
 

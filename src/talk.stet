@@ -23,6 +23,7 @@ const quotas: Quotas = Quotas {}
 const max_unread_input = quotas.shelf_bytes + quotas.waiting_bytes
 
 const write_size = 64 << 10
+const read_ahead_interval = 20ms  // Each read may move all of the unread input.
 const shutdown_check_interval = 250ms
 
 // A caller that has closed its side may have gone altogether, so its audits don't run for ever.
@@ -30,11 +31,11 @@ const audit_time_after_close = 30s
 const never_woken = tasks.Notify.new()
 
 // `output` holds replies back, so that many small ones share a write.
-type Talk { session: Session = Session(quotas), output: Text = "" }
+type Talk { session: Session = Session(quotas), output: Text = "", next_read_ahead: MonotonicTime }
 
 // Whatever ends the requests, the batches that were accepted are still answered if that's possible.
 pub fn handle_connection(edit connection: Connection) {
-  var talk = Talk {}
+  var talk = Talk { next_read_ahead: Clock.monotonic() }
   talk.serve(edit connection) catch e {
     if e is EndReason(:aborted | :stopped(_)) { fail EndReason.aborted }
     talk.finish(edit connection, if e is EndReason(:closed) { audit_time_after_close } else { 0s })
@@ -63,12 +64,26 @@ fn Talk.serve(edit self, edit connection: Connection) {
       @wait_for_input(edit connection, now) catch e { end = e }
     }
 
-    for _ in 0..connection.buffered().count(byte => byte == '\n') { @receive_line(edit connection) }
+    input = connection.buffered()
+    taken = if end is none { @input_before_deadlines(input, now) } else { input }
+    for _ in 0..taken.count(byte => byte == '\n') { @receive_line(edit connection) }
     if end is some(reason) { fail reason }
     @session.pass_time(now)
     @work_in_background()
     @work(edit connection)
   }
+}
+
+// The lines to deal with before any deadline passes. A catalog that has come in time counts however
+// far back it is, but a long queue of other requests doesn't put a deadline off.
+fn Talk.input_before_deadlines(self, input: [u8], now: MonotonicTime) -> [u8] {
+  if input.size <= max_line_size { return input }
+  var last = max_line_size
+  if @session.next_deadline() is some(deadline) and deadline <= now {
+    if request.find_last_catalog(input) is some(at) { last = max(last, at) }
+  }
+
+  input.first_items(last + input[last..].find_or_end('\n') + 1)
 }
 
 // Waits for input or the next deadline, and then takes in all that has arrived.
@@ -81,15 +96,36 @@ fn Talk.wait_for_input(edit self, edit connection: Connection, now: MonotonicTim
   }
 
   if @session.has_background_work() or connection.buffered().has('\n') { patience = 0s }
-  while connection.buffered_size() <= max_line_size + "\r".size {
-    if connection.wait_for_more_input_or(never_woken, patience, () => false) is not :input {
-      return
-    }
+  is_full = take_in(edit connection, max_line_size + "\r".size, patience)
+  if is_full and not connection.buffered().has('\n') { fail EndReason.too_long }
+}
 
-    patience = 0s
+// While messages wait, the caller's writes mustn't be held up, or a catalog that it sent at once
+// would be late for being behind others.
+fn Talk.read_ahead(edit self, edit connection: Connection) {
+  // If the input has ended, wait_for_input will see that too.
+  if @session.has_waiting() {
+    _ = take_in(edit connection, max_unread_input, 0s) catch _ { false }
   }
 
-  if not connection.buffered().has('\n') { fail EndReason.too_long }
+  @next_read_ahead = Clock.monotonic() + read_ahead_interval
+}
+
+// Reads all that has arrived. Returns true if it stopped with over `limit` bytes unread.
+fn take_in(edit connection: Connection, limit: Size, patience: Duration) -> Bool {
+  var timeout = patience
+  while connection.buffered_size() <= limit {
+    woken_by = connection.wait_for_more_input_or(never_woken, timeout, () => false) catch :idle {
+      // The listener takes a line that's been left unread for one that the caller hasn't finished.
+      if connection.buffered().has('\n') { return false }
+      fail EndReason.idle
+    }
+
+    if woken_by is not :input { return false }
+    timeout = 0s
+  }
+
+  true
 }
 
 // What a line makes ready is answered before the next is read, which holds back a fast sender.
@@ -122,7 +158,9 @@ fn Talk.finish(edit self, edit connection: Connection, audit_time: Duration) {
 fn Talk.work(edit self, edit connection: Connection) {
   loop {
     @pass_on_replies(edit connection)
-    if not @session.work(Clock.monotonic()) { return }
+    now = Clock.monotonic()
+    if now >= @next_read_ahead { @read_ahead(edit connection) }
+    if not @session.work(now) { return }
   }
 }
 

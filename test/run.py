@@ -168,6 +168,7 @@ def mail(batches, size, locales, catalog, is_sent_first=False, **options):
 
 ONLY_HI = {"messages": {"hi": "Hi"}}
 OTHER_MESSAGES = {f"m{n}": f"This is the plain message number {n}." for n in range(10_000)}  # 510 KB
+SLOW_TERMS = {"slow": "{-none}" * 1000, "none": ""}
 
 
 def a_mailing_in_many_batches_is_in_its_own_languages():
@@ -176,9 +177,20 @@ def a_mailing_in_many_batches_is_in_its_own_languages():
 
 def a_prompt_catalog_is_not_late_however_much_is_waiting():
     """The messages for the first catalogs take longer to render than the deadline allows."""
-    terms = {"slow": "{-none}" * 1000, "none": ""}
-    catalog = {"terms": terms, "messages": {"hi": "{-slow}", **OTHER_MESSAGES}}
+    catalog = {"terms": SLOW_TERMS, "messages": {"hi": "{-slow}", **OTHER_MESSAGES}}
     mail(1000, 100, languages(40), catalog)
+
+
+def a_deadline_is_kept_behind_a_flood_of_ready_batches():
+    """The sender is faster than the server, which mustn't wait to see all that it has to say."""
+    client = BusyClient()
+    client.load("en", terms=SLOW_TERMS, messages={"hi": "Hello", "slow": "{-slow}"})
+    client.send("render", id="late", locale="en-GB", deadline_ms=50, messages=[{"name": "hi"}])
+    messages = [{"name": "slow", "values": {"pad": "x" * 1000}}] * 1000
+    client.post(line_of("render", id="b", locale="en", messages=messages) * 60)  # 1 MB each
+    ids = [client.until_done()[-1]["id"] for _ in range(61)]
+    client.close()
+    assert ids.index("late") < 30, ids.index("late")
 
 
 def waiting_costs_little_more_than_sending_catalogs_first():
@@ -352,12 +364,24 @@ def an_endless_line_is_cut_off():
         assert len(replies) == 1 + 3 * waiting and "was over" in replies[-1]["reason"], replies
 
 
+def a_long_line_that_was_read_ahead_is_cut_off():
+    client = Client()
+    client.load("en", terms=SLOW_TERMS, messages={"m": "{-slow}"})
+    messages = [{"name": "m", "locale": "de"}] + [{"name": "m"}] * 9_999
+    client.send("render", id="b", locale="en", deadline_ms=60_000, messages=messages)
+    client.socket.sendall(b" " * (5 << 20) + b"\n")
+    start = time.monotonic()
+    assert "was over" in json.loads(list(client.lines)[-1])["reason"]
+    assert time.monotonic() - start < 30
+
+
 CHECKS = [
     many_clients_keep_their_own_catalogs,
     the_largest_batches_wait_for_the_largest_catalog,
     callbacks_can_be_answered_one_by_one,
     a_mailing_in_many_batches_is_in_its_own_languages,
     a_prompt_catalog_is_not_late_however_much_is_waiting,
+    a_deadline_is_kept_behind_a_flood_of_ready_batches,
     waiting_costs_little_more_than_sending_catalogs_first,
     all_that_may_be_kept_can_be_sent_without_reading,
     the_largest_lines_of_broken_characters_are_answered,
@@ -371,6 +395,7 @@ CHECKS = [
     runaway_terms_are_stopped,
     a_caller_that_stops_sending_is_still_answered,
     an_endless_line_is_cut_off,
+    a_long_line_that_was_read_ahead_is_cut_off,
 ]
 
 command = [os.environ["PROGRAM"], "--listen", f"127.0.0.1:{PORT}"]

@@ -711,3 +711,32 @@ test "a mark may hold digits and symbols, unless two numbers would then print al
     expect said("de", "unread", "n", ["25000"]) == [expected]
   })
 }
+
+const one_form = `"plurals":{"one":"i = 1 and v = 0"}`
+
+// Each finding's locale, message, code, detail and text.
+fn findings_with_text(tag: Str) -> List<Text> {
+  var replies = send("app", [audit_line(tag)])
+  expect replies.pop() is some(end) and end.contains(`"findings":` + "{replies.size},")
+  replies.map(line => {
+    reply = json.parse(line)
+    ["locale", "name", "code", "detail", "text"].map(name => reply.at(name).text()).join(" | ")
+  })
+}
+
+test "an audit reports a number that's printed without the style that its source gives it" {
+  with_server(() => {
+    load_with("en", one_form + `,"styles":{"s":{"scale":-2,"prefix":"$"}}`, [
+      styled("pay", `Pay {n}`, `"n":"s"`),
+    ])
+    german = `{n, plural, =0 {Gratis} one {Zahle # $} other {Zahle # $}}`
+    load_with("de", one_form, [styled("pay", german, "")])
+    expect findings_with_text("de")
+      == ["de | pay | drops_style | n has a style in the source, and none here | Zahle 1 $"]
+    expect findings_in("de").map(each => each.values) == [`{"n":1}`]
+    expect said("de", "pay", "n", ["1", "1999"]) == ["de: Zahle 1 $", "de: Zahle 1999 $"]
+
+    load_with("de", one_form + `,"styles":{"s":{}}`, [styled("pay", german, `"n":"s"`)])
+    expect findings_in("de").is_empty()
+  })
+}

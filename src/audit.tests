@@ -331,6 +331,20 @@ test "nor does it miss one that a sweep of lists finds" (draft: Draft) {
   check_against_sweep(list_sender, draft, lists)
 }
 
+// Each of those counts as n, with each gender and several numbers as k.
+fn combinations(counts: [message.Value], draft: Draft) -> List<Values> {
+  var all = List<Values>()
+  for k in sweep("0 1 3 5 21 1.5 -1", draft.k_style) {
+    for gender in ["female", "male", "other"] {
+      for n in counts {
+        all.push(Map.of_pairs([("g", :text(gender)), ("n", n), ("k", k)]))
+      }
+    }
+  }
+
+  all
+}
+
 fn check_against_sweep(source: Str, draft: Draft, counts: [message.Value]) {
   target = draft.catalog()
   found = findings(shelf_of([("en", source), ("xx", target)]), "xx")
@@ -338,15 +352,10 @@ fn check_against_sweep(source: Str, draft: Draft, counts: [message.Value]) {
 
   catalog = catalog_of(target)
   var met = Set<Problem>(), left_to_other = Set<Problem>()
-  for k in sweep("0 1 3 5 21 1.5 -1", draft.k_style) {
-    for gender in ["female", "male", "other"] {
-      for n in counts {
-        values: Values = Map.of_pairs([("g", :text(gender)), ("n", n), ("k", k)])
-        match render.render(catalog, Message { name: "m", values }) {
-          :broken(problems) => met.extend(problems)
-          :whole(_, gaps) => left_to_other.extend(gaps.filter_map(gap => due_for(gap, values)))
-        }
-      }
+  for values in combinations(counts, draft) {
+    match render.render(catalog, Message { name: "m", values }) {
+      :broken(problems) => met.extend(problems)
+      :whole(_, gaps) => left_to_other.extend(gaps.filter_map(gap => due_for(gap, values)))
     }
   }
 
@@ -362,4 +371,30 @@ fn due_for(gap: Gap, values: Values) -> Problem? {
   if values.get(gap.name) is some(:number(n)) and n.is_negative { return none }
   place = if gap.term is some(term) { "in -{term}, " } else { "" }
   Problem { code: :uses_other, detail: "{place}{gap.name} has no branch for {try gap.key}" }
+}
+
+// A draft's only other digits are in the keys of its exact branches.
+fn shows_number(text: Str) -> Bool {
+  text.words().any(word => not word.starts_with("=") and word.bytes.any(byte => byte.is_digit()))
+}
+
+test "a user can't see a styled number without any style, unless the audit says so" (draft: Draft) {
+  source = sender_with(`{"scale":-2}`)
+  for style in [StyleName.plain, draft.n_style] {
+    target = Draft { ..draft, n_style: style }.catalog()
+    found = findings(shelf_of([("en", source), ("xx", target)]), "xx")
+    drops = found.filter(each => each.code.name == "drops_style")
+    expect drops.size <= if style is :plain { 1 } else { 0 }
+    expect drops.all(each => each.detail.starts_with("n ") and shows_number(each.text else ""))
+
+    // A fault may hide it, since only an example that renders can show it.
+    if style is not :plain or found.any(each => each.text is none) { continue }
+    catalog = catalog_of(target)
+    is_seen = combinations(sweep(many_numbers, style), draft).any(values => {
+      render.render(catalog, Message { name: "m", values }) is :whole(text, _)
+        and shows_number(text)
+    })
+
+    if is_seen { expect drops.size == 1 }
+  }
 }

@@ -47,6 +47,7 @@
 - An audit takes a value for a date or a list even if the source's style of that kind is faulty. A style that mixes kinds counts as a date's if it has `date`, and otherwise as a list's if it has `list`.
 - It does so even if the source's text never uses the value. A number that's styled and never used counts as not sent.
 - If the source lacks a message, or its template is faulty, the translation's own styles tell an audit which values are dates and lists.
+- A source's style counts for `drops_style` even if it's faulty or unknown, or the source only counts the number. Unlike `uses_other`, it's reported even if only a negative number is printed.
 - An audit reports `uses_other` only from examples that render, so mending a fault can bring more findings.
 - An audit reports the faults that a negative number reaches, but no `uses_other` for one. So `=1` and `other` pass, though they say "-1 files".
 - An audit gives no `uses_other` for a misspelled choice inside a term, such as `{-brand, case: genitiv}` or a term that selects on `gendre`.

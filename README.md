@@ -181,6 +181,12 @@ There are no time zones, so send the reader's own time. There's no calendar but 
 ## Audits
 An audit goes through the messages of `source` and `locale`, with their broader locales. It takes the source's message to say which values the app sends, makes up examples for each branch of the translation, and renders them. Each fault is reported once for each message, with one of the codes above. It also reports `uses_other`, with the `text` that a user would read, where a translation renders but has no branch for one of its language's plural forms, or for a gender that the source has, or selects on a value that the source doesn't use.
 
+A translation that renders can also leave out something that the source has. That's reported once for each message and value, with a `detail` that names the value, and the `text` that a user would read. It changes no sentence. It isn't reported if the source's message is missing, has a faulty template, or is itself the one being checked, nor until an example renders.
+
+| Code | Cause | What it doesn't catch |
+|-|-|-|
+| `drops_style` | The source gives a value a number's style, and the translation prints it with none, as in "Zahle 1999 $" for "Pay $19.99". The example is one that prints it. | Any style will do, even `{}`. Two styles are never compared, since languages may scale differently, so a wrong scale or a lost cap passes. |
+
 An audit takes a value for a date or a list just when the source's message gives it that kind of style, so give a list one even if the source only counts it. An example date has a time just when the source's pattern shows one. Example lists reach each branch and plural form that a list can, and no other form is reported. A finding's `values` can be sent back as they are.
 
 ## Limits
@@ -217,7 +223,7 @@ Proved:
 - **No message waits needlessly.** It waits only while its batch has a deadline, and only for a catalog that's closer than any that can render it. That stays true as you send and drop catalogs.
 - **A batch stops waiting when the server sees that its deadline has come.** One batch's deadline never ends another's wait. Setting the deadline, looking at the clock in time, and ending the wait early when the connection closes are only tested, as are audits' deadlines.
 - **No message is answered twice, and `done` comes only when all are answered.** Each answer has its batch's id and its own index. That every batch does finish, and that other requests don't disturb it, are only tested.
-- **An audit's finding is real.** Rendering its values in the catalog that it names reaches its fault, or gives its `text`. If neither the audited locale nor a broader one has the message, the code is `missing_message`. It isn't proved that an audit finds every fault, that it checks the closest catalog, or that a `uses_other` has the right `detail`. Those are only tested.
+- **An audit's finding is real.** Rendering its values in the catalog that it names reaches its fault, or gives its `text`. If neither the audited locale nor a broader one has the message, the code is `missing_message`. It isn't proved that an audit finds every fault, that it checks the closest catalog, or that a finding with a `text` is deserved and has the right `detail`. Those are only tested.
 - **No input makes this program's own code index out of range or overflow a number,** apart from counters. The depth of its recursion and a few stated assumptions are checked as it runs.
 
 Only tested:
@@ -231,5 +237,6 @@ Only tested:
 - Reading `cap` and `cap_mark`, and which are faulty, on examples (src/render.tests and src/main.tests). That a mark is only refused for printing like another number if it really does, on generated symbols (src/style.tests).
 - That an empty translation changes no sentence and no audit, on generated catalogs (src/catalog.tests).
 - That the audit finds all that a sweep of values does, on generated translations with seven languages' rules, ordinals, styles, caps and term arguments (src/drafts.tests). It tries a sample of numbers, so it could miss a form of a very unusual rule, one that several exact branches nearly hide, or a branch that needs decimals where one number has both a `plural` and a `selectordinal`.
+- That `drops_style` is reported just when a sweep of values shows the number with no style, on generated translations (src/audit.tests).
 - That a prompt catalog isn't late with 1,000 batches waiting, that waiting costs little however the messages are split, and that a flood of batches doesn't put a deadline off, on the built server (test/run.py). A generated test counts the steps that a catalog costs (src/session.tests). slow/slow_reader.py, which is run by hand, has a caller that takes over a minute to read a batch.
 - The largest batches, catalogs, caps, lists, date names and audits, and a caller that sends them without reading, on the built server (test/run.py).

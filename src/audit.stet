@@ -4,7 +4,7 @@ import ./catalog { Catalog, Checked, Translation }
 import ./examples { Examples }
 import ./locale { Locale }
 import ./message { Message, Values }
-import ./problem { Problem }
+import ./problem { Code, Problem }
 import ./render { Gap, Rendering }
 import ./reply { Audited, Finding, Named, Reply }
 import ./request { Refusal }
@@ -143,6 +143,7 @@ fn Check.findings_for(
 
   problems = match rendering {
     :whole(_, gaps) => gaps.filter_map(gap => suspicion(gap, example.values, @original))
+      + @drops(target, example.values)
     :broken(found) => found
   }
 
@@ -175,13 +176,48 @@ spec fn is_reached(finding: Finding, example: Message, shelf: Shelf, targets: [L
       and shelf.catalog(each) is some(catalog)
       and match render.render(catalog, example) {
         :broken(problems) => problems.has(Problem { code: finding.code, detail: finding.detail })
-        :whole(text, gaps) => finding.code is :uses_other and finding.text == text and gaps.size > 0
+        :whole(text, gaps) => finding.text == text
+          and (is_drop(finding.code) or (finding.code is :uses_other and gaps.size > 0))
       }
   }
 }
 
+spec fn is_drop(code: Code) -> Bool { code is :drops_style }
+
 spec fn has_message(shelf: Shelf, each: Locale, name: Str) -> Bool {
   shelf.catalog(each) is some(catalog) and catalog.messages.has(name)
+}
+
+// What the source has and the translation leaves out, as an example that renders shows it.
+fn Check.drops(self, target: Found?, values: Values) -> List<Problem> {
+  claim every problem in result { is_drop(problem.code) }
+
+  original = @original else return []
+  (catalog, translation) = usable(target) else return []
+  dropped_styles(original, catalog, translation, values)
+}
+
+fn dropped_styles(
+  original: Survey,
+  catalog: Catalog,
+  translation: Translation,
+  values: Values,
+) -> List<Problem> {
+  claim every problem in result { problem.code is :drops_style }
+
+  unstyled = original.usages.filter_map((name, usage) => {
+    if usage.style_kind is some(:number) and not translation.styles.has(name) {
+      copy name
+    } else {
+      none
+    }
+  })
+
+  if unstyled.is_empty() { return [] }
+  printed = render.printed_values(catalog, translation, values)
+  unstyled.filter(name => printed.has(name)).map(name => {
+    Problem { code: :drops_style, detail: "{name} has a style in the source, and none here" }
+  })
 }
 
 // Returns none for a gap that's just what `other` is for, such as a gender that the source doesn't

@@ -191,6 +191,30 @@ test "a translation's own style makes a date or a list only if there's no source
     == expected
 }
 
+// What an audit of fr finds in message m, where en gives x that style, and fr gives it none.
+fn unstyled(source: Str, style: Str, target: Str) -> Text {
+  french = json.object()
+    .raw("plurals", english_plurals)
+    .raw("terms", `{"sum":"{x}"}`)
+    .object("messages", json.object().text("m", target))
+  findings(shelf_of([("en", styling(source, style)), ("fr", french.finish())]), "fr")
+    .map(each => "{each.code.name} {each.text else "-"}")
+    .join("; ")
+}
+
+test unstyled {
+  `{x}`, `{}`, `{x} {x}`                               => "drops_style 2 2"
+  `{x}`, `{"faulty":1}`, `{x}`                         => "drops_style 2"
+  `{x}`, `{}`, `{g, select, f {{-sum}} other {}}`      => "uses_other ; drops_style 2"
+  `{x}`, `{}`, `{x, plural, =1 {} one {#} other {}}`   => "drops_style -1"
+  `{x}`, `{}`, `{x, plural, one {# {-lost}} other {}}` => "missing_term -"
+  `{x, plural, other {}}`, `{}`, `{x}`                 => "drops_style 2"
+  `{x, plural, other {}}`, `{}`, `{x, plural, one {} other {}}` => ""
+  `{x, plural, other {}}`, `{}`, `{-sum, x: free}`     => ""
+  `{x}`, `{"list":{"between":""}}`, `{x, plural, one {#} other {#}}` => ""
+  `{x`, `{}`, `{x}`                                    => ""
+}
+
 test "missing catalogs aren't taken for a pass" {
   expect run(shelf_of([("ru", russian)]), "ru") is [:refused(_)]
   expect run(shelf_of([("en", english)]), "ru").last() is some(:audited(end))
@@ -383,7 +407,7 @@ test "a user can't see a styled number without any style, unless the audit says 
   for style in [StyleName.plain, draft.n_style] {
     target = Draft { ..draft, n_style: style }.catalog()
     found = findings(shelf_of([("en", source), ("xx", target)]), "xx")
-    drops = found.filter(each => each.code.name == "drops_style")
+    drops = found.filter(each => each.code is :drops_style)
     expect drops.size <= if style is :plain { 1 } else { 0 }
     expect drops.all(each => each.detail.starts_with("n ") and shows_number(each.text else ""))
 

@@ -14,7 +14,8 @@ pub type Code =
   | wrong_value
   | missing_branch
   | too_large
-  | uses_other  // Only an audit reports this, since the message is still rendered.
+  | uses_other  // Only an audit reports this and the rest, since the message is still rendered.
+  | drops_style
 
 // The detail is for people, and its wording may change.
 pub data Problem { code: Code, detail: Text }

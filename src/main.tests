@@ -650,6 +650,22 @@ test "a number is scaled and rounded before it's compared with its cap" {
   })
 }
 
+test "a capped number takes no exact branch" {
+  with_server(() => {
+    wording =
+      capped_wording.replace(`"styles": {`, `"ordinals": {}, "styles": {"tiny": {"cap": 1},`)
+    load_with("en", wording, [
+      styled("spent", `{n, plural, =100 {Exactly on budget} other {# of budget}}`, `"n":"share"`),
+      styled("mail", `{n, plural, =1 {Just one} one {# message} other {# messages}}`, `"n":"tiny"`),
+      styled("rank", `{n, selectordinal, =99 {Last} other {No. #}}`, n_as_badge),
+    ])
+    expect said("en", "spent", "n", ["1", "1.004"]) == List.filled(2, "en: Exactly on budget")
+    expect said("en", "spent", "n", ["1.005", "1.5"]) == List.filled(2, "en: 100+% of budget")
+    expect said("en", "mail", "n", ["1", "250"]) == ["en: Just one", "en: 1+ message"]
+    expect said("en", "rank", "n", ["99", "100"]) == ["en: Last", "en: No. 99+"]
+  })
+}
+
 test "a cap has its catalog's digits and grouping, and its style's mark" {
   with_server(() => {
     japanese = `"numbers":{"group":","},"styles":{"badge":{"cap":9999,"cap_mark":"超"}}`

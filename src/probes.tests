@@ -58,7 +58,9 @@ test "probes reach every form that a sweep of numbers does" {
 }
 
 fn forms(rules: Rules, style: Style, exact: Set<Number>, values: [Number]) -> Set<Form> {
-  shown = values.map(value => style.display(value)).filter(each => not exact.has(each.number))
+  shown = values
+    .map(value => style.display(value))
+    .filter(each => each.is_capped or not exact.has(each.number))
   Set.of(shown.map(each => rules.form_of(each)))
 }
 

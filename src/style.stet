@@ -67,7 +67,7 @@ pub fn Style.has_ambiguous_mark(self, symbols: Symbols) -> Bool {
 
 // A number with just the digits that the reader sees. Both its text and its plural form are taken
 // from here, so they can't disagree. If it's capped, those digits are the cap's.
-pub type Displayed { pub readonly number: Number, is_capped: Bool = false, style: Style }
+pub type Displayed { pub readonly number: Number, pub readonly is_capped: Bool = false, style: Style }
   // A capped number is the cap, with just the places that min_decimals asks for.
   claim if @is_capped {
     @style.cap is some(cap)

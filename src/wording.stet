@@ -113,6 +113,13 @@ spec fn printed(context: Context, terms: [TermUse], name: Str) -> [u8]? {
 spec fn branch_taken(context: Context, terms: [TermUse], choice: Choice) -> Int? {
   claim if result is some(at) { 0 <= at < choice.branches.size }
 
+  // An exact branch is only said of a number that's shown as exactly that number, with no mark.
+  claim if result is some(at) and choice.kind is not :select and choice.branches[at].key.bytes.first() == '=' {
+    counted(context, terms, choice.name) is some(count)
+      and choice.branches[at].key.bytes[1..] == count.number.spelling()
+      and not count.is_capped
+  }
+
   key = match choice.kind {
     :select => match argument_in(terms, choice.name) else context.values.get(choice.name) {
       some(:text(text)) => text.bytes

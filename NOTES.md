@@ -1,12 +1,10 @@
 # Notes
 
 ## Open questions
-- Should an exact branch for the cap itself, such as `=99`, take a number that's shown as "99+"? It does, since by rule 1 the digits that are shown choose the branch. So if that branch, or the cap's plural form, doesn't print the number, the reader sees no mark: with a cap of 1, `=1 {One message}` is also said of 250.
-- May a `cap_mark` read as decimal places, as ".0" does? Not in a style that can also print the cap with those places. With a cap of 99, both 250 and 99.0 would print as "99.0" and could take different words, against rule 8. So that style is faulty, though the ticket allows any mark.
 - Does rule 14 hold past the limits on waiting? It's taken not to. A batch beyond 1,000 or 16 MiB still falls back at once with `late_catalog`, as README.md says, so an app has to keep within those.
 
 ## Rules that must always hold
-1. The words agree with the number that I see: a plural is chosen by the digits that are shown, with their decimal places.
+1. The words agree with the number that I see: a plural is chosen by the digits that are shown, with their decimal places. But a capped number takes no exact branch.
 2. A sentence is never in two languages: all of its words, terms, plural rules and number styles come from one catalog.
 3. One broken message never costs me the others, and each message of a batch is answered exactly once.
 4. I get the closest language that works. A broader one is used only if the closer one is missing, is broken, or hasn't come by the deadline.
@@ -20,6 +18,7 @@
 12. A date's names and a list's joining words come from the same catalog as the rest of the sentence.
 13. I see a cap's mark just when my number would otherwise have printed as more than the cap.
 14. A catalog that I send promptly isn't made late by how many batches are waiting.
+15. An exact branch is only said of a number that's shown as exactly that number, with no mark.
 
 ## Other rules
 - Where a line's JSON repeats a name, the last one counts. Half of a surrogate pair becomes U+FFFD.
@@ -27,7 +26,6 @@
 - A request needs its newline. If the input ends without one, the last line gets no reply.
 - An `id` has 1 to 128 characters, and a language tag has at most 8 subtags.
 - A number that rounds to zero has no minus sign, and a minus sign comes before a style's prefix.
-- A capped number takes the plural form and the exact branch of the cap as it's printed, and never those of the number that was sent.
 - A `cap` is written without a point or an exponent, as a style's other numbers are. A `cap` or a `cap_mark` that's null makes the style faulty.
 - If a number meets two plural rules, the first of zero, one, two, few and many is used.
 - A translation that lacks a plural form is rendered with its `other`, and doesn't fall back. The audit reports it.

@@ -132,7 +132,7 @@ That says "99 new messages" for 99, and "99+ new messages" for 250.
 
 If a number is greater than the cap once it's scaled and rounded, the cap is printed in its place, and then the `cap_mark`. The cap isn't scaled. It has the catalog's digits, the style's grouping and just the places that `min_decimals` asks for, and it goes with its mark between the `prefix` and the `suffix`, as in "$500.00+" or "100+%". A negative number or a list's length is never capped.
 
-The words go by the digits that are shown, so "99+" takes the form that 99 does, and a branch for `=99` if there is one. Print the number in that branch, or the reader won't see the mark.
+The words go by the digits that are shown, so "99+" takes the form that 99 does. Print the number in that form's branch, or the reader won't see the mark. A capped number takes no exact branch, in a `plural` or a `selectordinal`, since "99+" isn't exactly 99.
 
 A style is faulty if its `cap` or `cap_mark` is null or outside the limits below, if it has a `cap_mark` and no `cap`, or if it's a date's or a list's and has either. It's also faulty if its mark would make a capped number print just as an uncapped one does. Only the catalog's `decimal` and then zeros can do that, in a style that sets neither count of decimals: with `{"cap": 99, "cap_mark": ".0"}`, 250 would look just like 99.0.
 
@@ -213,6 +213,7 @@ The proofs start once a request or a catalog has been read and stored, and end o
 
 Proved:
 - **Plurals agree with the printed digits.** A number is shown with the same digits throughout a sentence and its terms. Those digits choose its exact branch or its form, by CLDR's arithmetic. Any digits in a prefix, a suffix or a cap's mark don't count.
+- **An exact branch is only said of a number that's shown as exactly that number, with no mark.** A capped number takes the form of the cap as it's printed.
 - **Numbers that print alike in one style take the same words.** A style's decimal places or its cap can make two numbers print alike, as 100 and 250 do in "99+". Nothing else can, whatever symbols the catalog has, and a capped number never prints as an uncapped one does. Whether two characters look alike in a font isn't checked.
 - **The number that's printed is the right one,** at any length. Unless it's capped, it's your value, scaled and rounded as its style says, with the right sign and decimal places.
 - **A number is capped just when it would otherwise be shown as more than the cap.** It then prints as the cap, with the places that `min_decimals` asks for, and the mark. No other number, and no list's length, gets a mark. A branch that doesn't print the number shows no mark.

@@ -148,6 +148,19 @@ test "an audit checks what a cap lets a user see, and nothing else" {
   ]
 }
 
+test "the cap's exact branch and the cap's form are each checked" {
+  catalog = `{"plurals":` + english_plurals + `
+    , "styles": {"tiny": {"cap": 1}}, "messages": {
+      "both": {"text": "{n, plural, =1 {{-a}} one {{-b}} other {}}", "styles": {"n": "tiny"}},
+      "mail": {"text": "{n, plural, =1 {Just one} other {# messages}}", "styles": {"n": "tiny"}}}}
+    `
+  expect summaries(shelf_of([("en", catalog)]), "en") == [
+    `en both missing_term {"n":1}`,
+    `en both missing_term {"n":2}`,
+    `en mail uses_other {"n":2}`,
+  ]
+}
+
 // A catalog whose message m gives its value x that style.
 fn styling(text: Str, style: Str) -> Text {
   json.object()

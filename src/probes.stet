@@ -18,7 +18,12 @@ pub fn for_plural(rule_sets: [Rules], style: Style, exact: Set<Number>) -> List<
     // Reading it back leaves out a number that's too long to be sent.
     value = number.parse(shown.times_ten_to(-style.scale).plain()) else continue
     displayed = style.display(value)
-    matched: Number? = if exact.has(displayed.number) { displayed.number } else { none }
+    matched: Number? = if displayed.exactly() is some(each) and exact.has(each) {
+      each
+    } else {
+      none
+    }
+
     if seen.add((matched, rule_sets.map(rules => rules.form_of(displayed)))) { probes.push(value) }
   }
 

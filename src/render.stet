@@ -213,8 +213,11 @@ fn Draft.plural_key(edit self, context: Context, choice: Choice, checked: Checke
 
   rules = checked.value()
   displayed = @displayed(context, choice.name)
-  exact = template.exact_key(displayed.number)
-  if choice.find(exact) is not none { return exact }
+  if displayed.exactly() is some(number) {
+    exact = template.exact_key(number)
+    if choice.find(exact) is not none { return exact }
+  }
+
   @spend(rules.cost())
   rules.form_of(displayed).name
 }

@@ -373,11 +373,12 @@ test "a cap is from 1 to 999,999,999, and its mark has 1 to 64 bytes" {
   expect count(`{n}`, faulty, "1").starts_with("bad_style: ")
 }
 
-test "a capped number takes the cap's form and exact branch, and never its own" {
+test "a capped number takes the cap's form, and never its own or an exact branch" {
   ranked = `{n, selectordinal, =250 {exactly #} one {#st} two {#nd} other {#th}}`
   expect ["21", "101", "102", "250"].map(n => count(ranked, `{"cap":99}`, n))
     == ["21st", "99+th", "99+th", "99+th"]
-  expect count(`{n, plural, =99 {top #} other {#}}`, `{"cap":99}`, "250") == "top 99+"
+  expect ["99", "250"].map(n => count(`{n, plural, =99 {top #} other {#}}`, `{"cap":99}`, n))
+    == ["top 99", "99+"]
   expect count(`{n} {-stars}`, `{"cap":1}`, "2.5") == "1+ star"
   expect count(`{n} {-stars}`, `{"cap":1,"min_decimals":1}`, "2") == "1.0+ stars"
 }

@@ -67,7 +67,11 @@ pub fn Style.has_ambiguous_mark(self, symbols: Symbols) -> Bool {
 
 // A number with just the digits that the reader sees. Both its text and its plural form are taken
 // from here, so they can't disagree. If it's capped, those digits are the cap's.
-pub type Displayed { pub readonly number: Number, pub readonly is_capped: Bool = false, style: Style }
+pub type Displayed {
+  pub readonly number: Number,
+  pub readonly is_capped: Bool = false,
+  style: Style,
+}
   // A capped number is the cap, with just the places that min_decimals asks for.
   claim if @is_capped {
     @style.cap is some(cap)
@@ -79,6 +83,11 @@ pub type Displayed { pub readonly number: Number, pub readonly is_capped: Bool =
 
   // No number is shown as more than its cap.
   claim if @style.cap is some(cap) { not @number.exceeds(cap) }
+
+// The number to match against exact branches. "100+" isn't exactly 100, or any other number.
+pub fn Displayed.exactly(self) -> read Number? {
+  if @is_capped { none } else { @number }
+}
 
 // Whether a number that's within a cap has only as many places as its style could have left it.
 pub spec fn Displayed.has_possible_places(self) -> Bool {

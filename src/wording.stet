@@ -114,7 +114,9 @@ spec fn branch_taken(context: Context, terms: [TermUse], choice: Choice) -> Int?
   claim if result is some(at) { 0 <= at < choice.branches.size }
 
   // An exact branch is only said of a number that's shown as exactly that number, with no mark.
-  claim if result is some(at) and choice.kind is not :select and choice.branches[at].key.bytes.first() == '=' {
+  claim if result is some(at)
+      and choice.kind is not :select
+      and choice.branches[at].key.bytes.first() == '=' {
     counted(context, terms, choice.name) is some(count)
       and choice.branches[at].key.bytes[1..] == count.number.spelling()
       and not count.is_capped
@@ -144,9 +146,10 @@ spec fn plural_key_of(
     return none
   }
 
-  digits = (try counted(context, terms, choice.name)).number
-  exact = "=".bytes + digits.spelling()
-  if branch_for(choice, exact) is not none { exact } else { form_for(rules, digits).name.bytes }
+  count = try counted(context, terms, choice.name)
+  exact = "=".bytes + count.number.spelling()
+  if not count.is_capped and branch_for(choice, exact) is not none { return exact }
+  form_for(rules, count.number).name.bytes
 }
 
 spec fn branch_for(choice: Choice, key: [u8]) -> Int? {

@@ -756,3 +756,33 @@ test "an audit reports a number that's printed without the style that its source
     expect findings_in("de").is_empty()
   })
 }
+
+const files = styled("files", `{n, plural, one {# file} other {# files}}`, "")
+
+test "an audit reports each value that the source prints and the translation doesn't" {
+  with_server(() => {
+    load_with("en", one_form, [`"code":"Your code is {code}, {name}"`, files])
+    load_with("de", one_form, [
+      `"code":"Ihr Code"`,
+      `"files":"# {n, plural, one {Datei} other {Dateien}}"`,
+    ])
+    expect findings_with_text("de") == [
+      "de | code | drops_value | code is printed in the source, and not here | Ihr Code",
+      "de | code | drops_value | name is printed in the source, and not here | Ihr Code",
+      "de | files | drops_value | n is printed in the source, and not here | # Dateien",
+    ]
+  })
+}
+
+test "a value may be printed in just one branch or in a term, and a gender needn't be kept" {
+  with_server(() => {
+    left = `"left":"{g, select, female {She} other {They}} left"`
+    load_with("en", one_form, [files, `"hi":"Hi {name}"`, left])
+    load_with("de", one_form + `,"terms":{"who":"{name}"}`, [
+      `"files":"{n, plural, one {Eine Datei} other {# Dateien}}"`,
+      `"hi":"Hallo {-who}"`,
+      `"left":"Ist gegangen"`,
+    ])
+    expect findings_in("de").is_empty()
+  })
+}

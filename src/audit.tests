@@ -435,3 +435,43 @@ test "a user can't see a styled number without any style, unless the audit says 
     if is_seen { expect drops.size == 1 }
   }
 }
+
+// A template's pieces, each with the values that it prints.
+table Phrase    | text: Str                             | prints: Str {
+  words         | "words"                               | ""
+  name          | `{name}`                              | "name"
+  number        | `{n}`                                 | "n"
+  stray_sign    | "#"                                   | ""
+  chosen        | `{g, select, f {} other {}}`          | ""
+  counted       | `{n, plural, one {} other {}}`        | ""
+  in_one_form   | `{n, plural, one {} other {#}}`       | "n"
+  in_one_gender | `{n, plural, one {} other {{g, select, f {#} other {}}}}` | "n"
+  inner_count   | `{n, plural, one {} other {{k, plural, one {} other {#}}}}` | "k"
+  in_term       | `{-outer}`                            | "name"
+  hidden        | `{-outer, name: x}`                   | ""
+  sign_in_term  | `{n, plural, one {} other {{-sign}}}` | ""
+}
+
+fn catalog_saying(phrases: [Phrase]) -> Text {
+  json.object()
+    .raw("plurals", english_plurals)
+    .raw("terms", `{"outer":"{-inner}","inner":"{name}","sign":"#"}`)
+    .object("messages", json.object().text("m", "." + phrases.map(each => each.text).join(" ")))
+    .finish()
+}
+
+test "an audit reports just the values that a translation loses, if it renders" (
+  source: List<Phrase>,
+  target: List<Phrase>,
+) {
+  shelf = shelf_of([("en", catalog_saying(source)), ("fr", catalog_saying(target))])
+  found = findings(shelf, "fr")
+  reported =
+    found.filter(each => each.code.name == "drops_value").map(each => copy each.detail.cut(' ').0)
+  lost = ["k", "n", "name"].filter(name => {
+    source.any(each => each.prints == name) and not target.any(each => each.prints == name)
+  })
+
+  if found.any(each => each.text is none) and reported.is_empty() { return }
+  expect reported.sorted() == lost.map(name => copy name)
+}

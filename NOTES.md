@@ -46,7 +46,8 @@
 - It does so even if the source's text never uses the value. A number that's styled and never used counts as not sent.
 - If the source lacks a message, or its template is faulty, the translation's own styles tell an audit which values are dates and lists.
 - A source's style counts for `drops_style` even if it's faulty or unknown, or the source only counts the number. Unlike `uses_other`, it's reported even if only a negative number is printed.
-- An audit reports `uses_other` only from examples that render, so mending a fault can bring more findings.
+- An audit reports `uses_other`, `drops_style` and `drops_value` only from examples that render, so mending a fault can bring more findings.
+- A translation with over 10,000 parts and branches gets `partly_checked` and no `drops_value`, since the rest of it may print the value.
 - An audit reports the faults that a negative number reaches, but no `uses_other` for one. So `=1` and `other` pass, though they say "-1 files".
 - An audit gives no `uses_other` for a misspelled choice inside a term, such as `{-brand, case: genitiv}` or a term that selects on `gendre`.
 - A message that meets 16 problems stops there, so an audit may only find later ones once those are mended.

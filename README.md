@@ -186,6 +186,9 @@ A translation that renders can also leave out something that the source has. Tha
 | Code | Cause | What it doesn't catch |
 |-|-|-|
 | `drops_style` | The source gives a value a number's style, and the translation prints it with none, as in "Zahle 1999 $" for "Pay $19.99". The example is one that prints it. | Any style will do, even `{}`. Two styles are never compared, since languages may scale differently, so a wrong scale or a lost cap passes. |
+| `drops_value` | The source prints a value somewhere, and the translation prints it nowhere, as in "Ihr Code" for "Your code is {code}". | A value that's printed in some branches and not in others, even if no value can reach those that print it. A choice that's left out, such as a gender. A list whose length is printed in place of its items. |
+
+Printing is `{name}`, or a `#` that stands for that value, in any branch or in any term that the message uses. Choosing by a value isn't printing it, and nor is printing a term's argument of the same name.
 
 An audit takes a value for a date or a list just when the source's message gives it that kind of style, so give a list one even if the source only counts it. An example date has a time just when the source's pattern shows one. Example lists reach each branch and plural form that a list can, and no other form is reported. A finding's `values` can be sent back as they are.
 
@@ -238,6 +241,6 @@ Only tested:
 - Reading `cap` and `cap_mark`, and which are faulty, on examples (src/render.tests and src/main.tests). That a mark is only refused for printing like another number if it really does, on generated symbols (src/style.tests).
 - That an empty translation changes no sentence and no audit, on generated catalogs (src/catalog.tests).
 - That the audit finds all that a sweep of values does, on generated translations with seven languages' rules, ordinals, styles, caps and term arguments (src/drafts.tests). It tries a sample of numbers, so it could miss a form of a very unusual rule, one that several exact branches nearly hide, or a branch that needs decimals where one number has both a `plural` and a `selectordinal`.
-- That `drops_style` is reported just when a sweep of values shows the number with no style, on generated translations (src/audit.tests).
+- That `drops_style` is reported just when a sweep of values shows the number with no style, and `drops_value` just for the values that are lost, on generated translations (src/audit.tests).
 - That a prompt catalog isn't late with 1,000 batches waiting, that waiting costs little however the messages are split, and that a flood of batches doesn't put a deadline off, on the built server (test/run.py). A generated test counts the steps that a catalog costs (src/session.tests). slow/slow_reader.py, which is run by hand, has a caller that takes over a minute to read a batch.
 - The largest batches, catalogs, caps, lists, date names and audits, and a caller that sends them without reading, on the built server (test/run.py).

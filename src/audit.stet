@@ -25,7 +25,13 @@ pub type Audit {
 }
 
 // The message that's being checked. `original` is none unless it's translated from another catalog.
-type Check { name: Text, examples: Examples, original: Survey?, reported: Set<Problem> = Set() }
+type Check {
+  name: Text,
+  examples: Examples,
+  original: Survey?,
+  reported: Set<Problem> = Set(),
+  may_drop_values: Bool = true,
+}
 
 pub fn Audit.new(take id: Text, audited: Locale, source: Locale) -> Audit {
   Audit { id, locale: audited, targets: locale.chain([audited]), sources: locale.chain([source]) }
@@ -182,19 +188,41 @@ spec fn is_reached(finding: Finding, example: Message, shelf: Shelf, targets: [L
   }
 }
 
-spec fn is_drop(code: Code) -> Bool { code is :drops_style }
+spec fn is_drop(code: Code) -> Bool { code is :drops_style | :drops_value }
 
 spec fn has_message(shelf: Shelf, each: Locale, name: Str) -> Bool {
   shelf.catalog(each) is some(catalog) and catalog.messages.has(name)
 }
 
 // What the source has and the translation leaves out, as an example that renders shows it.
-fn Check.drops(self, target: Found?, values: Values) -> List<Problem> {
+fn Check.drops(edit self, target: Found?, values: Values) -> List<Problem> {
   claim every problem in result { is_drop(problem.code) }
 
   original = @original else return []
   (catalog, translation) = usable(target) else return []
-  dropped_styles(original, catalog, translation, values)
+  var problems = dropped_styles(original, catalog, translation, values)
+
+  // These are the same for every example, so the search stops once it finds nothing new.
+  if @may_drop_values {
+    lost = dropped_values(original, catalog, translation).filter(each => not @reported.has(each))
+    @may_drop_values = not lost.is_empty()
+    problems.append(lost)
+  }
+
+  problems
+}
+
+fn dropped_values(original: Survey, catalog: Catalog, translation: Translation) -> List<Problem> {
+  claim every problem in result { problem.code is :drops_value }
+
+  // A translation that's too large to survey may print a value in the part that wasn't seen.
+  used = survey.of(catalog, translation)
+  if not used.is_complete { return [] }
+  original.usages.keys()
+    .filter(name => original.prints(name) and not used.prints(name))
+    .map(name => {
+      Problem { code: :drops_value, detail: "{name} is printed in the source, and not here" }
+    })
 }
 
 fn dropped_styles(
@@ -205,14 +233,9 @@ fn dropped_styles(
 ) -> List<Problem> {
   claim every problem in result { problem.code is :drops_style }
 
-  unstyled = original.usages.filter_map((name, usage) => {
-    if usage.style_kind is some(:number) and not translation.styles.has(name) {
-      copy name
-    } else {
-      none
-    }
-  })
-
+  unstyled = original.usages
+    .filter((name, usage) => usage.style_kind is some(:number) and not translation.styles.has(name))
+    .keys()
   if unstyled.is_empty() { return [] }
   printed = render.printed_values(catalog, translation, values)
   unstyled.filter(name => printed.has(name)).map(name => {

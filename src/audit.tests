@@ -46,12 +46,13 @@ test "each fault is found once, with values that reach it" {
     `ru hi missing_value {"name":"<name>"}`,
     `ru bye missing_message {"name":"<name>"}`,
     `ru syntax bad_syntax {"n":2}`,
+    `ru files drops_value {"g":"other","n":0}`,
     `ru files missing_term {"g":"female","n":21}`,
     `ru files missing_branch {"g":"female","n":{"number":"0.5"}}`,
     `ru extra missing_term {}`,
   ]
   expect run(shelf, "ru").last()?.line()
-    == `{"type":"audited","id":"a","messages":5,"findings":6,"missing_catalogs":[],"canceled":false}`
+    == `{"type":"audited","id":"a","messages":5,"findings":7,"missing_catalogs":[],"canceled":false}`
       + "\n"
   expect summaries(shelf, "en").is_empty()
 }
@@ -77,7 +78,7 @@ test "a form or a gender that's left to other is reported, with the text that a 
 }
 
 test "a gender that only the translation singles out needn't have a branch in each select" {
-  target = `{"messages":{"files":"{g, select, female {} male {} other {}} {g, select, female {} other {}}"}}`
+  target = `{"messages":{"files":"{g, select, female {} male {} other {}} {g, select, female {} other {}} {n}"}}`
   expect not findings(shelf_of([("en", english), ("ru", target)]), "ru")
     .any(each => each.name == "files")
 }
@@ -338,7 +339,7 @@ fn check_replays(source: Str, draft: Draft) {
   target = draft.catalog()
   for each in findings(shelf_of([("en", source), ("xx", target)]), "xx") {
     match replay(target, each) {
-      :message(said) => expect each.code is :uses_other and each.text == said.text
+      :message(said) => expect each.code is :uses_other | :drops_value and each.text == said.text
       :failed(failure) =>
         expect failure.skipped.any(why => why.code == each.code and why.detail == each.detail)
       else => panic("the values weren't accepted")
@@ -452,26 +453,54 @@ table Phrase    | text: Str                             | prints: Str {
   sign_in_term  | `{n, plural, one {} other {{-sign}}}` | ""
 }
 
+// It chooses by each value, so the app sends them all, and every example renders.
 fn catalog_saying(phrases: [Phrase]) -> Text {
+  choices = `{n, plural, other {}}{k, plural, other {}}{name, select, other {}}`
   json.object()
     .raw("plurals", english_plurals)
     .raw("terms", `{"outer":"{-inner}","inner":"{name}","sign":"#"}`)
-    .object("messages", json.object().text("m", "." + phrases.map(each => each.text).join(" ")))
+    .object("messages", json.object().text("m", choices + phrases.map(each => each.text).join(" ")))
     .finish()
 }
 
-test "an audit reports just the values that a translation loses, if it renders" (
+test "an audit reports just the values that a translation loses" (
   source: List<Phrase>,
   target: List<Phrase>,
 ) {
   shelf = shelf_of([("en", catalog_saying(source)), ("fr", catalog_saying(target))])
-  found = findings(shelf, "fr")
-  reported =
-    found.filter(each => each.code.name == "drops_value").map(each => copy each.detail.cut(' ').0)
+  reported = findings(shelf, "fr")
+    .filter(each => each.code is :drops_value)
+    .map(each => copy each.detail.cut(' ').0)
   lost = ["k", "n", "name"].filter(name => {
     source.any(each => each.prints == name) and not target.any(each => each.prints == name)
   })
 
-  if found.any(each => each.text is none) and reported.is_empty() { return }
   expect reported.sorted() == lost.map(name => copy name)
+}
+
+test "a lost value isn't reported without a source to go by, or an example that renders" {
+  (source, target, expected) = each(
+    (`{}`, `"Ihr Code"`, ""),
+    (`{"m":"{code} {"}`, `"Ihr Code"`, ""),
+    (`{"m":"{code}"}`, `""`, "missing_message"),
+    (`{"m":"{code}"}`, `"{-lost}"`, "missing_term"),
+  )
+  shelf =
+    shelf_of([("en", `{"messages":` + source + "}"), ("de", `{"messages":{"m":` + target + "}}")])
+  expect findings(shelf, "de").map(each => each.code.name).join(" ") == expected
+}
+
+test "a value isn't taken for lost in a translation that's too large to check in full" {
+  target = `{"messages":{"hi":"{g, select, f {` + `{g}`.repeat(10_000) + `} other {{name}}}"}}`
+  replies = run(shelf_of([("en", english), ("de", target)]), "de")
+  expect replies.any(each => each is :partly_checked(_))
+  expect not replies.any(each => each is :finding(Finding { code: :drops_value, .. }))
+}
+
+test "a translation that's mended during its check isn't blamed for what it had lost" {
+  var shelf = shelf_of([("en", styling(`{x}`, `{}`)), ("de", `{"messages":{"m":"Nichts"}}`)])
+  var audit = Audit("a", locale_of("de"), locale_of("en"))
+  while audit.check is none { expect audit.step(shelf).is_empty() }
+  expect shelf.put(locale_of("de"), :loaded(catalog_of(styling(`{x}`, `{}`))), 0)
+  while not audit.is_finished { expect audit.step(shelf).all(each => each is :audited(_)) }
 }

@@ -16,6 +16,7 @@ pub type Code =
   | too_large
   | uses_other  // Only an audit reports this and the rest, since the message is still rendered.
   | drops_style
+  | drops_value
 
 // The detail is for people, and its wording may change.
 pub data Problem { code: Code, detail: Text }

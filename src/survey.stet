@@ -15,8 +15,13 @@ pub data Survey {
   is_complete: Bool = true,
 }
 
+pub fn Survey.prints(self, name: Str) -> Bool {
+  @usages.get(name) is some(usage) and usage.is_printed
+}
+
 pub data Usage {
   style_kind: StyleKind? = none,
+  is_printed: Bool = false,
   is_cardinal: Bool = false,
   is_ordinal: Bool = false,
   exact: Set<Number> = Set(),  // the numbers that have a branch of their own
@@ -59,7 +64,7 @@ fn Walk.visit(edit self, catalog: Catalog, parts: [Part], nest: [Text]) {
     match part {
       :text(_) => {}
       :value(name) | :count(name) => if not @is_argument(name) {
-        _ = @found.usages.get_or_insert(name, Usage {})
+        @found.usages.get_or_insert(name, Usage {}).is_printed = true
       }
       // allow(may-not-terminate): terms nest at most max_term_depth deep, and each has a limited depth.
       :choice(choice) => @visit_choice(catalog, choice, nest)

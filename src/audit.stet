@@ -11,6 +11,9 @@ import ./request { Refusal }
 import ./shelf { Shelf }
 import ./survey { Survey }
 
+// Each finding holds all of its example's values, and there may be one for each value.
+const max_findings_per_step = 16
+
 pub type Audit {
   pub readonly id: Text,
   locale: Locale,
@@ -29,6 +32,7 @@ type Check {
   name: Text,
   examples: Examples,
   original: Survey?,
+  unfinished: Values? = none,  // an example that may have more findings
   reported: Set<Problem> = Set(),
   may_drop_values: Bool = true,
 }
@@ -104,7 +108,7 @@ fn Audit.begin_message(edit self, shelf: Shelf, name: Str) -> List<Reply> {
 
 fn Audit.try_next_example(edit self, shelf: Shelf) -> List<Reply> {
   edit check = @check else panic("no message is being checked")
-  values = check.examples.next() else {
+  values = (check.unfinished.take() else check.examples.next()) else {
     replies: List<Reply> = if check.examples.is_complete {
       []
     } else {
@@ -122,10 +126,11 @@ fn Audit.try_next_example(edit self, shelf: Shelf) -> List<Reply> {
     replies.push(:finding(finding))
   }
 
+  if replies.size == max_findings_per_step { check.unfinished = example.values }
   replies
 }
 
-// Renders an example, and returns the faults that it reaches and no earlier one did.
+// Renders an example, and returns the first faults that it reaches and that aren't yet reported.
 fn Check.findings_for(
   edit self,
   example: Message,
@@ -157,6 +162,7 @@ fn Check.findings_for(
   for problem in problems {
     invariant every finding in findings { is_reached(finding, example, shelf, targets) }
 
+    if findings.size == max_findings_per_step { break }
     if not @reported.add(problem) { continue }
     findings.push(Finding {
       id,

@@ -312,6 +312,16 @@ def a_list_is_audited_at_every_length():
     assert render_each(client, lists[-1:]) == ["missing_term"]
 
 
+def a_translation_may_lose_thousands_of_values():
+    """Each finding has all of the values, so they'd be over 1 GiB if they were made at once."""
+    client = Client()
+    client.load("en", messages={"m": "".join(f"{{v{n}}}" for n in range(4000))})
+    client.load("de", messages={"m": "Nichts"})
+    client.send("audit", id="a", locale="de", source="en")
+    assert all(b'"drops_value"' in client.lines.readline() for _ in range(4000))
+    assert client.receive()["findings"] == 4000
+
+
 def a_full_shelf_refuses_more():
     client = Client()
     catalog = large_catalog()
@@ -390,6 +400,7 @@ CHECKS = [
     the_longest_names_are_not_multiplied,
     the_longest_lists_fill_a_line,
     a_list_is_audited_at_every_length,
+    a_translation_may_lose_thousands_of_values,
     a_full_shelf_refuses_more,
     a_batch_overtakes_the_largest_audit,
     runaway_terms_are_stopped,

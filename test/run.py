@@ -344,6 +344,53 @@ def a_batch_overtakes_the_largest_audit():
     assert reply["messages"] == reply["findings"] == 28_000
 
 
+MAIL = "Hello {name}, you have {n, plural, one {# new message} other {# new messages}}"
+MAIL_CATALOG = {
+    "plurals": {"one": "i = 1 and v = 0"},
+    "messages": {f"m{n}": MAIL for n in range(2000)},
+}
+
+
+def start_a_small_audit():
+    client = BusyClient()
+    client.load("en", **MAIL_CATALOG)
+    client.load("de", **MAIL_CATALOG)
+    client.post(line_of("audit", id="a", locale="de", source="en"))
+    return client
+
+
+def audit_beside(in_flight, request, last_reply, answers):
+    """Sends the request again at each of its last replies, until the audit has ended."""
+    client = start_a_small_audit()
+    limit = time.monotonic() + 10
+    client.post(request * in_flight)
+    sent, finished, answered, audited = in_flight, 0, 0, None
+    while finished < sent or not audited:
+        reply = client.receive()
+        if reply["type"] == "message":
+            answered += 1
+        elif reply["type"] == "audited":
+            audited = reply
+        else:
+            assert reply["type"] == last_reply, reply
+            finished += 1
+            if not audited:
+                assert time.monotonic() < limit, f"the audit stalled beside {in_flight} requests"
+                client.post(request)
+                sent += 1
+    client.close()
+    assert (audited["messages"], audited["findings"], answered) == (2000, 0, answers * sent)
+
+
+def audit_beside_batches(in_flight, size):
+    messages = [{"name": "m1", "values": {"name": "Ann", "n": n}} for n in range(size)]
+    audit_beside(in_flight, line_of("render", id="b", locale="de", messages=messages), "done", size)
+
+
+def an_audit_ends_while_batches_are_kept_in_flight():
+    audit_beside_batches(4, 10_000)
+
+
 def runaway_terms_are_stopped():
     terms = {f"t{n}": f"{{-t{n + 1}}}" * 10 for n in range(15)} | {"t15": ""}
     heavy = [Client() for _ in range(8)]
@@ -403,6 +450,7 @@ CHECKS = [
     a_translation_may_lose_thousands_of_values,
     a_full_shelf_refuses_more,
     a_batch_overtakes_the_largest_audit,
+    an_audit_ends_while_batches_are_kept_in_flight,
     runaway_terms_are_stopped,
     a_caller_that_stops_sending_is_still_answered,
     an_endless_line_is_cut_off,

@@ -391,6 +391,45 @@ def an_audit_ends_while_batches_are_kept_in_flight():
     audit_beside_batches(4, 10_000)
 
 
+def an_audit_ends_whatever_keeps_its_connection_busy():
+    audit_beside_batches(64, 1000)
+    audit_beside_batches(1000, 100)
+    audit_beside(32, line_of("catalog", locale="fr", messages=OTHER_MESSAGES), "loaded", 0)
+
+
+def a_short_audit_overtakes_one_long_batch():
+    client = start_a_small_audit()
+    catalog = line_of("catalog", locale="fr", terms=SLOW_TERMS, messages={"m": "{-slow}" * 9})
+    client.post(catalog + line_of("render", id="b", locale="fr", messages=[{"name": "m"}] * 10_000))
+    assert "audited" in (reply["type"] for reply in client.until_done())
+    client.close()
+
+
+def a_full_batch_overtakes_an_audit_whose_steps_are_slow():
+    client = Client()
+    message = styled("{x, plural, other {#}}")
+    messages = {f"m{n}": message for n in range(20_000)}
+    styles = {"s": {"list": {"between": ","}}}
+    client.load("ru", plurals=RUSSIAN, styles=styles, messages={**messages, "hi": "Hi"})
+    client.send("audit", id="a", locale="ru", source="ru")
+    client.send("render", id="b", locale="ru", messages=[{"name": "hi"}] * 10_000)
+    client.until_done()
+    client.send("cancel", id="a")
+    while (reply := client.receive())["type"] != "audited":
+        pass
+    assert reply["canceled"], reply
+
+
+def a_full_batch_overtakes_an_audit_whose_findings_are_read_slowly():
+    client = Client()
+    client.load("en", messages={f"m{n}": "{code}" for n in range(28_000)})
+    client.load("de", terms={"t": "x" * 20_000}, messages={f"m{n}": "{-t}" for n in range(28_000)})
+    client.send("audit", id="a", locale="de", source="en")
+    client.send("render", id="b", locale="en", messages=[{"name": "m0"}] * 10_000)
+    assert all(reply["type"] != "audited" for reply in client.until_done())
+    client.socket.shutdown(socket.SHUT_RDWR)
+
+
 def runaway_terms_are_stopped():
     terms = {f"t{n}": f"{{-t{n + 1}}}" * 10 for n in range(15)} | {"t15": ""}
     heavy = [Client() for _ in range(8)]
@@ -451,6 +490,10 @@ CHECKS = [
     a_full_shelf_refuses_more,
     a_batch_overtakes_the_largest_audit,
     an_audit_ends_while_batches_are_kept_in_flight,
+    an_audit_ends_whatever_keeps_its_connection_busy,
+    a_short_audit_overtakes_one_long_batch,
+    a_full_batch_overtakes_an_audit_whose_steps_are_slow,
+    a_full_batch_overtakes_an_audit_whose_findings_are_read_slowly,
     runaway_terms_are_stopped,
     a_caller_that_stops_sending_is_still_answered,
     an_endless_line_is_cut_off,

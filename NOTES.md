@@ -19,6 +19,7 @@
 13. I see a cap's mark just when my number would otherwise have printed as more than the cap.
 14. A catalog that I send promptly isn't made late by how many batches are waiting.
 15. An exact branch is only said of a number that's shown as exactly that number, with no mark.
+16. An audit keeps moving however busy its connection is.
 
 ## Other rules
 - Where a line's JSON repeats a name, the last one counts. Half of a surrogate pair becomes U+FFFD.

@@ -179,7 +179,9 @@ Digits are the catalog's, and are never grouped. Names come from the array that 
 There are no time zones, so send the reader's own time. There's no calendar but the Gregorian. A joining word can't depend on the next item, as Spanish's "y" and "e" do.
 
 ## Audits
-An audit goes through the messages of `source` and `locale`, with their broader locales. It takes the source's message to say which values the app sends, makes up examples for each branch of the translation, and renders them. Each fault is reported once for each message, with one of the codes above. It also reports `uses_other`, with the `text` that a user would read, where a translation renders but has no branch for one of its language's plural forms, or for a gender that the source has, or selects on a value that the source doesn't use.
+An audit runs in the background. While its connection is busy, the audits there get up to a third of its time, in turns of a few milliseconds.
+
+It goes through the messages of `source` and `locale`, with their broader locales. It takes the source's message to say which values the app sends, makes up examples for each branch of the translation, and renders them. Each fault is reported once for each message, with one of the codes above. It also reports `uses_other`, with the `text` that a user would read, where a translation renders but has no branch for one of its language's plural forms, or for a gender that the source has, or selects on a value that the source doesn't use.
 
 A translation that renders can also leave out something that the source has. That's reported once for each message and value, with a `detail` that names the value, and the `text` that a user would read. It changes no sentence. It isn't reported if the source's message is missing, has a faulty template, or is itself the one being checked, nor until an example renders.
 
@@ -243,4 +245,5 @@ Only tested:
 - That the audit finds all that a sweep of values does, on generated translations with seven languages' rules, ordinals, styles, caps and term arguments (src/drafts.tests). It tries a sample of numbers, so it could miss a form of a very unusual rule, one that several exact branches nearly hide, or a branch that needs decimals where one number has both a `plural` and a `selectordinal`.
 - That `drops_style` is reported just when a sweep of values shows the number with no style, and `drops_value` just for the values that are lost, on generated translations (src/audit.tests).
 - That a prompt catalog isn't late with 1,000 batches waiting, that waiting costs little however the messages are split, and that a flood of batches doesn't put a deadline off, on the built server (test/run.py). A generated test counts the steps that a catalog costs (src/session.tests). slow/slow_reader.py, which is run by hand, has a caller that takes over a minute to read a batch.
+- That an audit ends beside a stream of batches or catalogs, or one long batch, and that a batch still overtakes a long audit, on the built server (test/run.py).
 - The largest batches, catalogs, caps, lists, date names and audits, and a caller that sends them without reading, on the built server (test/run.py).

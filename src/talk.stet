@@ -26,12 +26,21 @@ const write_size = 64 << 10
 const read_ahead_interval = 20ms  // Each read may move all of the unread input.
 const shutdown_check_interval = 250ms
 
+// On a busy connection, an audit's turn is half as long as the rest before it, within these limits.
+const min_audit_rest = 4ms
+const max_audit_turn = 20ms
+
 // A caller that has closed its side may have gone altogether, so its audits don't run for ever.
 const audit_time_after_close = 30s
 const never_woken = tasks.Notify.new()
 
 // `output` holds replies back, so that many small ones share a write.
-type Talk { session: Session = Session(quotas), output: Text = "", next_read_ahead: MonotonicTime }
+type Talk {
+  session: Session = Session(quotas),
+  output: Text = "",
+  next_read_ahead: MonotonicTime,
+  audits_rest_since: MonotonicTime? = none,
+}
 
 // Whatever ends the requests, the batches that were accepted are still answered if that's possible.
 pub fn handle_connection(edit connection: Connection) {
@@ -160,8 +169,31 @@ fn Talk.work(edit self, edit connection: Connection) {
     @pass_on_replies(edit connection)
     now = Clock.monotonic()
     if now >= @next_read_ahead { @read_ahead(edit connection) }
-    if not @session.work(now) { return }
+    has_worked = @session.work(now)
+    if @session.has_background_work() {
+      @give_audits_a_turn(edit connection, now)
+    } else {
+      @audits_rest_since = none
+    }
+
+    if not has_worked { return }
   }
+}
+
+// Turns go by time and not by steps, since one step can take a thousand times as long as another.
+fn Talk.give_audits_a_turn(edit self, edit connection: Connection, now: MonotonicTime) {
+  since = @audits_rest_since else now
+  @audits_rest_since = since
+  if now - since < min_audit_rest { return }
+
+  // Writing their findings is part of the turn, or a slow reader would leave batches no time.
+  limit = now + min((now - since) / 2, max_audit_turn)
+  while @session.has_background_work() and Clock.monotonic() < limit {
+    @work_in_background()
+    @pass_on_replies(edit connection)
+  }
+
+  @audits_rest_since = Clock.monotonic()
 }
 
 fn Talk.work_in_background(edit self) { serving.yielding(() => @session.work_in_background()) }

@@ -179,7 +179,7 @@ Digits are the catalog's, and are never grouped. Names come from the array that 
 There are no time zones, so send the reader's own time. There's no calendar but the Gregorian. A joining word can't depend on the next item, as Spanish's "y" and "e" do.
 
 ## Audits
-An audit runs in the background. While its connection is busy, the audits there get up to a third of its time, in turns of a few milliseconds.
+An audit runs in the background. While its connection is busy, the audits there share about a third of its time, in short turns.
 
 It goes through the messages of `source` and `locale`, with their broader locales. It takes the source's message to say which values the app sends, makes up examples for each branch of the translation, and renders them. Each fault is reported once for each message, with one of the codes above. It also reports `uses_other`, with the `text` that a user would read, where a translation renders but has no branch for one of its language's plural forms, or for a gender that the source has, or selects on a value that the source doesn't use.
 
@@ -211,7 +211,7 @@ An audit takes a value for a date or a list just when the source's message gives
 | Not reading | A caller can send 48 MiB while it reads no replies. One that leaves the server stuck on a write for 60 s is cut off. |
 | An audited message | 10,000 examples, 10,000 parts and branches, and 16 numbers or lists with plurals |
 
-Connections share no limit on memory, so size the machine by how many you'll open. One with a full 32 MiB of catalogs takes about 470 MB if each message has a plural and a gender, and about 190 MB if they're plain sentences. Catalogs that are built to be costly can take it up to its limit of 1 GiB.
+Connections share no limit on memory, so size the machine by how many you'll open. One with a full 32 MiB of catalogs takes about 470 MB if each message has a plural and a gender, and about 190 MB if they're plain sentences. Catalogs that are built to be costly can take it up to its limit of 1 GiB. A full 16 MiB of waiting batches takes about 100 MB more, or over 400 MB if their locales have eight subtags.
 
 ## What's proved and what's tested
 The proofs start once a request or a catalog has been read and stored, and end once an answer has been chosen. So in each rule below, two things are only tested: reading and storing what you send, including its numbers, templates, plural rules and styles, and getting the answer to you unchanged.

@@ -34,6 +34,7 @@ pub type Session {
   // No batch gives up on its catalogs while it still has a deadline.
   claim every job in @jobs { job.deadline is none or not job.batch.is_late }
 
+  // The search for work skips no batch that has any.
   claim @resting_count <= @jobs.size
     and every at in 0..@resting_count { not @jobs[at].needs_step() }
 

@@ -1,65 +1,13 @@
 #!/usr/bin/env python3
-"""Checks the built server, for what a simulation can't show: real sockets, sizes and speed.
-
-PROGRAM is the server's path, and PORT is a free port.
-"""
+"""Checks the built server, for what a simulation can't show: real sockets, sizes and speed."""
 import datetime
 import itertools
 import json
-import os
-import queue
 import socket
 import string
-import subprocess
-import threading
 import time
 
-PORT = int(os.environ["PORT"])
-
-
-def line_of(type, **members):
-    return json.dumps({"type": type, **members}, separators=(",", ":")).encode() + b"\n"
-
-
-class Client:
-    def __init__(self):
-        self.socket = socket.create_connection(("127.0.0.1", PORT), timeout=60)
-        self.lines = self.socket.makefile("rb")
-
-    def send(self, type, **members):
-        self.socket.sendall(line_of(type, **members))
-
-    def receive(self):
-        return json.loads(self.lines.readline())
-
-    def load(self, locale, **members):
-        self.send("catalog", locale=locale, **members)
-        reply = self.receive()
-        assert reply["type"] == "loaded", reply
-
-    def until_done(self):
-        replies = []
-        while (reply := self.receive())["type"] != "done":
-            assert reply["type"] not in ("refused", "goodbye"), reply
-            replies.append(reply)
-        return replies
-
-
-class BusyClient(Client):
-    """It goes on reading while another thread sends the lines that it posts, in order."""
-
-    def __init__(self):
-        super().__init__()
-        self.outbox = queue.SimpleQueue()
-        self.post = self.outbox.put
-        threading.Thread(target=self.send_posted, daemon=True).start()
-
-    def send_posted(self):
-        while lines := self.outbox.get():
-            self.socket.sendall(lines)
-
-    def close(self):
-        self.post(None)
+from harness import PADDING, SLOW_TERMS, BusyClient, Client, line_of, run
 
 
 def many_clients_keep_their_own_catalogs():
@@ -81,8 +29,6 @@ FILES = (
     "{who} {g, select, female {sent} other {sent}} "
     "{n, plural, one {# one} few {# few} many {# many} other {# other}} to {-brand}"
 )
-
-PADDING = "x" * ((4 << 20) - 200)  # It leaves a line just under the limit.
 
 
 def full_batch():
@@ -168,7 +114,6 @@ def mail(batches, size, locales, catalog, is_sent_first=False, **options):
 
 ONLY_HI = {"messages": {"hi": "Hi"}}
 OTHER_MESSAGES = {f"m{n}": f"This is the plain message number {n}." for n in range(10_000)}  # 510 KB
-SLOW_TERMS = {"slow": "{-none}" * 1000, "none": ""}
 
 
 def a_mailing_in_many_batches_is_in_its_own_languages():
@@ -500,15 +445,4 @@ CHECKS = [
     a_long_line_that_was_read_ahead_is_cut_off,
 ]
 
-command = [os.environ["PROGRAM"], "--listen", f"127.0.0.1:{PORT}"]
-server = subprocess.Popen(command, stdout=subprocess.PIPE)
-try:
-    assert server.stdout.readline().startswith(b"listening")
-    for check in CHECKS:
-        start = time.monotonic()
-        check()
-        print(f"{check.__name__}: {time.monotonic() - start:.2f} s")
-    server.terminate()
-    assert server.wait(10) == 0
-finally:
-    server.kill()
+run(CHECKS)

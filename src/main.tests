@@ -134,6 +134,22 @@ test "a callback isn't repeated until it has gone unanswered for a while" {
   })
 }
 
+test "a batch beyond the limit on waiting falls back at once, and the others get their catalog" {
+  page = hi_in_canada.replace("3000", "60000")
+  canadian = french.replace("fr", "fr-CA").replace("Salut", "Allô")
+  allo = salut.replace("fr", "fr-CA").replace("Salut", "Allô")
+  with_server(() => {
+    _ = send("app", [french])
+    pages = List.filled_by(1001, i => with_id(i + 1, page))
+    expect send("app", [pages.join("\n")])
+      == [callbacks[0], with_id(1001, late_salut), with_id(1001, done)]
+    expect send("app", [canadian])[1..]
+      == List.filled_by(2000, i => with_id(i / 2 + 1, if i % 2 == 0 { allo } else { done }))
+  })
+}
+
+fn with_id(id: Int, line: Str) -> Text { line.replace(`"b"`, "\"{id}\"") }
+
 test "an id can't be used twice at once" {
   with_server(() => {
     expect send("app", [hi_in_canada, hi_in_canada])[2..]

@@ -1,0 +1,79 @@
+#!/usr/bin/env python3
+"""Checks deadlines on a busy connection, which a simulation can't, since its work takes no time."""
+from harness import SLOW_TERMS, BusyClient, line_of, run
+
+
+def page(deadline_ms):
+    messages = [{"name": "hi"}]
+    return line_of("render", id="page", locale="en-GB", deadline_ms=deadline_ms, messages=messages)
+
+
+def full_batch_of(message, values):
+    messages = [{"name": message, "values": values}] * 10_000
+    return line_of("render", id="b", locale="en", messages=messages)
+
+
+def start_a_shop(*lines):
+    client = BusyClient()
+    news = "Hello {name}, see {link}"
+    messages = {"hi": "Hi", "news": news, "nav.catalog": news, "slow": "{-slow}"}
+    client.load("en", terms=SLOW_TERMS, messages=messages)
+    client.post(b"".join(lines))
+    return client
+
+
+def page_among(client, batches):
+    """Returns what the page says, and how many of the full batches were done before it."""
+    said, answers, done = None, 0, 0
+    while done < batches or not said:
+        reply = client.receive()
+        if reply.get("id") == "b":
+            answers += reply["type"] == "message"
+            done += reply["type"] == "done"
+        elif reply["type"] == "message":
+            skipped = [(each["locale"], each["code"]) for each in reply["skipped"]]
+            said, done_before = (reply["text"], reply["locale"], skipped), done
+    client.close()
+    assert answers == batches * 10_000
+    return said, done_before
+
+
+FELL_BACK = ("Hi", "en", [("en-GB", "late_catalog")])
+CAME_IN_TIME = ("Hiya", "en-GB", [])
+HIYA = b'{ "locale" : "en-GB", "messages" : { "hi" : "Hiya" }, "type" : "catalog" }\n'
+SLOW_BATCH = full_batch_of("slow", {"pad": "x" * 40})
+
+
+def a_deadline_is_kept_whatever_words_a_mailing_holds():
+    def done_before_page(message, **values):
+        mailing = full_batch_of(message, {"name": "Ann", **values}) * 100
+        said, done = page_among(start_a_shop(page(200), mailing), 100)
+        assert said == FELL_BACK, said
+        return done
+
+    usual = done_before_page("news", link="/shop/home")
+    others = [
+        done_before_page("news", link="/shop/catalog"),
+        done_before_page("nav.catalog", link="/shop/home"),
+        done_before_page("news", link="/shop/home", type="catalog"),
+    ]
+    assert max(others) < min(50, usual + 25), (usual, others)
+
+
+def a_catalog_counts_behind_batches_that_outlast_the_deadline():
+    there_is_none = ("Hi", "en", [("en-GB", "no_catalog")])
+    for line, expected in [
+        (HIYA, CAME_IN_TIME),
+        (b'{"locale": "en-GB", "type": "no_catalog"}\n', there_is_none),
+        (HIYA.replace(b"catalog", rb"c\u0061talog"), CAME_IN_TIME),
+    ]:
+        said, _ = page_among(start_a_shop(page(500), SLOW_BATCH * 20, line), 20)
+        assert said == expected, (line, said)
+
+
+CHECKS = [
+    a_deadline_is_kept_whatever_words_a_mailing_holds,
+    a_catalog_counts_behind_batches_that_outlast_the_deadline,
+]
+
+run(CHECKS)

@@ -1,14 +1,14 @@
 # Notes
 
 ## Open questions
-- Does rule 14 hold past the limits on waiting? It's taken not to. A batch beyond 1,000 or 16 MiB still falls back at once with `late_catalog`, as README.md says, so an app has to keep within those.
+None.
 
 ## Rules that must always hold
 1. The words agree with the number that I see: a plural is chosen by the digits that are shown, with their decimal places. But a capped number takes no exact branch.
 2. A sentence is never in two languages: all of its words, terms, plural rules and number styles come from one catalog.
 3. One broken message never costs me the others, and each message of a batch is answered exactly once.
 4. I get the closest language that works. A broader one is used only if the closer one is missing, is broken, or hasn't come by the deadline.
-5. A message that's ready never waits for another's catalog or for an audit to end, and none waits for a catalog past its deadline.
+5. A message that's ready never waits for another's catalog or for an audit to end, and none waits for a catalog past its deadline, whatever words other requests hold. The one exception is a line whose own `type` is `catalog` or `no_catalog`, for any locale, that has reached the server by the deadline: a message may wait while the server works through what's ahead of it.
 6. The audit's examples are real: sending one's values reaches the fault that it names.
 7. A translation that nobody has filled in never hides one that works.
 8. In any catalog that's loaded, two numbers that print alike in one style have the same sign, digits and decimal places, and so take the same words.
@@ -17,7 +17,7 @@
 11. A printed list has each of my items once, in order and unchanged, and its plural agrees with how many there are.
 12. A date's names and a list's joining words come from the same catalog as the rest of the sentence.
 13. I see a cap's mark just when my number would otherwise have printed as more than the cap.
-14. A catalog that I send promptly isn't made late by how many batches are waiting.
+14. A catalog that I send promptly is never late, within the limits on waiting (1,000 batches or 16 MiB) and on what's queued ahead of it (48 MiB). A batch beyond the limits on waiting falls back at once.
 15. An exact branch is only said of a number that's shown as exactly that number, with no mark.
 16. An audit keeps moving however busy its connection is.
 
@@ -40,7 +40,6 @@
 - If a catalog's `numbers` has several faults, the refusal names one of them.
 - A refused catalog changes nothing. An earlier one stays in use, and messages that were waiting go on waiting.
 - A deadline counts from when the server reads the request. A connection's requests are taken in order, so its own heavy batches can delay its other replies.
-- A catalog is in time if it reaches the server by the deadline, behind at most 48 MiB of other requests. So a message can wait past its deadline while the server works through what's ahead of a catalog, or of any line with `catalog"` in it.
 - A shutdown takes at most 4 s. Replies that a caller hasn't made room for by then are lost.
 - An audit checks a message in the closest catalog that has it, and not in the broader ones behind that.
 - An audit takes a value for a date or a list even if the source's style of that kind is faulty. A style that mixes kinds counts as a date's if it has `date`, and otherwise as a list's if it has `list`.

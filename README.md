@@ -85,9 +85,11 @@ An `id` is a string that no unfinished request is using. A value is a string, a 
 
 **Broken characters.** In any string of a `render` request, bytes that aren't UTF-8 are read as U+FFFD, and the good characters around them are kept. Any other request with such bytes in a string is `refused`, so a catalog that was saved in Latin-1 is never shown garbled. A line that wouldn't be a request even with those bytes replaced gets `goodbye`.
 
-**Fallback.** A message tries its locale and the broader ones, and then each of `fallback` in the same way, as in fr-CA, fr, en. It passes over a catalog that can't render all of it. If it comes to one that you haven't sent, it waits for up to `deadline_ms`, which is 1000 by default. A catalog that has arrived by then counts, even if it's queued behind other requests, and waiting for catalogs costs little more than sending them first. `skipped` gives a `locale`, a `code` and a `detail` for each reason that one was passed over. The codes are `no_catalog`, `late_catalog`, `missing_message`, `bad_syntax`, `missing_term`, `term_cycle`, `bad_rules`, `bad_style`, `missing_value`, `wrong_value`, `missing_branch` and `too_large`.
+**Fallback.** A message tries its locale and the broader ones, and then each of `fallback` in the same way, as in fr-CA, fr, en. It passes over a catalog that can't render all of it. If it comes to one that you haven't sent, it waits for up to `deadline_ms`, which is 1000 by default. Waiting for catalogs costs little more than sending them first. `skipped` gives a `locale`, a `code` and a `detail` for each reason that one was passed over. The codes are `no_catalog`, `late_catalog`, `missing_message`, `bad_syntax`, `missing_term`, `term_cycle`, `bad_rules`, `bad_style`, `missing_value`, `wrong_value`, `missing_branch` and `too_large`.
 
 A broader locale is a shorter tag, whatever its script, so zh-Hant falls back to zh before any of `fallback`. If your app has both Chinese scripts, call their catalogs zh-Hans and zh-Hant, and have none called zh.
+
+**Deadlines.** A `catalog` or `no_catalog` that has reached the server by a deadline counts, even behind up to 48 MiB of other requests, whatever its spacing and the order of its members. So a message may wait past its deadline while the server works through what's ahead of such a line, whichever locale that's for. That's the one exception. Only a line's own `type` makes it one, and no id, name or value in another request puts a deadline off.
 
 **Closing.** If you close your sending side, or the server gets SIGTERM, waiting messages fall back at once. Audits get 30 s more in the first case, and are canceled in the second.
 

@@ -48,12 +48,60 @@ pub fn parse(line: [u8]) -> Request fails NotARequest | Refusal {
   }
 }
 
-// A place in the last line that may be a `catalog` or a `no_catalog`, found without parsing any.
+// Where the last whole line that's a `catalog` or a `no_catalog` has its newline.
 pub fn find_last_catalog(lines: [u8]) -> Size? {
-  claim if result is some(at) { at <= lines.size }
+  claim if result is some(at) { at < lines.size }
 
-  lines.find_last_bytes(`catalog"`)
+  var end = try lines.find_last('\n')
+  loop {
+    (before, line) = lines[..end].cut_last('\n')
+    if is_catalog(line else before) { return end }
+    if line is none { return none }
+    end = before.size
+  }
 }
+
+// This reads just the line's own members, which costs far less than `parse`. It doesn't check the
+// JSON, so it may also pass a catalog that's faulty.
+fn is_catalog(line: [u8]) -> Bool {
+  var rest = line, depth = 0, name: Text? = none, kind: Kind? = none
+  while rest.first() is some(byte) {
+    token = rest.first_items(if byte == '"' { size_of_string(rest) } else { 1 })
+    rest = rest[token.size..]
+    match byte {
+      '{' | '[' => depth += 1
+      '}' | ']' => depth -= 1
+      ',' if depth == 1 => name = none
+      '"' if depth == 1 => match name {
+        none => {
+          name = text_of(token)
+
+          // No catalog has an id, so there's seldom any need to look through a batch's messages.
+          if name == "id" { return false }
+        }
+        some("type") => kind = Kind.from_name(text_of(token))
+        else => {}
+      }
+      else => {}
+    }
+  }
+
+  kind is some(:catalog | :no_catalog)
+}
+
+// The size of the JSON string at the start, with its quotes. One that isn't closed takes all.
+fn size_of_string(bytes: [u8]) -> Size {
+  var at = 1
+  while at < bytes.size {
+    if bytes[at] == '"' { return at + 1 }
+    at += if bytes[at] == '\\' { 2 } else { 1 }
+  }
+
+  bytes.size
+}
+
+// It's empty if that isn't a JSON string.
+fn text_of(quoted: [u8]) -> Text { json.unquote(quoted.utf8_lossy()) else "" }
 
 // These aren't JSON, but some libraries write them, as Python's does.
 const non_finite_words: List<Text> = ["NaN", "Infinity", "-Infinity"]

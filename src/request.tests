@@ -243,3 +243,24 @@ test "a search finds the last line that's read as a catalog, however any line is
     expect find_last_catalog(lines).map(at => lines[..at].count("\n")) == expected
   }
 }
+
+test "a catalog isn't found until its newline has come" {
+  line = `{"type":"no_catalog","locale":"fr"}`
+  expect find_last_catalog(line[..each(0..=line.size)]) is none
+  expect find_last_catalog("{line}\n{line}") == line.size
+}
+
+test "a line that's blank, broken or deep hides no catalog beside it" {
+  line = `{"type":"no_catalog","locale":"fr"}`
+  odd = each(
+    "",
+    `{"a":"`,
+    `{"a":"\`,
+    "]]]",
+    "[".repeat(500),
+    `{"\q":"catalog"}`,
+    `["type","catalog"]`,
+  )
+  expect find_last_catalog("{line}\n{odd}\n") == line.size
+  expect find_last_catalog("{odd}\n{line}\n") == odd.size + 1 + line.size
+}

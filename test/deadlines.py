@@ -60,6 +60,11 @@ def a_deadline_is_kept_whatever_words_a_mailing_holds():
     assert max(others) < min(50, usual + 25), (usual, others)
 
 
+def a_deadline_is_kept_ahead_of_slow_batches():
+    said, done = page_among(start_a_shop(page(50), full_batch_of("slow", {}) * 10), 10)
+    assert said == FELL_BACK and done <= 3, (said, done)
+
+
 def a_catalog_counts_behind_batches_that_outlast_the_deadline():
     there_is_none = ("Hi", "en", [("en-GB", "no_catalog")])
     for line, expected in [
@@ -73,6 +78,7 @@ def a_catalog_counts_behind_batches_that_outlast_the_deadline():
 
 CHECKS = [
     a_deadline_is_kept_whatever_words_a_mailing_holds,
+    a_deadline_is_kept_ahead_of_slow_batches,
     a_catalog_counts_behind_batches_that_outlast_the_deadline,
 ]
 

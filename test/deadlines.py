@@ -8,8 +8,8 @@ def page(deadline_ms):
     return line_of("render", id="page", locale="en-GB", deadline_ms=deadline_ms, messages=messages)
 
 
-def full_batch_of(message, values):
-    messages = [{"name": message, "values": values}] * 10_000
+def batch_of(message, values, size=10_000):
+    messages = [{"name": message, "values": values}] * size
     return line_of("render", id="b", locale="en", messages=messages)
 
 
@@ -22,31 +22,31 @@ def start_a_shop(*lines):
     return client
 
 
-def page_among(client, batches):
-    """Returns what the page says, and how many of the full batches were done before it."""
+def page_among(client, batches, size=10_000):
+    """Returns what the page says, and how many of the batches were done before it."""
     said, answers, done = None, 0, 0
     while done < batches or not said:
         reply = client.receive()
         if reply.get("id") == "b":
             answers += reply["type"] == "message"
             done += reply["type"] == "done"
-        elif reply["type"] == "message":
+        elif reply.get("id") == "page" and reply["type"] == "message":
             skipped = [(each["locale"], each["code"]) for each in reply["skipped"]]
             said, done_before = (reply["text"], reply["locale"], skipped), done
     client.close()
-    assert answers == batches * 10_000
+    assert answers == batches * size
     return said, done_before
 
 
 FELL_BACK = ("Hi", "en", [("en-GB", "late_catalog")])
 CAME_IN_TIME = ("Hiya", "en-GB", [])
 HIYA = b'{ "locale" : "en-GB", "messages" : { "hi" : "Hiya" }, "type" : "catalog" }\n'
-SLOW_BATCH = full_batch_of("slow", {"pad": "x" * 40})
+SLOW_BATCH = batch_of("slow", {"pad": "x" * 40})
 
 
 def a_deadline_is_kept_whatever_words_a_mailing_holds():
     def done_before_page(message, **values):
-        mailing = full_batch_of(message, {"name": "Ann", **values}) * 100
+        mailing = batch_of(message, {"name": "Ann", **values}) * 100
         said, done = page_among(start_a_shop(page(200), mailing), 100)
         assert said == FELL_BACK, said
         return done
@@ -61,8 +61,28 @@ def a_deadline_is_kept_whatever_words_a_mailing_holds():
 
 
 def a_deadline_is_kept_ahead_of_slow_batches():
-    said, done = page_among(start_a_shop(page(50), full_batch_of("slow", {}) * 10), 10)
+    said, done = page_among(start_a_shop(page(50), batch_of("slow", {}) * 10), 10)
     assert said == FELL_BACK and done <= 3, (said, done)
+
+
+def a_deadline_is_kept_however_the_work_behind_it_is_split():
+    """The deadline comes about a thirtieth of the way through each queue."""
+    for batches, size, pad in [(100_000, 1, 0), (2000, 50, 0), (100, 1000, 0), (100, 1000, 100)]:
+        queue = batch_of("slow", {"pad": "x" * pad}, size) * batches
+        said, done = page_among(start_a_shop(page(50), queue), batches, size)
+        assert said == FELL_BACK and done < batches / 4, (batches, size, said, done)
+
+
+def a_catalog_that_comes_after_a_deadline_does_not_put_it_off():
+    """The page's deadline comes while an earlier one is put off by the prompt `no_catalog`."""
+    earlier = page(50).replace(b"page", b"earlier")
+    prompt = line_of("no_catalog", locale="fr")
+    client = start_a_shop(earlier, SLOW_BATCH * 6, page(50), SLOW_BATCH * 6, prompt)
+    for _ in range(10):
+        client.until_done()
+    client.post(SLOW_BATCH * 6 + HIYA)
+    said, done = page_among(client, 8)
+    assert said == FELL_BACK and 10 + done <= 13, (said, 10 + done)
 
 
 def a_catalog_counts_behind_batches_that_outlast_the_deadline():
@@ -79,6 +99,8 @@ def a_catalog_counts_behind_batches_that_outlast_the_deadline():
 CHECKS = [
     a_deadline_is_kept_whatever_words_a_mailing_holds,
     a_deadline_is_kept_ahead_of_slow_batches,
+    a_deadline_is_kept_however_the_work_behind_it_is_split,
+    a_catalog_that_comes_after_a_deadline_does_not_put_it_off,
     a_catalog_counts_behind_batches_that_outlast_the_deadline,
 ]
 

@@ -40,6 +40,7 @@ None.
 - If a catalog's `numbers` has several faults, the refusal names one of them.
 - A refused catalog changes nothing. An earlier one stays in use, and messages that were waiting go on waiting.
 - A deadline counts from when the server reads the request. A connection's requests are taken in order, so its own heavy batches can delay its other replies.
+- On a busy connection, the server looks at deadlines between requests, every 20 ms or when the one in hand is done. A catalog that has arrived by that look is in time.
 - A shutdown takes at most 4 s. Replies that a caller hasn't made room for by then are lost.
 - An audit checks a message in the closest catalog that has it, and not in the broader ones behind that.
 - An audit takes a value for a date or a list even if the source's style of that kind is faulty. A style that mixes kinds counts as a date's if it has `date`, and otherwise as a list's if it has `list`.

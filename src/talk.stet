@@ -4,6 +4,7 @@ import net
 import serving
 import tasks
 import server/listener { Connection, EndReason }
+import ./backlog { Backlog }
 import ./reply { Goodbye, Reply }
 import ./request { NotARequest, max_line_size }
 import ./session { Quotas, Session }
@@ -38,13 +39,16 @@ const never_woken = tasks.Notify.new()
 type Talk {
   session: Session = Session(quotas),
   output: Text = "",
+  backlog: Backlog,
   next_read_ahead: MonotonicTime,
+  next_deadline_check: MonotonicTime,
   audits_rest_since: MonotonicTime? = none,
 }
 
 // Whatever ends the requests, the batches that were accepted are still answered if that's possible.
 pub fn handle_connection(edit connection: Connection) {
-  var talk = Talk { next_read_ahead: Clock.monotonic() }
+  now = Clock.monotonic()
+  var talk = Talk { backlog: Backlog(now), next_read_ahead: now, next_deadline_check: now }
   talk.serve(edit connection) catch e {
     if e is EndReason(:aborted | :stopped(_)) { fail EndReason.aborted }
     talk.finish(edit connection, if e is EndReason(:closed) { audit_time_after_close } else { 0s })
@@ -65,43 +69,53 @@ fn Talk.serve(edit self, edit connection: Connection) {
       @receive_line(edit connection)
     }
 
-    // This is read before the input, so that a catalog which came in time isn't taken for late just
-    // because the session was busy.
-    now = Clock.monotonic()
     var end: EndReason? = none
     if not @session.is_idle() {
-      @wait_for_input(edit connection, now) catch e { end = e }
+      @wait_for_input(edit connection) catch e { end = e }
     }
 
     input = connection.buffered()
-    taken = if end is none { @input_before_deadlines(input, now) } else { input }
-    for _ in 0..taken.count(byte => byte == '\n') { @receive_line(edit connection) }
+    taken = if end is none { first_lines(input) } else { input }
+    for _ in 0..taken.count(byte => byte == '\n') {
+      @receive_line(edit connection)
+      if Clock.monotonic() >= @next_deadline_check { @check_deadlines(edit connection) }
+    }
+
     if end is some(reason) { fail reason }
-    @session.pass_time(now)
+    @check_deadlines(edit connection)
     @work_in_background()
     @work(edit connection)
   }
 }
 
-// The lines to deal with before any deadline passes. A catalog that has come in time counts however
-// far back it is, but a long queue of other requests doesn't put a deadline off.
-fn Talk.input_before_deadlines(self, input: [u8], now: MonotonicTime) -> [u8] {
+// A long queue is taken in parts, so that a shutdown is noticed between them.
+fn first_lines(input: [u8]) -> [u8] {
   if input.size <= max_line_size { return input }
-  var last = max_line_size
+  input.first_items(max_line_size + input[max_line_size..].find_or_end('\n') + 1)
+}
+
+// Ends each wait whose deadline has come, unless a catalog that came in time is still queued.
+fn Talk.check_deadlines(edit self, edit connection: Connection) {
+  // This is read before the input, so that a catalog which came in time isn't taken for late just
+  // because the session was busy.
+  now = Clock.monotonic()
   if @session.next_deadline() is some(deadline) and deadline <= now {
-    if request.find_last_catalog(input) is some(at) { last = max(last, at) }
+    @read_ahead(edit connection)
+    serving.yielding(() => @backlog.search(connection.buffered(), now))
+    @session.pass_time(@backlog.caught_up_to())
+    @work(edit connection)
   }
 
-  input.first_items(last + input[last..].find_or_end('\n') + 1)
+  @next_deadline_check = Clock.monotonic() + read_ahead_interval
 }
 
 // Waits for input or the next deadline, and then takes in all that has arrived.
-fn Talk.wait_for_input(edit self, edit connection: Connection, now: MonotonicTime) {
+fn Talk.wait_for_input(edit self, edit connection: Connection) {
   @flush(edit connection)
   if listener.is_draining() { fail EndReason.draining }
   var patience = shutdown_check_interval
   if @session.next_deadline() is some(deadline) {
-    patience = min(patience, max(deadline - now, 0s))
+    patience = min(patience, max(deadline - Clock.monotonic(), 0s))
   }
 
   if @session.has_background_work() or connection.buffered().has('\n') { patience = 0s }
@@ -140,6 +154,7 @@ fn take_in(edit connection: Connection, limit: Size, patience: Duration) -> Bool
 // What a line makes ready is answered before the next is read, which holds back a fast sender.
 fn Talk.receive_line(edit self, edit connection: Connection) {
   line = connection.read_line(max_line_size)
+  @backlog.take_line(line.size + if connection.had_crlf { "\r\n".size } else { "\n".size })
   now = Clock.monotonic()
   serving.yielding(() => @session.receive(line, now))
   @work(edit connection)

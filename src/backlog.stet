@@ -1,0 +1,38 @@
+// Keeps track of the catalogs in the input that a session has yet to be given. Only they may put a
+// deadline off. A place in the input is counted in bytes, from the connection's start.
+import ./request
+
+pub type Backlog {
+  taken: Int = 0,     // where the first unread line begins
+  searched: Int = 0,  // where the next search begins, so that no line is searched twice
+  searched_at: MonotonicTime,
+  catalogs: Deque<Queued> = Deque(),  // the last one that each search found, until it's taken
+}
+
+// `came_after` is the time of the search before the one that found it.
+type Queued { end: Int, came_after: MonotonicTime }
+
+pub fn Backlog.new(now: MonotonicTime) -> Backlog { Backlog { searched_at: now } }
+
+// `unread` has to hold all that had arrived by `now`, and hasn't been taken.
+pub fn Backlog.search(edit self, unread: [u8], now: MonotonicTime) {
+  fresh = unread.slice(@searched - @taken, unread.size) else panic("input only goes by `take_line`")
+  if request.find_last_catalog(fresh) is some(at) {
+    @catalogs.push_back(Queued { end: @searched + at + 1, came_after: @searched_at })
+  }
+
+  if fresh.find_last('\n') is some(at) { @searched += at + 1 }
+  @searched_at = now
+}
+
+// The size includes the line's ending.
+pub fn Backlog.take_line(edit self, size: Size) {
+  @taken += size
+  @searched = max(@searched, @taken)
+  if @catalogs.first() is some(next) and next.end <= @taken { _ = @catalogs.pop_front() }
+}
+
+// Each catalog that had arrived by this time has been taken, so deadlines up to it may pass.
+pub fn Backlog.caught_up_to(self) -> MonotonicTime {
+  @catalogs.first()?.came_after else @searched_at
+}

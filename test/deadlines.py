@@ -96,12 +96,29 @@ def a_catalog_counts_behind_batches_that_outlast_the_deadline():
         assert said == expected, (line, said)
 
 
+def audit(deadline_ms):
+    return line_of("audit", id="page", locale="en-GB", source="en", deadline_ms=deadline_ms)
+
+
+def missing_catalogs(client):
+    while (reply := client.receive())["type"] != "audited":
+        pass
+    return reply["missing_catalogs"]
+
+
+def an_audit_gets_a_catalog_that_is_behind_slow_batches():
+    client = start_a_shop(audit(500), SLOW_BATCH * 20, HIYA)
+    assert missing_catalogs(client) == []
+    client.close()
+
+
 CHECKS = [
     a_deadline_is_kept_whatever_words_a_mailing_holds,
     a_deadline_is_kept_ahead_of_slow_batches,
     a_deadline_is_kept_however_the_work_behind_it_is_split,
     a_catalog_that_comes_after_a_deadline_does_not_put_it_off,
     a_catalog_counts_behind_batches_that_outlast_the_deadline,
+    an_audit_gets_a_catalog_that_is_behind_slow_batches,
 ]
 
 run(CHECKS)

@@ -1,6 +1,6 @@
 #!/usr/bin/env python3
 """Checks deadlines on a busy connection, which a simulation can't, since its work takes no time."""
-from harness import SLOW_TERMS, BusyClient, line_of, run
+from harness import PADDING, SLOW_TERMS, BusyClient, line_of, run
 
 
 def page(deadline_ms):
@@ -17,6 +17,7 @@ def start_a_shop(*lines):
     client = BusyClient()
     news = "Hello {name}, see {link}"
     messages = {"hi": "Hi", "news": news, "nav.catalog": news, "slow": "{-slow}"}
+    messages["slowest"] = "{-slow}" * 9
     client.load("en", terms=SLOW_TERMS, messages=messages)
     client.post(b"".join(lines))
     return client
@@ -112,6 +113,24 @@ def an_audit_gets_a_catalog_that_is_behind_slow_batches():
     client.close()
 
 
+def the_largest_catalog_counts_behind_the_longest_queue_whatever_waits_for_it():
+    """The first batch outlasts the deadline, so the server has to hold all the rest unread."""
+    queue = batch_of("slowest", {})
+    while room := (48 << 20) - len(queue):
+        queue += batch_of("hi", {}, 1)[:-1].ljust(min(room, 4 << 20) - 1) + b"\n"
+    catalog = line_of("catalog", locale="en-GB", messages={"hi": "Hiya", "pad": PADDING})
+
+    client = start_a_shop(page(1000), queue, catalog)
+    while (reply := client.receive()).get("id") != "page":
+        pass
+    client.close()
+    assert reply["text"] == "Hiya", reply
+
+    client = start_a_shop(audit(1000), queue, catalog)
+    assert missing_catalogs(client) == []
+    client.close()
+
+
 CHECKS = [
     a_deadline_is_kept_whatever_words_a_mailing_holds,
     a_deadline_is_kept_ahead_of_slow_batches,
@@ -119,6 +138,7 @@ CHECKS = [
     a_catalog_that_comes_after_a_deadline_does_not_put_it_off,
     a_catalog_counts_behind_batches_that_outlast_the_deadline,
     an_audit_gets_a_catalog_that_is_behind_slow_batches,
+    the_largest_catalog_counts_behind_the_longest_queue_whatever_waits_for_it,
 ]
 
 run(CHECKS)

@@ -52,7 +52,9 @@ pub fn Session.take_replies(edit self) -> List<Reply> { replace(edit @replies, [
 
 pub fn Session.is_idle(self) -> Bool { @jobs.is_empty() and @audits.is_empty() }
 
-pub fn Session.has_waiting(self) -> Bool { @jobs.any(job => job.batch.has_waiting()) }
+pub fn Session.has_waiting(self) -> Bool {
+  @jobs.any(job => job.batch.has_waiting()) or @audits.any(job => job.deadline is not none)
+}
 
 pub fn Session.receive(edit self, line: [u8], now: MonotonicTime) fails NotARequest {
   @carry_out(request.parse(line), line.size, now) catch Refusal(refusal) {

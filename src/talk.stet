@@ -23,6 +23,9 @@ const quotas: Quotas = Quotas {}
 // A caller may send all that its session can keep, before it reads anything more.
 const max_unread_input = quotas.shelf_bytes + quotas.waiting_bytes
 
+// A catalog behind that much still counts, so there has to be room for its own line too.
+const max_read_ahead = max_unread_input + max_line_size + "\r".size
+
 const write_size = 64 << 10
 const read_ahead_interval = 20ms  // Each read may move all of the unread input.
 const shutdown_check_interval = 250ms
@@ -123,12 +126,12 @@ fn Talk.wait_for_input(edit self, edit connection: Connection) {
   if is_full and not connection.buffered().has('\n') { fail EndReason.too_long }
 }
 
-// While messages wait, the caller's writes mustn't be held up, or a catalog that it sent at once
-// would be late for being behind others.
+// While a message or an audit waits, the caller's writes mustn't be held up, or a catalog that it
+// sent at once would be late for being behind others.
 fn Talk.read_ahead(edit self, edit connection: Connection) {
   // If the input has ended, wait_for_input will see that too.
   if @session.has_waiting() {
-    _ = take_in(edit connection, max_unread_input, 0s) catch _ { false }
+    _ = take_in(edit connection, max_read_ahead, 0s) catch _ { false }
   }
 
   @next_read_ahead = Clock.monotonic() + read_ahead_interval

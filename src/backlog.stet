@@ -3,14 +3,14 @@
 import ./request
 
 pub type Backlog {
-  taken: Int = 0,     // where the first unread line begins
-  searched: Int = 0,  // where the next search begins, so that no line is searched twice
+  taken: Size = 0,     // where the first unread line begins
+  searched: Size = 0,  // where the next search begins, so that no line is searched twice
   searched_at: MonotonicTime,
   catalogs: Deque<Queued> = Deque(),  // the last one that each search found, until it's taken
 }
 
 // `came_after` is the time of the search before the one that found it.
-type Queued { end: Int, came_after: MonotonicTime }
+type Queued { end: Size, came_after: MonotonicTime }
 
 pub fn Backlog.new(now: MonotonicTime) -> Backlog { Backlog { searched_at: now } }
 
@@ -18,18 +18,22 @@ pub fn Backlog.new(now: MonotonicTime) -> Backlog { Backlog { searched_at: now }
 pub fn Backlog.search(edit self, unread: [u8], now: MonotonicTime) {
   fresh = unread.slice(@searched - @taken, unread.size) else panic("input only goes by `take_line`")
   if request.find_last_catalog(fresh) is some(at) {
-    @catalogs.push_back(Queued { end: @searched + at + 1, came_after: @searched_at })
+    @catalogs.push_back(Queued { end: place_after(@searched, at + 1), came_after: @searched_at })
   }
 
-  if fresh.find_last('\n') is some(at) { @searched += at + 1 }
+  if fresh.find_last('\n') is some(at) { @searched = place_after(@searched, at + 1) }
   @searched_at = now
 }
 
 // The size includes the line's ending.
 pub fn Backlog.take_line(edit self, size: Size) {
-  @taken += size
+  @taken = place_after(@taken, size)
   @searched = max(@searched, @taken)
   if @catalogs.first() is some(next) and next.end <= @taken { _ = @catalogs.pop_front() }
+}
+
+fn place_after(start: Size, size: Size) -> Size {
+  Size.of(start + size) else panic("a connection sends under 2^56 bytes")
 }
 
 // Each catalog that had arrived by this time has been taken, so deadlines up to it may pass.

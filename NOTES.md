@@ -1,7 +1,7 @@
 # Notes
 
 ## Open questions
-None.
+- Should a deadline interrupt the request that the server is working on? It doesn't, so one very heavy batch delays a fallback until it's done, as it does any other reply. That's taken to be within rule 5. Interrupting would break rule 14, since a heavy batch can send its own callback after its deadline.
 
 ## Rules that must always hold
 1. The words agree with the number that I see: a plural is chosen by the digits that are shown, with their decimal places. But a capped number takes no exact branch.

@@ -89,7 +89,7 @@ An `id` is a string that no unfinished request is using. A value is a string, a 
 
 A broader locale is a shorter tag, whatever its script, so zh-Hant falls back to zh before any of `fallback`. If your app has both Chinese scripts, call their catalogs zh-Hans and zh-Hant, and have none called zh.
 
-**Deadlines.** A `catalog` or `no_catalog` that has reached the server by a deadline counts, even behind up to 48 MiB of other requests, whatever its spacing and the order of its members. So a message may wait past its deadline while the server works through what's ahead of such a line, whichever locale that's for. That's the one exception. Only a line's own `type` makes it one, and no id, name or value in another request puts a deadline off.
+**Deadlines.** A `catalog` or `no_catalog` that has reached the server by a deadline counts, even behind up to 48 MiB of other requests, whatever its spacing and the order of its members. So a message may wait past its deadline while the server works through what's ahead of such a line, whichever locale that's for. That's the one exception. Only a line's own `type` makes it one, and no id, name or value in another request puts a deadline off. As with any reply, the server first finishes the request that it's working on. All of this goes for an audit's deadline too.
 
 **Closing.** If you close your sending side, or the server gets SIGTERM, waiting messages fall back at once. Audits get 30 s more in the first case, and are canceled in the second.
 
@@ -229,7 +229,7 @@ Proved:
 - **A sentence is worded from one catalog,** the one that the reply names, and so are its dates' names and its lists' joining words. src/wording.stet defines the wording. A catalog that has the words is never passed over, except as `too_large`. What counts as too large, and which code a fault gets, are only tested.
 - **The closest language is used.** A message tries its locale, the broader ones, and then each fallback in the same way. One is passed over only if it can't render the message, has no catalog, or has missed the deadline, and `skipped` names just those locales. A message fails only if all of them are passed over.
 - **No message waits needlessly.** It waits only while its batch has a deadline, and only for a catalog that's closer than any that can render it. That stays true as you send and drop catalogs.
-- **A batch stops waiting when the server sees that its deadline has come.** One batch's deadline never ends another's wait. Setting the deadline, looking at the clock in time, and ending the wait early when the connection closes are only tested, as are audits' deadlines.
+- **A batch stops waiting when the server sees that its deadline has come.** One batch's deadline never ends another's wait. Setting the deadline, looking at the clock in time, putting it off for a queued catalog, and ending the wait early when the connection closes are only tested, as are audits' deadlines.
 - **No message is answered twice, and `done` comes only when all are answered.** Each answer has its batch's id and its own index. That every batch does finish, and that other requests don't disturb it, are only tested.
 - **An audit's finding is real.** Rendering its values in the catalog that it names reaches its fault, or gives its `text`. If neither the audited locale nor a broader one has the message, the code is `missing_message`. It isn't proved that an audit finds every fault, that it checks the closest catalog, or that a finding with a `text` is deserved and has the right `detail`. Those are only tested.
 - **No input makes this program's own code index out of range or overflow a number,** apart from counters. The depth of its recursion and a few stated assumptions are checked as it runs.
@@ -247,5 +247,6 @@ Only tested:
 - That the audit finds all that a sweep of values does, on generated translations with seven languages' rules, ordinals, styles, caps and term arguments (src/drafts.tests). It tries a sample of numbers, so it could miss a form of a very unusual rule, one that several exact branches nearly hide, or a branch that needs decimals where one number has both a `plural` and a `selectordinal`.
 - That `drops_style` is reported just when a sweep of values shows the number with no style, and `drops_value` just for the values that are lost, on generated translations (src/audit.tests).
 - That a prompt catalog isn't late with 1,000 batches waiting, that waiting costs little however the messages are split, and that a flood of batches doesn't put a deadline off, on the built server (test/run.py). A generated test counts the steps that a catalog costs (src/session.tests). slow/slow_reader.py, which is run by hand, has a caller that takes over a minute to read a batch.
+- That only a catalog that came in time puts a deadline off, and that one behind 48 MiB still counts, on the built server (test/deadlines.py). Which lines are catalogs is compared with how they're read, on generated requests (src/request.tests), and which deadlines they put off with a plain list (src/backlog.tests).
 - That an audit ends beside a stream of batches or catalogs, or one long batch, and that a batch still overtakes a long audit, on the built server (test/run.py).
 - The largest batches, catalogs, caps, lists, date names and audits, and a caller that sends them without reading, on the built server (test/run.py).

@@ -2,17 +2,8 @@ import json
 import ./drafts { Draft, StyleName }
 import ./session { Session }
 import ./samples {
-  catalog_of, english_plurals, locale_of, macedonian_plurals, message_of, russian_plurals,
-}
-import ./number
-
-fn shelf_of(catalogs: [(Str, Str)]) -> Shelf {
-  var shelf = Shelf(0)
-  for (tag, text) in catalogs {
-    expect shelf.put(locale_of(tag), :loaded(catalog_of(text)), 0)
-  }
-
-  shelf
+  catalog_of, english_plurals, locale_of, macedonian_plurals, message_of, number_of,
+  russian_plurals, shelf_of,
 }
 
 fn run(shelf: Shelf, tag: Str) -> List<Reply> {
@@ -349,8 +340,7 @@ fn check_replays(source: Str, draft: Draft) {
 
 // Numbers that the style shows as these, or as near as it can.
 fn sweep(shown: Str, style: StyleName) -> List<message.Value> {
-  shown.words()
-    .map(each => :number(number.parse("{each}e{-style.scale}") else panic("not a number")))
+  shown.words().map(each => :number(number_of("{each}e{-style.scale}")))
 }
 
 const many_numbers =

@@ -1,6 +1,6 @@
-import ./samples { catalog_of, locale_of, message_of }
+import ./samples { locale_of, message_of, shelf_of }
 
-const catalogs: List<(Text, Text)> = [
+const catalogs: [(Str, Str)] = [
   (
     "fr-CA",
     `
@@ -26,11 +26,7 @@ const catalogs: List<(Text, Text)> = [
 ]
 
 fn say(name: Str, values: Str) -> Text {
-  var shelf = Shelf(0)
-  for (tag, text) in catalogs {
-    expect shelf.put(locale_of(tag), :loaded(catalog_of(text)), 0)
-  }
-
+  var shelf = shelf_of(catalogs)
   expect shelf.put(locale_of("en-US"), :absent, 0)
   chain = locale.chain([locale_of("fr-CA"), locale_of("en-US")])
   match resolve(shelf, chain, message_of(name, values), false) {

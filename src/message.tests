@@ -1,9 +1,9 @@
 import time
 import ./numerals { Numeral }
-import ./samples { message_of }
+import ./samples { message_of, number_of }
 
 test "values that are written for a finding are read back the same" (numeral: Numeral, text: Text) {
-  exact = number.parse(numeral.text()) else panic("not a number")
+  exact = number_of(numeral.text())
   values: Values =
     Map.of_pairs([("n", :number(exact)), ("t", :text(text)), ("like", :text(numeral.text()))])
   expect message_of("m", json.encode(to_json(values))).values == values
@@ -36,9 +36,7 @@ test "a date is a string, with nothing beside it" {
   )
 }
 
-fn written(text: Str) -> Text {
-  json.encode(Value.number(number.parse(text) else panic("not a number")).to_json())
-}
+fn written(text: Str) -> Text { json.encode(Value.number(number_of(text)).to_json()) }
 
 // A caller that reads numbers as floats would change the quoted ones.
 test written {

@@ -1,4 +1,5 @@
 import ./numerals { Format, Numeral }
+import ./samples { number_of }
 
 fn read_back(text: Str) -> Text { parse(text)?.plain() else "invalid" }
 
@@ -27,9 +28,7 @@ test "an exponent moves the point, unless that leaves over 100 digits on one sid
   expect read_back("{numeral.text()}e{format.scale else 0}") == if fits { moved } else { "invalid" }
 }
 
-fn number(text: Str) -> Number { parse(text) else panic("not a number") }
-
-fn round(text: Str, places: Places) -> Text { number(text).rounded(places).plain() }
+fn round(text: Str, places: Places) -> Text { number_of(text).rounded(places).plain() }
 
 test round {
   "1.005", 2  => "1.01"
@@ -45,12 +44,12 @@ type Few = Int where 0 <= it <= 6
 test "rounding agrees with integer arithmetic" (millionths: i32, places: Few) {
   unit = Int(10).pow(6 - places)
   units = (Int(millionths).abs() + unit / 2) / unit * Int(millionths).sign()
-  expect number("{millionths}e-6").rounded(places) == number("{units}e-{places}")
+  expect number_of("{millionths}e-6").rounded(places) == number_of("{units}e-{places}")
 }
 
 test "padding changes only the trailing zeros" {
-  expect number("1.500").padded(0).plain() == "1.5"
-  expect number("1.500").padded(2).plain() == "1.50"
-  expect number("100").padded(2).plain() == "100.00"
-  expect number("100.0").padded(0).plain() == "100"
+  expect number_of("1.500").padded(0).plain() == "1.5"
+  expect number_of("1.500").padded(2).plain() == "1.50"
+  expect number_of("100").padded(2).plain() == "100.00"
+  expect number_of("100.0").padded(0).plain() == "100"
 }

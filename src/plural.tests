@@ -1,11 +1,12 @@
 import ./samples {
-  arabic_plurals, catalog_of, english_plurals, french_plurals, macedonian_plurals, russian_plurals,
+  arabic_plurals, catalog_of, english_plurals, french_plurals, macedonian_plurals, number_of,
+  russian_plurals,
 }
 import ./style { Style }
 
 fn form(plurals: Str, text: Str) -> Form {
   :usable(rules) = catalog_of(`{"plurals":` + plurals + "}").plurals else panic("bad rules")
-  rules.form_of(Style {}.display(number.parse(text) else panic("not a number")))
+  rules.form_of(Style {}.display(number_of(text)))
 }
 
 test form {

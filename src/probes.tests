@@ -2,12 +2,10 @@ import json
 import ./numerals { Format }
 import ./samples {
   arabic_plurals, breton_plurals, catalog_of, english_plurals, french_plurals, latvian_plurals,
-  macedonian_plurals, russian_plurals,
+  macedonian_plurals, number_of, russian_plurals,
 }
 
 fn rules_of(plurals: Str) -> Rules { catalog_of(`{"plurals":` + plurals + "}").plurals.value() }
-
-fn number_of(text: Str) -> Number { number.parse(text) else panic("not a number") }
 
 fn probes(plurals: Str, style: Str, exact: Str) -> Text {
   numbers = Set.of(exact.words().map(number_of))

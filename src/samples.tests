@@ -3,13 +3,27 @@ import json
 import ./catalog { Catalog }
 import ./locale { Locale }
 import ./message { Message }
+import ./number { Number }
+import ./shelf { Shelf }
 
 pub fn catalog_of(text: Str) -> Catalog { catalog.read(json.parse(text).root()) }
 
 pub fn locale_of(tag: Str) -> Locale { locale.parse(tag) else panic("not a tag") }
 
+pub fn number_of(text: Str) -> Number { number.parse(text) else panic("not a number") }
+
 pub fn message_of(name: Str, values: Str) -> Message {
   message.read(json.parse(json.object().text("name", name).raw("values", values).finish()).root())
+}
+
+// Each catalog is given as its tag and its JSON.
+pub fn shelf_of(catalogs: [(Str, Str)]) -> Shelf {
+  var shelf = Shelf(0)
+  for (tag, text) in catalogs {
+    expect shelf.put(locale_of(tag), :loaded(catalog_of(text)), 0)
+  }
+
+  shelf
 }
 
 // CLDR's plural rules for some languages.

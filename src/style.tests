@@ -1,7 +1,8 @@
 import ./numerals { Format, Numeral }
+import ./samples { number_of }
 
 fn show(value: Str, style: Str, symbols: Str) -> Text {
-  exact = number.parse(value) else panic("not a number")
+  exact = number_of(value)
   json.decode_strict<Style>(style).display(exact).text(json.decode_strict<Symbols>(symbols))
 }
 
@@ -118,7 +119,7 @@ fn binary_numbers() -> List<Number> {
   for sign in ["", "-"] {
     for whole in ["0", "1", "10", "11", "100", "101", "110", "111"] {
       for fraction in ["", ".0", ".1", ".00", ".01", ".10", ".11"] {
-        numbers.push(number.parse(sign + whole + fraction) else panic("not a number"))
+        numbers.push(number_of(sign + whole + fraction))
       }
     }
   }

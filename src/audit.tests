@@ -2,7 +2,7 @@ import json
 import ./drafts { Draft, StyleName }
 import ./session { Session }
 import ./samples {
-  catalog_of, english_plurals, locale_of, macedonian_plurals, message_of, number_of,
+  catalog_of, english_plurals, locale_of, macedonian_plurals, message_of, number_of, one_message,
   russian_plurals, shelf_of,
 }
 
@@ -153,19 +153,10 @@ test "the cap's exact branch and the cap's form are each checked" {
   ]
 }
 
-// A catalog whose message m gives its value x that style.
-fn styling(text: Str, style: Str) -> Text {
-  json.object()
-    .raw("plurals", english_plurals)
-    .raw("styles", `{"s":` + style + "}")
-    .raw("messages", `{"m":{"styles":{"x":"s"},"text":` + json.quote(text) + "}}")
-    .finish()
-}
-
 // The example for a missing translation, which is also the one for a broken translation.
 fn example_for(text: Str, style: Str) -> Text {
   examples = [`{}`, `{"messages":{"m":"{-lost}"}}`].flat_map(target => {
-    findings(shelf_of([("en", styling(text, style)), ("fr", target)]), "fr")
+    findings(shelf_of([("en", one_message(text, [("x", style)])), ("fr", target)]), "fr")
       .map(each => json.encode(each.values))
   })
 
@@ -186,7 +177,7 @@ test example_for {
 }
 
 test "a translation's own style makes a date or a list only if there's no source for it" {
-  target = styling(`{x}`, each(`{"date":"H"}`, `{"list":{"between":""}}`))
+  target = one_message(`{x}`, [("x", each(`{"date":"H"}`, `{"list":{"between":""}}`))])
   (messages, expected): (Str, List<Text>) = each(
     (`{"m":"{x}"}`, [`fr m wrong_value {"x":"<x>"}`]),
     (`{"m":"{x, plural, other {}}"}`, [`fr m wrong_value {"x":2}`]),
@@ -197,17 +188,15 @@ test "a translation's own style makes a date or a list only if there's no source
 }
 
 // What an audit of fr finds in message m, where en gives x that style, and fr gives it none.
-fn unstyled(source: Str, style: Str, target: Str) -> Text {
-  french = json.object()
-    .raw("plurals", english_plurals)
-    .raw("terms", `{"sum":"{x}"}`)
-    .object("messages", json.object().text("m", target))
-  findings(shelf_of([("en", styling(source, style)), ("fr", french.finish())]), "fr")
+fn found_without_style(source: Str, style: Str, target: Str) -> Text {
+  original = one_message(source, [("x", style)])
+  french = one_message(target, terms: `{"sum":"{x}"}`)
+  findings(shelf_of([("en", original), ("fr", french)]), "fr")
     .map(each => "{each.code.name} {each.text else "-"}")
     .join("; ")
 }
 
-test unstyled {
+test found_without_style {
   `{x}`, `{}`, `{x} {x}`                               => "drops_style 2 2"
   `{x}`, `{"faulty":1}`, `{x}`                         => "drops_style 2"
   `{x}`, `{}`, `{g, select, f {{-sum}} other {}}`      => "uses_other ; drops_style 2"
@@ -262,11 +251,8 @@ fn translation_of(pieces: Pieces) -> Text {
 }
 
 test "the audit finds just the faults that a sweep of values does" (pieces: Pieces) {
-  target = json.object()
-    .raw("plurals", russian_plurals)
-    .raw("terms", `{"deep":"{g, select, male {{n, plural, few {{-lost}} other {}}} other {}}"}`)
-    .object("messages", json.object().text("m", translation_of(pieces)))
-    .finish()
+  terms = `{"deep":"{g, select, male {{n, plural, few {{-lost}} other {}}} other {}}"}`
+  target = one_message(translation_of(pieces), plurals: russian_plurals, terms: terms)
   source = `{"messages":{"m":"{g, select, female {} male {}} {n, plural, other {}}"}}`
   found = findings(shelf_of([("en", source), ("ru", target)]), "ru")
 
@@ -313,9 +299,9 @@ test "sending a finding's values reaches its fault, whatever the rules, styles a
   check_replays(sender, draft)
 }
 
-// The app sends n as a date or a list.
+// The app sends n as whatever kind of value the style is for.
 fn sender_with(style: Str) -> Text {
-  styling(`{g, select, female {} male {}} {n} {k, plural, other {}}`, style).replace(`"x"`, `"n"`)
+  one_message(`{g, select, female {} male {}} {n} {k, plural, other {}}`, [("n", style)])
 }
 
 const list_sender = sender_with(`{"list":{"between":""}}`)
@@ -446,11 +432,8 @@ table Phrase    | text: Str                             | prints: Str {
 // It chooses by each value, so the app sends them all, and every example renders.
 fn catalog_saying(phrases: [Phrase]) -> Text {
   choices = `{n, plural, other {}}{k, plural, other {}}{name, select, other {}}`
-  json.object()
-    .raw("plurals", english_plurals)
-    .raw("terms", `{"outer":"{-inner}","inner":"{name}","sign":"#"}`)
-    .object("messages", json.object().text("m", choices + phrases.map(each => each.text).join(" ")))
-    .finish()
+  terms = `{"outer":"{-inner}","inner":"{name}","sign":"#"}`
+  one_message(choices + phrases.map(each => each.text).join(" "), terms: terms)
 }
 
 test "an audit reports just the values that a translation loses" (
@@ -488,9 +471,10 @@ test "a value isn't taken for lost in a translation that's too large to check in
 }
 
 test "a translation that's mended during its check isn't blamed for what it had lost" {
-  var shelf = shelf_of([("en", styling(`{x}`, `{}`)), ("de", `{"messages":{"m":"Nichts"}}`)])
+  whole = one_message(`{x}`, [("x", `{}`)])
+  var shelf = shelf_of([("en", whole), ("de", one_message("Nichts"))])
   var audit = Audit("a", locale_of("de"), locale_of("en"))
   while audit.check is none { expect audit.step(shelf).is_empty() }
-  expect shelf.put(locale_of("de"), :loaded(catalog_of(styling(`{x}`, `{}`))), 0)
+  expect shelf.put(locale_of("de"), :loaded(catalog_of(whole)), 0)
   while not audit.is_finished { expect audit.step(shelf).all(each => each is :audited(_)) }
 }

@@ -2,7 +2,7 @@ import json
 import ./numerals { Format, Numeral }
 import ./samples {
   arabic_plurals, catalog_of, english_ordinals, english_plurals, french_plurals, macedonian_plurals,
-  message_of, russian_plurals,
+  message_of, one_message, russian_plurals,
 }
 
 // Returns the text, or else the problems.
@@ -13,8 +13,21 @@ fn outcome(source: Catalog, name: Str, values: Str) -> Text {
   }
 }
 
+// Renders `text` from a catalog that has no rules and no styles.
 fn say(text: Str, values: Str) -> Text {
-  outcome(catalog_of(`{"messages":{"m":` + json.quote(text) + "}}"), "m", values)
+  outcome(catalog_of(one_message(text, plurals: none)), "m", values)
+}
+
+// Renders `text` in English, with a style for the value n, which may be of any kind.
+fn say_styled(text: Str, style: Str, n: Str) -> Text {
+  source = one_message(
+    text,
+    [("n", style)],
+    ordinals: english_ordinals,
+    date_names: `{"a":["AM","PM"]}`,
+    terms: `{"stars":"{n, plural, one {star} other {stars}}"}`,
+  )
+  outcome(catalog_of(source), "m", json.object().raw("n", n).finish())
 }
 
 test "values are put in as they are, and are never read as templates" {
@@ -92,7 +105,7 @@ fn chain(length: Int, link: Str) -> Text {
     terms = terms.text("t{i}", link.replace("NEXT", "\{-t{i + 1}}"))
   }
 
-  outcome(catalog_of(`{"messages":{"m":"{-t1}"},"terms":` + terms.finish() + "}"), "m", `{}`)
+  outcome(catalog_of(one_message(`{-t1}`, terms: terms.finish())), "m", `{}`)
 }
 
 test "terms that multiply or nest without end are stopped" {
@@ -136,30 +149,18 @@ test "text can't stand in for a number, or a number for text" {
     == "wrong_value: g is a number, and a select needs text"
 }
 
-// Renders `text` in English, with a style for the value n.
-fn count(text: Str, style: Str, n: Str) -> Text {
-  source = json.object()
-    .raw("plurals", english_plurals)
-    .raw("ordinals", `{"one":"n % 10 = 1 and n % 100 != 11","two":"n % 10 = 2 and n % 100 != 12"}`)
-    .raw("date_names", `{"a":["AM","PM"]}`)
-    .raw("styles", `{"s":` + style + "}")
-    .raw("terms", `{"stars":"{n, plural, one {star} other {stars}}"}`)
-    .raw("messages", `{"m":{"styles":{"n":"s"},"text":` + json.quote(text) + "}}")
-  outcome(catalog_of(source.finish()), "m", `{"n":` + n + "}")
-}
-
 test "a plural goes by the number as it's shown, wherever in the sentence that is" {
   text = each(
     `{n, plural, one {# star} other {# stars}}`,
     `{n} {n, plural, one {star} other {stars}}`,
     `{n} {-stars}`,
   )
-  expect count(text, `{}`, "1") == "1 star"
-  expect count(text, `{}`, "1.0") == "1.0 stars"
-  expect count(text, `{"min_decimals":1}`, "1") == "1.0 stars"
-  expect count(text, `{"max_decimals":1}`, each("0.96", "1.04", "1.0")) == "1 star"
-  expect count(text, `{"max_decimals":1}`, "1.05") == "1.1 stars"
-  expect count(text, `{"scale":2}`, "0.01") == "1 star"
+  expect say_styled(text, `{}`, "1") == "1 star"
+  expect say_styled(text, `{}`, "1.0") == "1.0 stars"
+  expect say_styled(text, `{"min_decimals":1}`, "1") == "1.0 stars"
+  expect say_styled(text, `{"max_decimals":1}`, each("0.96", "1.04", "1.0")) == "1 star"
+  expect say_styled(text, `{"max_decimals":1}`, "1.05") == "1.1 stars"
+  expect say_styled(text, `{"scale":2}`, "0.01") == "1 star"
 }
 
 test "whatever the style, it's one star just when the reader sees 1" (
@@ -172,7 +173,7 @@ test "whatever the style, it's one star just when the reader sees 1" (
     .int("min_decimals", if least { 1 } else { none })
     .int("max_decimals", if most { 1 } else { none })
     .int("scale", if is_scaled { 2 } else { 0 })
-  said = count(`{n} {-stars}`, style.finish(), "{hundredths}e-2")
+  said = say_styled(`{n} {-stars}`, style.finish(), "{hundredths}e-2")
   expect said.ends_with(" star") == said.starts_with("1 ")
 }
 
@@ -276,14 +277,14 @@ fn check_agreement(
   var price = format.style().text("prefix", "$").text("suffix", "!")
   if cap is some(limit) { price = price.int("cap", limit) }
   source = catalog_of(
-    json.object()
-      .raw("plurals", if grammar.kind == "plural" { grammar.rules } else { `{}` })
-      .raw("ordinals", if grammar.kind == "plural" { `{}` } else { grammar.rules })
-      .object("numbers", script.symbols(grouping))
-      .object("styles", json.object().object("price", price))
-      .object("terms", json.object().text("t", "\{n, {grammar.kind}, {branches.join(" ")}}"))
-      .raw("messages", `{"m":{"styles":{"n":"price"},"text":"{n}|{-t, unit: x}"}}`)
-      .finish()
+    one_message(
+      `{n}|{-t, unit: x}`,
+      [("n", price.finish())],
+      plurals: if grammar.kind == "plural" { grammar.rules } else { `{}` },
+      ordinals: if grammar.kind == "plural" { `{}` } else { grammar.rules },
+      numbers: script.symbols(grouping).finish(),
+      terms: json.object().text("t", "\{n, {grammar.kind}, {branches.join(" ")}}").finish(),
+    )
   )
 
   Set.of(values.map(value => {
@@ -338,18 +339,19 @@ test "every form of each language agrees, on both sides of a rounding" {
 
 test "an exact number comes before a form, and has to have the same places" {
   text = `{n, plural, one {one} =1 {exactly 1} =0.00 {free} other {#}}`
-  expect count(text, `{}`, "1") == "exactly 1"
-  expect count(text, `{}`, "1.0") == "1.0"
-  expect count(text, `{"min_decimals":2,"max_decimals":2}`, "-0.001") == "free"
+  expect say_styled(text, `{}`, "1") == "exactly 1"
+  expect say_styled(text, `{}`, "1.0") == "1.0"
+  expect say_styled(text, `{"min_decimals":2,"max_decimals":2}`, "-0.001") == "free"
 }
 
 test "ordinals have their own rules, and # is the nearest plural's number" {
   text = `#{n, selectordinal, one {#st} two {{g, select, other {#nd}}} other {\##}}`
-  expect ["21", "22", "12"].map(n => count(text, `{}`, n)) == ["#21st", "#22nd", "##12"]
+  expect ["21", "22", "12"].map(n => say_styled(text, `{}`, n)) == ["#21st", "#22nd", "##12"]
 }
 
 test "a plural needs a branch for its form, and rules that can be read" {
-  expect count(`{n, plural, one {#}}`, `{}`, "2") == "missing_branch: n has no branch for other"
+  expect say_styled(`{n, plural, one {#}}`, `{}`, "2")
+    == "missing_branch: n has no branch for other"
   expect say(`{n, plural, other {#}}`, `{"n":1}`) == "bad_rules: the catalog has no plurals"
 
   source =
@@ -360,8 +362,8 @@ test "a plural needs a branch for its form, and rules that can be read" {
 
 test "a cap is from 1 to 999,999,999, and its mark has 1 to 64 bytes" {
   longest = "é".repeat(32)
-  expect count(`{n}`, `{"cap":1,"cap_mark":"` + longest + `"}`, "2") == "1{longest}"
-  expect count(`{n}`, `{"cap":999999999}`, "1e9") == "999999999+"
+  expect say_styled(`{n}`, `{"cap":1,"cap_mark":"` + longest + `"}`, "2") == "1{longest}"
+  expect say_styled(`{n}`, `{"cap":999999999}`, "1e9") == "999999999+"
   faulty = each(
     `{"cap":-1}`,
     `{"cap":9.0}`,
@@ -370,17 +372,17 @@ test "a cap is from 1 to 999,999,999, and its mark has 1 to 64 bytes" {
     `{"cap":9,"cap_mark":1}`,
     `{"cap":9,"cap_mark":"` + longest + `."}`,
   )
-  expect count(`{n}`, faulty, "1").starts_with("bad_style: ")
+  expect say_styled(`{n}`, faulty, "1").starts_with("bad_style: ")
 }
 
 test "a capped number takes the cap's form, and never its own or an exact branch" {
   ranked = `{n, selectordinal, =250 {exactly #} one {#st} two {#nd} other {#th}}`
-  expect ["21", "101", "102", "250"].map(n => count(ranked, `{"cap":99}`, n))
+  expect ["21", "101", "102", "250"].map(n => say_styled(ranked, `{"cap":99}`, n))
     == ["21st", "99+th", "99+th", "99+th"]
-  expect ["99", "250"].map(n => count(`{n, plural, =99 {top #} other {#}}`, `{"cap":99}`, n))
+  expect ["99", "250"].map(n => say_styled(`{n, plural, =99 {top #} other {#}}`, `{"cap":99}`, n))
     == ["top 99", "99+"]
-  expect count(`{n} {-stars}`, `{"cap":1}`, "2.5") == "1+ star"
-  expect count(`{n} {-stars}`, `{"cap":1,"min_decimals":1}`, "2") == "1.0+ stars"
+  expect say_styled(`{n} {-stars}`, `{"cap":1}`, "2.5") == "1+ star"
+  expect say_styled(`{n} {-stars}`, `{"cap":1,"min_decimals":1}`, "2") == "1.0+ stars"
 }
 
 const commas = `{"list":{"between":","}}`
@@ -391,20 +393,14 @@ test "a plural on a list goes by its length, whatever its style" {
   text = `{n, plural, =0 {none} =2.0 {never} other {{g, select, other {#}} {-stars}}}`
   given =
     each(`{}`, `{"min_decimals":1,"scale":2,"prefix":"$"}`, `{"faulty":1}`, commas, `{"date":"d"}`)
-  expect [0, 1, 2, 1000].map(length => count(text, given, list_of(length)))
+  expect [0, 1, 2, 1000].map(length => say_styled(text, given, list_of(length)))
     == ["none", "1 star", "2 stars", "1000 stars"]
 }
 
 test "a list of any length takes the form that its printed length does" {
   grammar = each(Grammar.all.filter(each => each.kind == "plural"))
   branches = ["zero", "one", "two", "few", "many", "other"].map(form => "{form} \{# {form}}")
-  source = catalog_of(
-    json.object()
-      .raw("plurals", grammar.rules)
-      .object("messages", json.object().text("m", "\{n, plural, {branches.join(" ")}}"))
-      .finish()
-  )
-
+  source = catalog_of(one_message("\{n, plural, {branches.join(" ")}}", plurals: grammar.rules))
   for length in 0..=1000 {
     values: Values = Map.of_pairs([("n", :list(List.filled(length, "")))])
     expect render(source, Message { name: "m", values }) is :whole(text, _)
@@ -414,7 +410,7 @@ test "a list of any length takes the form that its printed length does" {
 
 test "a list can't be selected on or ranked, with or without ordinals" {
   text = each(`{n, select, other {}}`, `{n, selectordinal, =1 {} other {}}`)
-  expect count(text, `{}`, list_of(1)).starts_with("wrong_value: n is a list")
+  expect say_styled(text, `{}`, list_of(1)).starts_with("wrong_value: n is a list")
   expect say(text, `{"n":["x"]}`).starts_with("wrong_value: n is a list")
 }
 
@@ -424,20 +420,19 @@ test "a list needs rules to be counted, and a style to be printed" {
 }
 
 test "a list is printed in its style, unless an argument hides it" {
-  expect count(`{n, plural, other {#: {n}}}`, commas, `["a","","{n}#"]`) == `3: a,,{n}#`
-  source = catalog_of(
-    `{"terms":{"t":"{n}"},"messages":{"m":{"text":"{-t} {-t, n: c}","styles":{"n":"s"}}},"styles":{"s":`
-      + commas
-      + "}}"
-  )
+  expect say_styled(`{n, plural, other {#: {n}}}`, commas, `["a","","{n}#"]`) == `3: a,,{n}#`
+  source = catalog_of(one_message(`{-t} {-t, n: c}`, [("n", commas)], terms: `{"t":"{n}"}`))
   expect outcome(source, "m", `{"n":["a","b"]}`) == "a,b c"
 }
 
 test "a list's style fits no other value, and no other style fits a list" {
-  expect count(`{n}`, commas, `"a"`) == "wrong_value: n is text, and has to be a list"
-  expect count(each(`{n}`, `{n, plural, other {}}`, `{n, selectordinal, other {}}`), commas, "1")
-    == "wrong_value: n is a number, and has to be a list"
-  expect count(`{n}`, `{}`, "[]") == "wrong_value: n is a list, and has to be a number"
+  expect say_styled(`{n}`, commas, `"a"`) == "wrong_value: n is text, and has to be a list"
+  expect say_styled(
+    each(`{n}`, `{n, plural, other {}}`, `{n, selectordinal, other {}}`),
+    commas,
+    "1",
+  ) == "wrong_value: n is a number, and has to be a list"
+  expect say_styled(`{n}`, `{}`, "[]") == "wrong_value: n is a list, and has to be a number"
 }
 
 test "a list's style is faulty without between, or with anything else in it" {
@@ -453,62 +448,55 @@ test "a list's style is faulty without between, or with anything else in it" {
     `{"list":{"between":","},"cap_mark":"+"}`,
     `{"list":{"between":",","cap":9}}`,
   )
-  expect count(`{n}`, faulty, "[]").starts_with("bad_style: ")
+  expect say_styled(`{n}`, faulty, "[]").starts_with("bad_style: ")
 }
 
 test "each joining word has at most 64 bytes" {
   members = each(`"between"`, `"between":"","last"`, `"between":"","pair"`)
   given = `{"list":{` + members + `:"` + "é".repeat(32)
-  expect count(`{n}`, given + `"}}`, list_of(2)) == "x{"é".repeat(32)}x"
-  expect count(`{n}`, given + `."}}`, list_of(2)).starts_with("bad_style: ")
+  expect say_styled(`{n}`, given + `"}}`, list_of(2)) == "x{"é".repeat(32)}x"
+  expect say_styled(`{n}`, given + `."}}`, list_of(2)).starts_with("bad_style: ")
 }
 
 test "a list's joining words count toward a sentence's size" {
   half = "x".repeat(1 << 19)
-  expect count(`{n}`, commas, json.encode([half, copy half[1..]])).size == 1 << 20
-  expect count(`{n}`, commas, json.encode([half, half])).starts_with("too_large: ")
+  expect say_styled(`{n}`, commas, json.encode([half, copy half[1..]])).size == 1 << 20
+  expect say_styled(`{n}`, commas, json.encode([half, half])).starts_with("too_large: ")
 }
 
 const friday = `{"date":"2027-01-08"}`
 
 test "no choice can be made on a date, with or without rules" {
   text = "\{n, {each(Kind.all).name}, other \{}}"
-  expect count(text, `{}`, friday).starts_with("wrong_value: n is a date")
+  expect say_styled(text, `{}`, friday).starts_with("wrong_value: n is a date")
   expect say(text, `{"n":` + friday + "}").starts_with("wrong_value: n is a date")
 }
 
 test "a date's style fits no other value, and no other style fits a date" {
   day = `{"date":"d"}`
-  expect count(`{n}`, day, friday) == "8"
-  expect count(`{n}`, day, `"a"`) == "wrong_value: n is text, and has to be a date"
-  expect count(each(`{n}`, `{n, plural, other {}}`), day, "1")
+  expect say_styled(`{n}`, day, friday) == "8"
+  expect say_styled(`{n}`, day, `"a"`) == "wrong_value: n is text, and has to be a date"
+  expect say_styled(each(`{n}`, `{n, plural, other {}}`), day, "1")
     == "wrong_value: n is a number, and has to be a date"
-  expect count(`{n}`, `{}`, friday) == "wrong_value: n is a date, and has to be a number"
+  expect say_styled(`{n}`, `{}`, friday) == "wrong_value: n is a date, and has to be a number"
 }
 
 test "each time field needs a time" {
   given = `{"date":"d ` + each("H", "HH", "h", "hh", "mm", "ss", "a") + `"}`
-  expect count(`{n}`, given, friday) == "wrong_value: n has no time, and its style shows one"
+  expect say_styled(`{n}`, given, friday) == "wrong_value: n has no time, and its style shows one"
 }
 
 test "a date's style has a pattern of 1 to 200 bytes, and nothing else" {
   longest = "é".repeat(100)
-  expect count(`{n}`, `{"date":"` + longest + `"}`, friday) == longest
+  expect say_styled(`{n}`, `{"date":"` + longest + `"}`, friday) == longest
   faulty =
     each(`""`, json.quote(longest + "."), "null", "7", `"d","list":{"between":""}`, `"d","x":1`)
-  expect count(`{n}`, `{"date":` + faulty + "}", friday).starts_with("bad_style: ")
+  expect say_styled(`{n}`, `{"date":` + faulty + "}", friday).starts_with("bad_style: ")
 }
 
 test "a date's names count toward a sentence's size" {
-  source = catalog_of(
-    json
-      .object()
-      .object("date_names", json.object()
-        .put("a", ["x".repeat((1 << 19) - 1), "x".repeat(1 << 19)]))
-      .raw("styles", `{"s":{"date":"a, a"}}`)
-      .raw("messages", `{"m":{"text":"{n}","styles":{"n":"s"}}}`)
-      .finish()
-  )
+  names = json.object().put("a", ["x".repeat((1 << 19) - 1), "x".repeat(1 << 19)]).finish()
+  source = catalog_of(one_message(`{n}`, [("n", `{"date":"a, a"}`)], date_names: names))
   expect outcome(source, "m", `{"n":{"date":"2027-01-08T00:00"}}`).size == 1 << 20
   expect outcome(source, "m", `{"n":{"date":"2027-01-08T12:00"}}`).starts_with("too_large: ")
 }

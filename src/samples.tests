@@ -16,6 +16,37 @@ pub fn message_of(name: Str, values: Str) -> Message {
   message.read(json.parse(json.object().text("name", name).raw("values", values).finish()).root())
 }
 
+// The JSON of a catalog that has just the message m. Each of `styles` is a value's name and the
+// JSON of its style. The other members are JSON too, and are left out if they're none.
+pub fn one_message(
+  text: Str,
+  styles: [(Str, Str)] = [],
+  plurals: Str? = english_plurals,
+  ordinals: Str? = none,
+  numbers: Str? = none,
+  date_names: Str? = none,
+  terms: Str? = none,
+) -> Text {
+  var members = json.object()
+  if plurals is some(given) { members = members.raw("plurals", given) }
+  if ordinals is some(given) { members = members.raw("ordinals", given) }
+  if numbers is some(given) { members = members.raw("numbers", given) }
+  if date_names is some(given) { members = members.raw("date_names", given) }
+  if terms is some(given) { members = members.raw("terms", given) }
+  if styles.is_empty() {
+    return members.object("messages", json.object().text("m", text)).finish()
+  }
+
+  var defined = json.object(), used = json.object()
+  for (name, style) in styles {
+    defined = defined.raw("for_{name}", style)
+    used = used.text(name, "for_{name}")
+  }
+
+  entry = json.object().text("text", text).object("styles", used)
+  members.object("styles", defined).object("messages", json.object().object("m", entry)).finish()
+}
+
 // Each catalog is given as its tag and its JSON.
 pub fn shelf_of(catalogs: [(Str, Str)]) -> Shelf {
   var shelf = Shelf(0)

@@ -2,6 +2,11 @@
 import json
 import tasks
 import server/scenarios { checkpoint, send_sigterm, wait, write_bytes }
+import ./scenes/caller { answers, findings_in, load, load_with, refusal_of, said, send, styled }
+import ./scenes/lines {
+  audit_line, audited, batch_line, catalog_line, done, hi, hi_batch, hi_catalog, loaded,
+  need_catalog, sentence, untranslated,
+}
 import ./model { Action, Model }
 import ./samples { russian_plurals }
 
@@ -11,21 +16,17 @@ fn with_server(scenario: fn()) {
   scenarios.run(main, settings: ["--listen", "127.0.0.1:8090"], scenario)
 }
 
-// Sends lines on the named connection, which stays open, and returns the lines that come back.
-fn send(connection: Str, lines: [Str]) -> List<Text> {
-  text = lines.map(line => line + "\n").join("")
-  write_bytes(connection, text, 100ms).bytes().utf8_lossy().lines().map(line => copy line)
-}
-
-const french = `{"type":"catalog","locale":"fr","messages":{"hi":"Salut"}}`
-const hi_in_french = `{"type":"render","id":"b","locale":"fr","messages":[{"name":"hi"}]}`
-const salut = `{"type":"message","id":"b","index":0,"locale":"fr","text":"Salut","skipped":[]}`
-const done = `{"type":"done","id":"b"}`
+const french = hi_catalog("fr", "Salut")
+const salut = sentence("fr", "Salut")
 
 test "a batch is rendered from the catalog that was sent" {
   with_server(() => {
-    expect send("app", [french]) == [`{"type":"loaded","locale":"fr"}`]
-    expect send("app", [hi_in_french]) == [salut, done]
+    expect send("app", [`{"type":"catalog","locale":"fr","messages":{"hi":"Salut"}}`])
+      == [`{"type":"loaded","locale":"fr"}`]
+    expect send("app", [`{"type":"render","id":"b","locale":"fr","messages":[{"name":"hi"}]}`]) == [
+      `{"type":"message","id":"b","index":0,"locale":"fr","text":"Salut","skipped":[]}`,
+      `{"type":"done","id":"b"}`,
+    ]
   })
 }
 
@@ -41,8 +42,8 @@ test "a message that can't be read doesn't fail its batch" {
     "[".repeat(500) + "]".repeat(500),
   )
   with_server(() => {
-    replies = send("app", [french, hi_in_french.replace("}]", "},{odd}]")])
-    expect replies.size == 4 and replies[1] == salut and replies[3] == done
+    replies = send("app", [french, hi_batch("fr", messages: [hi, odd])])
+    expect replies.size == 4 and replies[1] == salut and replies[3] == done()
     expect replies[2].starts_with(`{"type":"unreadable","id":"b","index":1,`)
   })
 }
@@ -51,8 +52,8 @@ test "a faulty request is refused, and the connection carries on" {
   with_server(() => {
     refusal = `{"type":"refused","id":"b","locale":"?",`
       + `"reason":"\"locale\": must be a language tag, such as pt-BR"}`
-    expect send("app", [hi_in_french.replace("fr", "?")]) == [refusal]
-    expect send("app", [french, hi_in_french])[1..] == [salut, done]
+    expect send("app", [hi_batch("?")]) == [refusal]
+    expect send("app", [french, hi_batch("fr")])[1..] == [salut, done()]
   })
 }
 
@@ -75,42 +76,30 @@ test "a shutdown doesn't wait for an idle client" {
   })
 }
 
-const hi_in_canada =
-  `{"type":"render","id":"b","locale":"fr-CA","deadline_ms":3000,"messages":[{"name":"hi"}]}`
-
-const callbacks: List<Text> = [
-  `{"type":"need_catalog","locale":"fr-CA"}`,
-  `{"type":"need_catalog","locale":"fr"}`,
-]
-
-const late_salut = salut.replace(
-  "[]",
-  `[{"locale":"fr-CA","code":"late_catalog","detail":"the catalog didn't come in time"}]`,
-)
+const hi_in_canada = hi_batch("fr-CA", deadline_ms: 3000)
+const late_salut = sentence("fr", "Salut", late: "fr-CA")
 
 test "a missing catalog is asked for, while ready messages go ahead" {
   with_server(() => {
     _ = send("app", [french])
-    batch = hi_in_french.replace("[", `[{"name":"hi","locale":"de"},`)
-    expect send("app", [batch])
-      == [`{"type":"need_catalog","locale":"de"}`, salut.replace(":0", ":1")]
-    expect send("app", [hi_in_french.replace(`"b"`, `"c"`)]).size == 2
-
-    german = french.replace("fr", "de").replace("Salut", "Hallo")
-    expect send("app", [german])[1..] == [salut.replace("fr", "de").replace("Salut", "Hallo"), done]
+    batch = hi_batch("fr", messages: [`{"name":"hi","locale":"de"}`, hi])
+    expect send("app", [batch]) == [need_catalog("de"), sentence("fr", "Salut", index: 1)]
+    expect send("app", [hi_batch("fr", id: "c")]) == [sentence("fr", "Salut", id: "c"), done("c")]
+    expect send("app", [hi_catalog("de", "Hallo")])
+      == [loaded("de"), sentence("de", "Hallo"), done()]
   })
 }
 
 test "a regional locale falls back at the deadline, and not before" {
   with_server(() => {
     start = checkpoint().at
-    expect send("app", [hi_in_canada]) == callbacks
+    expect send("app", [hi_in_canada]) == [need_catalog("fr-CA"), need_catalog("fr")]
     overhead = checkpoint().at - start  // what a scene adds to a reply that comes at once
-    expect send("app", [french]) == [`{"type":"loaded","locale":"fr"}`]
+    expect send("app", [french]) == [loaded("fr")]
 
     // Half of a line doesn't hold it up.
     reply = write_bytes("app", `{"type":"cat`, 10s)
-    expect reply.bytes() == "{late_salut}\n{done}\n"
+    expect reply.bytes() == "{late_salut}\n{done()}\n"
     expect checkpoint().at - start == 3000 + overhead
   })
 }
@@ -119,36 +108,32 @@ test "a caller that has no such catalog doesn't have to wait for the deadline" {
   with_server(() => {
     _ = send("app", [french, hi_in_canada])
     replies = send("app", [`{"type":"no_catalog","locale":"fr-ca"}`])
-    expect replies.size == 2 and replies[0].contains(`"code":"no_catalog"`) and replies[1] == done
+    expect replies.size == 2 and replies[0].contains(`"code":"no_catalog"`) and replies[1] == done()
     expect send("app", [hi_in_canada]) == replies
   })
 }
 
 test "a callback isn't repeated until it has gone unanswered for a while" {
   with_server(() => {
-    impatient = hi_in_canada.replace("3000", "0")
-    expect send("app", [french, impatient])[1..] == [callbacks[0], late_salut, done]
-    expect send("app", [impatient]) == [late_salut, done]
+    impatient = hi_batch("fr-CA", deadline_ms: 0)
+    expect send("app", [french, impatient])[1..] == [need_catalog("fr-CA"), late_salut, done()]
+    expect send("app", [impatient]) == [late_salut, done()]
     wait(5s)
-    expect send("app", [impatient]) == [callbacks[0], late_salut, done]
+    expect send("app", [impatient]) == [need_catalog("fr-CA"), late_salut, done()]
   })
 }
 
 test "a batch beyond the limit on waiting falls back at once, and the others get their catalog" {
-  page = hi_in_canada.replace("3000", "60000")
-  canadian = french.replace("fr", "fr-CA").replace("Salut", "Allô")
-  allo = salut.replace("fr", "fr-CA").replace("Salut", "Allô")
+  ids = List.filled_by(1000, i => "{i + 1}")
   with_server(() => {
     _ = send("app", [french])
-    pages = List.filled_by(1001, i => with_id(i + 1, page))
+    pages = (ids + ["1001"]).map(id => hi_batch("fr-CA", id, deadline_ms: 60_000))
     expect send("app", [pages.join("\n")])
-      == [callbacks[0], with_id(1001, late_salut), with_id(1001, done)]
-    expect send("app", [canadian])[1..]
-      == List.filled_by(2000, i => with_id(i / 2 + 1, if i % 2 == 0 { allo } else { done }))
+      == [need_catalog("fr-CA"), sentence("fr", "Salut", id: "1001", late: "fr-CA"), done("1001")]
+    expect send("app", [hi_catalog("fr-CA", "Allô")])[1..]
+      == ids.flat_map(id => [sentence("fr-CA", "Allô", id), done(id)])
   })
 }
-
-fn with_id(id: Int, line: Str) -> Text { line.replace(`"b"`, "\"{id}\"") }
 
 test "an id can't be used twice at once" {
   with_server(() => {
@@ -159,10 +144,10 @@ test "an id can't be used twice at once" {
 
 test "waiting messages are answered before the connection is closed" {
   with_server(() => {
-    _ = send("app", [french, hi_in_canada.replace("3000", "60000")])
+    _ = send("app", [french, hi_batch("fr-CA", deadline_ms: 60_000)])
     if each(true, false) { send_sigterm() }
     replies = send("app", ["nonsense"])
-    expect replies[..2] == [late_salut, done]
+    expect replies[..2] == [late_salut, done()]
     expect replies.size == 3 and replies[2].starts_with(`{"type":"goodbye"`)
   })
 }
@@ -194,29 +179,23 @@ fn exchange_at(time_ms: Int, text: Str) -> Text {
 test "clients that act at once each get their own translations" {
   with_server(() => {
     texts = simulate(only: [], () => tasks.map_index(3, i => {
-      _ = send("app {i}", [hi_in_french])
-      send("app {i}", [french.replace("Salut", "Salut {i}")])[1]
+      _ = send("app {i}", [hi_batch("fr")])
+      send("app {i}", [hi_catalog("fr", "Salut {i}")])[1]
     }))
 
-    expect texts == List.filled_by(3, i => salut.replace("Salut", "Salut {i}"))
+    expect texts == List.filled_by(3, i => sentence("fr", "Salut {i}"))
   })
 }
 
 const english = `{"type":"catalog","locale":"en","messages":{"hi":"Hi","bye":"Bye {name}"}}`
-const audit_french = `{"type":"audit","id":"a","locale":"fr","source":"en"}`
-
-const missing_bye =
-  `{"type":"finding","id":"a","name":"bye","values":{"name":"<name>"},"locale":"fr",`
-    + `"code":"missing_message","detail":"it isn't translated"}`
-
-const audited =
-  `{"type":"audited","id":"a","messages":2,"findings":1,"missing_catalogs":[],"canceled":false}`
+const audit_french = audit_line("fr", deadline_ms: none)
+const missing_bye = untranslated("fr", "bye", `{"name":"<name>"}`)
 
 test "an audit asks for its catalogs, and then streams its findings" {
   with_server(() => {
-    expect send("app", [audit_french]) == [callbacks[1], callbacks[1].replace("fr", "en")]
+    expect send("app", [audit_french]) == [need_catalog("fr"), need_catalog("en")]
     expect send("app", [english]).size == 1
-    expect send("app", [french])[1..] == [missing_bye, audited]
+    expect send("app", [french])[1..] == [missing_bye, audited(messages: 2, findings: 1)]
   })
 }
 
@@ -224,58 +203,30 @@ test "an audit goes on without a catalog that misses the deadline" {
   with_server(() => {
     expect send("app", [english, audit_french]).size == 2
     wait(1s)
-    expect send("app", []).last() == audited.replace(":1", ":2").replace("[]", `["fr"]`)
+    expect send("app", []).last() == audited(messages: 2, findings: 2, missing: ["fr"])
   })
 }
 
 test "a batch doesn't wait for an audit that was started before it" {
   with_server(() => {
-    replies = send("app", [english, french, audit_french, hi_in_french])
-    expect replies[2..] == [salut, done, missing_bye, audited]
+    replies = send("app", [english, french, audit_french, hi_batch("fr")])
+    expect replies[2..] == [salut, done(), missing_bye, audited(messages: 2, findings: 1)]
   })
 }
 
 test "an audit can be canceled, and is canceled by a shutdown" {
   with_server(() => {
-    canceled =
-      `{"type":"audited","id":"a","messages":0,"findings":0,"missing_catalogs":[],"canceled":true}`
+    canceled = audited(messages: 0, findings: 0, canceled: true)
     cancel = `{"type":"cancel","id":"a"}`
     expect send("app", [english, french, audit_french, cancel])[2..] == [canceled]
     expect send("app", [cancel])
       == [`{"type":"refused","id":"a","reason":"no unfinished audit has this id"}`]
 
-    _ = send("app", [audit_french.replace("fr", "de")])
+    _ = send("app", [audit_line("de", deadline_ms: none)])
     send_sigterm()
     expect send("app", [])
       == [canceled, `{"type":"goodbye","reason":"the server is shutting down"}`]
   })
-}
-
-fn catalog_line(tag: Str, members: Str) -> Text {
-  `{"type":"catalog","locale":"` + tag + `",` + members + "}"
-}
-
-// A batch that falls back to English, and doesn't wait.
-fn batch_line(tag: Str, messages: Str) -> Text {
-  `{"type":"render","id":"b","locale":"`
-    + tag
-    + `","fallback":["en"],"deadline_ms":0,"messages":[`
-    + messages
-    + "]}"
-}
-
-fn audit_line(tag: Str) -> Text {
-  `{"type":"audit","id":"a","locale":"` + tag + `","source":"en","deadline_ms":0}`
-}
-
-// Sends a line, and returns the replies as the model words them.
-fn answers(line: [u8]) -> List<Text> {
-  replies = write_bytes("app", concat([line, "\n"]), 100ms).bytes().utf8() else panic("not UTF-8")
-  replies.lines().map(reply => model.summary(json.parse(reply).root()))
-}
-
-fn load(tag: Str, members: Str) {
-  expect answers(catalog_line(tag, members)) == ["loaded {tag}"]
 }
 
 test "an empty translation falls back, and the audit reports it" {
@@ -285,9 +236,9 @@ test "an empty translation falls back, and the audit reports it" {
     expect answers(batch_line("fr", `{"name":"pay"},{"name":"sum","values":{"n":3}}`))
       == ["b/0 fr missing_message, en: Pay now", "b/1 fr missing_message, en: Total 3", "b/done"]
     expect send("app", [audit_line("fr")]) == [
-      missing_bye.replace("bye", "pay").replace(`"name":"<name>"`, ""),
-      missing_bye.replace("bye", "sum").replace(`"name":"<name>"`, `"n":"<n>"`),
-      audited.replace(":1", ":2"),
+      untranslated("fr", "pay", `{}`),
+      untranslated("fr", "sum", `{"n":"<n>"}`),
+      audited(messages: 2, findings: 2),
     ]
   })
 }
@@ -299,7 +250,7 @@ test "an empty regional translation leaves its message to the broader catalog" {
     load("fr-CA", `"messages":{"pay":""}`)
     expect answers(batch_line("fr-CA", `{"name":"pay"}`))
       == ["b/0 fr-CA missing_message, fr: Payer", "b/done"]
-    expect send("app", [audit_line("fr-CA")]) == [audited.replace(":1", ":0").replace(":2", ":1")]
+    expect send("app", [audit_line("fr-CA")]) == [audited(messages: 1, findings: 0)]
   })
 }
 
@@ -316,18 +267,11 @@ test "an empty term, an empty branch and a space are all translations" {
   })
 }
 
-// Sends a line that has to be refused, and returns the reason.
-fn refusal_of(line: [u8]) -> Text {
-  reply = json.parse(write_bytes("app", concat([line, "\n"]), 100ms).bytes())
-  expect reply.at("type").text() == "refused"
-  reply.at("reason").text()
-}
-
 test "a catalog whose group is its decimal point is refused, and the earlier one stays" {
   with_server(() => {
-    german = `"numbers":{"group":".","decimal":","},"messages":{"m":"{n} Liter"}`
-    load("de", german)
-    reason = refusal_of(catalog_line("de", german.replace(`,"decimal":","`, "")))
+    liters = `"messages":{"m":"{n} Liter"}`
+    load("de", `"numbers":{"group":".","decimal":","},` + liters)
+    reason = refusal_of(catalog_line("de", `"numbers":{"group":"."},` + liters))
     expect reason.contains("decimal") and reason.contains("group")
     expect answers(batch_line("de", `{"name":"m","values":{"n":1234.5}}`))
       == ["b/0 de: 1.234,5 Liter", "b/done"]
@@ -429,27 +373,6 @@ const russian_wording = `"plurals":` + russian_plurals + `
   "styles": {"full": {"date": "d MMMM y 'г'."}, "month": {"date": "LLLL y"},
     "stamp": {"date": "dd.MM.yy HH:mm:ss"}, "all": {"list": {"between": ", ", "last": " и "}}}
   `
-
-// Loads a catalog with these members and messages, which may be written on several lines.
-fn load_with(tag: Str, wording: Str, messages: [Text]) {
-  load(tag, (wording + `,"messages":{` + messages.join(",") + "}").replace("\n", " "))
-}
-
-// One of a catalog's messages. `styles` has the members of an object.
-fn styled(name: Str, text: Str, styles: Str) -> Text {
-  json.quote(name) + ":" + json.object().text("text", text).raw("styles", "\{{styles}}").finish()
-}
-
-// Renders the message once for each of the values, which it knows as `value_name`.
-fn said(tag: Str, name: Str, value_name: Str, values: [Str]) -> List<Text> {
-  messages = values.map(value => {
-    json.object().text("name", name).object("values", json.object().raw(value_name, value)).finish()
-  })
-
-  var replies = answers(batch_line(tag, messages.join(",")))
-  expect replies.pop() == "b/done"
-  replies.map(reply => copy (reply.cut(' ').1 else ""))
-}
 
 const came = styled(
   "came",
@@ -570,21 +493,6 @@ test "a date has its catalog's digits, ungrouped, and its pattern's quoted text"
   })
 }
 
-data Found { name: Text, code: Text, values: Text }
-
-fn findings_in(tag: Str) -> List<Found> {
-  var replies = send("app", [audit_line(tag)])
-  expect replies.pop() is some(end) and end.contains(`"type":"audited"`)
-  replies.map(line => {
-    reply = json.parse(line)
-    Found {
-      name: reply.at("name").text(),
-      code: reply.at("code").text(),
-      values: reply.at("values").json(),
-    }
-  })
-}
-
 test "an audit sends a date as the source's style shows it" {
   with_server(() => {
     full = `"day":"full"`
@@ -596,10 +504,9 @@ test "an audit sends a date as the source's style shows it" {
       styled("due", `До {day}`, ""),
       styled("sent", `Отправлено {day}`, `"day":"stamp"`),
     ])
-    values = `{"day":` + friday + "}"
     expect findings_in("ru") == [
-      Found { name: "due", code: "bad_style", values },
-      Found { name: "sent", code: "wrong_value", values },
+      `ru due bad_style {"day":{"date":"2027-01-08"}}: day is a date, and needs a style`,
+      `ru sent wrong_value {"day":{"date":"2027-01-08"}}: day has no time, and its style shows one`,
     ]
     expect said("ru", "due", "day", [friday]) == ["ru bad_style, en: Due Friday, January 8, 2027"]
     expect said("ru", "sent", "day", [friday])
@@ -612,8 +519,7 @@ test "an audit asks for just the forms that a list can take" {
     load_with("en", english_wording, [came])
     two_forms = `{who, plural, one {# гость: {who}} few {# гостя: {who}}`
     load_with("ru", russian_wording, [styled("came", two_forms + "}", `"who":"all"`)])
-    expect findings_in("ru")
-      == [Found { name: "came", code: "missing_branch", values: `{"who":[]}` }]
+    expect findings_in("ru") == [`ru came missing_branch {"who":[]}: who has no branch for many`]
     load_with("ru", russian_wording, [
       styled("came", two_forms + `many {# гостей: {who}}}`, `"who":"all"`),
     ])
@@ -622,8 +528,9 @@ test "an audit asks for just the forms that a list can take" {
 }
 
 const capped_wording = `
-  "plurals": {"one": "i = 1 and v = 0"}, "numbers": {"group": ","}, "terms": {"count": "({n})"},
-  "styles": {"badge": {"cap": 99},
+  "plurals": {"one": "i = 1 and v = 0"}, "ordinals": {}, "numbers": {"group": ","},
+  "terms": {"count": "({n})"},
+  "styles": {"badge": {"cap": 99}, "tiny": {"cap": 1},
     "share": {"scale": 2, "max_decimals": 0, "cap": 100, "suffix": "%"},
     "price": {"min_decimals": 2, "max_decimals": 2, "prefix": "$", "cap": 500}}
   `
@@ -668,9 +575,7 @@ test "a number is scaled and rounded before it's compared with its cap" {
 
 test "a capped number takes no exact branch" {
   with_server(() => {
-    wording =
-      capped_wording.replace(`"styles": {`, `"ordinals": {}, "styles": {"tiny": {"cap": 1},`)
-    load_with("en", wording, [
+    load_with("en", capped_wording, [
       styled("spent", `{n, plural, =100 {Exactly on budget} other {# of budget}}`, `"n":"share"`),
       styled("mail", `{n, plural, =1 {Just one} one {# message} other {# messages}}`, `"n":"tiny"`),
       styled("rank", `{n, selectordinal, =99 {Last} other {No. #}}`, n_as_badge),
@@ -721,7 +626,7 @@ test "a faulty cap breaks only the messages that use its style" {
     load_with("de", `"styles":{"badge":` + faulty + "}", [unread, page])
     expect said("de", "unread", "n", ["250"]) == ["de bad_style, en: 99+"]
     expect said("de", "page", "n", ["250"]) == ["de: 250"]
-    expect findings_in("de") == [Found { name: "unread", code: "bad_style", values: `{"n":2}` }]
+    expect findings_in("de") is [only] and only.starts_with(`de unread bad_style {"n":2}: `)
   })
 }
 
@@ -746,16 +651,6 @@ test "a mark may hold digits and symbols, unless two numbers would then print al
 
 const one_form = `"plurals":{"one":"i = 1 and v = 0"}`
 
-// Each finding's locale, message, code, detail and text.
-fn findings_with_text(tag: Str) -> List<Text> {
-  var replies = send("app", [audit_line(tag)])
-  expect replies.pop() is some(end) and end.contains(`"findings":` + "{replies.size},")
-  replies.map(line => {
-    reply = json.parse(line)
-    ["locale", "name", "code", "detail", "text"].map(name => reply.at(name).text()).join(" | ")
-  })
-}
-
 test "an audit reports a number that's printed without the style that its source gives it" {
   with_server(() => {
     load_with("en", one_form + `,"styles":{"s":{"scale":-2,"prefix":"$"}}`, [
@@ -763,9 +658,8 @@ test "an audit reports a number that's printed without the style that its source
     ])
     german = `{n, plural, =0 {Gratis} one {Zahle # $} other {Zahle # $}}`
     load_with("de", one_form, [styled("pay", german, "")])
-    expect findings_with_text("de")
-      == ["de | pay | drops_style | n has a style in the source, and none here | Zahle 1 $"]
-    expect findings_in("de").map(each => each.values) == [`{"n":1}`]
+    expect findings_in("de")
+      == [`de pay drops_style {"n":1}: n has a style in the source, and none here "Zahle 1 $"`]
     expect said("de", "pay", "n", ["1", "1999"]) == ["de: Zahle 1 $", "de: Zahle 1999 $"]
 
     load_with("de", one_form + `,"styles":{"s":{}}`, [styled("pay", german, `"n":"s"`)])
@@ -782,10 +676,12 @@ test "an audit reports each value that the source prints and the translation doe
       `"code":"Ihr Code"`,
       `"files":"# {n, plural, one {Datei} other {Dateien}}"`,
     ])
-    expect findings_with_text("de") == [
-      "de | code | drops_value | code is printed in the source, and not here | Ihr Code",
-      "de | code | drops_value | name is printed in the source, and not here | Ihr Code",
-      "de | files | drops_value | n is printed in the source, and not here | # Dateien",
+    expect findings_in("de") == [
+      `de code drops_value {"code":"<code>","name":"<name>"}: `
+        + `code is printed in the source, and not here "Ihr Code"`,
+      `de code drops_value {"code":"<code>","name":"<name>"}: `
+        + `name is printed in the source, and not here "Ihr Code"`,
+      `de files drops_value {"n":0}: n is printed in the source, and not here "# Dateien"`,
     ]
   })
 }

@@ -1,18 +1,16 @@
 // These tests run the real main on a simulated network and clock.
-import json
 import tasks
 import server/scenarios { checkpoint, send_sigterm, wait, write_bytes }
+import ./model { Action, Model }
 import ./scenes/caller { answers, findings_in, load, load_with, refusal_of, said, send, styled }
 import ./scenes/lines {
   audit_line, audited, batch_line, catalog_line, done, hi, hi_batch, hi_catalog, loaded,
   need_catalog, sentence, untranslated,
 }
-import ./model { Action, Model }
-import ./samples { russian_plurals }
 
 with scenarios
 
-fn with_server(scenario: fn()) {
+pub fn with_server(scenario: fn()) {
   scenarios.run(main, settings: ["--listen", "127.0.0.1:8090"], scenario)
 }
 
@@ -350,302 +348,6 @@ test "a catalog in Latin-1 is refused, and only a line that's no request ends th
 
     reply = write_bytes("app", [0xFF, 0xFE, '\n'], 1s)
     expect reply.bytes().starts_with(`{"type":"goodbye"`) and reply.is_closed()
-  })
-}
-
-const english_wording = `
-  "plurals": {"one": "i = 1 and v = 0"}, "numbers": {"group": ","},
-  "date_names": {
-    "MMMM": ["January", "February", "March", "April", "May", "June", "July", "August",
-      "September", "October", "November", "December"],
-    "EEEE": ["Monday", "Tuesday", "Wednesday", "Thursday", "Friday", "Saturday", "Sunday"],
-    "a": ["AM", "PM"]},
-  "styles": {"full": {"date": "EEEE, MMMM d, y"}, "clock": {"date": "h:mm a"},
-    "all": {"list": {"between": ", ", "last": ", and ", "pair": " and "}}}
-  `
-
-const russian_wording = `"plurals":` + russian_plurals + `
-  , "date_names": {
-    "MMMM": ["января", "февраля", "марта", "апреля", "мая", "июня", "июля", "августа",
-      "сентября", "октября", "ноября", "декабря"],
-    "LLLL": ["январь", "февраль", "март", "апрель", "май", "июнь", "июль", "август",
-      "сентябрь", "октябрь", "ноябрь", "декабрь"]},
-  "styles": {"full": {"date": "d MMMM y 'г'."}, "month": {"date": "LLLL y"},
-    "stamp": {"date": "dd.MM.yy HH:mm:ss"}, "all": {"list": {"between": ", ", "last": " и "}}}
-  `
-
-const came = styled(
-  "came",
-  `{who, plural, =0 {Nobody came} one {{who} was here} other {{who} were here (#)}}`,
-  `"who":"all"`,
-)
-
-const guests = styled("count", `{who, plural, one {# guest} other {# guests}}`, "")
-
-test "a list is joined and counted" {
-  with_server(() => {
-    load_with("en", english_wording, [came, guests])
-    expect said("en", "came", "who", ["[]", `["Ann"]`, `["Ann","Bo"]`, `["Ann","{x}","Ann"]`]) == [
-      "en: Nobody came",
-      "en: Ann was here",
-      "en: Ann and Bo were here (2)",
-      `en: Ann, {x}, and Ann were here (3)`,
-    ]
-    expect said("en", "count", "who", [json.encode(List.filled(1000, "x"))]) == ["en: 1,000 guests"]
-  })
-}
-
-fn dated(text: Str) -> Text { json.object().text("date", text).finish() }
-
-test "a date or a list that can't be read doesn't fail its batch" {
-  with_server(() => {
-    load_with("en", english_wording, [guests])
-    dates = "2027-02-29 1900-02-29 2027-1-8 2027-01-08T24:00 2027-01-08T14:05Z".words().map(dated)
-    others: List<Text> = [
-      `["Ann",3]`,
-      json.encode(List.filled(1001, "x")),
-      dated("2027-01-08"),
-      `["Ann"]`,
-    ]
-    expect said("en", "count", "who", dates + others)
-      == List<Text>.filled(7, "unreadable") + ["en wrong_value, failed", "en: 1 guest"]
-  })
-}
-
-// For each style, a message of that name which prints its value `day` in it.
-fn day_in(styles: [Str]) -> List<Text> {
-  styles.map(style => styled(style, `{day}`, `"day":` + json.quote(style)))
-}
-
-const friday = dated("2027-01-08")
-const afternoon = dated("2027-01-08T14:05")
-
-test "a date is printed in its catalog's pattern and names" {
-  with_server(() => {
-    load_with("en", english_wording, day_in(["full", "clock"]))
-    days = "2027-01-08T14:05 2000-02-29 0001-01-01 9999-12-31".words().map(dated)
-    expect said("en", "full", "day", days) == [
-      "en: Friday, January 8, 2027",
-      "en: Tuesday, February 29, 2000",
-      "en: Monday, January 1, 1",
-      "en: Friday, December 31, 9999",
-    ]
-
-    times = ["00:05", "12:00", "23:59:59"].map(time => dated("2027-01-08T{time}"))
-    expect said("en", "clock", "day", times) == ["en: 12:05 AM", "en: 12:00 PM", "en: 11:59 PM"]
-
-    load_with("ru", russian_wording, day_in(["full", "month", "stamp"]))
-    expect ["full", "month", "stamp"].flat_map(name => said("ru", name, "day", [afternoon]))
-      == ["ru: 8 января 2027 г.", "ru: январь 2027", "ru: 08.01.27 14:05:00"]
-  })
-}
-
-test "a date and a list fall back with their sentence" {
-  with_server(() => {
-    trip = styled("trip", `{who}: {-when}`, `"who":"all","day":"full"`)
-    russian = russian_wording + `,"terms":{"when":"{day}"}`
-    load_with("en", english_wording + `,"terms":{"when":"on {day}"}`, [trip])
-    load_with("ru", russian, [trip])
-    batch = batch_line("ru", `{"name":"trip","values":{"who":["Аня","Боря"],"day":` + friday + "}}")
-    expect answers(batch) == ["b/0 ru: Аня и Боря: 8 января 2027 г.", "b/done"]
-
-    load_with("ru", russian.replace(`, "декабря"`, ""), day_in(["month"]) + [trip])
-    expect answers(batch)
-      == ["b/0 ru bad_style, en: Аня and Боря: on Friday, January 8, 2027", "b/done"]
-    expect said("ru", "month", "day", [friday]) == ["ru: январь 2027"]
-  })
-}
-
-test "a value that doesn't fit its style is wrong" {
-  with_server(() => {
-    load_with("en", english_wording, day_in(["full", "clock", "all"]))
-    for (style, value) in [
-      ("full", `"soon"`),
-      ("full", "3"),
-      ("clock", friday[..]),
-      ("all", friday[..]),
-      ("full", `["Ann"]`),
-    ] {
-      expect said("en", style, "day", [value]) == ["en wrong_value, failed"]
-    }
-  })
-}
-
-test "a date needs a sound style" {
-  faulty = each(`"YYYY"`, `"d 'de"`, `"d MMM"`, `"d", "prefix": "$"`)
-  with_server(() => {
-    wording = english_wording.replace(`"h:mm a"`, faulty)
-    load_with("en", wording, day_in(["clock"]) + [styled("plain", `{day}`, "")])
-    for name in ["clock", "plain"] {
-      expect said("en", name, "day", [friday]) == ["en bad_style, failed"]
-    }
-  })
-}
-
-test "a date has its catalog's digits, ungrouped, and its pattern's quoted text" {
-  with_server(() => {
-    arabic = `"numbers":{"digits":"٠١٢٣٤٥٦٧٨٩","decimal":"٫","group":"٬"}`
-    load_with("ar", arabic + `,"styles":{"short":{"date":"d/M/y"}}`, day_in(["short"]))
-    expect said("ar", "short", "day", [friday]) == ["ar: ٨/١/٢٠٢٧"]
-
-    load_with("en", english_wording.replace("h:mm a", "h 'o''clock', MMMM ''yy"), day_in(["clock"]))
-    expect said("en", "clock", "day", [afternoon]) == ["en: 2 o'clock, January '27"]
-  })
-}
-
-test "an audit sends a date as the source's style shows it" {
-  with_server(() => {
-    full = `"day":"full"`
-    load_with("en", english_wording, [
-      styled("due", `Due {day}`, full),
-      styled("sent", `Sent {day}`, full),
-    ])
-    load_with("ru", russian_wording, [
-      styled("due", `До {day}`, ""),
-      styled("sent", `Отправлено {day}`, `"day":"stamp"`),
-    ])
-    expect findings_in("ru") == [
-      `ru due bad_style {"day":{"date":"2027-01-08"}}: day is a date, and needs a style`,
-      `ru sent wrong_value {"day":{"date":"2027-01-08"}}: day has no time, and its style shows one`,
-    ]
-    expect said("ru", "due", "day", [friday]) == ["ru bad_style, en: Due Friday, January 8, 2027"]
-    expect said("ru", "sent", "day", [friday])
-      == ["ru wrong_value, en: Sent Friday, January 8, 2027"]
-  })
-}
-
-test "an audit asks for just the forms that a list can take" {
-  with_server(() => {
-    load_with("en", english_wording, [came])
-    two_forms = `{who, plural, one {# гость: {who}} few {# гостя: {who}}`
-    load_with("ru", russian_wording, [styled("came", two_forms + "}", `"who":"all"`)])
-    expect findings_in("ru") == [`ru came missing_branch {"who":[]}: who has no branch for many`]
-    load_with("ru", russian_wording, [
-      styled("came", two_forms + `many {# гостей: {who}}}`, `"who":"all"`),
-    ])
-    expect findings_in("ru").is_empty()
-  })
-}
-
-const capped_wording = `
-  "plurals": {"one": "i = 1 and v = 0"}, "ordinals": {}, "numbers": {"group": ","},
-  "terms": {"count": "({n})"},
-  "styles": {"badge": {"cap": 99}, "tiny": {"cap": 1},
-    "share": {"scale": 2, "max_decimals": 0, "cap": 100, "suffix": "%"},
-    "price": {"min_decimals": 2, "max_decimals": 2, "prefix": "$", "cap": 500}}
-  `
-
-const n_as_badge = `"n":"badge"`
-const unread = styled("unread", `{n}`, n_as_badge)
-
-test "a number that's over its cap is printed as the cap and a mark" {
-  with_server(() => {
-    load_with("en", capped_wording, [unread])
-    expect said("en", "unread", "n", ["0", "99", "99.0", "-150"])
-      == ["en: 0", "en: 99", "en: 99.0", "en: -150"]
-    expect said("en", "unread", "n", ["100", "99.01", "1" + "0".repeat(99)])
-      == ["en: 99+", "en: 99+", "en: 99+"]
-  })
-}
-
-test "a cap holds in a plural and in a term" {
-  with_server(() => {
-    mail = `{n, plural, =0 {No mail} one {# new message} other {# new messages}}`
-    load_with("en", capped_wording, [
-      styled("mail", mail, n_as_badge),
-      styled("inbox", `Inbox {-count}`, n_as_badge),
-    ])
-    expect said("en", "mail", "n", ["0", "1", "42", "250"])
-      == ["en: No mail", "en: 1 new message", "en: 42 new messages", "en: 99+ new messages"]
-    expect said("en", "inbox", "n", ["250"]) == ["en: Inbox (99+)"]
-  })
-}
-
-test "a number is scaled and rounded before it's compared with its cap" {
-  with_server(() => {
-    load_with("en", capped_wording, [
-      styled("share", `{n}`, `"n":"share"`),
-      styled("price", `{n}`, `"n":"price"`),
-    ])
-    expect said("en", "share", "n", ["1.004", "1.005"]) == ["en: 100%", "en: 100+%"]
-    expect said("en", "price", "n", ["499.999", "500.004", "500.005"])
-      == ["en: $500.00", "en: $500.00", "en: $500.00+"]
-  })
-}
-
-test "a capped number takes no exact branch" {
-  with_server(() => {
-    load_with("en", capped_wording, [
-      styled("spent", `{n, plural, =100 {Exactly on budget} other {# of budget}}`, `"n":"share"`),
-      styled("mail", `{n, plural, =1 {Just one} one {# message} other {# messages}}`, `"n":"tiny"`),
-      styled("rank", `{n, selectordinal, =99 {Last} other {No. #}}`, n_as_badge),
-    ])
-    expect said("en", "spent", "n", ["1", "1.004"]) == List.filled(2, "en: Exactly on budget")
-    expect said("en", "spent", "n", ["1.005", "1.5"]) == List.filled(2, "en: 100+% of budget")
-    expect said("en", "mail", "n", ["1", "250"]) == ["en: Just one", "en: 1+ message"]
-    expect said("en", "rank", "n", ["99", "100"]) == ["en: Last", "en: No. 99+"]
-  })
-}
-
-test "a cap has its catalog's digits and grouping, and its style's mark" {
-  with_server(() => {
-    japanese = `"numbers":{"group":","},"styles":{"badge":{"cap":9999,"cap_mark":"超"}}`
-    load_with("ja", japanese, [unread])
-    expect said("ja", "unread", "n", ["12345"]) == ["ja: 9,999超"]
-
-    load_with("ar", `"numbers":{"digits":"٠١٢٣٤٥٦٧٨٩"},"styles":{"badge":{"cap":99}}`, [unread])
-    expect said("ar", "unread", "n", ["250"]) == ["ar: ٩٩+"]
-  })
-}
-
-test "neither another value nor a list's length is capped" {
-  with_server(() => {
-    load_with("en", capped_wording, [
-      styled("part", `{n} of {total}`, n_as_badge),
-      styled("guests", `{who, plural, one {# guest} other {# guests}}`, `"who":"badge"`),
-    ])
-    expect answers(batch_line("en", `{"name":"part","values":{"n":1500,"total":1500}}`))
-      == ["b/0 en: 99+ of 1,500", "b/done"]
-    expect said("en", "guests", "who", [json.encode(List.filled(150, "x"))]) == ["en: 150 guests"]
-  })
-}
-
-test "a faulty cap breaks only the messages that use its style" {
-  faulty = each(
-    `{"cap":0}`,
-    `{"cap":99.5}`,
-    `{"cap":"99"}`,
-    `{"cap":1000000000}`,
-    `{"cap":99,"cap_mark":""}`,
-    `{"cap_mark":"+"}`,
-    `{"date":"d","cap":99}`,
-  )
-  with_server(() => {
-    page = styled("page", `{n}`, "")
-    load_with("en", capped_wording, [unread, page])
-    load_with("de", `"styles":{"badge":` + faulty + "}", [unread, page])
-    expect said("de", "unread", "n", ["250"]) == ["de bad_style, en: 99+"]
-    expect said("de", "page", "n", ["250"]) == ["de: 250"]
-    expect findings_in("de") is [only] and only.starts_with(`de unread bad_style {"n":2}: `)
-  })
-}
-
-test "a mark may hold digits and symbols, unless two numbers would then print alike" {
-  (members, expected) = each(
-    (`"cap_mark":",0"`, "de bad_style, en: 99+"),
-    (`"cap_mark":",00","scale":-2`, "de bad_style, en: 99+"),
-    (`"cap_mark":",0","scale":-2`, "de: 99,0"),
-    (`"cap_mark":",0","max_decimals":1`, "de: 99,0"),
-    (`"cap_mark":".0"`, "de: 99.0"),
-    (`"cap_mark":",5"`, "de: 99,5"),
-    (`"cap_mark":","`, "de: 99,"),
-    (`"cap_mark":"0"`, "de: 990"),
-  )
-  with_server(() => {
-    load_with("en", capped_wording, [unread])
-    german = `"numbers":{"decimal":","},"styles":{"badge":{"cap":99,` + members + "}}"
-    load_with("de", german, [unread])
-    expect said("de", "unread", "n", ["25000"]) == [expected]
   })
 }
 

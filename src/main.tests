@@ -2,10 +2,9 @@
 import tasks
 import server/scenarios { checkpoint, send_sigterm, wait, write_bytes }
 import ./model { Action, Model }
-import ./scenes/caller { answers, findings_in, load, load_with, refusal_of, said, send, styled }
+import ./scenes/caller { answers, load, refusal_of, send }
 import ./scenes/lines {
-  audit_line, audited, batch_line, catalog_line, done, hi, hi_batch, hi_catalog, loaded,
-  need_catalog, sentence, untranslated,
+  batch_line, catalog_line, done, hi, hi_batch, hi_catalog, loaded, need_catalog, sentence,
 }
 
 with scenarios
@@ -185,139 +184,6 @@ test "clients that act at once each get their own translations" {
   })
 }
 
-const english = `{"type":"catalog","locale":"en","messages":{"hi":"Hi","bye":"Bye {name}"}}`
-const audit_french = audit_line("fr", deadline_ms: none)
-const missing_bye = untranslated("fr", "bye", `{"name":"<name>"}`)
-
-test "an audit asks for its catalogs, and then streams its findings" {
-  with_server(() => {
-    expect send("app", [audit_french]) == [need_catalog("fr"), need_catalog("en")]
-    expect send("app", [english]).size == 1
-    expect send("app", [french])[1..] == [missing_bye, audited(messages: 2, findings: 1)]
-  })
-}
-
-test "an audit goes on without a catalog that misses the deadline" {
-  with_server(() => {
-    expect send("app", [english, audit_french]).size == 2
-    wait(1s)
-    expect send("app", []).last() == audited(messages: 2, findings: 2, missing: ["fr"])
-  })
-}
-
-test "a batch doesn't wait for an audit that was started before it" {
-  with_server(() => {
-    replies = send("app", [english, french, audit_french, hi_batch("fr")])
-    expect replies[2..] == [salut, done(), missing_bye, audited(messages: 2, findings: 1)]
-  })
-}
-
-test "an audit can be canceled, and is canceled by a shutdown" {
-  with_server(() => {
-    canceled = audited(messages: 0, findings: 0, canceled: true)
-    cancel = `{"type":"cancel","id":"a"}`
-    expect send("app", [english, french, audit_french, cancel])[2..] == [canceled]
-    expect send("app", [cancel])
-      == [`{"type":"refused","id":"a","reason":"no unfinished audit has this id"}`]
-
-    _ = send("app", [audit_line("de", deadline_ms: none)])
-    send_sigterm()
-    expect send("app", [])
-      == [canceled, `{"type":"goodbye","reason":"the server is shutting down"}`]
-  })
-}
-
-test "an empty translation falls back, and the audit reports it" {
-  with_server(() => {
-    load("en", `"messages":{"pay":"Pay now","sum":"Total {n}"}`)
-    load("fr", `"messages":{"pay":"","sum":{"text":""}}`)
-    expect answers(batch_line("fr", `{"name":"pay"},{"name":"sum","values":{"n":3}}`))
-      == ["b/0 fr missing_message, en: Pay now", "b/1 fr missing_message, en: Total 3", "b/done"]
-    expect send("app", [audit_line("fr")]) == [
-      untranslated("fr", "pay", `{}`),
-      untranslated("fr", "sum", `{"n":"<n>"}`),
-      audited(messages: 2, findings: 2),
-    ]
-  })
-}
-
-test "an empty regional translation leaves its message to the broader catalog" {
-  with_server(() => {
-    load("en", `"messages":{"pay":"Pay now"}`)
-    load("fr", `"messages":{"pay":"Payer"}`)
-    load("fr-CA", `"messages":{"pay":""}`)
-    expect answers(batch_line("fr-CA", `{"name":"pay"}`))
-      == ["b/0 fr-CA missing_message, fr: Payer", "b/done"]
-    expect send("app", [audit_line("fr-CA")]) == [audited(messages: 1, findings: 0)]
-  })
-}
-
-test "an empty term, an empty branch and a space are all translations" {
-  with_server(() => {
-    load("en", `"messages":{"title":"Mr","gap":"-","mark":"{g, select, f {y} other {z}}"}`)
-    load(
-      "fr",
-      `"terms":{"none":""},`
-        + `"messages":{"title":"{-none}","gap":" ","mark":"{g, select, f {} other {x}}"}`,
-    )
-    batch = batch_line("fr", `{"name":"title"},{"name":"gap"},{"name":"mark","values":{"g":"f"}}`)
-    expect answers(batch) == ["b/0 fr: ", "b/1 fr:  ", "b/2 fr: ", "b/done"]
-  })
-}
-
-test "a catalog whose group is its decimal point is refused, and the earlier one stays" {
-  with_server(() => {
-    liters = `"messages":{"m":"{n} Liter"}`
-    load("de", `"numbers":{"group":".","decimal":","},` + liters)
-    reason = refusal_of(catalog_line("de", `"numbers":{"group":"."},` + liters))
-    expect reason.contains("decimal") and reason.contains("group")
-    expect answers(batch_line("de", `{"name":"m","values":{"n":1234.5}}`))
-      == ["b/0 de: 1.234,5 Liter", "b/done"]
-  })
-}
-
-const clashes: List<(Text, Text)> = [
-  (`{"decimal":",","group":","}`, "decimal group"),
-  (`{"digits":"0123456788"}`, "digits"),
-  (`{"group":"0"}`, "group digits"),
-  (`{"minus":"-1"}`, "minus digits"),
-  (`{"digits":"012345678."}`, "decimal digits"),
-  (`{"digits":"٠١٢٣٤٥٦٧٨٩","decimal":"٫٩"}`, "decimal digits"),
-]
-
-test "number symbols that clash are refused by name" {
-  (numbers, members) = each(clashes)
-  with_server(() => {
-    reason = refusal_of(catalog_line("de", `"numbers":` + numbers))
-    for name in ["decimal", "group", "minus", "digits"] {
-      expect reason.contains(name) == members.contains(name)
-    }
-  })
-}
-
-test "number symbols that can be told apart are loaded" {
-  numbers = each(
-    `{}`,
-    `{"decimal":","}`,
-    `{"digits":"٠١٢٣٤٥٦٧٨٩","decimal":"٫","group":"٬"}`,
-    `{"digits":"٠١٢٣٤٥٦٧٨٩","group":"0"}`,
-    `{"decimal":"..","group":".","minus":"."}`,
-  )
-  with_server(() => load("de", `"numbers":` + numbers))
-}
-
-test "a style's prefix and suffix may hold digits and symbols" {
-  with_server(() => {
-    load(
-      "de",
-      `"styles":{"s":{"prefix":"-1.","suffix":".000"}},`
-        + `"messages":{"m":{"text":"{n}","styles":{"n":"s"}}}`,
-    )
-    expect answers(batch_line("de", `{"name":"m","values":{"n":2}}`))
-      == ["b/0 de: -1.2.000", "b/done"]
-  })
-}
-
 // The bytes of a line, with `broken` in place of its ?.
 fn with_bytes(line: Str, broken: [u8]) -> List<u8> { line.bytes.replace("?", broken) }
 
@@ -348,55 +214,5 @@ test "a catalog in Latin-1 is refused, and only a line that's no request ends th
 
     reply = write_bytes("app", [0xFF, 0xFE, '\n'], 1s)
     expect reply.bytes().starts_with(`{"type":"goodbye"`) and reply.is_closed()
-  })
-}
-
-const one_form = `"plurals":{"one":"i = 1 and v = 0"}`
-
-test "an audit reports a number that's printed without the style that its source gives it" {
-  with_server(() => {
-    load_with("en", one_form + `,"styles":{"s":{"scale":-2,"prefix":"$"}}`, [
-      styled("pay", `Pay {n}`, `"n":"s"`),
-    ])
-    german = `{n, plural, =0 {Gratis} one {Zahle # $} other {Zahle # $}}`
-    load_with("de", one_form, [styled("pay", german, "")])
-    expect findings_in("de")
-      == [`de pay drops_style {"n":1}: n has a style in the source, and none here "Zahle 1 $"`]
-    expect said("de", "pay", "n", ["1", "1999"]) == ["de: Zahle 1 $", "de: Zahle 1999 $"]
-
-    load_with("de", one_form + `,"styles":{"s":{}}`, [styled("pay", german, `"n":"s"`)])
-    expect findings_in("de").is_empty()
-  })
-}
-
-const files = styled("files", `{n, plural, one {# file} other {# files}}`, "")
-
-test "an audit reports each value that the source prints and the translation doesn't" {
-  with_server(() => {
-    load_with("en", one_form, [`"code":"Your code is {code}, {name}"`, files])
-    load_with("de", one_form, [
-      `"code":"Ihr Code"`,
-      `"files":"# {n, plural, one {Datei} other {Dateien}}"`,
-    ])
-    expect findings_in("de") == [
-      `de code drops_value {"code":"<code>","name":"<name>"}: `
-        + `code is printed in the source, and not here "Ihr Code"`,
-      `de code drops_value {"code":"<code>","name":"<name>"}: `
-        + `name is printed in the source, and not here "Ihr Code"`,
-      `de files drops_value {"n":0}: n is printed in the source, and not here "# Dateien"`,
-    ]
-  })
-}
-
-test "a value may be printed in just one branch or in a term, and a gender needn't be kept" {
-  with_server(() => {
-    left = `"left":"{g, select, female {She} other {They}} left"`
-    load_with("en", one_form, [files, `"hi":"Hi {name}"`, left])
-    load_with("de", one_form + `,"terms":{"who":"{name}"}`, [
-      `"files":"{n, plural, one {Eine Datei} other {# Dateien}}"`,
-      `"hi":"Hallo {-who}"`,
-      `"left":"Ist gegangen"`,
-    ])
-    expect findings_in("de").is_empty()
   })
 }

@@ -45,7 +45,7 @@ HIYA = b'{ "locale" : "en-GB", "messages" : { "hi" : "Hiya" }, "type" : "catalog
 SLOW_BATCH = batch_of("slow", {"pad": "x" * 40})
 
 
-def a_deadline_is_kept_whatever_words_a_mailing_holds():
+def check_a_deadline_is_kept_whatever_words_a_mailing_holds():
     def done_before_page(message, **values):
         mailing = batch_of(message, {"name": "Ann", **values}) * 100
         said, done = page_among(start_a_shop(page(200), mailing), 100)
@@ -61,12 +61,12 @@ def a_deadline_is_kept_whatever_words_a_mailing_holds():
     assert max(others) < min(50, usual + 25), (usual, others)
 
 
-def a_deadline_is_kept_ahead_of_slow_batches():
+def check_a_deadline_is_kept_ahead_of_slow_batches():
     said, done = page_among(start_a_shop(page(50), batch_of("slow", {}) * 10), 10)
     assert said == FELL_BACK and done <= 3, (said, done)
 
 
-def a_deadline_is_kept_however_the_work_behind_it_is_split():
+def check_a_deadline_is_kept_however_the_work_behind_it_is_split():
     """The deadline comes about a thirtieth of the way through each queue."""
     for batches, size, pad in [(100_000, 1, 0), (2000, 50, 0), (100, 1000, 0), (100, 1000, 100)]:
         queue = batch_of("slow", {"pad": "x" * pad}, size) * batches
@@ -74,7 +74,7 @@ def a_deadline_is_kept_however_the_work_behind_it_is_split():
         assert said == FELL_BACK and done < batches / 4, (batches, size, said, done)
 
 
-def a_catalog_that_comes_after_a_deadline_does_not_put_it_off():
+def check_a_catalog_that_comes_after_a_deadline_does_not_put_it_off():
     """The page's deadline comes while an earlier one is put off by the prompt `no_catalog`."""
     earlier = page(50).replace(b"page", b"earlier")
     prompt = line_of("no_catalog", locale="fr")
@@ -86,7 +86,7 @@ def a_catalog_that_comes_after_a_deadline_does_not_put_it_off():
     assert said == FELL_BACK and 10 + done <= 13, (said, 10 + done)
 
 
-def a_catalog_counts_behind_batches_that_outlast_the_deadline():
+def check_a_catalog_counts_behind_batches_that_outlast_the_deadline():
     there_is_none = ("Hi", "en", [("en-GB", "no_catalog")])
     for line, expected in [
         (HIYA, CAME_IN_TIME),
@@ -107,13 +107,13 @@ def missing_catalogs(client):
     return reply["missing_catalogs"]
 
 
-def an_audit_gets_a_catalog_that_is_behind_slow_batches():
+def check_an_audit_gets_a_catalog_that_is_behind_slow_batches():
     client = start_a_shop(audit(500), SLOW_BATCH * 20, HIYA)
     assert missing_catalogs(client) == []
     client.close()
 
 
-def the_largest_catalog_counts_behind_the_longest_queue_whatever_waits_for_it():
+def check_the_largest_catalog_counts_behind_the_longest_queue_whatever_waits_for_it():
     """The first batch outlasts the deadline, so the server has to hold all the rest unread."""
     queue = batch_of("slowest", {})
     while room := (48 << 20) - len(queue):
@@ -131,14 +131,4 @@ def the_largest_catalog_counts_behind_the_longest_queue_whatever_waits_for_it():
     client.close()
 
 
-CHECKS = [
-    a_deadline_is_kept_whatever_words_a_mailing_holds,
-    a_deadline_is_kept_ahead_of_slow_batches,
-    a_deadline_is_kept_however_the_work_behind_it_is_split,
-    a_catalog_that_comes_after_a_deadline_does_not_put_it_off,
-    a_catalog_counts_behind_batches_that_outlast_the_deadline,
-    an_audit_gets_a_catalog_that_is_behind_slow_batches,
-    the_largest_catalog_counts_behind_the_longest_queue_whatever_waits_for_it,
-]
-
-run(CHECKS)
+run(globals())

@@ -58,7 +58,10 @@ class BusyClient(Client):
         self.post(None)
 
 
-def run(checks):
+def run(script):
+    """Starts a server, and calls each `check_` function among a script's globals, in order."""
+    checks = [each for name, each in script.items() if name.startswith("check_")]
+    assert checks, "the script has no checks"
     command = [os.environ["PROGRAM"], "--listen", f"127.0.0.1:{PORT}"]
     server = subprocess.Popen(command, stdout=subprocess.PIPE)
     try:

@@ -10,7 +10,7 @@ import time
 from harness import PADDING, SLOW_TERMS, BusyClient, Client, line_of, run
 
 
-def many_clients_keep_their_own_catalogs():
+def check_many_clients_keep_their_own_catalogs():
     clients = [Client() for _ in range(100)]
     for number, client in enumerate(clients):
         client.load("en", messages={"hi": f"Hello {number}"})
@@ -41,7 +41,7 @@ def large_catalog(term="brand"):
     return {"plurals": RUSSIAN, "terms": {term: "Fox"}, "messages": messages}
 
 
-def the_largest_batches_wait_for_the_largest_catalog():
+def check_the_largest_batches_wait_for_the_largest_catalog():
     """Nothing is read until all has been sent, so the server has to read while it writes."""
     client = Client()
     for id in range(8):
@@ -54,7 +54,7 @@ def the_largest_batches_wait_for_the_largest_catalog():
         assert len(texts) == 10_000 and texts[9_992] == "Ann sent 9992 few to Fox"
 
 
-def callbacks_can_be_answered_one_by_one():
+def check_callbacks_can_be_answered_one_by_one():
     """As in README.md, the caller stops reading while it sends each catalog."""
     client = Client()
     client.load("en", messages={"page": "x" * 3000})
@@ -116,17 +116,17 @@ ONLY_HI = {"messages": {"hi": "Hi"}}
 OTHER_MESSAGES = {f"m{n}": f"This is the plain message number {n}." for n in range(10_000)}  # 510 KB
 
 
-def a_mailing_in_many_batches_is_in_its_own_languages():
+def check_a_mailing_in_many_batches_is_in_its_own_languages():
     mail(1000, 100, languages(40), {"messages": {"hi": "Hi", **OTHER_MESSAGES}})
 
 
-def a_prompt_catalog_is_not_late_however_much_is_waiting():
+def check_a_prompt_catalog_is_not_late_however_much_is_waiting():
     """The messages for the first catalogs take longer to render than the deadline allows."""
     catalog = {"terms": SLOW_TERMS, "messages": {"hi": "{-slow}", **OTHER_MESSAGES}}
     mail(1000, 100, languages(40), catalog)
 
 
-def a_deadline_is_kept_behind_a_flood_of_ready_batches():
+def check_a_deadline_is_kept_behind_a_flood_of_ready_batches():
     """The sender is faster than the server, which mustn't wait to see all that it has to say."""
     client = BusyClient()
     client.load("en", terms=SLOW_TERMS, messages={"hi": "Hello", "slow": "{-slow}"})
@@ -138,7 +138,7 @@ def a_deadline_is_kept_behind_a_flood_of_ready_batches():
     assert ids.index("late") < 30, ids.index("late")
 
 
-def waiting_costs_little_more_than_sending_catalogs_first():
+def check_waiting_costs_little_more_than_sending_catalogs_first():
     regions = [f"fr-{number:04}" for number in range(2000)]
     for split in [
         (1000, 500, languages(100)),
@@ -151,7 +151,7 @@ def waiting_costs_little_more_than_sending_catalogs_first():
         assert waiting < 5 * first + 1, f"{split[:2]} took {waiting:.1f} s, against {first:.1f} s"
 
 
-def all_that_may_be_kept_can_be_sent_without_reading():
+def check_all_that_may_be_kept_can_be_sent_without_reading():
     """That's 32 MiB of catalogs and 16 MiB of waiting batches, behind replies that don't fit."""
     client = Client()
     client.load("en", messages={"page": "x" * 500})
@@ -166,7 +166,7 @@ def all_that_may_be_kept_can_be_sent_without_reading():
     assert [client.until_done()[-1]["text"] for _ in range(4)] == ["h"] * 4
 
 
-def the_largest_lines_of_broken_characters_are_answered():
+def check_the_largest_lines_of_broken_characters_are_answered():
     """Each byte becomes three, so the line that's read is far over the limit on one that's sent."""
     client = Client()
     client.load("en", messages={"hi": "Hi {who}"})
@@ -195,7 +195,7 @@ def render_each(client, values):
     return [reply["text"] if "text" in reply else reply["skipped"][0]["code"] for reply in replies]
 
 
-def a_full_batch_of_the_longest_numbers_is_capped():
+def check_a_full_batch_of_the_longest_numbers_is_capped():
     client = Client()
     cap, mark = 999_999_999, "!" * 64
     style = {"cap": cap, "cap_mark": mark, "min_decimals": 100}
@@ -211,7 +211,7 @@ def a_full_batch_of_the_longest_numbers_is_capped():
     assert render_each(client, values * 2_500) == list(texts.values()) * 2_500
 
 
-def a_full_batch_of_dates_agrees_with_python():
+def check_a_full_batch_of_dates_agrees_with_python():
     client = Client()
     start = datetime.datetime.min
     names = {
@@ -226,7 +226,7 @@ def a_full_batch_of_dates_agrees_with_python():
     assert texts == [f"{date:%a %B} {date.year} {date:%y-%m-%d %H %I:%M:%S %p}" for date in dates]
 
 
-def the_longest_names_are_not_multiplied():
+def check_the_longest_names_are_not_multiplied():
     """A copy of the names for each style, or for each field, would be far over 1 GiB."""
     client = Client()
     styles = {name: {"date": "a " * 100} for name in ["s", *range(9_000)]}
@@ -235,7 +235,7 @@ def the_longest_names_are_not_multiplied():
     assert render_each(client, [{"date": "2027-01-08T14:05"}] * 100) == ["too_large"] * 100
 
 
-def the_longest_lists_fill_a_line():
+def check_the_longest_lists_fill_a_line():
     client = Client()
     message = styled("{x, plural, many {#: {x}}}")
     styles = {"s": {"list": {"between": "," * 64}}}
@@ -244,7 +244,7 @@ def the_longest_lists_fill_a_line():
     assert render_each(client, [items] * 700) == ["1000: " + ("," * 64).join(items)] * 700
 
 
-def a_list_is_audited_at_every_length():
+def check_a_list_is_audited_at_every_length():
     client = Client()
     branches = " ".join(f"={n} {{{{x}} {{-lost{n}}}}}" for n in range(1002))
     message = styled(f"{{x, plural, {branches}}}")
@@ -257,7 +257,7 @@ def a_list_is_audited_at_every_length():
     assert render_each(client, lists[-1:]) == ["missing_term"]
 
 
-def a_translation_may_lose_thousands_of_values():
+def check_a_translation_may_lose_thousands_of_values():
     """Each finding has all of the values, so they'd be over 1 GiB if they were made at once."""
     client = Client()
     client.load("en", messages={"m": "".join(f"{{v{n}}}" for n in range(4000))})
@@ -267,7 +267,7 @@ def a_translation_may_lose_thousands_of_values():
     assert client.receive()["findings"] == 4000
 
 
-def a_full_shelf_refuses_more():
+def check_a_full_shelf_refuses_more():
     client = Client()
     catalog = large_catalog()
     for region in range(8):
@@ -276,7 +276,7 @@ def a_full_shelf_refuses_more():
     assert client.receive()["type"] == "refused"
 
 
-def a_batch_overtakes_the_largest_audit():
+def check_a_batch_overtakes_the_largest_audit():
     client = Client()
     client.load("en", **large_catalog())
     client.load("ru", **large_catalog(term="misspelled"))
@@ -332,17 +332,17 @@ def audit_beside_batches(in_flight, size):
     audit_beside(in_flight, line_of("render", id="b", locale="de", messages=messages), "done", size)
 
 
-def an_audit_ends_while_batches_are_kept_in_flight():
+def check_an_audit_ends_while_batches_are_kept_in_flight():
     audit_beside_batches(4, 10_000)
 
 
-def an_audit_ends_whatever_keeps_its_connection_busy():
+def check_an_audit_ends_whatever_keeps_its_connection_busy():
     audit_beside_batches(64, 1000)
     audit_beside_batches(1000, 100)
     audit_beside(32, line_of("catalog", locale="fr", messages=OTHER_MESSAGES), "loaded", 0)
 
 
-def a_short_audit_overtakes_one_long_batch():
+def check_a_short_audit_overtakes_one_long_batch():
     client = start_a_small_audit()
     catalog = line_of("catalog", locale="fr", terms=SLOW_TERMS, messages={"m": "{-slow}" * 9})
     client.post(catalog + line_of("render", id="b", locale="fr", messages=[{"name": "m"}] * 10_000))
@@ -350,7 +350,7 @@ def a_short_audit_overtakes_one_long_batch():
     client.close()
 
 
-def a_full_batch_overtakes_an_audit_whose_steps_are_slow():
+def check_a_full_batch_overtakes_an_audit_whose_steps_are_slow():
     client = Client()
     message = styled("{x, plural, other {#}}")
     messages = {f"m{n}": message for n in range(20_000)}
@@ -365,7 +365,7 @@ def a_full_batch_overtakes_an_audit_whose_steps_are_slow():
     assert reply["canceled"], reply
 
 
-def a_full_batch_overtakes_an_audit_whose_findings_are_read_slowly():
+def check_a_full_batch_overtakes_an_audit_whose_findings_are_read_slowly():
     client = Client()
     client.load("en", messages={f"m{n}": "{code}" for n in range(28_000)})
     client.load("de", terms={"t": "x" * 20_000}, messages={f"m{n}": "{-t}" for n in range(28_000)})
@@ -375,7 +375,7 @@ def a_full_batch_overtakes_an_audit_whose_findings_are_read_slowly():
     client.socket.shutdown(socket.SHUT_RDWR)
 
 
-def runaway_terms_are_stopped():
+def check_runaway_terms_are_stopped():
     terms = {f"t{n}": f"{{-t{n + 1}}}" * 10 for n in range(15)} | {"t15": ""}
     heavy = [Client() for _ in range(8)]
     for client in heavy:
@@ -385,7 +385,7 @@ def runaway_terms_are_stopped():
         assert {reply["skipped"][0]["code"] for reply in client.until_done()} == {"too_large"}
 
 
-def a_caller_that_stops_sending_is_still_answered():
+def check_a_caller_that_stops_sending_is_still_answered():
     client = Client()
     client.load("en", messages={"hi": "Hello", "odd": "{"})
     client.send("render", id="b", locale="en-GB", deadline_ms=60_000, messages=[{"name": "hi"}])
@@ -395,7 +395,7 @@ def a_caller_that_stops_sending_is_still_answered():
     assert types == ["audited", "done", "finding", "message", "need_catalog"], types
 
 
-def an_endless_line_is_cut_off():
+def check_an_endless_line_is_cut_off():
     for waiting in (0, 1):
         client = Client()
         for _ in range(waiting):
@@ -405,7 +405,7 @@ def an_endless_line_is_cut_off():
         assert len(replies) == 1 + 3 * waiting and "was over" in replies[-1]["reason"], replies
 
 
-def a_long_line_that_was_read_ahead_is_cut_off():
+def check_a_long_line_that_was_read_ahead_is_cut_off():
     client = Client()
     client.load("en", terms=SLOW_TERMS, messages={"m": "{-slow}"})
     messages = [{"name": "m", "locale": "de"}] + [{"name": "m"}] * 9_999
@@ -416,33 +416,4 @@ def a_long_line_that_was_read_ahead_is_cut_off():
     assert time.monotonic() - start < 30
 
 
-CHECKS = [
-    many_clients_keep_their_own_catalogs,
-    the_largest_batches_wait_for_the_largest_catalog,
-    callbacks_can_be_answered_one_by_one,
-    a_mailing_in_many_batches_is_in_its_own_languages,
-    a_prompt_catalog_is_not_late_however_much_is_waiting,
-    a_deadline_is_kept_behind_a_flood_of_ready_batches,
-    waiting_costs_little_more_than_sending_catalogs_first,
-    all_that_may_be_kept_can_be_sent_without_reading,
-    the_largest_lines_of_broken_characters_are_answered,
-    a_full_batch_of_the_longest_numbers_is_capped,
-    a_full_batch_of_dates_agrees_with_python,
-    the_longest_names_are_not_multiplied,
-    the_longest_lists_fill_a_line,
-    a_list_is_audited_at_every_length,
-    a_translation_may_lose_thousands_of_values,
-    a_full_shelf_refuses_more,
-    a_batch_overtakes_the_largest_audit,
-    an_audit_ends_while_batches_are_kept_in_flight,
-    an_audit_ends_whatever_keeps_its_connection_busy,
-    a_short_audit_overtakes_one_long_batch,
-    a_full_batch_overtakes_an_audit_whose_steps_are_slow,
-    a_full_batch_overtakes_an_audit_whose_findings_are_read_slowly,
-    runaway_terms_are_stopped,
-    a_caller_that_stops_sending_is_still_answered,
-    an_endless_line_is_cut_off,
-    a_long_line_that_was_read_ahead_is_cut_off,
-]
-
-run(CHECKS)
+run(globals())

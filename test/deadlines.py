@@ -1,6 +1,10 @@
 #!/usr/bin/env python3
-"""Checks deadlines on a busy connection, which a simulation can't, since its work takes no time."""
-from harness import PADDING, SLOW_TERMS, BusyClient, line_of, run
+"""Checks deadlines on the built server. A scene's work takes no time, and it can't half close."""
+import json
+import socket
+
+from harness import PADDING, SLOW_TERMS, BusyClient, Client, line_of, run
+from mailing import OTHER_MESSAGES, languages, mail
 
 
 def page(deadline_ms):
@@ -74,6 +78,18 @@ def check_a_deadline_is_kept_however_the_work_behind_it_is_split():
         assert said == FELL_BACK and done < batches / 4, (batches, size, said, done)
 
 
+def check_a_deadline_is_kept_behind_a_flood_of_ready_batches():
+    """The sender is faster than the server, which mustn't wait to see all that it has to say."""
+    client = BusyClient()
+    client.load("en", terms=SLOW_TERMS, messages={"hi": "Hello", "slow": "{-slow}"})
+    client.send("render", id="late", locale="en-GB", deadline_ms=50, messages=[{"name": "hi"}])
+    messages = [{"name": "slow", "values": {"pad": "x" * 1000}}] * 1000
+    client.post(line_of("render", id="b", locale="en", messages=messages) * 60)  # 1 MB each
+    ids = [client.until_done()[-1]["id"] for _ in range(61)]
+    client.close()
+    assert ids.index("late") < 30, ids.index("late")
+
+
 def check_a_catalog_that_comes_after_a_deadline_does_not_put_it_off():
     """The page's deadline comes while an earlier one is put off by the prompt `no_catalog`."""
     earlier = page(50).replace(b"page", b"earlier")
@@ -95,6 +111,16 @@ def check_a_catalog_counts_behind_batches_that_outlast_the_deadline():
     ]:
         said, _ = page_among(start_a_shop(page(500), SLOW_BATCH * 20, line), 20)
         assert said == expected, (line, said)
+
+
+def check_a_mailing_in_many_batches_is_in_its_own_languages():
+    mail(1000, 100, languages(40), {"messages": {"hi": "Hi", **OTHER_MESSAGES}})
+
+
+def check_a_prompt_catalog_is_not_late_however_much_is_waiting():
+    """The messages for the first catalogs take longer to render than the deadline allows."""
+    catalog = {"terms": SLOW_TERMS, "messages": {"hi": "{-slow}", **OTHER_MESSAGES}}
+    mail(1000, 100, languages(40), catalog)
 
 
 def audit(deadline_ms):
@@ -129,6 +155,16 @@ def check_the_largest_catalog_counts_behind_the_longest_queue_whatever_waits_for
     client = start_a_shop(audit(1000), queue, catalog)
     assert missing_catalogs(client) == []
     client.close()
+
+
+def check_a_caller_that_stops_sending_is_still_answered():
+    client = Client()
+    client.load("en", messages={"hi": "Hello", "odd": "{"})
+    client.send("render", id="b", locale="en-GB", deadline_ms=60_000, messages=[{"name": "hi"}])
+    client.send("audit", id="a", locale="en", source="en")
+    client.socket.shutdown(socket.SHUT_WR)
+    types = sorted(json.loads(line)["type"] for line in client.lines)
+    assert types == ["audited", "done", "finding", "message", "need_catalog"], types
 
 
 run(globals())

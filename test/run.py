@@ -1,13 +1,12 @@
 #!/usr/bin/env python3
 """Checks the built server, for what a simulation can't show: real sockets, sizes and speed."""
 import datetime
-import itertools
 import json
 import socket
-import string
 import time
 
 from harness import PADDING, SLOW_TERMS, BusyClient, Client, line_of, run
+from mailing import OTHER_MESSAGES, languages, mail
 
 
 def check_many_clients_keep_their_own_catalogs():
@@ -70,75 +69,8 @@ def check_callbacks_can_be_answered_one_by_one():
     assert sorted(locales) == ["en"] * 9_000 + [each["locale"] for each in foreign]
 
 
-def languages(count):
-    tags = map("".join, itertools.product(string.ascii_lowercase, repeat=2))
-    return [tag for tag in tags if tag != "en"][:count]
-
-
-def mail(batches, size, locales, catalog, is_sent_first=False, **options):
-    """Answers each callback at once, behind the batches. Returns the seconds that it all took."""
-    client = BusyClient()
-    client.load("en", messages={"hi": "Hello"})
-    catalogs = {tag: line_of("catalog", locale=tag, **catalog) for tag in locales}
-    turns = itertools.cycle(locales)
-    wanted = [list(itertools.islice(turns, size)) for _ in range(batches)]
-    lines = list(catalogs.values()) if is_sent_first else []
-    for id, tags in enumerate(wanted):
-        messages = [{"name": "hi", "locale": tag} for tag in tags]
-        order = {"id": str(id), "locale": "en", "fallback": ["en"], "messages": messages}
-        lines.append(line_of("render", **order, **options))
-
-    start = time.monotonic()
-    client.post(b"".join(lines))
-    answers, done = [], 0
-    while done < batches:
-        line = client.lines.readline()
-        if line.startswith(b'{"type":"message"'):
-            answers.append(line)
-        elif (reply := json.loads(line))["type"] == "need_catalog":
-            if reply["locale"] in catalogs:
-                client.post(catalogs.pop(reply["locale"]))
-        elif reply["type"] != "loaded":
-            assert reply["type"] == "done", reply
-            done += 1
-    seconds = time.monotonic() - start
-    client.close()
-
-    right = sum(
-        reply["locale"] == wanted[int(reply["id"])][reply["index"]] and not reply["skipped"]
-        for reply in map(json.loads, answers)
-    )
-    assert right == len(answers) == batches * size, f"{right} of {batches * size} were right"
-    return seconds
-
-
-ONLY_HI = {"messages": {"hi": "Hi"}}
-OTHER_MESSAGES = {f"m{n}": f"This is the plain message number {n}." for n in range(10_000)}  # 510 KB
-
-
-def check_a_mailing_in_many_batches_is_in_its_own_languages():
-    mail(1000, 100, languages(40), {"messages": {"hi": "Hi", **OTHER_MESSAGES}})
-
-
-def check_a_prompt_catalog_is_not_late_however_much_is_waiting():
-    """The messages for the first catalogs take longer to render than the deadline allows."""
-    catalog = {"terms": SLOW_TERMS, "messages": {"hi": "{-slow}", **OTHER_MESSAGES}}
-    mail(1000, 100, languages(40), catalog)
-
-
-def check_a_deadline_is_kept_behind_a_flood_of_ready_batches():
-    """The sender is faster than the server, which mustn't wait to see all that it has to say."""
-    client = BusyClient()
-    client.load("en", terms=SLOW_TERMS, messages={"hi": "Hello", "slow": "{-slow}"})
-    client.send("render", id="late", locale="en-GB", deadline_ms=50, messages=[{"name": "hi"}])
-    messages = [{"name": "slow", "values": {"pad": "x" * 1000}}] * 1000
-    client.post(line_of("render", id="b", locale="en", messages=messages) * 60)  # 1 MB each
-    ids = [client.until_done()[-1]["id"] for _ in range(61)]
-    client.close()
-    assert ids.index("late") < 30, ids.index("late")
-
-
 def check_waiting_costs_little_more_than_sending_catalogs_first():
+    only_hi = {"messages": {"hi": "Hi"}}
     regions = [f"fr-{number:04}" for number in range(2000)]
     for split in [
         (1000, 500, languages(100)),
@@ -146,8 +78,8 @@ def check_waiting_costs_little_more_than_sending_catalogs_first():
         (100, 1000, regions),
         (10, 10_000, regions),
     ]:
-        first = mail(*split, ONLY_HI, is_sent_first=True, deadline_ms=60_000)
-        waiting = mail(*split, ONLY_HI, deadline_ms=60_000)
+        first = mail(*split, only_hi, is_sent_first=True, deadline_ms=60_000)
+        waiting = mail(*split, only_hi, deadline_ms=60_000)
         assert waiting < 5 * first + 1, f"{split[:2]} took {waiting:.1f} s, against {first:.1f} s"
 
 
@@ -383,16 +315,6 @@ def check_runaway_terms_are_stopped():
         client.send("render", id="b", locale="en", messages=[{"name": "m"}] * 300)
     for client in heavy:
         assert {reply["skipped"][0]["code"] for reply in client.until_done()} == {"too_large"}
-
-
-def check_a_caller_that_stops_sending_is_still_answered():
-    client = Client()
-    client.load("en", messages={"hi": "Hello", "odd": "{"})
-    client.send("render", id="b", locale="en-GB", deadline_ms=60_000, messages=[{"name": "hi"}])
-    client.send("audit", id="a", locale="en", source="en")
-    client.socket.shutdown(socket.SHUT_WR)
-    types = sorted(json.loads(line)["type"] for line in client.lines)
-    assert types == ["audited", "done", "finding", "message", "need_catalog"], types
 
 
 def check_an_endless_line_is_cut_off():

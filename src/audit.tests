@@ -478,3 +478,13 @@ test "a translation that's mended during its check isn't blamed for what it had 
   expect shelf.put(locale_of("de"), :loaded(catalog_of(whole)), 0)
   while not audit.is_finished { expect audit.step(shelf).all(each => each is :audited(_)) }
 }
+
+test "nor is one that's mended between two steps of its findings" {
+  whole = one_message(List.filled_by(40, i => "\{v{i}}").join(""))
+  var shelf = shelf_of([("en", whole), ("de", one_message("Nichts"))])
+  var audit = Audit("a", locale_of("de"), locale_of("en")), replies = List<Reply>()
+  while replies.is_empty() { replies = audit.step(shelf) }
+  expect replies.size == 16
+  expect shelf.put(locale_of("de"), :loaded(catalog_of(whole)), 0)
+  while not audit.is_finished { expect audit.step(shelf).all(each => each is :audited(_)) }
+}

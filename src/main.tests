@@ -1,5 +1,6 @@
 // Scenes run the real main on a simulated network and clock. These are about lines and
 // connections, and scenes/ has a file for each other topic.
+import json
 import tasks
 import server/scenarios { checkpoint, send_sigterm, write_bytes }
 import ./scenes/caller { answers, load, refusal_of, send }
@@ -49,6 +50,44 @@ test "a faulty request is refused, and the connection carries on" {
       + `"reason":"\"locale\": must be a language tag, such as pt-BR"}`
     expect send("app", [hi_batch("?")]) == [refusal]
     expect send("app", [french, hi_batch("fr")])[1..] == [salut, done()]
+  })
+}
+
+// By default, it's at each of the limits on a batch.
+fn full_batch(
+  id: Str = longest_id,
+  fallback: Str = "de fr es it",
+  deadline_ms: Int = 60_000,
+  size: Size = 10_000,
+) -> Text {
+  json.object()
+    .text("type", "render")
+    .text("id", id)
+    .text("locale", "en")
+    .texts("fallback", fallback.words().map(tag => copy tag))
+    .int("deadline_ms", deadline_ms)
+    .raw_list("messages", List<Text>.filled(size, hi))
+    .finish()
+}
+
+const longest_id = "é".repeat(128)
+
+test "a batch may be at all of its limits, and is refused if it's past one" {
+  with_server(() => {
+    load("en", `"messages":{"hi":"Hi"}`)
+    for line in [
+      full_batch(id: longest_id + "é"),
+      full_batch(id: ""),
+      full_batch(fallback: "de fr es it pt"),
+      full_batch(deadline_ms: 60_001),
+      full_batch(size: 10_001),
+    ] {
+      expect answers(line) == ["refused en"]
+    }
+
+    expect send("app", [full_batch()])
+      == List.filled_by(10_000, index => sentence("en", "Hi", longest_id, index))
+        + [done(longest_id)]
   })
 }
 

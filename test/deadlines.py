@@ -27,6 +27,11 @@ def start_a_shop(*lines):
     return client
 
 
+def sentence_in(reply):
+    skipped = [(each["locale"], each["code"]) for each in reply["skipped"]]
+    return reply["text"], reply["locale"], skipped
+
+
 def page_among(client, batches, size=10_000):
     """Returns what the page says, and how many of the batches were done before it."""
     said, answers, done = None, 0, 0
@@ -36,8 +41,7 @@ def page_among(client, batches, size=10_000):
             answers += reply["type"] == "message"
             done += reply["type"] == "done"
         elif reply.get("id") == "page" and reply["type"] == "message":
-            skipped = [(each["locale"], each["code"]) for each in reply["skipped"]]
-            said, done_before = (reply["text"], reply["locale"], skipped), done
+            said, done_before = sentence_in(reply), done
     client.close()
     assert answers == batches * size
     return said, done_before
@@ -165,6 +169,18 @@ def check_a_caller_that_stops_sending_is_still_answered():
     client.socket.shutdown(socket.SHUT_WR)
     types = sorted(json.loads(line)["type"] for line in client.lines)
     assert types == ["audited", "done", "finding", "message", "need_catalog"], types
+
+
+def check_a_catalog_that_ends_the_input_without_its_newline_is_not_waited_for():
+    client = Client()
+    client.load("en", messages={"hi": "Hi"})
+    client.socket.settimeout(20)  # That's well short of the deadline.
+    client.socket.sendall(page(60_000) + HIYA.rstrip())
+    client.socket.shutdown(socket.SHUT_WR)
+    callback, message, done = map(json.loads, client.lines)
+    assert callback == {"type": "need_catalog", "locale": "en-GB"}, callback
+    assert sentence_in(message) == FELL_BACK, message
+    assert done == {"type": "done", "id": "page"}, done
 
 
 run(globals())

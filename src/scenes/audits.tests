@@ -1,4 +1,5 @@
 // When an audit runs, and what it reports.
+import json
 import server/scenarios { send_sigterm, wait }
 import ../main { with_server }
 import ./caller { findings_in, load_with, said, send, styled }
@@ -100,4 +101,27 @@ test "a value may be printed in just one branch or in a term, and a gender needn
     ])
     expect findings_in("de").is_empty()
   })
+}
+
+test "an example's findings come once each and in order, however many steps they take" {
+  count = each(8, 16, 17)
+  kept = List.filled_by(count, i => "a{i + 1}")
+  lost = List.filled_by(count, i => "b{i + 1}")
+  with_server(() => {
+    styles = kept.map(name => json.quote(name) + `:"s"`).join(",")
+    load_with("en", `"styles":{"s":{}}`, [styled("m", printing(lost + kept), styles)])
+    load_with("de", one_form, [styled("m", printing(kept), "")])
+    var replies = send("app", [audit_line("de")])
+    expect replies.pop() == audited(messages: 1, findings: 2 * count)
+    expect replies.map(code_and_value)
+      == kept.map(name => "drops_style {name}") + lost.map(name => "drops_value {name}")
+  })
+}
+
+fn printing(names: [Text]) -> Text { names.map(name => "\{{name}}").join(" ") }
+
+// A finding's detail begins with its value's name.
+fn code_and_value(finding: Str) -> Text {
+  reply = json.parse(finding)
+  "{reply.at("code").text()} {reply.at("detail").text().cut(' ').0}"
 }

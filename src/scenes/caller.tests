@@ -30,6 +30,11 @@ pub fn styled(name: Str, text: Str, styles: Str) -> Text {
   json.quote(name) + ":" + json.object().text("text", text).raw("styles", "\{{styles}}").finish()
 }
 
+// Loads en, with the message m, which prints its value x in this style.
+pub fn load_style(style: Str) {
+  load_with("en", `"styles":{"s":` + style + "}", [styled("m", `{x}`, `"x":"s"`)])
+}
+
 // Renders the message once for each of the values, which it knows as `value_name`.
 pub fn said(tag: Str, name: Str, value_name: Str, values: [Str]) -> List<Text> {
   messages = values.map(value => {

@@ -1,7 +1,8 @@
 // Which catalogs are loaded, and what counts as left out or faulty in one.
+import json
 import server/scenarios
 import ../main { with_server }
-import ./caller { answers, load, refusal_of, send }
+import ./caller { answers, load, load_style, load_with, refusal_of, said, styled, send }
 import ./lines { audit_line, audited, batch_line, catalog_line, untranslated }
 
 with scenarios
@@ -94,5 +95,34 @@ test "a style's prefix and suffix may hold digits and symbols" {
     )
     expect answers(batch_line("de", `{"name":"m","values":{"n":2}}`))
       == ["b/0 de: -1.2.000", "b/done"]
+  })
+}
+
+test "a prefix or a suffix has at most 64 bytes, and a scale is from -20 to 20" {
+  longest = "é".repeat(32)
+  (style, expected): (Text, Text) = each(
+    (json.object().text("prefix", longest).finish(), "en: {longest}1"),
+    (json.object().text("suffix", longest).finish(), "en: 1{longest}"),
+    (`{"scale":20}`, "en: 100000000000000000000"),
+    (`{"scale":-20}`, "en: 0.00000000000000000001"),
+    (json.object().text("prefix", longest + ".").finish(), "en bad_style, failed"),
+    (json.object().text("suffix", longest + ".").finish(), "en bad_style, failed"),
+    (`{"scale":21}`, "en bad_style, failed"),
+    (`{"scale":-21}`, "en bad_style, failed"),
+  )
+  with_server(() => {
+    load_style(style)
+    expect said("en", "m", "x", ["1"]) == [expected]
+  })
+}
+
+test "a plural rule that's null is left out, and one that's empty is faulty" {
+  files = styled("m", `{x, plural, one {# Datei} other {# Dateien}}`, "")
+  with_server(() => {
+    load("en", `"messages":{}`)
+    load_with("de", `"plurals":{"one":null}`, [files])
+    expect said("de", "m", "x", ["1"]) == ["de: 1 Dateien"]
+    load_with("de", `"plurals":{"one":""}`, [files])
+    expect said("de", "m", "x", ["1"]) == ["de bad_rules, en missing_message, failed"]
   })
 }

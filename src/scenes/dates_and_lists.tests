@@ -3,7 +3,7 @@ import json
 import server/scenarios
 import ../main { with_server }
 import ../samples { russian_plurals }
-import ./caller { answers, findings_in, load_with, said, styled }
+import ./caller { answers, findings_in, load, load_style, load_with, said, send, styled }
 import ./lines { batch_line }
 
 with scenarios
@@ -179,5 +179,35 @@ test "an audit asks for just the forms that a list can take" {
       styled("came", two_forms + `many {# гостей: {who}}}`, `"who":"all"`),
     ])
     expect findings_in("ru").is_empty()
+  })
+}
+
+// Each is a faulty style, an audit's example for it, and what its value has to be.
+const faulty_styles: List<(Text, Text, Text)> = [
+  (`{"list":{"between":","},"date":"H"}`, `{"date":"2027-01-08T14:05:09"}`, "a date"),
+  (`{"date":"YYYY HH"}`, `{"date":"2027-01-08T14:05:09"}`, "a date"),
+  (`{"date":"d 'H"}`, `{"date":"2027-01-08"}`, "a date"),
+  (`{"date":null}`, `{"date":"2027-01-08"}`, "a date"),
+  (`{"cap":9,"list":{"between":","}}`, `["<1>","<2>"]`, "a list"),
+]
+
+test "even a faulty style tells an audit what kind of value to send" {
+  (style, example, _) = each(faulty_styles)
+  with_server(() => {
+    load_style(style)
+    load("de", `"messages":{}`)
+    expect findings_in("de") == [`de m missing_message {"x":` + example + `}: it isn't translated`]
+  })
+}
+
+test "a faulty style breaks a number, and says what text has to be" {
+  (style, _, wanted) = each(faulty_styles)
+  with_server(() => {
+    load_style(style)
+    expect said("en", "m", "x", ["1", `"soon"`])
+      == ["en bad_style, failed", "en wrong_value, failed"]
+    reply = json.parse(send("app", [batch_line("en", `{"name":"m","values":{"x":"soon"}}`)])[0])
+    expect reply.at("skipped").list(1, 1, why => why.at("detail").text())
+      == ["x is text, and has to be {wanted}"]
   })
 }

@@ -19,13 +19,15 @@ pub data Catalog {
   plurals: Checked<Rules>,
   ordinals: Checked<Rules>,
   symbols: Symbols,
-  styles: Map<Text, Checked<AnyStyle>>,
-  style_kinds: Map<Text, StyleKind>,
+  styles: Map<Text, StyleEntry>,
 }
+
+// Even a faulty style has a kind, which tells an audit what value to send.
+pub data StyleEntry { kind: StyleKind, style: Checked<AnyStyle> }
 
 pub type AnyStyle = number(Style) | date(Pattern) | list(Joiners)
 
-// The value that a style is meant for, which even a faulty one can tell an audit.
+// The value that a style is meant for.
 pub table StyleKind | noun: Str {
   number            | "a number"
   date              | "a date"
@@ -51,43 +53,40 @@ pub fn read(request: json.Node) -> Catalog fails json.Error {
   // This is what style.numbers_never_print_alike needs of a style.
   claim if succeeds {
     every _, entry in result.styles {
-      if entry is :usable(:number(style)) { not style.has_ambiguous_mark(result.symbols) }
+      if entry.style is :usable(:number(style)) { not style.has_ambiguous_mark(result.symbols) }
     }
   }
 
   numbers = request.at("numbers")
   date_names = pattern.read_names(request.at("date_names"))
   messages = read_messages(request.at("messages"))
-  terms = read_each(request.at("terms"), read_parts)
+  terms = read_each(request.at("terms"), node => checked(() => read_parts(node)))
   symbols = if numbers.has_value() { decode<Symbols>(numbers) } else { default_symbols }
   Catalog {
     messages,
     terms,
-    plurals: :usable(read_rules(request, "plurals")) catch problem { :broken(problem) },
-    ordinals: :usable(read_rules(request, "ordinals")) catch problem { :broken(problem) },
+    plurals: checked(() => read_rules(request, "plurals")),
+    ordinals: checked(() => read_rules(request, "ordinals")),
     symbols,
-    styles: read_each(request.at("styles"), node => read_style(node, symbols, date_names)),
-    style_kinds: read_style_kinds(request.at("styles")),
+    styles: read_each(request.at("styles"), node => read_style_entry(node, symbols, date_names)),
   }
 }
 
-// Reads the members of an object that may be left out.
-fn read_each<T: Owned>(
-  node: json.Node,
-  read_one: fn(json.Node) -> T fails Problem,
-) -> Map<Text, Checked<T>> {
-  var entries = Map<Text, Checked<T>>()
-  if not node.has_value() { return entries }
-  for member in node.entries() {
-    entries[member.name] = :usable(read_one(member.value)) catch problem { :broken(problem) }
-  }
+fn checked<T: Owned>(read_one: fn() -> T fails Problem) -> Checked<T> {
+  :usable(read_one()) catch problem { :broken(problem) }
+}
 
+// Reads the members of an object that may be left out.
+fn read_each<T: Owned>(node: json.Node, read_one: fn(json.Node) -> T) -> Map<Text, T> {
+  var entries = Map<Text, T>()
+  if not node.has_value() { return entries }
+  for member in node.entries() { entries[member.name] = read_one(member.value) }
   entries
 }
 
 // Translation tools export an empty template for what nobody has translated, so that's left out.
 fn read_messages(node: json.Node) -> Map<Text, Checked<Translation>> {
-  var messages = read_each(node, read_translation)
+  var messages = read_each(node, each => checked(() => read_translation(each)))
   messages.retain((_, entry) => entry is not :usable(Translation { parts: [], .. }))
   messages
 }
@@ -134,25 +133,46 @@ fn read_rules(request: json.Node, name: Str) -> Rules fails Problem {
   }
 }
 
-fn read_style(node: json.Node, symbols: Symbols, date_names: DateNames) -> AnyStyle fails Problem {
+fn read_style_entry(node: json.Node, symbols: Symbols, date_names: DateNames) -> StyleEntry {
+  kind = kind_of(node)
+  StyleEntry { kind, style: checked(() => read_style(node, kind, symbols, date_names)) }
+}
+
+// A style that mixes kinds is faulty, and counts as the first of them here.
+fn kind_of(node: json.Node) -> StyleKind {
+  if node.get("date") is some(given) {
+    if pattern.shows_time(given.as_text() else "") { :date_and_time } else { :date }
+  } else if node.get("list") is not none {
+    :list
+  } else {
+    :number
+  }
+}
+
+fn read_style(node: json.Node, kind: StyleKind, symbols: Symbols, date_names: DateNames) -> AnyStyle
+    fails Problem {
   {
-    if node.get("date") is some(given) {
-      node.deny_unknown_names(["date"])
-      text = decode<PatternText>(given)
-      return :date(pattern.parse(text, date_names) catch e {
-        fail Problem { code: :bad_style, detail: "in the pattern \"{text}\", {e.message}" }
-      })
+    match kind {
+      :number => :number(read_number_style(node, symbols))
+      :date | :date_and_time => :date(read_date_style(node, date_names))
+      :list => :list(read_list_style(node))
     }
-
-    if node.get("list") is some(given) {
-      node.deny_unknown_names(["list"])
-      return :list(decode<Joiners>(given))
-    }
-
-    :number(read_number_style(node, symbols))
   } catch json.Error(e) {
     fail unreadable(:bad_style, e)
   }
+}
+
+fn read_date_style(node: json.Node, date_names: DateNames) -> Pattern fails json.Error | Problem {
+  node.deny_unknown_names(["date"])
+  text = decode<PatternText>(node.at("date"))
+  pattern.parse(text, date_names) catch e {
+    fail Problem { code: :bad_style, detail: "in the pattern \"{text}\", {e.message}" }
+  }
+}
+
+fn read_list_style(node: json.Node) -> Joiners fails json.Error {
+  node.deny_unknown_names(["list"])
+  decode<Joiners>(node.at("list"))
 }
 
 fn read_number_style(node: json.Node, symbols: Symbols) -> Style fails json.Error {
@@ -167,21 +187,6 @@ fn read_number_style(node: json.Node, symbols: Symbols) -> Style fails json.Erro
   }
 
   style
-}
-
-fn read_style_kinds(node: json.Node) -> Map<Text, StyleKind> {
-  var kinds = Map<Text, StyleKind>()
-  for member in node.as_object() else return kinds {
-    kinds[member.name] = if member.value.get("date") is some(given) {
-      if pattern.shows_time(given.as_text() else "") { :date_and_time } else { :date }
-    } else if member.value.get("list") is not none {
-      :list
-    } else {
-      :number
-    }
-  }
-
-  kinds
 }
 
 // The library won't decode a repeated name, but a tree keeps just the last.
@@ -207,9 +212,9 @@ fn read_parts(node: json.Node) -> List<Part> fails Problem {
 pub fn Catalog.style_of(self, translation: Translation, value_name: Str) -> read AnyStyle?
     fails Problem {
   name = try translation.styles.get(value_name)
-  style = @styles.get(name)
+  entry = @styles.get(name)
     else fail Problem { code: :bad_style, detail: "there's no style called {name}" }
-  style.value()
+  entry.style.value()
 }
 
 // The same for a number, which can do without one.
@@ -224,7 +229,7 @@ pub fn Catalog.number_style_of(self, translation: Translation, value_name: Str) 
 
 // A style that the catalog lacks is taken for a number's.
 pub fn Catalog.style_kind_of(self, translation: Translation, value_name: Str) -> StyleKind {
-  @style_kinds.get(translation.styles.get(value_name) else return :number) else :number
+  @styles.get(translation.styles.get(value_name) else return :number)?.kind else :number
 }
 
 // The problem with a value whose style is of another kind.

@@ -79,7 +79,7 @@ spec fn shown(context: Context, name: Str) -> Displayed? {
 // Returns none unless the message gives the value a sound style of this same catalog.
 spec fn given_style(context: Context, name: Str) -> AnyStyle? {
   style_name = try context.translation.styles.get(name)
-  some(:usable(style)) = context.catalog.styles.get(style_name) else return none
+  some(:usable(style)) = context.catalog.styles.get(style_name)?.style else return none
   style
 }
 

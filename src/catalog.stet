@@ -1,9 +1,10 @@
 // One locale's translations. A fault in one is kept with it, and doesn't spoil the others.
 import json { Json }
 import ./joiners { Joiners }
+import ./message { ValueKind }
 import ./pattern { DateNames, Pattern }
 import ./plural { Form, Rules }
-import ./problem { Code, Problem }
+import ./problem { Code, Problem, wrong_kind }
 import ./style { Style, Symbols }
 import ./template { Part, max_name_size }
 
@@ -27,12 +28,11 @@ pub data StyleEntry { kind: StyleKind, style: Checked<AnyStyle> }
 
 pub type AnyStyle = number(Style) | date(Pattern) | list(Joiners)
 
-// The value that a style is meant for.
-pub table StyleKind | noun: Str {
-  number            | "a number"
-  date              | "a date"
-  date_and_time     | "a date"
-  list              | "a list"
+pub table StyleKind | meant_for: ValueKind {
+  number            | :number
+  date              | :date
+  date_and_time     | :date
+  list              | :list
 }
 
 pub type Checked<T> = usable(T) | broken(Problem)
@@ -223,7 +223,7 @@ pub fn Catalog.number_style_of(self, translation: Translation, value_name: Str) 
   match @style_of(translation, value_name) {
     none => Style {}
     some(:number(style)) => style
-    some(:date(_) | :list(_)) => fail @misfit(translation, value_name, "a number")
+    some(:date(_) | :list(_)) => fail @misfit(translation, value_name, :number)
   }
 }
 
@@ -233,7 +233,6 @@ pub fn Catalog.style_kind_of(self, translation: Translation, value_name: Str) ->
 }
 
 // The problem with a value whose style is of another kind.
-pub fn Catalog.misfit(self, translation: Translation, value_name: Str, noun: Str) -> Problem {
-  wanted = @style_kind_of(translation, value_name).noun
-  Problem { code: :wrong_value, detail: "{value_name} is {noun}, and has to be {wanted}" }
+pub fn Catalog.misfit(self, translation: Translation, value_name: Str, kind: ValueKind) -> Problem {
+  wrong_kind(value_name, kind, @style_kind_of(translation, value_name).meant_for)
 }

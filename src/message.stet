@@ -9,6 +9,23 @@ pub type Value = text(Text) | number(Number) | date(Date) | list(List<Text>)
 
 pub const max_list_size = 1000
 
+// `noun` is what a problem's detail calls a value of that kind.
+pub table ValueKind | noun: Str {
+  text              | "text"
+  number            | "a number"
+  date              | "a date"
+  list              | "a list"
+}
+
+pub fn Value.kind(self) -> ValueKind {
+  match self {
+    :text(_) => :text
+    :number(_) => :number
+    :date(_) => :date
+    :list(_) => :list
+  }
+}
+
 // Reads the name and the values of one of a batch's messages. A null counts as no value.
 pub fn read(node: json.Node) -> Message fails json.Error {
   var message = Message { name: node.at("name").text() }

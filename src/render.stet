@@ -4,10 +4,10 @@ part wording
 
 import ./catalog { AnyStyle, Catalog, Checked, Translation }
 import ./date { Date }
-import ./message { Message, Value, Values }
+import ./message { Message, Value, ValueKind, Values }
 import ./pattern { Pattern }
 import ./plural { Rules, form_for }
-import ./problem { Code, Problem }
+import ./problem { Code, Problem, wrong_kind, wrong_value }
 import ./style { Displayed, Style }
 import ./template { Choice, Kind, Part, TermUse, max_name_size }
 
@@ -194,20 +194,19 @@ fn Draft.choose(edit self, context: Context, choice: Choice) -> Size {
 
 fn Draft.select_key(self, context: Context, name: Str) -> Text? {
   // An app often doesn't know a gender, so a select can do without its value.
-  match try @value(context, name) {
+  sent = try @value(context, name)
+  match sent {
     :text(text) => text.first_bytes(max_name_size + 4)  // What's left is still longer than any key.
-    :number(_) => fail_with(:wrong_value, "{name} is a number, and a select needs text")
-    :date(_) => fail_with(:wrong_value, "{name} is a date, and a select needs text")
-    :list(_) => fail_with(:wrong_value, "{name} is a list, and a select needs text")
+    else => fail wrong_value(name, sent.kind(), "a select needs text")
   }
 }
 
 fn Draft.plural_key(edit self, context: Context, choice: Choice, checked: Checked<Rules>) -> Text {
   // No rules would help with these, so they come before any fault in the rules.
   match @value(context, choice.name) {
-    some(:date(_)) => fail_with(:wrong_value, "{choice.name} is a date, and can't be counted")
+    some(:date(_)) => fail wrong_value(choice.name, :date, "can't be counted")
     some(:list(_)) if choice.kind is :selectordinal =>
-      fail_with(:wrong_value, "{choice.name} is a list, and a selectordinal needs a number")
+      fail wrong_value(choice.name, :list, "a selectordinal needs a number")
     else => {}
   }
 
@@ -235,15 +234,15 @@ fn Draft.add_value(edit self, context: Context, name: Str) fails GaveUp | Proble
         return @add_text(sent)
       }
 
-      fail context.catalog.misfit(context.translation, name, "text")
+      fail context.catalog.misfit(context.translation, name, :text)
     }
-    some(:date(sent)) => match context.required_style(name, "a date") {
+    some(:date(sent)) => match context.required_style(name, :date) {
       :date(shape) => @add_date(context, name, sent, shape)
-      else => fail context.catalog.misfit(context.translation, name, "a date")
+      else => fail context.catalog.misfit(context.translation, name, :date)
     }
-    some(:list(items)) => match context.required_style(name, "a list") {
+    some(:list(items)) => match context.required_style(name, :list) {
       :list(joiners) => @add_text(joiners.join(items))
-      else => fail context.catalog.misfit(context.translation, name, "a list")
+      else => fail context.catalog.misfit(context.translation, name, :list)
     }
     some(:number(_)) | none => @add_text(@displayed(context, name).text(context.catalog.symbols))
   }
@@ -273,9 +272,9 @@ fn Draft.add_date(edit self, context: Context, name: Str, sent: Date, shape: Pat
   }
 }
 
-fn Context.required_style(self, name: Str, noun: Str) -> read AnyStyle {
+fn Context.required_style(self, name: Str, kind: ValueKind) -> read AnyStyle {
   @catalog.style_of(@translation, name)
-    else fail_with(:bad_style, "{name} is {noun}, and needs a style")
+    else fail_with(:bad_style, "{name} is {kind.noun}, and needs a style")
 }
 
 fn Draft.displayed(self, context: Context, name: Str) -> Displayed {
@@ -289,8 +288,7 @@ fn Draft.displayed(self, context: Context, name: Str) -> Displayed {
     some(:number(number)) =>
       context.catalog.number_style_of(context.translation, name).display(number)
     some(:list(items)) => style.display_length(items.size)
-    some(:text(_)) => fail_with(:wrong_value, "{name} is text, and has to be a number")
-    some(:date(_)) => fail_with(:wrong_value, "{name} is a date, and has to be a number")
+    some(other) => fail wrong_kind(name, other.kind(), :number)
     none => fail_with(:missing_value, "there's no value for {name}")
   }
 }

@@ -29,72 +29,78 @@ pub type Examples {
 // `sent` is the survey of the source's message, which stands for what the app sends.
 pub fn Examples.new(catalog: Catalog, translation: Translation, sent: Survey) -> Examples {
   used = survey.of(catalog, translation)
-  var examples = Examples {
-    candidates: Map(),
-    nests: Deque(),
-    is_complete: sent.is_complete and used.is_complete,
-  }
+  var examples = Examples.unprobed(sent, used)
 
-  for nest in used.nests { examples.nests.push_back(nest) }
-  if used.nests.is_empty() { examples.nests.push_back([]) }
-
-  var probed = 0
-  for name, source in sent.usages {
-    target = used.usages.get(name) else Usage {}
-
-    // A value that the source only shows could be text or a number.
-    is_guessed_number = source.keys.is_empty() and target.is_number()
-    kind = source.kind()
-      else if is_guessed_number {
-        StyleKind.number
-      } else {
-        examples.candidates[name] = texts(name, source, target)
-        continue
-      }
-
-    needs_probes = match kind {
-      :number => target.is_counted()
-      :list => target.is_cardinal
-      :date | :date_and_time => false
-    }
-
-    if needs_probes and probed < max_probed_values {
-      probed += 1
-      examples.candidates[name] = if kind is :list {
-        lists(catalog, target)
-      } else {
-        numbers(catalog, translation, name, target)
-      }
+  // Probing is slow, so only the first few values get it.
+  counted = counted_values(sent, used)
+  for each in counted.first_items(max_probed_values) {
+    examples.candidates[each.name] = if each.kind is :list {
+      lists(catalog, each.usage)
     } else {
-      if needs_probes { examples.is_complete = false }
-      examples.candidates[name] = [any_of(kind)]
+      numbers(catalog, translation, each.name, each.usage)
     }
   }
 
-  // A translation may select on a gender that the source has no use for.
-  for name, target in used.usages {
-    if sent.usages.has(name) { continue }
-    var candidates: Candidates = [:left_out]
-    for key in target.keys { candidates.push(:value(:text(key))) }
-    examples.candidates[name] = candidates
-  }
-
+  examples.is_complete = sent.is_complete and used.is_complete and counted.size <= max_probed_values
   examples
 }
 
 // For a translation that's missing or unreadable, which any values will show.
-pub fn Examples.just_one(sent: Survey) -> Examples {
-  var examples = Examples { candidates: Map(), nests: Deque(), is_complete: true }
-  examples.nests.push_back([])
-  for name, usage in sent.usages {
-    examples.candidates[name] = if usage.kind() is some(kind) {
-      [any_of(kind)]
-    } else {
-      texts(name, usage, Usage {})
+pub fn Examples.just_one(sent: Survey) -> Examples { Examples.unprobed(sent, Survey {}) }
+
+// These reach each branch of a select, but have just one of each number, date and list. `used` is
+// the survey of the translation.
+fn Examples.unprobed(sent: Survey, used: Survey) -> Examples {
+  var candidates = Map<Text, Candidates>()
+  for name, source in sent.usages {
+    target = used.usages.get(name) else Usage {}
+    candidates[name] = match kind_to_send(source, target) {
+      some(kind) => [any_of(kind)]
+      none => texts(name, source, target)
     }
   }
 
-  examples
+  for name, target in used.usages {
+    if not sent.usages.has(name) { candidates[name] = unsent(target) }
+  }
+
+  var nests = Deque<List<Text>>()
+  for nest in used.nests { nests.push_back(nest) }
+  if nests.is_empty() { nests.push_back([]) }
+  Examples { candidates, nests, is_complete: true }
+}
+
+// Returns none for text. A value that the source only shows could be text or a number, so there
+// the translation is trusted.
+fn kind_to_send(source: Usage, target: Usage) -> StyleKind? {
+  source.kind() else if source.keys.is_empty() and target.is_number() { :number } else { none }
+}
+
+// A number or a list that's sent, and that the translation chooses a form by.
+type Counted { name: Str, kind: StyleKind, usage: read Usage }
+
+fn counted_values(sent: Survey, used: Survey) -> List<Counted> {
+  var counted = List<Counted>()
+  for name, source in sent.usages {
+    usage = used.usages.get(name) else continue
+    kind = kind_to_send(source, usage) else continue
+    is_counted = match kind {
+      :number => usage.is_counted()
+      :list => usage.is_cardinal
+      :date | :date_and_time => false
+    }
+
+    if is_counted { counted.push(Counted { name, kind, usage }) }
+  }
+
+  counted
+}
+
+// A translation may select on a gender that the source has no use for.
+fn unsent(target: Usage) -> Candidates {
+  var candidates: Candidates = [:left_out]
+  for key in target.keys { candidates.push(:value(:text(key))) }
+  candidates
 }
 
 fn texts(name: Str, source: Usage, target: Usage) -> Candidates {

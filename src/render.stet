@@ -1,6 +1,6 @@
 // Renders one message from one catalog. Nothing here can reach another catalog, which is why a
 // sentence never mixes languages.
-part wording
+part printed_values, wording
 
 import ./catalog { AnyStyle, Catalog, Checked, Translation }
 import ./date { Date }
@@ -53,13 +53,6 @@ pub fn render(catalog: Catalog, message: Message) -> Rendering {
   if draft.problems.is_empty() { :whole(draft.text, draft.gaps) } else { :broken(draft.problems) }
 }
 
-// The values that a message's sentence prints, and doesn't just choose by.
-pub fn printed_values(catalog: Catalog, translation: Translation, values: Values) -> Set<Text> {
-  var draft = Draft { printed: Set<Text>() }
-  draft.add_parts(Context { catalog, translation, values }, translation.parts) catch GaveUp {} {}
-  draft.printed else Set()
-}
-
 // What stays the same throughout a message.
 type Context { catalog: read Catalog, translation: read Translation, values: read Values }
 
@@ -70,7 +63,6 @@ type Draft {
   gaps: List<Gap> = [],
   open_terms: List<TermUse> = [],  // the terms that are being added, with the innermost last
   steps_left: Size = max_steps,
-  printed: Set<Text>? = none,  // It's only kept for an audit.
 }
 
 // The draft has reached a limit, and has noted at least one problem.
@@ -123,7 +115,6 @@ fn Draft.add_part(edit self, context: Context, part: Part) fails GaveUp | Proble
   claim if fails Problem(_) { not is_well }
 
   @spend(1)
-  if part is :value(name) | :count(name) { @note_printed(name) }
   match part {
     :text(text) => @add_text(text)
     :value(name) => @add_value(context, name)
@@ -131,11 +122,6 @@ fn Draft.add_part(edit self, context: Context, part: Part) fails GaveUp | Proble
     :choice(choice) => @add_parts(context, choice.branches[@choose(context, choice)].parts)
     :term(term) => @add_term(context, term)
   }
-}
-
-fn Draft.note_printed(edit self, name: Str) {
-  if @printed is none or @argument(name) is not none { return }
-  if edit @printed is some(names) { names.add(name) }
 }
 
 fn Draft.add_text(edit self, text: Str) {

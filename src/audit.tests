@@ -1,5 +1,8 @@
 import json
 import ./drafts { Draft, StyleName }
+import ./message { Values }
+import ./problem { Problem }
+import ./render { Gap }
 import ./session { Session }
 import ./samples {
   catalog_of, english_plurals, locale_of, macedonian_plurals, message_of, number_of, one_message,

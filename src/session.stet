@@ -81,7 +81,7 @@ fn Session.carry_out(edit self, take order: Request, line_size: Size, now: Monot
     :no_catalog(locale) => @shelve(locale, :absent, line_size)
     :audit(start) => @start_audit(start, now)
     :cancel(id) => {
-      at = @audits.find_where(job => job.audit.id == id)
+      at = @audits.find_where(job => job.audit.scope.id == id)
         else fail Refusal { id, reason: "no unfinished audit has this id" }
       var job = @audits.remove(at)
       @replies.push(job.audit.end(is_canceled: true))
@@ -90,7 +90,7 @@ fn Session.carry_out(edit self, take order: Request, line_size: Size, now: Monot
 }
 
 fn Session.check_is_unused(self, id: Str) {
-  if @jobs.any(job => job.batch.id == id) or @audits.any(job => job.audit.id == id) {
+  if @jobs.any(job => job.batch.id == id) or @audits.any(job => job.audit.scope.id == id) {
     fail Refusal { id, reason: "an unfinished request has this id" }
   }
 }

@@ -19,6 +19,8 @@ pub fn Survey.prints(self, name: Str) -> Bool {
   @usages.get(name) is some(usage) and usage.is_printed
 }
 
+pub fn Survey.printed(self) -> List<Text> { @usages.keys().filter(name => @prints(name)) }
+
 pub data Usage {
   style_kind: StyleKind? = none,
   is_printed: Bool = false,

@@ -1,6 +1,7 @@
 // What a caller may send. Each request is one line of JSON.
 import json
 import ./catalog { Catalog }
+import ./json_text { without_non_finite }
 import ./locale { Locale }
 import ./message { Message }
 
@@ -48,86 +49,10 @@ pub fn parse(line: [u8]) -> Request fails NotARequest | Refusal {
   }
 }
 
-// Where the last whole line that's a `catalog` or a `no_catalog` has its newline.
-pub fn find_last_catalog(lines: [u8]) -> Size? {
-  claim if result is some(at) { at < lines.size }
-
-  var end = try lines.find_last('\n')
-  loop {
-    (before, line) = lines[..end].cut_last('\n')
-    if is_catalog(line else before) { return end }
-    if line is none { return none }
-    end = before.size
-  }
-}
-
-// This reads just the line's own members, which costs far less than `parse`. It doesn't check the
-// JSON, so it may also pass a catalog that's faulty.
-fn is_catalog(line: [u8]) -> Bool {
-  var rest = line, depth = 0, name: Text? = none, kind: Kind? = none
-  while rest.first() is some(byte) {
-    token = rest.first_items(if byte == '"' { size_of_string(rest) } else { 1 })
-    rest = rest[token.size..]
-    match byte {
-      '{' | '[' => depth += 1
-      '}' | ']' => depth -= 1
-      ',' if depth == 1 => name = none
-      '"' if depth == 1 => match name {
-        none => {
-          name = text_of(token)
-
-          // No catalog has an id, so there's seldom any need to look through a batch's messages.
-          if name == "id" { return false }
-        }
-        some("type") => kind = Kind.from_name(text_of(token))
-        else => {}
-      }
-      else => {}
-    }
-  }
-
-  kind is some(:catalog | :no_catalog)
-}
-
-// The size of the JSON string at the start, with its quotes. One that isn't closed takes all.
-fn size_of_string(bytes: [u8]) -> Size {
-  var at = 1
-  while at < bytes.size {
-    if bytes[at] == '"' { return at + 1 }
-    at += if bytes[at] == '\\' { 2 } else { 1 }
-  }
-
-  bytes.size
-}
-
-// It's empty if that isn't a JSON string.
-fn text_of(quoted: [u8]) -> Text { json.unquote(quoted.utf8_lossy()) else "" }
-
-// These aren't JSON, but some libraries write them, as Python's does.
-const non_finite_words: List<Text> = ["NaN", "Infinity", "-Infinity"]
-
-// Each becomes a number that's too large for any use, so it only spoils what holds it.
-fn without_non_finite(line: [u8]) -> List<u8> {
-  var mended = List<u8>(), rest = line, is_in_string = false
-  while rest.first() is some(byte) {
-    if not is_in_string
-        and non_finite_words.first_where(each => rest.starts_with(each)) is some(word) {
-      mended.extend(" 1e999 ")
-      rest = rest[word.size..]
-    } else {
-      if byte == '"' { is_in_string = not is_in_string }
-      kept = rest.first_items(if byte == '\\' { 2 } else { 1 })
-      mended.extend(kept)
-      rest = rest[kept.size..]
-    }
-  }
-
-  mended
-}
-
 fn echo(node: json.Node) -> Text? { copy (try node.as_text()) }
 
-type Kind = render | catalog | no_catalog | audit | cancel
+// A request's `type`.
+pub type Kind = render | catalog | no_catalog | audit | cancel
 
 fn read(root: json.Node, is_utf8: Bool) -> Request {
   kind = Kind.from_name(root.at("type").as_text() else "")

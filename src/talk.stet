@@ -4,6 +4,7 @@ import net
 import serving
 import tasks
 import server/listener { Connection, EndReason }
+import ./audit_turns { AuditTurns }
 import ./backlog { Backlog }
 import ./reply { Goodbye, Reply }
 import ./request { NotARequest, max_line_size }
@@ -30,10 +31,6 @@ const write_size = 64 << 10
 const read_ahead_interval = 20ms  // Each read may move all of the unread input.
 const shutdown_check_interval = 250ms
 
-// On a busy connection, an audit's turn is half as long as the rest before it, within these limits.
-const min_audit_rest = 4ms
-const max_audit_turn = 20ms
-
 // A caller that has closed its side may have gone altogether, so its audits don't run for ever.
 const audit_time_after_close = 30s
 const never_woken = tasks.Notify.new()
@@ -45,7 +42,7 @@ type Talk {
   backlog: Backlog,
   next_read_ahead: MonotonicTime,
   next_deadline_check: MonotonicTime,
-  audits_rest_since: MonotonicTime? = none,
+  audit_turns: AuditTurns = AuditTurns(),
 }
 
 // Whatever ends the requests, the batches that were accepted are still answered if that's possible.
@@ -86,6 +83,8 @@ fn Talk.serve(edit self, edit connection: Connection) {
 
     if end is some(reason) { fail reason }
     @check_deadlines(edit connection)
+
+    // A turn only comes after a rest, so it's this step that gives audits all of any spare time.
     @work_in_background()
     @work(edit connection)
   }
@@ -188,30 +187,24 @@ fn Talk.work(edit self, edit connection: Connection) {
     now = Clock.monotonic()
     if now >= @next_read_ahead { @read_ahead(edit connection) }
     has_worked = @session.work(now)
-    if @session.has_background_work() {
-      @give_audits_a_turn(edit connection, now)
-    } else {
-      @audits_rest_since = none
-    }
-
+    @give_audits_a_turn(edit connection, now)
     if not has_worked { return }
   }
 }
 
-// Turns go by time and not by steps, since one step can take a thousand times as long as another.
+// On a busy connection, one round of `serve` can take seconds, so its one step would starve an
+// audit.
 fn Talk.give_audits_a_turn(edit self, edit connection: Connection, now: MonotonicTime) {
-  since = @audits_rest_since else now
-  @audits_rest_since = since
-  if now - since < min_audit_rest { return }
+  if not @session.has_background_work() { return @audit_turns.reset() }
+  limit = @audit_turns.due_until(now) else return
 
   // Writing their findings is part of the turn, or a slow reader would leave batches no time.
-  limit = now + min((now - since) / 2, max_audit_turn)
   while @session.has_background_work() and Clock.monotonic() < limit {
     @work_in_background()
     @pass_on_replies(edit connection)
   }
 
-  @audits_rest_since = Clock.monotonic()
+  @audit_turns.end_turn(Clock.monotonic())
 }
 
 fn Talk.work_in_background(edit self) { serving.yielding(() => @session.work_in_background()) }

@@ -1,14 +1,18 @@
-// Carries lines between one connection and its session. Reading a large line or planning an audit
-// can take a while, so those run in `serving.yielding`, which lets other connections go on.
+// Carries lines between one connection and its session. intake.stet, deadlines.stet and
+// audit_turns.stet each keep the time for one thing that has to happen between lines.
+//
+// Reading a large line or planning an audit can take a while, so those run in `serving.yielding`,
+// which lets other connections go on.
 import net
 import serving
 import tasks
 import server/listener { Connection, EndReason }
 import ./audit_turns { AuditTurns }
-import ./backlog { Backlog }
+import ./deadlines { Deadlines }
+import ./intake { ReadAhead, max_unread_input }
 import ./reply { Goodbye, Reply }
 import ./request { NotARequest, max_line_size }
-import ./session { Quotas, Session }
+import ./session { Session }
 
 pub const options: listener.Options = listener.Options {
   shutdown_timeout: 4s,
@@ -19,36 +23,25 @@ pub const options: listener.Options = listener.Options {
   limits: tasks.Limits { cpu: :per_slice(10s), memory: 1 << 30 },
 }
 
-const quotas: Quotas = Quotas {}
-
-// A caller may send all that its session can keep, before it reads anything more.
-const max_unread_input = quotas.shelf_bytes + quotas.waiting_bytes
-
-// A catalog behind that much still counts, so there has to be room for its own line too.
-const max_read_ahead = max_unread_input + max_line_size + "\r".size
-
 const write_size = 64 << 10
-const read_ahead_interval = 20ms  // Each read may move all of the unread input.
 const shutdown_check_interval = 250ms
 
 // A caller that has closed its side may have gone altogether, so its audits don't run for ever.
 const audit_time_after_close = 30s
-const never_woken = tasks.Notify.new()
 
 // `output` holds replies back, so that many small ones share a write.
 type Talk {
-  session: Session = Session(quotas),
+  session: Session = Session(),
   output: Text = "",
-  backlog: Backlog,
-  next_read_ahead: MonotonicTime,
-  next_deadline_check: MonotonicTime,
+  read_ahead: ReadAhead,
+  deadlines: Deadlines,
   audit_turns: AuditTurns = AuditTurns(),
 }
 
 // Whatever ends the requests, the batches that were accepted are still answered if that's possible.
 pub fn handle_connection(edit connection: Connection) {
   now = Clock.monotonic()
-  var talk = Talk { backlog: Backlog(now), next_read_ahead: now, next_deadline_check: now }
+  var talk = Talk { read_ahead: ReadAhead(now), deadlines: Deadlines(now) }
   talk.serve(edit connection) catch e {
     if e is EndReason(:aborted | :stopped(_)) { fail EndReason.aborted }
     talk.finish(edit connection, if e is EndReason(:closed) { audit_time_after_close } else { 0s })
@@ -78,11 +71,11 @@ fn Talk.serve(edit self, edit connection: Connection) {
     taken = if end is none { first_lines(input) } else { input }
     for _ in 0..taken.count(byte => byte == '\n') {
       @receive_line(edit connection)
-      if Clock.monotonic() >= @next_deadline_check { @check_deadlines(edit connection) }
+      if @deadlines.is_look_due(Clock.monotonic()) { @look_at_deadlines(edit connection) }
     }
 
     if end is some(reason) { fail reason }
-    @check_deadlines(edit connection)
+    @look_at_deadlines(edit connection)
 
     // A turn only comes after a rest, so it's this step that gives audits all of any spare time.
     @work_in_background()
@@ -96,19 +89,17 @@ fn first_lines(input: [u8]) -> [u8] {
   input.first_items(max_line_size + input[max_line_size..].find_or_end('\n') + 1)
 }
 
-// Ends each wait whose deadline has come, unless a catalog that came in time is still queued.
-fn Talk.check_deadlines(edit self, edit connection: Connection) {
+fn Talk.look_at_deadlines(edit self, edit connection: Connection) {
   // This is read before the input, so that a catalog which came in time isn't taken for late just
   // because the session was busy.
   now = Clock.monotonic()
   if @session.next_deadline() is some(deadline) and deadline <= now {
-    @read_ahead(edit connection)
-    serving.yielding(() => @backlog.search(connection.buffered(), now))
-    @session.pass_time(@backlog.caught_up_to())
+    @read_ahead.read(edit connection, @session)
+    serving.yielding(() => @deadlines.end_waits(edit @session, connection.buffered(), now))
     @work(edit connection)
   }
 
-  @next_deadline_check = Clock.monotonic() + read_ahead_interval
+  @deadlines.end_look(Clock.monotonic())
 }
 
 // Waits for input or the next deadline, and then takes in all that has arrived.
@@ -121,42 +112,13 @@ fn Talk.wait_for_input(edit self, edit connection: Connection) {
   }
 
   if @session.has_background_work() or connection.buffered().has('\n') { patience = 0s }
-  is_full = take_in(edit connection, max_line_size + "\r".size, patience)
-  if is_full and not connection.buffered().has('\n') { fail EndReason.too_long }
-}
-
-// While a message or an audit waits, the caller's writes mustn't be held up, or a catalog that it
-// sent at once would be late for being behind others.
-fn Talk.read_ahead(edit self, edit connection: Connection) {
-  // If the input has ended, wait_for_input will see that too.
-  if @session.has_waiting() {
-    _ = take_in(edit connection, max_read_ahead, 0s) catch _ { false }
-  }
-
-  @next_read_ahead = Clock.monotonic() + read_ahead_interval
-}
-
-// Reads all that has arrived. Returns true if it stopped with over `limit` bytes unread.
-fn take_in(edit connection: Connection, limit: Size, patience: Duration) -> Bool {
-  var timeout = patience
-  while connection.buffered_size() <= limit {
-    woken_by = connection.wait_for_more_input_or(never_woken, timeout, () => false) catch :idle {
-      // The listener takes a line that's been left unread for one that the caller hasn't finished.
-      if connection.buffered().has('\n') { return false }
-      fail EndReason.idle
-    }
-
-    if woken_by is not :input { return false }
-    timeout = 0s
-  }
-
-  true
+  intake.wait_for_input(edit connection, patience)
 }
 
 // What a line makes ready is answered before the next is read, which holds back a fast sender.
 fn Talk.receive_line(edit self, edit connection: Connection) {
   line = connection.read_line(max_line_size)
-  @backlog.take_line(line.size + if connection.had_crlf { "\r\n".size } else { "\n".size })
+  @deadlines.take_line(line.size + if connection.had_crlf { "\r\n".size } else { "\n".size })
   now = Clock.monotonic()
   serving.yielding(() => @session.receive(line, now))
   @work(edit connection)
@@ -185,7 +147,7 @@ fn Talk.work(edit self, edit connection: Connection) {
   loop {
     @pass_on_replies(edit connection)
     now = Clock.monotonic()
-    if now >= @next_read_ahead { @read_ahead(edit connection) }
+    if @read_ahead.is_due(now) { @read_ahead.read(edit connection, @session) }
     has_worked = @session.work(now)
     @give_audits_a_turn(edit connection, now)
     if not has_worked { return }

@@ -28,8 +28,11 @@ pub fn Judge.new(take original: Survey?) -> Judge {
 }
 
 pub fn Judge.verdict(edit self, example: Message, scope: Scope, shelf: Shelf) -> Verdict {
+  // Each problem makes a finding that's real.
   claim every problem in result.problems {
-    is_reached(result.finding(problem, example, scope), example, shelf, scope.targets)
+    if result.finding(problem, example, scope) returns finding {
+      is_reached(finding, example, shelf, scope.targets)
+    }
   }
 
   target = closest(shelf, scope.targets, example.name)
